@@ -1,0 +1,88 @@
+const farm = Settings { width: 4000, height: 3000 }
+const whole_farm = Window { west: 0, south: 0, east: 400, north: 300 }
+
+type Easting = Int where 0 <= it <= 4000
+type Northing = Int where 0 <= it <= 3000
+
+fn matches(format: Format, tag: Tag, slot: Slot, message: Message) -> List<Cell> {
+  var found = List<Cell>()
+  format.each_match(tag, slot, message.bits, whole_farm, cell => found.push(cell))
+  found
+}
+
+test "allowances that are too small are refused" {
+  expect Format.new(Settings { ..farm, report_bits: 4 }) fails :report_too_small(5)
+
+  // 401 by 301 cells need 17 bits, and the check value needs 4.
+  expect Format.new(Settings { ..farm, fix_bits: 20 }) fails :fix_too_small(21)
+  expect Format.new(Settings { ..farm, report_bits: 5, fix_bits: 21 }) succeeds
+}
+
+test "a position off the map is refused" {
+  (x, y) = each((-1, 0), (0, -1), (4001, 0), (0, 3001), (Int.min_value(), Int.max_value()))
+  expect Format.new(farm).encode(1, 1, Point { x, y }) fails OffMap {}
+}
+
+test "with any settings, a message fits and leads back to its cell" (
+  settings: Settings,
+  tag: Tag,
+  slot: Slot,
+  seed: (u32, u32),
+) {
+  format = Format.new(settings) catch _ { return }
+  position = Point { x: Int(seed.0) % (settings.width + 1), y: Int(seed.1) % (settings.height + 1) }
+  message = format.encode(tag, slot, position)
+  expect message.bits.bit_width() <= message.size
+  expect message.size
+    == if format.is_fix(tag, slot) { settings.fix_bits } else { settings.report_bits }
+
+  (column, row) = (position.x / settings.cell_size, position.y / settings.cell_size)
+  var found = List<Cell>()
+  only = Window { west: column, south: row, east: column, north: row }
+  format.each_match(tag, slot, message.bits, only, cell => found.push(cell))
+  expect found == [Cell { column, row }]
+}
+
+test "the largest map and the smallest both work" {
+  side = each(1, max_metres)
+  cell_size = each(1, max_metres)
+  format =
+    Format.new(Settings { width: side, height: side, cell_size, report_bits: 64, fix_bits: 64 })
+  expect format.encode(u64.max_value(), u32(each(0, 1, 0xffff_ffff)), Point {
+    x: side,
+    y: side,
+  }).size == 64
+}
+
+test "a fix matches one cell, and a short report many" (
+  tag: Tag,
+  slot: Slot,
+  x: Easting,
+  y: Northing,
+) {
+  format = Format.new(farm)
+  found = matches(format, tag, slot, format.encode(tag, slot, Point { x, y }))
+  expect found.has(Cell { column: x / 10, row: y / 10 })
+  expect (found.size == 1) == format.is_fix(tag, slot)
+}
+
+test "one slot in sixteen has a fix, and tags take turns" {
+  format = Format.new(farm)
+  slots = List.filled_by(40, slot => u32(slot))
+  expect slots.filter(slot => format.is_fix(0, slot)) == [0, 16, 32]
+  expect slots.filter(slot => format.is_fix(1, slot)) == [15, 31]
+  expect slots.filter(slot => format.is_fix(u64.max_value(), slot)) == [1, 17, 33]
+}
+
+test "the grid changes from each slot to the next" (tag: Tag, slot: u16) {
+  format = Format.new(farm)
+  (now, next) = (format.grid_for(tag, slot), format.grid_for(tag, u32(slot) + 1))
+  expect now.columns != next.columns and now.rows != next.rows
+}
+
+test "a fix means nothing under other settings, or for another tag or slot" {
+  format = Format.new(farm)
+  fix = format.encode(16, 16, Point { x: 1234, y: 567 })
+  expect matches(Format.new(Settings { ..farm, width: 4001 }), 16, 16, fix) == []
+  expect matches(format, 32, 16, fix) == [] and matches(format, 16, 32, fix) == []
+}

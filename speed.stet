@@ -1,0 +1,93 @@
+// The speed limit: which cells an animal could have walked between.
+
+import ./geometry { Cell, CellIndex, CellSize, Metres, Window, cell_at, max_metres }
+
+// No two points are this far apart, so a longer reach would allow nothing more.
+const max_reach = 2 * max_metres
+
+type Distance = Int where 0 <= it <= max_reach
+
+// How far apart two reports of one animal can be.
+pub data Reach { metres: Distance, cell_size: CellSize }
+
+// Each of the two reports may be off by the position error.
+pub fn Reach.new(max_walk: Metres, slots: u32, error: Metres, cell_size: CellSize) -> Reach {
+  Reach { metres: min(max_walk * Int(slots) + 2 * error, max_reach), cell_size }
+}
+
+// Whether the nearest points of two cells are within reach.
+pub fn Reach.joins(self, a: Cell, b: Cell) -> Bool {
+  across = gap(a.column, b.column, @cell_size)
+  along = gap(a.row, b.row, @cell_size)
+  across <= @metres and along <= @metres and across * across + along * along <= @metres * @metres
+}
+
+// The metres that lie between two columns, or two rows.
+fn gap(a: CellIndex, b: CellIndex, size: CellSize) -> Int { max((a - b).abs() - 1, 0) * size }
+
+// The most columns or rows by which two joined cells can differ.
+fn Reach.in_cells(self) -> Int { @metres / @cell_size + 1 }
+
+// Whether a cell is joined to any of the others, which have to be in order of their rows.
+pub fn Reach.joins_any(self, cell: Cell, others: [Cell]) -> Bool {
+  // A report seldom has more than a few candidates, and then a division costs more than it saves.
+  if others.size <= 8 { return others.any(other => @joins(cell, other)) }
+
+  rows = @in_cells()
+  for other in others[others.partition_point(other => other.row < cell.row - rows)..] {
+    if other.row > cell.row + rows { break }
+    if @joins(cell, other) { return true }
+  }
+
+  false
+}
+
+// Shrinks a window, and keeps every cell in it that's joined to one of these.
+pub fn Reach.narrow(self, window: Window, cells: [Cell]) -> Window {
+  var west = max_metres, south = max_metres, east = 0, north = 0
+  for cell in cells {
+    (west, east) = (min(west, cell.column), max(east, cell.column))
+    (south, north) = (min(south, cell.row), max(north, cell.row))
+  }
+
+  margin = @in_cells()
+  Window {
+    west: max(west - margin, window.west),
+    south: max(south - margin, window.south),
+    east: min(east + margin, window.east),
+    north: min(north + margin, window.north),
+  }
+}
+
+// Rounding never makes an animal that kept to the limit seem too fast.
+pub proof fn rounding_is_allowed_for(
+  reach: Reach,
+  x: Metres,
+  y: Metres,
+  to_x: Metres,
+  to_y: Metres,
+) {
+  require (to_x - x) * (to_x - x) + (to_y - y) * (to_y - y) <= reach.metres * reach.metres
+
+  claim reach.joins(cell_at(x, y, reach.cell_size), cell_at(to_x, to_y, reach.cell_size))
+
+  gap_is_within(x, to_x, reach.cell_size, reach.metres)
+  gap_is_within(y, to_y, reach.cell_size, reach.metres)
+}
+
+proof fn gap_is_within(a: Metres, b: Metres, size: CellSize, limit: Distance) {
+  require (b - a) * (b - a) <= limit * limit
+
+  spec between = gap(a / size, b / size, size)
+  claim between <= limit and between * between <= (b - a) * (b - a)
+
+  prove 0 <= between <= (b - a).abs()
+  prove (b - a).abs() <= limit
+  squares_keep_order(between, b - a)
+}
+
+proof fn squares_keep_order(small: Int, large: Int) {
+  require 0 <= small <= large or 0 <= small <= -large
+
+  claim small * small <= large * large
+}

@@ -1,0 +1,38 @@
+// The messages that have been heard from one tag, in order of their slots.
+
+import ./format { Slot }
+
+pub data Heard { slot: Slot, is_fix: Bool, bits: u64 }
+
+pub type History { pub readonly messages: List<Heard> = [] }
+  claim every i in 0..@messages.size {
+    every j in 0..i { @messages[j].slot < @messages[i].slot }
+  }
+
+pub type Addition = added | repeat | differs
+
+// Keeps a message, unless its slot already has one.
+pub fn History.add(edit self, heard: Heard) -> Addition {
+  claim (result is :repeat) == (old @messages).has(heard)
+  claim (result is :added) == every each in old @messages { each.slot != heard.slot }
+  claim if result is :added { @messages.has(heard) } else { identical(self, old self) }
+  claim every each in old @messages { @messages.has(each) }
+
+  at = @count_before(heard.slot)
+  if at < @messages.size and @messages[at].slot == heard.slot {
+    return if @messages[at] == heard { :repeat } else { :differs }
+  }
+
+  @messages.insert(at, heard)
+  :added
+}
+
+// The number of messages that are earlier than a slot.
+pub fn History.count_before(self, slot: Int) -> Size {
+  claim result <= @messages.size
+  claim every i in 0..@messages.size { (@messages[i].slot < slot) == (i < result) }
+
+  // Messages usually arrive in order.
+  if @messages.last() is some(latest) and latest.slot < slot { return @messages.size }
+  @messages.partition_point(each => each.slot < slot)
+}

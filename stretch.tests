@@ -1,0 +1,51 @@
+import ./fence { Corner, Outline }
+import ./format { Settings }
+import ./geometry { Point }
+
+// The animal walks along a lane that's one cell wide. There's no check value, so the candidates can
+// be worked out by hand: tag 0's grids have 11, 21 and 14 columns in slots 1, 2 and 3.
+fn lane(max_walk: Metres) -> Rules {
+  settings = Settings { width: 1000, height: 1000, report_bits: 8, check_bits: 0, fix_every: 4 }
+  corners = [(1, 1), (499, 1), (499, 9), (1, 9)].map(((x, y)) => Corner { x, y })
+  fence = Fence.new([Outline { corners, is_exclusion: false }], 10, 0)
+  Rules { format: Format.new(settings), fence, max_walk, error: 0 }
+}
+
+// Each step is a slot, and the column that the animal was in.
+fn solved(rules: Rules, steps: [(u32, Int)]) -> (Bool, List<List<Int>>) {
+  var stretch = List<Heard>(), layers = List<Layer>()
+  for (slot, column) in steps {
+    message = rules.format.encode(0, slot, Point { x: column * 10, y: 5 })
+    stretch.push(Heard { slot, is_fix: rules.format.is_fix(0, slot), bits: message.bits })
+  }
+
+  fits = rules.solve(0, stretch, edit layers)
+  (fits, layers.map(layer => layer.cells.map(cell => Int(cell.column))))
+}
+
+test "a report by itself may be anywhere within the fence that has its remainders" {
+  expect solved(lane(10), [(1, 25)]) == (true, [[3, 14, 25, 36, 47]])
+}
+
+test "the changing grid settles a slow animal without any fix" {
+  expect solved(lane(0), [(1, 25), (2, 25)]) == (true, [[3, 25, 47], [4, 25, 46]])
+  expect solved(lane(0), [(1, 25), (2, 25), (3, 25)]) == (true, [[25], [25], [25]])
+}
+
+test "a fix narrows the reports on both sides of it" {
+  expect solved(lane(100), [(0, 25), (1, 25)]) == (true, [[25], [14, 25, 36]])
+  expect solved(lane(100), [(3, 25), (4, 34)]) == (true, [[25, 39], [34]])
+  expect solved(lane(100), [(3, 25), (4, 25)]) == (true, [[25], [25]])
+}
+
+test "lost messages lengthen the reach" {
+  expect solved(lane(50), [(0, 25), (3, 25)]) == (true, [[25], [11, 25, 39]])
+}
+
+test "a jump breaks the stretch, and each part is narrowed by itself" {
+  expect solved(lane(10), [(0, 5), (1, 5), (3, 40), (4, 40)]) == (false, [[5], [5], [40], [40]])
+}
+
+test "a fix beyond the fence has no candidates" {
+  expect solved(lane(1000), [(0, 60)]) == (false, [[]])
+}

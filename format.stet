@@ -141,6 +141,18 @@ internal fn Format.is_on_map(self, point: Point) -> Bool {
   0 <= point.x <= @settings.width and 0 <= point.y <= @settings.height
 }
 
+// Returns the cell in a full fix, or none if its check value is wrong.
+internal fn Format.read_fix(self, tag: Tag, slot: Slot, bits: u64) -> Cell? {
+  cell = try @fix_grid.remainders(bits)
+  if @fix_grid.code(cell, @salt(tag, slot)) == bits { cell } else { none }
+}
+
+// A short report's check value covers digits that weren't sent, so it can't be tested yet.
+internal fn Format.is_plausible(self, tag: Tag, slot: Slot, bits: u64) -> Bool {
+  if @is_fix(tag, slot) { return @read_fix(tag, slot, bits) is not none }
+  @grid_for(tag, slot).remainders(bits) is not none
+}
+
 // Visits each cell of the window from which the tag would have sent these bits, row by row.
 internal inline fn Format.each_match(
   self,

@@ -41,6 +41,7 @@ test "with any settings, a message fits and leads back to its cell" (
   only = Window { west: column, south: row, east: column, north: row }
   format.each_match(tag, slot, message.bits, only, cell => found.push(cell))
   expect found == [Cell { column, row }]
+  expect format.is_plausible(tag, slot, message.bits)
 }
 
 test "the largest map and the smallest both work" {

@@ -6,7 +6,7 @@
 // A full fix is the same thing on a grid as large as the map, where no two cells share their
 // digits.
 
-import ./geometry { Cell, Window }
+import ./geometry { Cell, CellIndex, Window }
 
 pub type BitCount = Int where 1 <= it <= 64
 pub type DigitBits = Int where 0 <= it <= 48
@@ -22,14 +22,20 @@ pub fn Grid.code(self, cell: Cell, salt: u64) -> u64 {
   (hash(cell, salt) & @check_mask()) | u64(digits)
 }
 
+// Returns the remainders in a code, as a cell, or none if no cell could have them.
+pub fn Grid.remainders(self, code: u64) -> Cell? {
+  digits = Int(code & ((u64(1) << @digit_bits) - 1))
+  (column, row) = (digits % @columns, digits / @columns)
+  if code > largest(@size) or row >= @rows { return none }
+  Cell { column: try CellIndex.of(column), row: try CellIndex.of(row) }
+}
+
 // Visits each cell of the window that has this code, row by row from the south-west.
 pub inline fn Grid.each_match(self, code: u64, salt: u64, window: Window, visit: fn(Cell)) {
-  digits = Int(code & ((u64(1) << @digit_bits) - 1))
-  if digits / @columns >= @rows or code > largest(@size) { return }
-
+  lowest = @remainders(code) else return
   mask = @check_mask()
-  first_column = window.west + (digits % @columns - window.west).floor_mod(@columns)
-  first_row = window.south + (digits / @columns - window.south).floor_mod(@rows)
+  first_column = window.west + (lowest.column - window.west).floor_mod(@columns)
+  first_row = window.south + (lowest.row - window.south).floor_mod(@rows)
   for row in first_row..=window.north by @rows {
     for column in first_column..=window.east by @columns {
       cell = Cell { column, row }

@@ -6,6 +6,7 @@ pub module
 import ./format
 import ./geometry
 import ./grid
+import ./receiver
 
 pub type Point = geometry.Point
 
@@ -18,7 +19,15 @@ pub type Message = format.Message
 pub type BadFormat = format.BadFormat
 pub type OffMap = format.OffMap
 
-// The ranges of the settings.
+// For the receiver.
+pub type Limits = receiver.Limits
+pub type Receiver = receiver.Receiver
+pub type Receipt = receiver.Receipt
+pub type BadLimits = receiver.BadLimits
+pub type Refusal = receiver.Refusal
+
+// The ranges of the settings and limits.
+pub type Metres = geometry.Metres
 pub type MapSide = format.MapSide
 pub type CellSize = geometry.CellSize
 pub type BitCount = grid.BitCount

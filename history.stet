@@ -4,12 +4,14 @@ import ./format { Slot }
 
 pub data Heard { slot: Slot, is_fix: Bool, bits: u64 }
 
-pub type History { pub readonly messages: List<Heard> = [] }
+pub type History { pub readonly messages: List<Heard> }
   claim every i in 0..@messages.size {
     every j in 0..i { @messages[j].slot < @messages[i].slot }
   }
 
 pub type Addition = added | repeat | differs
+
+pub fn History.new() -> History { History { messages: [] } }
 
 // Keeps a message, unless its slot already has one.
 pub fn History.add(edit self, heard: Heard) -> Addition {

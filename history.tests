@@ -1,7 +1,7 @@
 type Few = u8 where it < 6
 
 test "it keeps the first message for each slot, in order" (arrivals: List<(Few, Bool)>) {
-  var history = History {}, model = Map<Slot, Heard>()
+  var history = History(), model = Map<Slot, Heard>()
   for (slot, variant) in arrivals {
     heard = Heard { slot, is_fix: false, bits: if variant { 1 } else { 0 } }
     expected: Addition = match model.get(heard.slot) {

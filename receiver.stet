@@ -1,0 +1,91 @@
+// The receiver keeps only the messages. Tracks are worked out from them when they're asked for, so
+// they can't depend on the order of arrival, or go stale.
+
+import ./fence { Corner, Fence, Outline }
+import ./format { Format, Message, Slot, Tag }
+import ./geometry { Metres, Point }
+import ./history { Heard, History }
+import ./stretch { Rules }
+
+// The hard limits. A certain report is only as good as they are.
+pub data Limits {
+  // An animal is always in some paddock and in no exclusion, such as a pond. Each is a list of
+  // corners, and the last is joined to the first.
+  paddocks: List<List<Point>>,
+  exclusions: List<List<Point>> = [],
+
+  // The farthest that an animal can go in one slot.
+  max_walk: Metres,
+
+  // The farthest that a position given to a tag can be from the true one.
+  position_error: Metres,
+}
+
+pub type BadLimits = no_paddock | too_few_corners | corner_off_map(Point)
+
+BadLimits is Shown {
+  fn text(self) -> Text {
+    match self {
+      :no_paddock => "there has to be a paddock"
+      :too_few_corners => "a paddock or an exclusion needs at least three corners"
+      :corner_off_map(point) => "the corner at ({point.x}, {point.y}) is off the map"
+    }
+  }
+}
+
+pub type Receipt = stored | repeat
+
+pub type Refusal = wrong_size | damaged | differs
+
+Refusal is Shown {
+  fn text(self) -> Text {
+    match self {
+      :wrong_size => "the message isn't the size that its slot allows"
+      :damaged => "the message is damaged, or was made with other settings"
+      :differs => "the tag already has a different message for that slot"
+    }
+  }
+}
+
+pub type Receiver { rules: Rules, histories: Map<Tag, History> }
+
+pub fn Receiver.new(format: Format, limits: Limits) -> Receiver fails BadLimits {
+  if limits.paddocks.is_empty() { fail :no_paddock }
+  paddocks = limits.paddocks.map(corners => outline(format, corners, is_exclusion: false))
+  exclusions = limits.exclusions.map(corners => outline(format, corners, is_exclusion: true))
+  fence = Fence.new(paddocks + exclusions, format.settings.cell_size, limits.position_error)
+  rules = Rules { format, fence, max_walk: limits.max_walk, error: limits.position_error }
+  Receiver { rules, histories: Map() }
+}
+
+fn outline(format: Format, points: [Point], is_exclusion: Bool) -> Outline fails BadLimits {
+  if points.size < 3 { fail :too_few_corners }
+  if points.first_where(point => not format.is_on_map(point)) is some(point) {
+    fail :corner_off_map(point)
+  }
+
+  Outline { corners: points.map(point => Corner { x: point.x, y: point.y }), is_exclusion }
+}
+
+// Takes in a message. The slot is the one in which the tag made it, however late it arrives.
+pub fn Receiver.receive(edit self, tag: Tag, slot: Slot, message: Message) -> Receipt
+    fails Refusal {
+  claim if fails or result is :repeat { identical(self, old self) }
+  claim if (old self).holds(tag, slot, message.bits) { identical(self, old self) }
+  claim if succeeds { @holds(tag, slot, message.bits) }
+
+  if message.size != @rules.format.allowance(tag, slot) { fail :wrong_size }
+  if not @rules.format.is_plausible(tag, slot, message.bits) { fail :damaged }
+
+  heard = Heard { slot, is_fix: @rules.format.is_fix(tag, slot), bits: message.bits }
+  match @histories.get_or_insert(tag, History()).add(heard) {
+    :added => :stored
+    :repeat => :repeat
+    :differs => fail :differs
+  }
+}
+
+pub spec fn Receiver.holds(self, tag: Tag, slot: Slot, bits: u64) -> Bool {
+  @histories.get(tag) is some(history)
+    and any heard in history.messages { heard.slot == slot and heard.bits == bits }
+}

@@ -1,0 +1,59 @@
+import ./format { Settings }
+
+const spot = Point { x: 1234, y: 567 }
+
+fn farm() -> Format { Format.new(Settings { width: 4000, height: 3000 }) }
+
+fn limits(corners: [(Int, Int)]) -> Limits {
+  Limits { paddocks: [corners.map(((x, y)) => Point { x, y })], max_walk: 100, position_error: 5 }
+}
+
+fn fresh() -> Receiver {
+  Receiver.new(farm(), limits([(0, 0), (4000, 0), (4000, 3000), (0, 3000)]))
+}
+
+test "limits that describe no usable land are refused" {
+  triangle = limits([(0, 0), (9, 0), (0, 9)])
+  expect Receiver.new(farm(), Limits { ..triangle, paddocks: [] }) fails :no_paddock
+  expect Receiver.new(farm(), limits([(0, 0), (9, 0)])) fails :too_few_corners
+  expect Receiver.new(farm(), Limits { ..triangle, exclusions: [[]] }) fails :too_few_corners
+  expect Receiver.new(farm(), limits([(0, 0), (4001, 0), (0, 9)])) fails :corner_off_map(Point {
+    x: 4001,
+    y: 0,
+  })
+}
+
+test "a message is stored once, and another for its slot is refused" {
+  var receiver = fresh()
+  slot = u32(each(0, 1))
+  message = farm().encode(0, slot, spot)
+  expect receiver.receive(0, slot, message) == :stored
+  before = copy receiver.histories
+  expect receiver.receive(0, slot, message) == :repeat
+  expect receiver.receive(0, slot, farm().encode(0, slot, Point { x: 9, y: 9 })) fails :differs
+  expect receiver.histories[0].messages == before[0].messages
+}
+
+test "a message of the wrong size, or with bits beyond its size, is refused" {
+  var receiver = fresh()
+  expect receiver.receive(0, 1, farm().encode(0, 0, spot)) fails :wrong_size
+  expect receiver.receive(0, 0, farm().encode(0, 1, spot)) fails :wrong_size
+  expect receiver.receive(0, 1, Message { bits: 1 << 12, size: 12 }) fails :damaged
+
+  // This slot's grid is 11 by 23, so its digits stop at 252.
+  expect receiver.receive(0, 1, Message { bits: 253, size: 12 }) fails :damaged
+  expect receiver.histories.is_empty()
+}
+
+test "a fix with a flipped bit is refused, and doesn't keep the good copy out" {
+  var receiver = fresh()
+  fix = farm().encode(0, 0, spot)
+  for bit in 0..32 {
+    expect receiver.receive(0, 0, Message {
+      ..fix,
+      bits: fix.bits ^ (u64(1) << bit),
+    }) fails :damaged
+  }
+
+  expect receiver.receive(0, 0, fix) == :stored
+}

@@ -7,6 +7,7 @@ import ./format
 import ./geometry
 import ./grid
 import ./receiver
+import ./track
 
 pub type Point = geometry.Point
 
@@ -23,6 +24,9 @@ pub type OffMap = format.OffMap
 pub type Limits = receiver.Limits
 pub type Receiver = receiver.Receiver
 pub type Receipt = receiver.Receipt
+pub type Track = track.Track
+pub type Report = track.Report
+pub type Verdict = track.Verdict
 pub type BadLimits = receiver.BadLimits
 pub type Refusal = receiver.Refusal
 

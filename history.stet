@@ -38,3 +38,14 @@ pub fn History.count_before(self, slot: Int) -> Size {
   if @messages.last() is some(latest) and latest.slot < slot { return @messages.size }
   @messages.partition_point(each => each.slot < slot)
 }
+
+// The index of the last fix before an index, or 0 if there's none.
+pub fn History.opening_fix(self, index: Size) -> Size {
+  @messages[..index].find_last_where(each => each.is_fix) else 0
+}
+
+// The index of the first fix after an index, or the number of messages if there's none.
+pub fn History.closing_fix(self, index: Size) -> Size {
+  later = @messages[index + 1..]
+  index + 1 + (later.find_where(each => each.is_fix) else later.size)
+}

@@ -5,7 +5,8 @@ import ./fence { Corner, Fence, Outline }
 import ./format { Format, Message, Slot, Tag }
 import ./geometry { Metres, Point }
 import ./history { Heard, History }
-import ./stretch { Rules }
+import ./stretch { Layer, Rules }
+import ./track { Track, resolve }
 
 // The hard limits. A certain report is only as good as they are.
 pub data Limits {
@@ -83,6 +84,19 @@ pub fn Receiver.receive(edit self, tag: Tag, slot: Slot, message: Message) -> Re
     :repeat => :repeat
     :differs => fail :differs
   }
+}
+
+// Returns the reports for the slots from first to last, inclusive, in order of tag and then slot. A
+// tag that has none is left out. Messages from outside that range still count as evidence.
+pub fn Receiver.tracks(self, first: Slot = 0, last: Slot = 0xffff_ffff) -> List<Track> {
+  var tracks = List<Track>(), layers = List<Layer>()
+  for tag, history in @histories {
+    reports = resolve(@rules, tag, history, first, last, edit layers)
+    if not reports.is_empty() { tracks.push(Track { tag, reports }) }
+  }
+
+  tracks.sort_by(each => each.tag)
+  tracks
 }
 
 pub spec fn Receiver.holds(self, tag: Tag, slot: Slot, bits: u64) -> Bool {

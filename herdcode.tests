@@ -1,0 +1,62 @@
+fn at(x: Int, y: Int) -> Point { Point { x, y } }
+
+// A lane that's one cell wide, with no check values, so that candidates can be worked out by hand.
+// Tag 0 sends a fix in every fourth slot, and its grids have 11, 21 and 14 columns in slots 1 to 3.
+fn lane_format() -> Format {
+  Format.new(Settings { width: 1000, height: 1000, report_bits: 8, check_bits: 0, fix_every: 4 })
+}
+
+fn lane(max_walk: Metres) -> Receiver {
+  paddock: List<Point> = [at(1, 1), at(499, 1), at(499, 9), at(1, 9)]
+  Receiver.new(lane_format(), Limits { paddocks: [paddock], max_walk, position_error: 0 })
+}
+
+fn send(edit receiver: Receiver, tag: Tag, slot: Slot, x: Int) {
+  _ = receiver.receive(tag, slot, lane_format().encode(tag, slot, at(x, 5)))
+}
+
+fn verdicts(receiver: Receiver) -> List<Verdict> {
+  receiver.tracks()[0].reports.map(report => report.verdict)
+}
+
+test "a later fix settles a doubtful report" {
+  var receiver = lane(70)
+  send(edit receiver, 0, 0, 250)
+  send(edit receiver, 0, 3, 251)
+  expect verdicts(receiver)
+    == [:certain(at(255, 5)), :doubtful([at(115, 5), at(255, 5), at(395, 5)])]
+
+  send(edit receiver, 0, 4, 259)
+  expect verdicts(receiver) == [:certain(at(255, 5)), :certain(at(255, 5)), :certain(at(255, 5))]
+}
+
+test "a fix that can't be reached takes back the certainty of its stretch, and only that" {
+  var receiver = lane(10)
+  for slot in 0..=5 { send(edit receiver, 0, u32(slot), 50) }
+  expect verdicts(receiver).all(verdict => verdict == :certain(at(55, 5)))
+
+  for slot in 8..=9 { send(edit receiver, 0, u32(slot), 400) }
+  expect verdicts(receiver)[3..] == [
+    :certain(at(55, 5)),
+    :conflict([at(55, 5)]),
+    :conflict([at(55, 5)]),
+    :conflict([at(405, 5)]),
+    :certain(at(405, 5)),
+  ]
+}
+
+test "a fix from beyond the fence says where the stray is" {
+  var receiver = lane(1000)
+  send(edit receiver, 0, 0, 600)
+  expect verdicts(receiver) == [:outside(at(605, 5))]
+}
+
+test "only tags and slots that were heard are reported" {
+  var receiver = lane(10)
+  expect receiver.tracks() == []
+  send(edit receiver, 8, u32.max_value(), 50)
+  send(edit receiver, 4, 0, 50)
+  expect receiver.tracks().map(each => each.tag) == [4, 8]
+  expect receiver.tracks(1).map(each => each.tag) == [8]
+  expect receiver.tracks(1, 9) == [] and receiver.tracks(9, 0) == []
+}

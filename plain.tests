@@ -52,3 +52,41 @@ pub fn Land.allows(self, cell: Spot) -> Bool {
   @paddocks.any(ring => ring_meets_square(ring, low, high) or encloses(ring, low))
     and @exclusions.all(ring => ring_meets_square(ring, low, high) or not encloses(ring, low))
 }
+
+// A report, with every cell of the map from which the tag would have sent it.
+pub data Sighting { slot: Int, is_fix: Bool, cells: List<Spot> }
+
+// Tries the corners of the two cells. On a regular grid, the nearest points are always among them.
+fn Land.can_walk(self, a: Spot, b: Spot, metres: Int) -> Bool {
+  corners = [(0, 0), (0, 1), (1, 0), (1, 1)]
+  corners.any(from => corners.any(to => {
+    x = (a.0 + from.0 - b.0 - to.0) * @cell_size
+    y = (a.1 + from.1 - b.1 - to.1) * @cell_size
+    x * x + y * y <= metres * metres
+  }))
+}
+
+// Strikes out any cell that has no partner in a neighbouring report, until there are no more.
+fn Land.survivors(self, max_walk: Int, stretch: [Sighting]) -> List<List<Spot>> {
+  var cells = stretch.map(sighting => sighting.cells.filter(cell => @allows(cell)))
+  loop {
+    next = List.filled_by(cells.size, i => cells[i].filter(cell => {
+      [i - 1, i + 1].all(j => {
+        other = stretch.get(j) else return true
+        metres = max_walk * (other.slot - stretch[i].slot).abs() + 2 * @error
+        cells[j].any(partner => @can_walk(cell, partner, metres))
+      })
+    }))
+
+    if next == cells { return cells }
+    cells = next
+  }
+}
+
+// The cells that satisfy the limits, judged from the fix before a report to the fix after it.
+pub fn Land.candidates(self, max_walk: Int, sightings: [Sighting], index: Int) -> List<Spot> {
+  var first = max(index - 1, 0), last = min(index + 1, sightings.size - 1)
+  while first > 0 and not sightings[first].is_fix { first -= 1 }
+  while last < sightings.size - 1 and not sightings[last].is_fix { last += 1 }
+  @survivors(max_walk, sightings[first..last + 1])[index - first]
+}

@@ -22,6 +22,7 @@ pub type OffMap = format.OffMap
 
 // For the receiver.
 pub type Limits = receiver.Limits
+pub type Options = receiver.Options
 pub type Receiver = receiver.Receiver
 pub type Receipt = receiver.Receipt
 pub type Track = track.Track

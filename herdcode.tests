@@ -60,3 +60,13 @@ test "only tags and slots that were heard are reported" {
   expect receiver.tracks(1).map(each => each.tag) == [8]
   expect receiver.tracks(1, 9) == [] and receiver.tracks(9, 0) == []
 }
+
+test "a neighbour's fix ranks a doubtful report, and doesn't settle it" {
+  var receiver = lane(70)
+  send(edit receiver, 0, 0, 250)
+  send(edit receiver, 0, 3, 390)
+  expect verdicts(receiver)[1] == :doubtful([at(115, 5), at(255, 5), at(395, 5)])
+
+  send(edit receiver, 1, 3, 340)
+  expect verdicts(receiver)[1] == :doubtful([at(395, 5), at(255, 5), at(115, 5)])
+}

@@ -4,6 +4,7 @@
 import ./fence { Corner, Fence, Outline }
 import ./format { Format, Message, Slot, Tag }
 import ./geometry { Metres, Point }
+import ./herd
 import ./history { Heard, History }
 import ./stretch { Layer, Rules }
 import ./track { Track, resolve }
@@ -20,6 +21,11 @@ pub data Limits {
 
   // The farthest that a position given to a tag can be from the true one.
   position_error: Metres,
+}
+
+pub data Options {
+  // Animals within this distance of a candidate speak for it. With 0, candidates aren't ranked.
+  herd_radius: Metres = 100,
 }
 
 pub type BadLimits = no_paddock | too_few_corners | corner_off_map(Point)
@@ -48,15 +54,16 @@ Refusal is Shown {
   }
 }
 
-pub type Receiver { rules: Rules, histories: Map<Tag, History> }
+pub type Receiver { rules: Rules, options: Options, histories: Map<Tag, History> }
 
-pub fn Receiver.new(format: Format, limits: Limits) -> Receiver fails BadLimits {
+pub fn Receiver.new(format: Format, limits: Limits, options: Options = Options {}) -> Receiver
+    fails BadLimits {
   if limits.paddocks.is_empty() { fail :no_paddock }
   paddocks = limits.paddocks.map(corners => outline(format, corners, is_exclusion: false))
   exclusions = limits.exclusions.map(corners => outline(format, corners, is_exclusion: true))
   fence = Fence.new(paddocks + exclusions, format.settings.cell_size, limits.position_error)
   rules = Rules { format, fence, max_walk: limits.max_walk, error: limits.position_error }
-  Receiver { rules, histories: Map() }
+  Receiver { rules, options, histories: Map() }
 }
 
 fn outline(format: Format, points: [Point], is_exclusion: Bool) -> Outline fails BadLimits {
@@ -96,6 +103,7 @@ pub fn Receiver.tracks(self, first: Slot = 0, last: Slot = 0xffff_ffff) -> List<
   }
 
   tracks.sort_by(each => each.tag)
+  herd.rank(edit tracks, @options.herd_radius)
   tracks
 }
 

@@ -9,7 +9,7 @@ import ./stretch { Layer, Rules }
 pub type Verdict =
   // Exactly one candidate satisfies the limits.
   | certain(Point)
-  // Several do.
+  // Several do. The herd puts the likeliest first.
   | doubtful(List<Point>)
   // No walk within the limits fits the reports between the fixes on either side. These points fit
   // the nearest reports. They may all be wrong, and there may be none.

@@ -1,0 +1,100 @@
+import random
+import ./track { Report }
+
+const west = Point { x: 100, y: 500 }
+const east = Point { x: 900, y: 500 }
+const near_west = Point { x: 120, y: 480 }
+const near_east = Point { x: 880, y: 530 }
+const north = Point { x: 500, y: 900 }
+
+// Each verdict is one animal's, in the same slot.
+fn ranked(verdicts: [Verdict], radius: Metres = 100) -> List<Verdict> {
+  var tracks = List.filled_by(verdicts.size, i => {
+    Track { tag: u64(i), reports: [Report { slot: 7, verdict: verdicts[i] }] }
+  })
+
+  rank(edit tracks, radius)
+  tracks.map(each => each.reports[0].verdict)
+}
+
+test "the candidate near the herd comes first, and stays doubtful however many are there" {
+  herd = List.filled(each(1, 500), Verdict.certain(near_east))
+  expect ranked(herd + [Verdict.doubtful([west, east])]) == herd + [Verdict.doubtful([east, west])]
+}
+
+test "two doubtful animals vouch for the places where they'd be together" {
+  expect ranked([:doubtful([west, east]), :doubtful([north, near_east])])
+    == [:doubtful([east, west]), :doubtful([near_east, north])]
+}
+
+test "a certain neighbour counts for more than a doubtful one" {
+  verdicts = ranked([:doubtful([west, east]), :doubtful([west, north]), :certain(near_east)])
+  expect verdicts[0] == :doubtful([east, west])
+}
+
+test "an animal doesn't vote for itself" {
+  expect ranked([:doubtful([north, west, near_west])]) == [:doubtful([north, west, near_west])]
+}
+
+test "an animal that broke the limits is ranked, but has no vote" {
+  expect ranked([:conflict([west, east]), :certain(east)])[0] == :conflict([east, west])
+  expect ranked([:doubtful([west, east]), :conflict([east]), :outside(east)])[0]
+    == :doubtful([west, east])
+}
+
+test "animals beyond the radius don't count" {
+  expect ranked([:doubtful([west, east]), :certain(near_east)], each(0, 36))[0]
+    == :doubtful([west, east])
+  expect ranked([:doubtful([west, east]), :certain(near_east)], 37)[0] == :doubtful([east, west])
+}
+
+fn plain_support(tracks: [Track], tag: u64, slot: Slot, point: Point, radius: Int) -> F64 {
+  var total = 0.0
+  for other in tracks.filter(each => each.tag != tag) {
+    for report in other.reports.filter(each => each.slot == slot) {
+      places: List<Point> = match report.verdict {
+        :certain(place) => [place]
+        :doubtful(several) => several
+        else => []
+      }
+
+      for place in places {
+        squared = (place.x - point.x).pow(2) + (place.y - point.y).pow(2)
+        total += F64(max(radius * radius - squared, 0)) / F64(places.size)
+      }
+    }
+  }
+
+  total
+}
+
+// The numbers of candidates are powers of two, so that the sums are exact.
+test "it agrees with trying every pair of animals" (seed: u64) {
+  var rng = random.new(seed), tracks = List<Track>()
+  for tag in 0..rng.between(1, 8) {
+    var reports = List<Report>()
+    for slot in 0..4 {
+      points =
+        List.filled_by(1 << rng.below(6), _ => Point { x: rng.below(200), y: rng.below(200) })
+      verdict: Verdict = if points.size == 1 { :certain(points[0]) } else { :doubtful(points) }
+      if rng.chance(0.7) { reports.push(Report { slot: u32(slot), verdict }) }
+    }
+
+    tracks.push(Track { tag: u64(tag), reports })
+  }
+
+  radius = rng.between(1, 150)
+  var expected = copy tracks
+  for edit each in expected {
+    tag = each.tag
+    for edit report in each.reports {
+      slot = report.slot
+      if edit report.verdict is :doubtful(points) {
+        points.sort_by(point => -plain_support(tracks, tag, slot, point, radius))
+      }
+    }
+  }
+
+  rank(edit tracks, radius)
+  expect tracks == expected
+}

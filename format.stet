@@ -54,6 +54,21 @@ OffMap is Shown {
 // The message is the lowest `size` bits of `bits`.
 pub data Message { bits: u64, size: BitCount }
 
+// For a radio that takes whole bytes. The lowest bits come first, and the last byte is padded with
+// zeros.
+pub fn Message.bytes(self) -> List<u8> {
+  claim result.size == @size.ceil_div(8)
+
+  copy @bits.le_bytes()[..@size.ceil_div(8)]
+}
+
+internal fn Message.from_bytes(bytes: [u8], size: BitCount) -> Message? {
+  if bytes.size != size.ceil_div(8) { return none }
+  var padded = [u8(0); 8]
+  padded[..bytes.size].copy_from(bytes)
+  Message { bits: padded.load_le64(0), size }
+}
+
 // The width of each grid in the cycle, in sixteenths of a square one's. On a grid that never
 // changed, a look-alike would follow the animal step for step, and no speed limit could rule it
 // out.

@@ -87,3 +87,23 @@ test "a fix means nothing under other settings, or for another tag or slot" {
   expect matches(Format.new(Settings { ..farm, width: 4001 }), 16, 16, fix) == []
   expect matches(format, 32, 16, fix) == [] and matches(format, 16, 32, fix) == []
 }
+
+test "a message survives as bytes" (bits: u64, size: BitCount) {
+  message = Message { bits: bits & largest(size), size }
+  expect Message.from_bytes(message.bytes(), size) == message
+}
+
+// Tags in the field can't be updated along with the receiver, so these must never change. They were
+// worked out by a separate program, from the description in README.md.
+test "the bytes on the air" {
+  format = Format.new(farm)
+  spot = Point { x: 1234, y: 567 }
+  expect format.encode(7, 9, spot).bytes() == [0x33, 0x58, 0x4c, 0x19]
+  expect format.encode(7, 10, spot).bytes() == [0x27, 0x0f]
+  expect format.encode(7, 11, spot).bytes() == [0x93, 0x0e]
+  expect format.encode(7, 12, spot).bytes() == [0xab, 0x0a]
+  expect format.encode(7, 13, spot).bytes() == [0x55, 0x06]
+  expect format.encode(7, 14, spot).bytes() == [0x8b, 0x08]
+  expect format.encode(7, 15, spot).bytes() == [0x70, 0x0f]
+  expect format.encode(7, 16, spot).bytes() == [0xba, 0x06]
+}

@@ -93,6 +93,15 @@ pub fn Receiver.receive(edit self, tag: Tag, slot: Slot, message: Message) -> Re
   }
 }
 
+// The same, for a message that was sent as `message.bytes()`.
+pub fn Receiver.receive_bytes(edit self, tag: Tag, slot: Slot, bytes: [u8]) -> Receipt
+    fails Refusal {
+  claim if fails or result is not :stored { identical(self, old self) }
+
+  message = Message.from_bytes(bytes, @rules.format.allowance(tag, slot)) else fail :wrong_size
+  @receive(tag, slot, message)
+}
+
 // Returns the reports for the slots from first to last, inclusive, in order of tag and then slot. A
 // tag that has none is left out. Messages from outside that range still count as evidence.
 pub fn Receiver.tracks(self, first: Slot = 0, last: Slot = 0xffff_ffff) -> List<Track> {

@@ -57,3 +57,24 @@ test "a fix with a flipped bit is refused, and doesn't keep the good copy out" {
 
   expect receiver.receive(0, 0, fix) == :stored
 }
+
+test "bytes are the same message as bits" {
+  var receiver = fresh()
+  slot = u32(each(0, 1))
+  message = farm().encode(0, slot, spot)
+  expect receiver.receive_bytes(0, slot, message.bytes()) == :stored
+  expect receiver.receive(0, slot, message) == :repeat
+  expect receiver.receive_bytes(0, slot, message.bytes() + [u8(0)]) fails :wrong_size
+  expect receiver.receive_bytes(0, slot, []) fails :wrong_size
+  expect receiver.receive_bytes(0, 2, [0, 0x10]) fails :damaged
+}
+
+test "noise is stored or refused, and can be resolved" (noise: List<(Tag, Slot, List<u8>)>) {
+  var receiver = fresh(), stored = 0
+  for (tag, slot, bytes) in noise {
+    receipt = receiver.receive_bytes(tag, slot, bytes) catch _ { continue }
+    if receipt is :stored { stored += 1 }
+  }
+
+  expect receiver.tracks().sum(each => each.reports.size) == stored
+}

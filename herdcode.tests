@@ -26,7 +26,9 @@ test "a later fix settles a doubtful report" {
   expect verdicts(receiver)
     == [:certain(at(255, 5)), :doubtful([at(115, 5), at(255, 5), at(395, 5)])]
 
+  expect receiver.slots_to_revisit(0, 4) is none
   send(edit receiver, 0, 4, 259)
+  expect receiver.slots_to_revisit(0, 4) == (0, 4)
   expect verdicts(receiver) == [:certain(at(255, 5)), :certain(at(255, 5)), :certain(at(255, 5))]
 }
 
@@ -36,6 +38,7 @@ test "a fix that can't be reached takes back the certainty of its stretch, and o
   expect verdicts(receiver).all(verdict => verdict == :certain(at(55, 5)))
 
   for slot in 8..=9 { send(edit receiver, 0, u32(slot), 400) }
+  expect receiver.slots_to_revisit(0, 8) == (4, 9)
   expect verdicts(receiver)[3..] == [
     :certain(at(55, 5)),
     :conflict([at(55, 5)]),

@@ -116,6 +116,17 @@ pub fn Receiver.tracks(self, first: Slot = 0, last: Slot = 0xffff_ffff) -> List<
   tracks
 }
 
+// Returns the first and last slots whose reports a stored message may have changed, for any tag, or
+// none if there's no such message. A fix can settle reports as far back as the fix before it.
+pub fn Receiver.slots_to_revisit(self, tag: Tag, slot: Slot) -> (Slot, Slot)? {
+  history = try @histories.get(tag)
+  messages = history.messages
+  at = history.count_before(slot)
+  if (try messages.get(at)).slot != slot { return none }
+  last = min(history.closing_fix(at), messages.size - 1)
+  (messages[history.opening_fix(at)].slot, messages[last].slot)
+}
+
 pub spec fn Receiver.holds(self, tag: Tag, slot: Slot, bits: u64) -> Bool {
   @histories.get(tag) is some(history)
     and any heard in history.messages { heard.slot == slot and heard.bits == bits }

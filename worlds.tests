@@ -157,3 +157,21 @@ test "asking for one slot gives the same answer as asking for all" (seed: u64, i
       == all.flat_map(track => track.reports.filter(report => report.slot == slot))
   }
 }
+
+test "a copy that's updated only where told stays up to date" (seed: u64, is_unruly: Bool) {
+  var rng = random.new(seed)
+  var world = World(edit rng, is_unruly)
+  rng.shuffle(edit world.sent)
+  var receiver = world.receiver([]), shown = Map<(Tag, Slot), Verdict>()
+  for sent in world.sent {
+    _ = receiver.receive(sent.tag, sent.slot, sent.message) catch :damaged { continue }
+    (first, last) = receiver.slots_to_revisit(sent.tag, sent.slot) else panic("it was just stored")
+    for track in receiver.tracks(first, last) {
+      for report in track.reports { shown[(track.tag, report.slot)] = report.verdict }
+    }
+
+    for track in receiver.tracks() {
+      expect track.reports.all(report => shown.get((track.tag, report.slot)) == report.verdict)
+    }
+  }
+}

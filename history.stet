@@ -49,3 +49,10 @@ pub fn History.closing_fix(self, index: Size) -> Size {
   later = @messages[index + 1..]
   index + 1 + (later.find_where(each => each.is_fix) else later.size)
 }
+
+// Drops the messages that can't affect any report from a slot on.
+pub fn History.forget_before(edit self, slot: Slot) {
+  claim every each in old @messages { each.slot < slot or @messages.has(each) }
+
+  @messages.remove_range(0, @opening_fix(@count_before(slot)))
+}

@@ -40,7 +40,8 @@ BadLimits is Shown {
   }
 }
 
-pub type Receipt = stored | repeat
+// A message is too late if its slot has been forgotten.
+pub type Receipt = stored | repeat | too_late
 
 pub type Refusal = wrong_size | damaged | differs
 
@@ -54,7 +55,12 @@ Refusal is Shown {
   }
 }
 
-pub type Receiver { rules: Rules, options: Options, histories: Map<Tag, History> }
+pub type Receiver {
+  rules: Rules,
+  options: Options,
+  histories: Map<Tag, History>,
+  horizon: Slot = 0,
+}
 
 pub fn Receiver.new(format: Format, limits: Limits, options: Options = Options {}) -> Receiver
     fails BadLimits {
@@ -78,10 +84,16 @@ fn outline(format: Format, points: [Point], is_exclusion: Bool) -> Outline fails
 // Takes in a message. The slot is the one in which the tag made it, however late it arrives.
 pub fn Receiver.receive(edit self, tag: Tag, slot: Slot, message: Message) -> Receipt
     fails Refusal {
-  claim if fails or result is :repeat { identical(self, old self) }
-  claim if (old self).holds(tag, slot, message.bits) { identical(self, old self) }
-  claim if succeeds { @holds(tag, slot, message.bits) }
+  claim if fails or result is not :stored { identical(self, old self) }
+  claim if (old self).is_done_with(tag, slot) { identical(self, old self) }
+  claim if succeeds { @is_done_with(tag, slot) }
+  claim every other: Tag {
+    every time: Slot {
+      if (old self).is_done_with(other, time) { @is_done_with(other, time) }
+    }
+  }
 
+  if slot < @horizon { return :too_late }
   if message.size != @rules.format.allowance(tag, slot) { fail :wrong_size }
   if not @rules.format.is_plausible(tag, slot, message.bits) { fail :damaged }
 
@@ -107,7 +119,7 @@ pub fn Receiver.receive_bytes(edit self, tag: Tag, slot: Slot, bytes: [u8]) -> R
 pub fn Receiver.tracks(self, first: Slot = 0, last: Slot = 0xffff_ffff) -> List<Track> {
   var tracks = List<Track>(), layers = List<Layer>()
   for tag, history in @histories {
-    reports = resolve(@rules, tag, history, first, last, edit layers)
+    reports = resolve(@rules, tag, history, max(first, @horizon), last, edit layers)
     if not reports.is_empty() { tracks.push(Track { tag, reports }) }
   }
 
@@ -127,7 +139,22 @@ pub fn Receiver.slots_to_revisit(self, tag: Tag, slot: Slot) -> (Slot, Slot)? {
   (messages[history.opening_fix(at)].slot, messages[last].slot)
 }
 
-pub spec fn Receiver.holds(self, tag: Tag, slot: Slot, bits: u64) -> Bool {
-  @histories.get(tag) is some(history)
-    and any heard in history.messages { heard.slot == slot and heard.bits == bits }
+// Frees the messages from before a slot, apart from those that later reports rest on. From then on,
+// earlier slots have no reports, and their messages are ignored, so a repeat can't bring one back.
+pub fn Receiver.forget_before(edit self, slot: Slot) {
+  claim every tag: Tag {
+    every time: Slot {
+      if (old self).is_done_with(tag, time) { @is_done_with(tag, time) }
+    }
+  }
+
+  @horizon = max(@horizon, slot)
+  for _, edit history in @histories { history.forget_before(slot) }
+}
+
+// Whether a tag's slot has its message, or has been forgotten.
+internal spec fn Receiver.is_done_with(self, tag: Tag, slot: Slot) -> Bool {
+  slot < @horizon
+    or (@histories.get(tag) is some(history)
+      and any heard in history.messages { heard.slot == slot })
 }

@@ -78,3 +78,12 @@ test "noise is stored or refused, and can be resolved" (noise: List<(Tag, Slot, 
 
   expect receiver.tracks().sum(each => each.reports.size) == stored
 }
+
+test "a receiver that forgets keeps only a stretch for each tag" {
+  var receiver = fresh()
+  for slot in 0..1000 {
+    _ = receiver.receive(0, u32(slot), farm().encode(0, u32(slot), spot))
+    receiver.forget_before(u32(slot))
+    expect receiver.histories[0].messages.size <= 17
+  }
+}

@@ -175,3 +175,22 @@ test "a copy that's updated only where told stays up to date" (seed: u64, is_unr
     }
   }
 }
+
+test "forgetting changes no later report, and can't be undone by repeats" (
+  seed: u64,
+  is_unruly: Bool,
+) {
+  var rng = random.new(seed)
+  world = World(edit rng, is_unruly)
+  horizon = u32(rng.between(0, slots))
+  now = rng.between(horizon, slots)
+  var receiver = world.receiver(world.sent.filter(sent => sent.slot < now))
+  receiver.forget_before(horizon)
+  receiver.forget_before(horizon / 2)
+  for sent in world.sent {
+    receipt = receiver.receive(sent.tag, sent.slot, sent.message) catch :damaged { continue }
+    expect (receipt is :too_late) == (sent.slot < horizon)
+  }
+
+  expect receiver.tracks() == world.receiver(world.sent).tracks(horizon)
+}

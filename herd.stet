@@ -8,6 +8,8 @@ import ./format { Slot }
 import ./geometry { Metres, Point }
 import ./track { Track, Verdict }
 
+const short_list = 20
+
 // The key sorts votes into strips that are one radius high, and from west to east in each.
 data Vote { key: Int, x: F64, y: F64, weight: F64, voter: Size }
 
@@ -86,8 +88,29 @@ fn Crowd.reorder(self, edit verdict: Verdict, voter: Size) {
   claim is_reordering(old verdict, verdict)
 
   match edit verdict {
-    :doubtful(points) | :conflict(points) => points.sort_by(point => -@support(point, voter))
+    :doubtful(points) | :conflict(points) => @sort_by_support(edit points, voter)
     :certain(_) | :outside(_) => {}
+  }
+}
+
+// On a short list, sort_by would work out the support again for every comparison.
+fn Crowd.sort_by_support(self, edit points: [Point], voter: Size) {
+  claim is_permutation(points, old points)
+
+  if points.size > short_list {
+    points.sort_by(point => -@support(point, voter))
+    return
+  }
+
+  var supports = [0.0; short_list]
+  for i in 0..points.size {
+    supports[i] = @support(points[i], voter)
+    var at = i
+    while at > 0 and supports[at] > supports[at - 1] {
+      supports.swap(at, at - 1)
+      points.swap(at, at - 1)
+      at -= 1
+    }
   }
 }
 

@@ -21,6 +21,18 @@ pub data Layer { cells: List<Cell> = [], is_linked: Bool = false }
 // caller keeps the layers from one stretch to the next, so that their memory is reused.
 pub fn Rules.solve(self, tag: Tag, stretch: [Heard], edit layers: List<Layer>) -> Bool {
   layers.grow_to(stretch.size, Layer {})
+  if stretch[0].is_fix or not stretch[stretch.size - 1].is_fix {
+    return @sweep(tag, stretch, edit layers)
+  }
+
+  // Starting from the only fix saves searching the whole farm for the first report.
+  fits = @sweep(tag, stretch.reversed(), edit layers)
+  layers[..stretch.size].reverse()
+  fits
+}
+
+// The limits are the same in both directions of time, so the messages may be in either order.
+fn Rules.sweep(self, tag: Tag, stretch: [Heard], edit layers: [Layer]) -> Bool {
   var fits = true
   for i, heard in stretch {
     layers[i].cells.clear()
@@ -51,8 +63,9 @@ pub fn Rules.solve(self, tag: Tag, stretch: [Heard], edit layers: List<Layer>) -
   fits
 }
 
-fn Rules.reach(self, earlier: Heard, later: Heard) -> Reach {
-  Reach.new(@max_walk, later.slot - earlier.slot, @error, @format.settings.cell_size)
+fn Rules.reach(self, a: Heard, b: Heard) -> Reach {
+  slots = max(a.slot, b.slot) - min(a.slot, b.slot)
+  Reach.new(@max_walk, slots, @error, @format.settings.cell_size)
 }
 
 fn Rules.list_fenced(self, tag: Tag, heard: Heard, edit cells: List<Cell>) {

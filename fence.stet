@@ -24,7 +24,7 @@ data Square { west: Int, south: Int, side: Int }
 type Placement = inside | across | outside
 
 pub type Fence {
-  // No cell outside this is allowed.
+  // Every allowed cell of the map is in this.
   pub readonly window: Window,
   cell_size: CellSize,
   error: Metres,
@@ -32,7 +32,8 @@ pub type Fence {
   bands: List<List<Piece>>,
 }
 
-pub fn Fence.new(outlines: [Outline], cell_size: CellSize, error: Metres) -> Fence {
+// The map ends at its last cell, in the north-east.
+pub fn Fence.new(outlines: [Outline], last: Cell, cell_size: CellSize, error: Metres) -> Fence {
   var low = Corner { x: max_metres, y: max_metres }, high = Corner { x: 0, y: 0 }
   for outline in outlines {
     if outline.is_exclusion { continue }
@@ -42,7 +43,9 @@ pub fn Fence.new(outlines: [Outline], cell_size: CellSize, error: Metres) -> Fen
     }
   }
 
-  window = touching(low, high, cell_size, error)
+  var window = touching(low, high, cell_size, error)
+  window.east = min(window.east, last.column)
+  window.north = min(window.north, last.row)
   shift = max(u64(window.north).bit_width() - band_bits, 0)
   var bands = List.filled((window.north >> shift) + 1, List<Piece>())
   for outline in outlines {

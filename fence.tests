@@ -7,7 +7,9 @@ fn outline(ring: [Spot], is_exclusion: Bool) -> Outline {
 
 fn fence_for(land: Land) -> Fence {
   paddocks = land.paddocks.map(ring => outline(ring, false))
-  Fence.new(paddocks + land.exclusions.map(ring => outline(ring, true)), land.cell_size, land.error)
+  exclusions = land.exclusions.map(ring => outline(ring, true))
+  last = Cell { column: max_metres, row: max_metres }
+  Fence.new(paddocks + exclusions, last, land.cell_size, land.error)
 }
 
 fn picture(fence: Fence, columns: Int, rows: Int) -> Text {

@@ -73,3 +73,13 @@ test "a neighbour's fix ranks a doubtful report, and doesn't settle it" {
   send(edit receiver, 1, 3, 340)
   expect verdicts(receiver)[1] == :doubtful([at(395, 5), at(255, 5), at(115, 5)])
 }
+
+test "no candidate is off the map, even when the fence runs along its edge" {
+  format = Format.new(Settings { width: 99, height: 99, report_bits: 4, check_bits: 0 })
+  paddock: List<Point> = [at(0, 0), at(99, 0), at(99, 99), at(0, 99)]
+  var receiver =
+    Receiver.new(format, Limits { paddocks: [paddock], max_walk: 9, position_error: 90 })
+  _ = receiver.receive(0, 1, format.encode(0, 1, at(50, 50)))
+  expect verdicts(receiver)[0] is :doubtful(points)
+    and points.all(each => max(each.x, each.y) < 100)
+}

@@ -2,8 +2,8 @@
 // they can't depend on the order of arrival, or go stale.
 
 import ./fence { Corner, Fence, Outline }
-import ./format { Format, Message, Slot, Tag }
-import ./geometry { Metres, Point }
+import ./format { Format, Message, Settings, Slot, Tag }
+import ./geometry { Metres, Point, cell_at }
 import ./herd
 import ./history { Heard, History }
 import ./stretch { Layer, Rules }
@@ -67,7 +67,9 @@ pub fn Receiver.new(format: Format, limits: Limits, options: Options = Options {
   if limits.paddocks.is_empty() { fail :no_paddock }
   paddocks = limits.paddocks.map(corners => outline(format, corners, is_exclusion: false))
   exclusions = limits.exclusions.map(corners => outline(format, corners, is_exclusion: true))
-  fence = Fence.new(paddocks + exclusions, format.settings.cell_size, limits.position_error)
+  Settings { width, height, cell_size, .. } = format.settings
+  last = cell_at(width, height, cell_size)
+  fence = Fence.new(paddocks + exclusions, last, cell_size, limits.position_error)
   rules = Rules { format, fence, max_walk: limits.max_walk, error: limits.position_error }
   Receiver { rules, options, histories: Map() }
 }

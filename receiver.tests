@@ -1,5 +1,3 @@
-import ./format { Settings }
-
 const spot = Point { x: 1234, y: 567 }
 
 fn farm() -> Format { Format.new(Settings { width: 4000, height: 3000 }) }

@@ -7,7 +7,8 @@ import ./geometry { Point }
 fn lane(max_walk: Metres) -> Rules {
   settings = Settings { width: 1000, height: 1000, report_bits: 8, check_bits: 0, fix_every: 4 }
   corners = [(1, 1), (499, 1), (499, 9), (1, 9)].map(((x, y)) => Corner { x, y })
-  fence = Fence.new([Outline { corners, is_exclusion: false }], 10, 0)
+  fence =
+    Fence.new([Outline { corners, is_exclusion: false }], Cell { column: 100, row: 100 }, 10, 0)
   Rules { format: Format.new(settings), fence, max_walk, error: 0 }
 }
 

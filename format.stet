@@ -168,6 +168,18 @@ internal fn Format.is_plausible(self, tag: Tag, slot: Slot, bits: u64) -> Bool {
   @grid_for(tag, slot).remainders(bits) is not none
 }
 
+// The most cells of a window that can share a short report's remainders.
+internal fn Format.most_look_alikes(self, window: Window) -> Int {
+  if @settings.fix_every == 1 { return 1 }
+  (columns, rows) = (window.east - window.west + 1, window.north - window.south + 1)
+  var most = 1
+  for each in @report_grids {
+    most = max(most, columns.ceil_div(each.columns) * rows.ceil_div(each.rows))
+  }
+
+  most
+}
+
 // Visits each cell of the window from which the tag would have sent these bits, row by row.
 internal inline fn Format.each_match(
   self,

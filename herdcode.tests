@@ -26,7 +26,7 @@ test "a later fix settles a doubtful report" {
   expect verdicts(receiver)
     == [:certain(at(255, 5)), :doubtful([at(115, 5), at(255, 5), at(395, 5)])]
 
-  expect receiver.slots_to_revisit(0, 4) is none
+  expect receiver.slots_to_revisit(0, 4) is none and receiver.slots_to_revisit(0, 2) is none
   send(edit receiver, 0, 4, 259)
   expect receiver.slots_to_revisit(0, 4) == (0, 4)
   expect verdicts(receiver) == [:certain(at(255, 5)), :certain(at(255, 5)), :certain(at(255, 5))]

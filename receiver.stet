@@ -26,9 +26,14 @@ pub data Limits {
 pub data Options {
   // Animals within this distance of a candidate speak for it. With 0, candidates aren't ranked.
   herd_radius: Metres = 100,
+
+  // Before a tag's first fix, every cell on the farm that has a report's remainders has to be
+  // tried. A receiver that would have to try more than this many isn't made, since it could fill
+  // the memory.
+  max_search: Int = 10_000_000,
 }
 
-pub type BadLimits = no_paddock | too_few_corners | corner_off_map(Point)
+pub type BadLimits = no_paddock | too_few_corners | corner_off_map(Point) | search_too_large(Int)
 
 BadLimits is Shown {
   fn text(self) -> Text {
@@ -36,6 +41,8 @@ BadLimits is Shown {
       :no_paddock => "there has to be a paddock"
       :too_few_corners => "a paddock or an exclusion needs at least three corners"
       :corner_off_map(point) => "the corner at ({point.x}, {point.y}) is off the map"
+      :search_too_large(cells) =>
+        "a report could need {cells} cells tried, which is over max_search"
     }
   }
 }
@@ -70,6 +77,9 @@ pub fn Receiver.new(format: Format, limits: Limits, options: Options = Options {
   Settings { width, height, cell_size, .. } = format.settings
   last = cell_at(width, height, cell_size)
   fence = Fence.new(paddocks + exclusions, last, cell_size, limits.position_error)
+  search = format.most_look_alikes(fence.window)
+  if search > options.max_search { fail :search_too_large(search) }
+
   rules = Rules { format, fence, max_walk: limits.max_walk, error: limits.position_error }
   Receiver { rules, options, histories: Map() }
 }

@@ -85,3 +85,43 @@ test "a receiver that forgets keeps only a stretch for each tag" {
     expect receiver.histories[0].messages.size <= 17
   }
 }
+
+test "a farm that's too large for its reports is refused, unless the caller allows it" {
+  side = 1_000_000
+  format = Format.new(Settings { width: side, height: side, fix_bits: 48 })
+  vast = limits([(0, 0), (side, 0), (0, side)])
+  expect Receiver.new(format, vast) fails :search_too_large(_)
+  expect Receiver.new(format, vast, Options { max_search: 50_000_000 }) succeeds
+}
+
+test "an animal that stands still is found, with settings and limits of any size" (
+  settings: Settings,
+  distances: [Metres; 3],
+  tags: [Tag; 2],
+  slots: [Slot; 3],
+  corner: (Bool, Bool),
+) {
+  format = Format.new(settings) catch _ { return }
+  Settings { width, height, cell_size, .. } = settings
+  whole_map = limits([(0, 0), (width, 0), (width, height), (0, height)])
+  var receiver = Receiver.new(
+    format,
+    Limits { ..whole_map, max_walk: distances[0], position_error: distances[1] },
+    Options { herd_radius: distances[2], max_search: 300 },
+  ) catch :search_too_large(_) {
+    return
+  }
+
+  position = Point { x: if corner.0 { width } else { 0 }, y: if corner.1 { height } else { 0 } }
+  for tag in tags {
+    for slot in slots {
+      _ = receiver.receive(tag, slot, format.encode(tag, slot, position))
+    }
+  }
+
+  truth = cell_at(position.x, position.y, cell_size).centre(cell_size)
+  for report in receiver.tracks().flat_map(each => each.reports) {
+    expect report.verdict == :certain(truth)
+      or (report.verdict is :doubtful(points) and points.has(truth))
+  }
+}

@@ -128,6 +128,7 @@ pub fn Format.encode(self, tag: Tag, slot: Slot, position: Point) -> Message fai
   }
 
   claim never allocates
+  claim never panics
 
   if not @is_on_map(position) { fail OffMap {} }
   cell = cell_at(position.x, position.y, @settings.cell_size)

@@ -96,6 +96,11 @@ fn outline(format: Format, points: [Point], is_exclusion: Bool) -> Outline fails
 // Takes in a message. The slot is the one in which the tag made it, however late it arrives.
 pub fn Receiver.receive(edit self, tag: Tag, slot: Slot, message: Message) -> Receipt
     fails Refusal {
+  spec is_well_formed = message.size == (old @rules).format.allowance(tag, slot)
+    and (old @rules).format.is_plausible(tag, slot, message.bits)
+
+  claim (succeeds and result is :stored)
+    == (is_well_formed and not (old self).is_done_with(tag, slot))
   claim if fails or result is not :stored { identical(self, old self) }
   claim if (old self).is_done_with(tag, slot) { identical(self, old self) }
   claim if succeeds { @is_done_with(tag, slot) }

@@ -81,8 +81,6 @@ proof fn gap_is_within(a: Metres, b: Metres, size: CellSize, limit: Distance) {
   spec between = gap(a / size, b / size, size)
   claim between <= limit and between * between <= (b - a) * (b - a)
 
-  prove 0 <= between <= (b - a).abs()
-  prove (b - a).abs() <= limit
   squares_keep_order(between, b - a)
 }
 

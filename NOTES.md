@@ -13,3 +13,15 @@
 4. Every message fits its bit allowance.
 5. A repeated message changes nothing, and nor does a refused one.
 6. The tracks depend on which messages arrived, and not on their order.
+
+## Other rules
+- The speed limit applies between each report and the next that was heard, in a straight line between the nearest points of their cells. It allows `max_walk` for each slot between them, and twice the position error.
+- Fences limit where an animal is, and not its route. It may go from one paddock to another.
+- A cell is within the fence if, widened by the position error, it touches a paddock and isn't wholly inside any one exclusion.
+- A reported point is its cell's centre, so it may lie just beyond a fence or the map's edge.
+- If two different messages arrive for one tag and slot, the first stays and the second is refused. This and forgetting are the only exceptions to rule 6.
+- A fix with a wrong check value is refused, as is any message with impossible digits or padding. Other damage to a short report can only show later, as a conflict.
+- A fix between a stretch in conflict and a sound one is marked as a conflict, but still anchors the sound one.
+- Only reports from the same slot count as the herd, and those in conflict or outside don't. Candidates that tie are listed from south to north, and then from west to east.
+- Each report is ranked by itself, so the first candidates of several doubtful reports needn't form a possible walk.
+- A receiver's limits never change. For a herd that rotates, list all of its paddocks.

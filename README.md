@@ -1,3 +1,107 @@
 # herdcode
+Livestock tags can send only a few bits, and never hear a reply. With this package, a tag rounds its position to a cell, and sends just the cell's remainders on a changing grid, with a short check value. Now and then it sends a full fix. The receiver lists the cells that a report could have come from, and rules them out by fences and walking speed. If several are left, it ranks them by the rest of the herd.
 
-A package in which livestock tags send only the low digits of their positions, and the receiver resolves them using the rest of the herd.
+By default a report takes 12 bits, and one message in sixteen is a 32-bit fix.
+
+## Using it
+Add the package to your program with `stet add PATH/TO/THIS/FOLDER farm/herdcode`.
+
+```stet
+import farm/herdcode { Format, Limits, Point, Receiver, Settings }
+
+fn main() {
+  // Tags and the receiver share these settings. Positions are in metres from the map's south-west corner.
+  format = Format.new(Settings { width: 4000, height: 3000 })
+
+  paddock = [(200, 200), (3800, 200), (3800, 2800), (200, 2800)].map(((x, y)) => Point { x, y })
+  limits = Limits { paddocks: [paddock], max_walk: 100, position_error: 10 }
+  var receiver = Receiver.new(format, limits)
+
+  tag = u64(13)
+  for slot in [u32(1), 2, 3] {
+    // On the tag:
+    bytes = format.encode(tag, slot, Point { x: 1200 + 30 * Int(slot), y: 800 }).bytes()
+
+    // At the receiver. A bad message is no reason to stop.
+    _ = receiver.receive_bytes(tag, slot, bytes) catch refusal {
+      Log.line("tag {tag}: {refusal}")
+      continue
+    }
+
+    Console.print("After {bytes.size} bytes in slot {slot}:")
+    (first, last) = receiver.slots_to_revisit(tag, slot) else continue
+    for report in receiver.tracks(first, last).flat_map(track => track.reports) {
+      Console.print("  slot {report.slot}: " + match report.verdict {
+        :certain(point) => "at {point.x}, {point.y}"
+        :doubtful(points) => "one of {points.size} places"
+        :conflict(_) => "the limits were broken"
+        :outside(point) => "strayed to {point.x}, {point.y}"
+      })
+    }
+  }
+}
+```
+```text
+After 2 bytes in slot 1:
+  slot 1: one of 26 places
+After 2 bytes in slot 2:
+  slot 1: one of 6 places
+  slot 2: one of 6 places
+After 4 bytes in slot 3:
+  slot 1: at 1235, 805
+  slot 2: at 1265, 805
+  slot 3: at 1295, 805
+```
+
+Time is counted in *slots*, such as one every two minutes, and a tag reports once in each. The tag's number and the slot aren't in the message, so they have to come from the radio link, as its address and frame counter or as a time slot. A repeat or a late message has to be given the slot in which it was made.
+
+| Call | What it does |
+|-|-|
+| `Format.new(settings)` | Fixes the map, the cell size, the bit allowances and how often there's a fix. See `Settings` in format.stet. |
+| `format.encode(tag, slot, position)` | Makes a message, as `bits` and their `size`, or as `bytes()`. It keeps no state. |
+| `format.allowance(tag, slot)`, `format.is_fix(tag, slot)` | Say what a slot's message will be. |
+| `Receiver.new(format, limits, options)` | Takes paddocks, exclusions such as ponds, and the speed limit. See `Limits` and `Options` in receiver.stet. |
+| `receiver.receive(tag, slot, message)`, `receive_bytes` | Store a message. They may come in any order, or not at all. |
+| `receiver.tracks(first, last)` | Resolves each tag's reports for those slots, or for all, from what has arrived so far. |
+| `receiver.slots_to_revisit(tag, slot)` | Says which slots a message may have changed. |
+| `receiver.forget_before(slot)` | Frees old messages. Until then each takes 16 bytes. |
+
+| Verdict | What it means |
+|-|-|
+| `certain(point)` | Exactly one candidate satisfies the speed and boundary limits. |
+| `doubtful(points)` | Several do, and the one nearest the herd is first. |
+| `conflict(points)` | Nothing satisfies them between the fixes on either side. The points are only guesses, and there may be none. |
+| `outside(point)` | A full fix came from beyond the fence. |
+
+**Certain means certain if the limits are true and the messages are intact.** When an animal bolts or strays, or a short report is damaged, a look-alike cell can be marked certain. The next few reports, or the next fix, usually expose it, and those reports then become conflicts. So set the limits generously, and use a radio link that drops damaged frames. The check value is no defence against forgery.
+
+**Choosing the bits.** Count the cells in a circle whose radius is `max_walk + 2 * position_error + cell_size`. Most reports are certain if that's under a third of 2^`report_bits`. As it nears the whole, few are, and they take longer to resolve.
+
+demo/main.stet follows forty cows for a day, and loses one message in five. No certain report is wrong. Three quarters are certain on arrival, and 86% once they're revisited. Of the rest, 96% have the true cell first.
+
+demo/bench.stet times it. On one core, for 100 cows over a month, a message takes about 20 ns to encode, 40 ns to store and 0.3 µs to resolve and rank. With 2,000 cows in one crowd, that last figure is 1 µs. Until a tag's first fix, and after it breaks a limit, the whole farm is searched, which takes milliseconds on one that's 100 km across.
+
+## The format
+This is what a tag in another language needs. All division rounds down.
+- The cell is `column = x / cell_size` and `row = y / cell_size`. The map has `width / cell_size + 1` columns and `height / cell_size + 1` rows, and `m` is the fewest bits that can number all of its cells.
+- If `(tag + slot) % fix_every` is 0, the message is a fix of `fix_bits` bits. Then `d = m`, and the grid is the map.
+- Otherwise it has `report_bits` bits, and `d = min(report_bits - check_bits, m)`. The grid has `columns = max(isqrt(2^d) * w / 16, 1)` and `rows = 2^d / columns`, where `w` is item `(tag + slot) % 7` of 16, 11, 21, 14, 24, 12, 19.
+- The low `d` bits are `(row % rows) * columns + column % columns`.
+- The other bits are the same bits of `mix(mix(mix(f xor tag) xor slot) xor (row << 24) xor column)`, where `mix` is SplitMix64's finalizer. `f` starts at 0, and becomes `mix(f + n)` for each `n` of width, height, cell_size, report_bits, fix_bits, check_bits and fix_every.
+- Bytes are little-endian, and padded with zeros.
+
+## What's proved
+- Every message fits its bit allowance. Encoding fails only for a position that's off the map, and never panics or allocates.
+- Once a message has been accepted, repeating it changes nothing, whatever was received or forgotten in between. A refused message changes nothing either.
+- A message for a new slot is stored if it has the right size and passes the test for damage. That test itself is only tested.
+- A report is marked certain exactly when the search found a walk that fits and left one candidate. That the search leaves the right candidates, and that its answers reach the right reports, is only tested.
+- Ranking by the herd changes only the order of candidates. It can't add one, remove one or make one certain.
+- If two positions are within a distance of each other, their cells pass the speed test for that distance.
+
+## What's only tested
+- On random farms, the candidates are exactly those of a slow, plain version that tries every cell. That includes animals that break the limits, and damaged messages. Fences and the herd's ranking have plain versions too.
+- An animal that keeps to the limits is never ruled out.
+- The order of arrival, the range of slots that's asked for, and forgetting earlier slots make no difference to a report.
+- The bytes on the air match the format above.
+
+The receiver's indexes and sums are checked as it runs, where the compiler hasn't proved them safe.

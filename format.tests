@@ -94,7 +94,7 @@ test "a message survives as bytes" (bits: u64, size: BitCount) {
 }
 
 // Tags in the field can't be updated along with the receiver, so these must never change. They were
-// worked out by a separate program, from the description in README.md.
+// worked out by a separate program. README.md describes the format.
 test "the bytes on the air" {
   format = Format.new(farm)
   spot = Point { x: 1234, y: 567 }

@@ -1,6 +1,5 @@
 // What the tags and the receiver agree on beforehand, and the tag's whole job: making a message.
 
-import arrays
 import ./geometry { Cell, CellSize, Point, Window, cell_at, max_metres }
 import ./grid { BitCount, DigitBits, Grid, largest, mix }
 
@@ -95,10 +94,15 @@ pub fn Format.new(settings: Settings) -> Format fails BadFormat {
   }
 
   digit_bits = min(settings.report_bits - settings.check_bits, map_bits)
+  var report_grids = [report_grid(digit_bits, widths[0], settings.report_bits); 7]
+  for i in 1..7 {
+    report_grids[i] = report_grid(digit_bits, widths[i], settings.report_bits)
+  }
+
   Format {
     settings,
     fix_grid: Grid { columns, rows, digit_bits: map_bits, size: settings.fix_bits },
-    report_grids: arrays.map(widths, width => report_grid(digit_bits, width, settings.report_bits)),
+    report_grids,
     fingerprint: fingerprint(settings),
   }
 }

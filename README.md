@@ -75,7 +75,7 @@ Time is counted in *slots*, such as one every two minutes, and a tag reports onc
 
 **Certain means certain if the limits are true and the messages are intact.** When an animal bolts or strays, or a short report is damaged, a look-alike cell can be marked certain. The next few reports, or the next fix, usually expose it, and those reports then become conflicts. So set the limits generously, and use a radio link that drops damaged frames. The check value is no defence against forgery.
 
-**Choosing the bits.** Count the cells in a circle whose radius is `max_walk + 2 * position_error + cell_size`. Most reports are certain if that's under a third of 2^`report_bits`. As it nears the whole, few are, and they take longer to resolve.
+**Choosing the bits.** Count the cells in a circle whose radius is `max_walk + 2 * position_error + cell_size`. Most reports are certain if that's under a third of 2^`report_bits`. As it nears the whole, most are doubtful, and they take longer to resolve.
 
 demo/main.stet follows forty cows for a day, and loses one message in five. No certain report is wrong. Three quarters are certain on arrival, and 86% once they're revisited. Of the rest, 96% have the true cell first.
 

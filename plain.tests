@@ -53,7 +53,13 @@ pub fn Land.allows(self, cell: Spot) -> Bool {
     and @exclusions.all(ring => ring_meets_square(ring, low, high) or not encloses(ring, low))
 }
 
-// A report, with every cell of the map from which the tag would have sent it.
+// Whether an animal may stand on a spot. It may stand on a fence, or on a pond's bank.
+pub fn Land.is_pasture(self, spot: Spot) -> Bool {
+  @paddocks.any(ring => ring_meets_square(ring, spot, spot) or encloses(ring, spot))
+    and @exclusions.all(ring => ring_meets_square(ring, spot, spot) or not encloses(ring, spot))
+}
+
+// A report, with the cells from which the tag would have sent it.
 pub data Sighting { slot: Int, is_fix: Bool, cells: List<Spot> }
 
 // Tries the corners of the two cells. On a regular grid, the nearest points are always among them.
@@ -62,7 +68,7 @@ fn Land.can_walk(self, a: Spot, b: Spot, metres: Int) -> Bool {
   corners.any(from => corners.any(to => {
     x = (a.0 + from.0 - b.0 - to.0) * @cell_size
     y = (a.1 + from.1 - b.1 - to.1) * @cell_size
-    x * x + y * y <= metres * metres
+    x * x + y * y <= i128(metres) * metres
   }))
 }
 

@@ -1,22 +1,104 @@
-// Small random farms, on which the whole package is compared with the plain version and the truth.
+// Random farms, on which the whole package is compared with the plain version and the truth.
 
 import random
-import ./herdcode { Format, Limits, Message, Point, Receiver, Settings, Slot, Tag, Verdict }
+import ./geometry { max_metres }
+import ./herdcode {
+  Format, Limits, Message, Options, Point, Receiver, Settings, Slot, Tag, Verdict,
+}
 import ./plain { Land, Sighting, Spot }
-
-const side = 40
-const slots = 12
 
 data Sent { tag: Tag, slot: Slot, position: Point, message: Message }
 
-data World { format: Format, land: Land, max_walk: Int, sent: List<Sent> }
+data World {
+  format: Format,
+  land: Land,
+  max_walk: Int,
+  herd_radius: Int,
+  slots: List<Slot>,
+  sent: List<Sent> = [],
+}
 
-// The paddock is an L, and the pond is in its corner.
-const paddock: List<Spot> = [(2, 2), (38, 2), (38, 20), (20, 20), (20, 38), (2, 38)]
-const pond: List<Spot> = [(6, 6), (16, 6), (16, 16), (6, 16)]
+fn pick<T: Copy>(edit rng: random.Rng, choices: [T]) -> T {
+  rng.choice(choices) else panic("there's nothing to pick")
+}
 
-fn is_pasture(x: Int, y: Int) -> Bool {
-  2 <= x <= 38 and 2 <= y <= 38 and (x <= 20 or y <= 20) and not (6 < x < 16 and 6 < y < 16)
+// A ring with its corners anywhere in a square. It may cross itself.
+fn any_ring(edit rng: random.Rng, low: Spot, side: Int) -> List<Spot> {
+  List.filled_by(rng.between(3, 6), _ => {
+    (low.0 + rng.between(0, side), low.1 + rng.between(0, side))
+  })
+}
+
+// One farm in four is an L with a pond in its corner, near the map's origin. The others have up to
+// three paddocks, which may overlap or lie far apart, each with up to two ponds, anywhere on the
+// largest map. Everything is measured in units, so that a farm of any size has few enough cells.
+fn any_land(edit rng: random.Rng, unit: Int) -> Land {
+  var land = Land {
+    paddocks: [],
+    exclusions: [],
+    cell_size: rng.between(2 * unit, 4 * unit),
+    error: rng.between(0, 2 * unit),
+  }
+
+  if rng.chance(0.25) {
+    paddock: List<Spot> = [(2, 2), (38, 2), (38, 20), (20, 20), (20, 38), (2, 38)]
+    pond: List<Spot> = [(6, 6), (16, 6), (16, 16), (6, 16)]
+    land.paddocks.push(paddock.map(((x, y)) => (x * unit, y * unit)))
+    land.exclusions.push(pond.map(((x, y)) => (x * unit, y * unit)))
+    return land
+  }
+
+  spread = pick(edit rng, [0, 20, 150]) * unit
+  room = max_metres - spread - 30 * unit
+  west = pick(edit rng, [0, rng.below(room), room])
+  south = pick(edit rng, [0, rng.below(room), room])
+  for _ in 0..rng.between(1, 3) {
+    (x, y) = (west + rng.between(0, spread), south + rng.between(0, spread))
+    land.paddocks.push(any_ring(edit rng, (x, y), 30 * unit))
+    for _ in 0..rng.between(0, 2) {
+      (left, low) = (x + rng.between(0, 15 * unit), y + rng.between(0, 15 * unit))
+      (right, high) = (left + 15 * unit, low + 15 * unit)
+      square: List<Spot> = [(left, low), (right, low), (right, high), (left, high)]
+      land.exclusions.push(pick(edit rng, [square, any_ring(edit rng, (left, low), 15 * unit)]))
+    }
+  }
+
+  land
+}
+
+// The map ends at the farm's last corner, just past it, or as far away as it can.
+fn any_format(edit rng: random.Rng, land: Land) -> Format {
+  corners = (land.paddocks + land.exclusions).flatten()
+  sides = [corners.map(each => each.0), corners.map(each => each.1)].map(ends => {
+    min((ends.max() else 0) + pick(edit rng, [0, land.cell_size, max_metres]), max_metres)
+  })
+
+  check_bits = rng.between(0, 2)
+  Format.new(Settings {
+    width: sides[0],
+    height: sides[1],
+    cell_size: land.cell_size,
+    report_bits: check_bits + rng.between(3, 6),
+    fix_bits: if (sides[0] / land.cell_size + 1) * (sides[1] / land.cell_size + 1) > 1 << 30 {
+      64
+    } else {
+      32
+    },
+    check_bits,
+    fix_every: pick(edit rng, [rng.between(1, 9), rng.between(1, 9), 16, 0xffff_ffff]),
+  })
+}
+
+// They start at the first slot, end at the last or lie in between, and have a few silences.
+fn any_slots(edit rng: random.Rng) -> List<Slot> {
+  var offsets: List<Int> = [0]
+  for i in 1..rng.between(8, 20) {
+    offsets.push(offsets[i - 1] + if rng.chance(0.1) { pick(edit rng, [2, 5, 65_537]) } else { 1 })
+  }
+
+  room = 0xffff_ffff - offsets[offsets.size - 1]
+  first = pick(edit rng, [0, rng.below(room), room])
+  offsets.map(offset => u32(first + offset))
 }
 
 fn nudged(edit rng: random.Rng, from: Spot, metres: Int) -> Spot {
@@ -26,52 +108,68 @@ fn nudged(edit rng: random.Rng, from: Spot, metres: Int) -> Spot {
   }
 }
 
-// Three animals wander, and a quarter of their messages are lost. Unruly ones sometimes jump to
-// anywhere on the map, or have a bit of a message flipped.
-fn World.new(edit rng: random.Rng, is_unruly: Bool) -> World {
-  check_bits = rng.between(0, 2)
-  format = Format.new(Settings {
-    width: side,
-    height: side,
-    cell_size: rng.between(2, 4),
-    report_bits: check_bits + rng.between(3, 5),
-    check_bits,
-    fix_every: rng.between(1, 9),
-  })
+// The south-west and north-east corners of the rectangle around a ring.
+fn bounds(ring: [Spot]) -> (Spot, Spot) {
+  (xs, ys) = (ring.map(each => each.0).sorted(), ring.map(each => each.1).sorted())
+  ((xs[0], ys[0]), (xs[ring.size - 1], ys[ring.size - 1]))
+}
 
-  cell_size = format.settings.cell_size
-  land = Land { paddocks: [paddock], exclusions: [pond], cell_size, error: rng.between(0, 2) }
-  max_walk = rng.between(0, 6)
-  var sent = List<Sent>()
-  for _ in 0..3 {
-    tag = rng.next()
-    var place = (rng.between(16, 20), rng.between(2, 38))
-    for slot in 0..slots {
-      next = nudged(edit rng, place, max_walk)
-      if is_pasture(next.0, next.1) { place = next }
-      if is_unruly and rng.chance(0.08) { place = (rng.between(2, 38), rng.between(2, 38)) }
-      (x, y) = nudged(edit rng, place, land.error)
-      var message = format.encode(tag, u32(slot), Point { x, y })
-      if is_unruly and rng.chance(0.03) { message.bits ^= u64(1) << rng.below(message.size) }
-      if rng.chance(0.75) {
-        sent.push(Sent { tag, slot: u32(slot), position: Point { x, y }, message })
-      }
-    }
+// A spot that's near a paddock, and may or may not be in it.
+fn any_spot(edit rng: random.Rng, land: Land) -> Spot {
+  (low, high) = bounds(pick(edit rng, land.paddocks))
+  (rng.between(low.0, high.0), rng.between(low.1, high.1))
+}
+
+fn World.new(edit rng: random.Rng, is_unruly: Bool) -> World {
+  unit = pick(edit rng, [1, 1, 7, 50_000])
+  land = any_land(edit rng, unit)
+  var world = World {
+    format: any_format(edit rng, land),
+    land,
+    max_walk: rng.between(0, 6 * unit),
+    herd_radius: rng.between(0, 30 * unit),
+    slots: any_slots(edit rng),
   }
 
-  World { format, land, max_walk, sent }
+  for _ in 0..3 { world.add_animal(edit rng, is_unruly) }
+  world
+}
+
+// An animal wanders, and a quarter of its messages are lost. An unruly one sometimes jumps, or has
+// a bit of a message flipped.
+fn World.add_animal(edit self, edit rng: random.Rng, is_unruly: Bool) {
+  tag = rng.next()
+  starts = List.filled_by(20, _ => any_spot(edit rng, @land))
+  var place = starts.first_where(spot => @land.is_pasture(spot)) else return
+  for i, slot in @slots {
+    reach = if i == 0 { 0 } else { min(@max_walk * Int(slot - @slots[i - 1]), max_metres) }
+
+    // After a long silence it may turn up in another paddock.
+    far = any_spot(edit rng, @land)
+    is_in_reach = (far.0 - place.0).pow(2) + (far.1 - place.1).pow(2) <= reach * reach
+    next = if is_in_reach { far } else { nudged(edit rng, place, reach) }
+    if @land.is_pasture(next) { place = next }
+    if is_unruly and rng.chance(0.08) { place = any_spot(edit rng, @land) }
+    (x, y) = nudged(edit rng, place, @land.error)
+    var message = @format.encode(tag, slot, Point { x, y }) catch _ { continue }
+    if is_unruly and rng.chance(0.03) { message.bits ^= u64(1) << rng.below(message.size) }
+    if rng.chance(0.75) {
+      @sent.push(Sent { tag, slot, position: Point { x, y }, message })
+    }
+  }
 }
 
 fn points(ring: [Spot]) -> List<Point> { ring.map(((x, y)) => Point { x, y }) }
 
 fn World.receiver(self, arrivals: [Sent]) -> Receiver {
-  var receiver = Receiver.new(@format, Limits {
-    paddocks: [points(paddock)],
-    exclusions: [points(pond)],
+  limits = Limits {
+    paddocks: @land.paddocks.map(ring => points(ring)),
+    exclusions: @land.exclusions.map(ring => points(ring)),
     max_walk: @max_walk,
     position_error: @land.error,
-  })
+  }
 
+  var receiver = Receiver.new(@format, limits, Options { herd_radius: @herd_radius })
   for each in arrivals {
     _ = receiver.receive(each.tag, each.slot, each.message) catch :damaged { continue }
   }
@@ -79,17 +177,34 @@ fn World.receiver(self, arrivals: [Sent]) -> Receiver {
   receiver
 }
 
-fn World.sighting(self, sent: Sent) -> Sighting {
-  size = @land.cell_size
-  var cells = List<Spot>()
-  for row in 0..=side / size {
-    for column in 0..=side / size {
-      message = @format.encode(sent.tag, sent.slot, Point { x: column * size, y: row * size })
-      if message == sent.message { cells.push((column, row)) }
+// Every cell of the map that's near a paddock. A cell is wider than the position error, so these
+// include all that the fence could allow.
+fn World.nearby_cells(self) -> List<Spot> {
+  Settings { width, height, cell_size, .. } = @format.settings
+  var cells = Set<Spot>()
+  for ring in @land.paddocks {
+    (low, high) = bounds(ring)
+    for row in max(low.1 / cell_size - 3, 0)..=min(high.1 / cell_size + 3, height / cell_size) {
+      for column in max(low.0 / cell_size - 3, 0)..=min(high.0 / cell_size + 3, width / cell_size) {
+        cells.add((column, row))
+      }
     }
   }
 
-  Sighting { slot: sent.slot, is_fix: @format.is_fix(sent.tag, sent.slot), cells }
+  cells.keys()
+}
+
+fn World.would_send(self, sent: Sent, cell: Spot) -> Bool {
+  corner = Point { x: cell.0 * @land.cell_size, y: cell.1 * @land.cell_size }
+  @format.encode(sent.tag, sent.slot, corner) == sent.message
+}
+
+fn World.sighting(self, sent: Sent, cells: [Spot]) -> Sighting {
+  Sighting {
+    slot: sent.slot,
+    is_fix: @format.is_fix(sent.tag, sent.slot),
+    cells: cells.filter(cell => @would_send(sent, cell)),
+  }
 }
 
 fn World.cells(self, places: [Point]) -> List<Spot> {
@@ -99,10 +214,12 @@ fn World.cells(self, places: [Point]) -> List<Spot> {
 test "the candidates are exactly those that satisfy the limits" (seed: u64, is_unruly: Bool) {
   var rng = random.new(seed)
   world = World(edit rng, is_unruly)
+  nearby = world.nearby_cells()
   for track in world.receiver(world.sent).tracks() {
-    sightings = world.sent
-      .filter(sent => sent.tag == track.tag and track.reports.any(each => each.slot == sent.slot))
-      .map(sent => world.sighting(sent))
+    heard = world.sent.filter(
+      sent => sent.tag == track.tag and track.reports.any(each => each.slot == sent.slot)
+    )
+    sightings = heard.map(sent => world.sighting(sent, nearby))
     for i, report in track.reports {
       expected = world.land.candidates(world.max_walk, sightings, i).sorted()
       match report.verdict {
@@ -110,8 +227,9 @@ test "the candidates are exactly those that satisfy the limits" (seed: u64, is_u
         :doubtful(several) => expect several.size > 1 and world.cells(several) == expected
         :conflict(_) => expect expected == []
         :outside(point) => {
-          expect sightings[i].is_fix and world.cells([point]) == sightings[i].cells
-          expect not world.land.allows(sightings[i].cells[0])
+          cell = world.cells([point])[0]
+          expect sightings[i].is_fix and world.would_send(heard[i], cell)
+          expect not world.land.allows(cell)
         }
       }
     }
@@ -152,8 +270,8 @@ test "asking for one slot gives the same answer as asking for all" (seed: u64, i
   world = World(edit rng, is_unruly)
   receiver = world.receiver(world.sent)
   all = receiver.tracks()
-  for slot in 0..slots {
-    expect receiver.tracks(u32(slot), u32(slot)).flat_map(track => track.reports)
+  for slot in world.slots {
+    expect receiver.tracks(slot, slot).flat_map(track => track.reports)
       == all.flat_map(track => track.reports.filter(report => report.slot == slot))
   }
 }
@@ -182,8 +300,9 @@ test "forgetting changes no later report, and can't be undone by repeats" (
 ) {
   var rng = random.new(seed)
   world = World(edit rng, is_unruly)
-  horizon = u32(rng.between(0, slots))
-  now = rng.between(horizon, slots)
+  at = rng.below(world.slots.size)
+  horizon = world.slots[at].saturating_add(u32(rng.below(2)))
+  now = Int(pick(edit rng, world.slots[at..])) + 1
   var receiver = world.receiver(world.sent.filter(sent => sent.slot < now))
   receiver.forget_before(horizon)
   receiver.forget_before(horizon / 2)

@@ -6,9 +6,9 @@ fn lane_format() -> Format {
   Format.new(Settings { width: 1000, height: 1000, report_bits: 8, check_bits: 0, fix_every: 4 })
 }
 
-fn lane(max_walk: Metres) -> Receiver {
+fn lane(max_walk: Metres, options: Options = Options {}) -> Receiver {
   paddock: List<Point> = [at(1, 1), at(499, 1), at(499, 9), at(1, 9)]
-  Receiver.new(lane_format(), Limits { paddocks: [paddock], max_walk, position_error: 0 })
+  Receiver.new(lane_format(), Limits { paddocks: [paddock], max_walk, position_error: 0 }, options)
 }
 
 fn send(edit receiver: Receiver, tag: Tag, slot: Slot, x: Int) {
@@ -72,6 +72,38 @@ test "a neighbour's fix ranks a doubtful report, and doesn't settle it" {
 
   send(edit receiver, 1, 3, 340)
   expect verdicts(receiver)[1] == :doubtful([at(395, 5), at(255, 5), at(115, 5)])
+}
+
+test "a neighbour counts only within the herd radius" {
+  (herd_radius, first) = each((0, 115), (50, 115), (51, 395), (200, 395))
+  var receiver = lane(70, Options { herd_radius })
+  send(edit receiver, 0, 0, 250)
+  send(edit receiver, 0, 3, 390)
+  send(edit receiver, 1, 3, 340)
+  expect verdicts(receiver)[1] is :doubtful(points) and points[0] == at(first, 5)
+}
+
+fn rectangle(west: Int, south: Int, east: Int, north: Int) -> List<Point> {
+  [at(west, south), at(east, south), at(east, north), at(west, north)]
+}
+
+test "a cow in a later paddock isn't taken for its look-alike in the first" {
+  paddocks = [21, 241, 461].map(x => rectangle(x, 1, x + 28, 9))
+  var receiver = Receiver.new(lane_format(), Limits { paddocks, max_walk: 10, position_error: 0 })
+  send(edit receiver, 0, 1, 250)
+  expect verdicts(receiver) == [:doubtful([at(35, 5), at(255, 5), at(475, 5)])]
+}
+
+test "every exclusion rules out its look-alike" {
+  var receiver = Receiver.new(lane_format(), Limits {
+    paddocks: [rectangle(1, 11, 499, 19)],
+    exclusions: [30, 140, 360, 470].map(x => rectangle(x - 5, 5, x + 15, 25)),
+    max_walk: 10,
+    position_error: 0,
+  })
+
+  _ = receiver.receive(0, 1, lane_format().encode(0, 1, at(250, 15)))
+  expect verdicts(receiver) == [:certain(at(255, 15))]
 }
 
 test "no candidate is off the map, even when the fence runs along its edge" {

@@ -67,6 +67,16 @@ test "bytes are the same message as bits" {
   expect receiver.receive_bytes(0, 2, [0, 0x10]) fails :damaged
 }
 
+test "the slot given to forget_before is the first that's still taken in" {
+  var receiver = fresh()
+  receiver.forget_before(5)
+  (slot, receipt) = each((u32(4), Receipt.too_late), (u32(5), Receipt.stored))
+  message = farm().encode(0, slot, spot)
+  expect receiver.receive_bytes(0, slot, message.bytes()) == receipt
+  expect receiver.receive(1, slot, farm().encode(1, slot, spot)) == receipt
+  expect receiver.tracks().size == if receipt is :stored { 2 } else { 0 }
+}
+
 test "noise is stored or refused, and can be resolved" (noise: List<(Tag, Slot, List<u8>)>) {
   var receiver = fresh(), stored = 0
   for (tag, slot, bytes) in noise {

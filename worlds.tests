@@ -2,6 +2,7 @@
 
 import random
 import ./geometry { max_metres }
+import ./herd
 import ./herdcode {
   Format, Limits, Message, Options, Point, Receiver, Settings, Slot, Tag, Verdict,
 }
@@ -255,6 +256,23 @@ test "an animal that keeps to the limits is never ruled out, as each message arr
       }
     }
   }
+}
+
+test "candidates go from south to north, until the herd within the chosen radius ranks them" (
+  seed: u64,
+  is_unruly: Bool,
+) {
+  var rng = random.new(seed)
+  world = World(edit rng, is_unruly)
+  var expected = World { ..world, herd_radius: 0 }.receiver(world.sent).tracks()
+  for report in expected.flat_map(track => track.reports) {
+    if report.verdict is :doubtful(several) | :conflict(several) {
+      expect several == several.sorted_by(point => (point.y, point.x))
+    }
+  }
+
+  herd.rank(edit expected, world.herd_radius)
+  expect world.receiver(world.sent).tracks() == expected
 }
 
 test "repeats and the order of arrival make no difference" (seed: u64, is_unruly: Bool) {

@@ -1,6 +1,6 @@
 // What the tags and the receiver agree on beforehand, and the tag's whole job: making a message.
 
-import ./geometry { Cell, CellSize, Point, Window, cell_at, max_metres }
+import ./geometry { Cell, CellSize, Point, Window, are_in_order, cell_at, max_metres }
 import ./grid { BitCount, DigitBits, Grid, largest, mix }
 
 pub type Tag = u64
@@ -185,16 +185,29 @@ internal fn Format.most_look_alikes(self, window: Window) -> Int {
   most
 }
 
-// Visits each cell of the window from which the tag would have sent these bits, row by row.
-internal inline fn Format.each_match(
+// Whether a tag that's in a cell sends these bits.
+internal spec fn Format.sends(self, tag: Tag, slot: Slot, cell: Cell, bits: u64) -> Bool {
+  @grid_for(tag, slot).gives(cell, @salt(tag, slot), bits)
+}
+
+// Fills a list with the cells of the window from which the tag would have sent these bits, and
+// which pass a test.
+internal inline fn Format.list_matches(
   self,
   tag: Tag,
   slot: Slot,
   bits: u64,
   window: Window,
-  visit: fn(Cell),
+  edit cells: List<Cell>,
+  keep: pure fn(Cell) -> Bool,
 ) {
-  @grid_for(tag, slot).each_match(bits, @salt(tag, slot), window, visit)
+  claim every cell: Cell {
+    cells.has(cell) == (window.has(cell) and @sends(tag, slot, cell, bits) and keep(cell))
+  }
+
+  claim are_in_order(cells)
+
+  @grid_for(tag, slot).list_matches(bits, @salt(tag, slot), window, edit cells, keep)
 }
 
 // Neighbours use different grids, or their look-alikes would form a look-alike herd.

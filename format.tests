@@ -6,7 +6,7 @@ type Northing = Int where 0 <= it <= 3000
 
 fn matches(format: Format, tag: Tag, slot: Slot, message: Message) -> List<Cell> {
   var found = List<Cell>()
-  format.each_match(tag, slot, message.bits, whole_farm, cell => found.push(cell))
+  format.list_matches(tag, slot, message.bits, whole_farm, edit found, _ => true)
   found
 }
 
@@ -39,7 +39,7 @@ test "with any settings, a message fits and leads back to its cell" (
   (column, row) = (position.x / settings.cell_size, position.y / settings.cell_size)
   var found = List<Cell>()
   only = Window { west: column, south: row, east: column, north: row }
-  format.each_match(tag, slot, message.bits, only, cell => found.push(cell))
+  format.list_matches(tag, slot, message.bits, only, edit found, _ => true)
   expect found == [Cell { column, row }]
   expect format.is_plausible(tag, slot, message.bits)
 }

@@ -15,6 +15,20 @@ pub data Cell { column: CellIndex, row: CellIndex }
 // A rectangle of cells that includes both of its ends. It's empty if they're the wrong way round.
 pub data Window { west: CellIndex, south: CellIndex, east: CellIndex, north: CellIndex }
 
+pub spec fn Window.has(self, cell: Cell) -> Bool {
+  @west <= cell.column <= @east and @south <= cell.row <= @north
+}
+
+// The cells go row by row from the south-west, and none is there twice.
+pub spec fn are_in_order(cells: [Cell]) -> Bool {
+  every i in 0..cells.size {
+    every j in 0..i {
+      cells[j].row < cells[i].row
+        or (cells[j].row == cells[i].row and cells[j].column < cells[i].column)
+    }
+  }
+}
+
 pub fn cell_at(x: Metres, y: Metres, size: CellSize) -> Cell {
   claim result.column * size <= x < (result.column + 1) * size
   claim result.row * size <= y < (result.row + 1) * size

@@ -6,7 +6,9 @@
 // A full fix is the same thing on a grid as large as the map, where no two cells share their
 // digits.
 
-import ./geometry { Cell, CellIndex, Window }
+import ./geometry { Cell, CellIndex, Window, are_in_order }
+
+part proofs/grid
 
 pub type BitCount = Int where 1 <= it <= 64
 pub type DigitBits = Int where 0 <= it <= 48
@@ -22,6 +24,12 @@ pub fn Grid.code(self, cell: Cell, salt: u64) -> u64 {
   (hash(cell, salt) & @check_mask()) | u64(digits)
 }
 
+pub spec fn Grid.gives(self, cell: Cell, salt: u64, code: u64) -> Bool {
+  opaque
+
+  @code(cell, salt) == code
+}
+
 // Returns the remainders in a code, as a cell, or none if no cell could have them.
 pub fn Grid.remainders(self, code: u64) -> Cell? {
   digits = Int(code & ((u64(1) << @digit_bits) - 1))
@@ -30,18 +38,64 @@ pub fn Grid.remainders(self, code: u64) -> Cell? {
   Cell { column: try CellIndex.of(column), row: try CellIndex.of(row) }
 }
 
-// Visits each cell of the window that has this code, row by row from the south-west.
-pub inline fn Grid.each_match(self, code: u64, salt: u64, window: Window, visit: fn(Cell)) {
+// Fills a list with the cells of the window that have this code and pass a test.
+pub inline fn Grid.list_matches(
+  self,
+  code: u64,
+  salt: u64,
+  window: Window,
+  edit cells: List<Cell>,
+  keep: pure fn(Cell) -> Bool,
+) {
+  claim every cell: Cell {
+    cells.has(cell) == (window.has(cell) and @gives(cell, salt, code) and keep(cell))
+  }
+
+  claim are_in_order(cells)
+
+  cells.clear()
+  proof matches_are_found(self, code, salt)
   lowest = @remainders(code) else return
-  mask = @check_mask()
-  first_column = window.west + (lowest.column - window.west).floor_mod(@columns)
-  first_row = window.south + (lowest.row - window.south).floor_mod(@rows)
+  first_column = first_from(window.west, lowest.column, @columns)
+  first_row = first_from(window.south, lowest.row, @rows)
   for row in first_row..=window.north by @rows {
+    invariant row % @rows == lowest.row
+    invariant are_in_order(cells)
+    invariant every cell: Cell {
+      cells.has(cell)
+        == (window.has(cell) and @gives(cell, salt, code) and keep(cell) and cell.row < row)
+    }
+
+    proof step_skips_nothing(row, @rows)
     for column in first_column..=window.east by @columns {
+      invariant column % @columns == lowest.column
+      invariant are_in_order(cells)
+      invariant every cell: Cell {
+        cells.has(cell)
+          == (window.has(cell)
+            and @gives(cell, salt, code)
+            and keep(cell)
+            and (cell.row < row or (cell.row == row and cell.column < column)))
+      }
+
+      proof step_skips_nothing(column, @columns)
       cell = Cell { column, row }
-      if (hash(cell, salt) ^ code) & mask == 0 { visit(cell) }
+      if @passes_check(cell, salt, code) and keep(cell) { cells.push(cell) }
     }
   }
+}
+
+// The first number from a start on that has a remainder.
+inline fn first_from(start: CellIndex, remainder: CellIndex, step: Modulus) -> Int {
+  proved require remainder < step
+  claim start <= result < start + step and result % step == remainder
+  claim every n in start..result { n % step != remainder }
+
+  start + (remainder - start).floor_mod(step)
+}
+
+inline fn Grid.passes_check(self, cell: Cell, salt: u64, code: u64) -> Bool {
+  (hash(cell, salt) ^ code) & @check_mask() == 0
 }
 
 fn Grid.check_mask(self) -> u64 { largest(@size) & ~((u64(1) << @digit_bits) - 1) }

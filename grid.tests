@@ -4,7 +4,7 @@ type CheckBits = Int where 0 <= it <= 3
 
 fn matches(grid: Grid, code: u64, salt: u64, window: Window) -> List<Cell> {
   var found = List<Cell>()
-  grid.each_match(code, salt, window, cell => found.push(cell))
+  grid.list_matches(code, salt, window, edit found, _ => true)
   found
 }
 

@@ -69,8 +69,8 @@ fn Rules.reach(self, a: Heard, b: Heard) -> Reach {
 }
 
 fn Rules.list_fenced(self, tag: Tag, heard: Heard, edit cells: List<Cell>) {
-  @format.each_match(tag, heard.slot, heard.bits, @fence.window, cell => {
-    if @fence.allows(cell) { cells.push(cell) }
+  @format.list_matches(tag, heard.slot, heard.bits, @fence.window, edit cells, cell => {
+    @fence.allows(cell)
   })
 }
 
@@ -82,8 +82,9 @@ fn Rules.list_reachable(
   from: [Cell],
   edit cells: List<Cell>,
 ) {
-  @format.each_match(tag, heard.slot, heard.bits, reach.narrow(@fence.window, from), cell => {
-    if reach.joins_any(cell, from) and @fence.allows(cell) { cells.push(cell) }
+  window = reach.narrow(@fence.window, from)
+  @format.list_matches(tag, heard.slot, heard.bits, window, edit cells, cell => {
+    reach.joins_any(cell, from) and @fence.allows(cell)
   })
 }
 

@@ -57,11 +57,17 @@ pub data Message { bits: u64, size: BitCount }
 // zeros.
 pub fn Message.bytes(self) -> List<u8> {
   claim result.size == @size.ceil_div(8)
+  claim if @bits < 1 << @size { little_endian(result) == @bits }
 
   copy @bits.le_bytes()[..@size.ceil_div(8)]
 }
 
 internal fn Message.from_bytes(bytes: [u8], size: BitCount) -> Message? {
+  claim (result is not none) == (bytes.size == size.ceil_div(8))
+  claim if result is some(message) {
+    message.size == size and message.bits == little_endian(bytes)
+  }
+
   if bytes.size != size.ceil_div(8) { return none }
   var padded = [u8(0); 8]
   padded[..bytes.size].copy_from(bytes)
@@ -80,6 +86,8 @@ pub type Format {
   fingerprint: u64,
 }
   claim @fix_grid.size == @settings.fix_bits
+  claim @fix_grid.columns == @settings.width / @settings.cell_size + 1
+  claim @fix_grid.rows == @settings.height / @settings.cell_size + 1
   claim every each in @report_grids { each.size == @settings.report_bits }
 
 pub fn Format.new(settings: Settings) -> Format fails BadFormat {
@@ -131,6 +139,10 @@ pub fn Format.encode(self, tag: Tag, slot: Slot, position: Point) -> Message fai
     result.size == @allowance(tag, slot) and result.bits < 1 << result.size
   }
 
+  claim if succeeds {
+    @sends(tag, slot, cell_at(position.x, position.y, @settings.cell_size), result.bits)
+  }
+
   claim never allocates
   claim never panics
 
@@ -161,14 +173,31 @@ internal fn Format.is_on_map(self, point: Point) -> Bool {
   0 <= point.x <= @settings.width and 0 <= point.y <= @settings.height
 }
 
+internal spec fn Format.has_cell(self, cell: Cell) -> Bool {
+  cell.column <= @settings.width / @settings.cell_size
+    and cell.row <= @settings.height / @settings.cell_size
+}
+
 // Returns the cell in a full fix, or none if its check value is wrong.
 internal fn Format.read_fix(self, tag: Tag, slot: Slot, bits: u64) -> Cell? {
+  claim if result is some(cell) { @has_cell(cell) }
+  claim every cell: Cell {
+    if @is_fix(tag, slot) and @has_cell(cell) { @sends(tag, slot, cell, bits) == (result == cell) }
+  }
+
+  proof @fix_grid.remainders_are_kept(bits, @salt(tag, slot))
   cell = try @fix_grid.remainders(bits)
   if @fix_grid.code(cell, @salt(tag, slot)) == bits { cell } else { none }
 }
 
 // A short report's check value covers digits that weren't sent, so it can't be tested yet.
 internal fn Format.is_plausible(self, tag: Tag, slot: Slot, bits: u64) -> Bool {
+  // An intact message is never taken for a damaged one.
+  claim every cell: Cell {
+    if @has_cell(cell) and @sends(tag, slot, cell, bits) { result }
+  }
+
+  proof @grid_for(tag, slot).remainders_are_kept(bits, @salt(tag, slot))
   if @is_fix(tag, slot) { return @read_fix(tag, slot, bits) is not none }
   @grid_for(tag, slot).remainders(bits) is not none
 }

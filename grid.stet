@@ -38,6 +38,20 @@ pub fn Grid.remainders(self, code: u64) -> Cell? {
   Cell { column: try CellIndex.of(column), row: try CellIndex.of(row) }
 }
 
+// A cell that has a code has the code's remainders.
+pub proof fn Grid.remainders_are_kept(self, code: u64, salt: u64) {
+  claim if @remainders(code) is some(lowest) { lowest.column < @columns and lowest.row < @rows }
+  claim every cell: Cell {
+    if @gives(cell, salt, code) {
+      @remainders(code) is some(lowest)
+        and cell.column % @columns == lowest.column
+        and cell.row % @rows == lowest.row
+    }
+  }
+
+  matches_are_found(self, code, salt)
+}
+
 // Fills a list with the cells of the window that have this code and pass a test.
 pub inline fn Grid.list_matches(
   self,

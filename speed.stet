@@ -1,6 +1,6 @@
 // The speed limit: which cells an animal could have walked between.
 
-import ./geometry { Cell, CellIndex, CellSize, Metres, Window, cell_at, max_metres }
+import ./geometry { Cell, CellIndex, CellSize, Metres, Window, are_in_order, cell_at, max_metres }
 
 // No two points are this far apart, so a longer reach would allow nothing more.
 const max_reach = 2 * max_metres
@@ -17,8 +17,15 @@ pub fn Reach.new(max_walk: Metres, slots: u32, error: Metres, cell_size: CellSiz
 
 // Whether the nearest points of two cells are within reach.
 pub fn Reach.joins(self, a: Cell, b: Cell) -> Bool {
+  claim never panics
+
   across = gap(a.column, b.column, @cell_size)
   along = gap(a.row, b.row, @cell_size)
+  proof if across <= @metres and along <= @metres {
+    squares_keep_order(across, max_reach)
+    squares_keep_order(along, max_reach)
+  }
+
   across <= @metres and along <= @metres and across * across + along * along <= @metres * @metres
 }
 
@@ -30,6 +37,14 @@ fn Reach.in_cells(self) -> Int { @metres / @cell_size + 1 }
 
 // Whether a cell is joined to any of the others, which have to be in order of their rows.
 pub fn Reach.joins_any(self, cell: Cell, others: [Cell]) -> Bool {
+  claim if are_in_order(others) {
+    result == any other in others { @joins(cell, other) }
+  }
+
+  claim never panics
+
+  proof joined_cells_are_near(self)
+
   // A report seldom has more than a few candidates, and then a division costs more than it saves.
   if others.size <= 8 { return others.any(other => @joins(cell, other)) }
 
@@ -44,6 +59,15 @@ pub fn Reach.joins_any(self, cell: Cell, others: [Cell]) -> Bool {
 
 // Shrinks a window, and keeps every cell in it that's joined to one of these.
 pub fn Reach.narrow(self, window: Window, cells: [Cell]) -> Window {
+  claim every cell: Cell {
+    if result.has(cell) { window.has(cell) }
+  }
+
+  claim every cell: Cell {
+    if window.has(cell) and any other in cells { @joins(cell, other) } { result.has(cell) }
+  }
+
+  proof joined_cells_are_near(self)
   var west = max_metres, south = max_metres, east = 0, north = 0
   for cell in cells {
     (west, east) = (min(west, cell.column), max(east, cell.column))
@@ -88,4 +112,15 @@ proof fn squares_keep_order(small: Int, large: Int) {
   require 0 <= small <= large or 0 <= small <= -large
 
   claim small * small <= large * large
+}
+
+proof fn joined_cells_are_near(reach: Reach) {
+  claim every a: Cell {
+    every b: Cell {
+      if reach.joins(a, b) {
+        (a.column - b.column).abs() <= reach.in_cells()
+          and (a.row - b.row).abs() <= reach.in_cells()
+      }
+    }
+  }
 }

@@ -3,9 +3,12 @@
 // A cell is judged as a square, widened on each side by the position error. It's allowed if that
 // square touches a paddock, and isn't wholly inside an exclusion.
 
-import ./geometry { Cell, CellIndex, CellSize, Metres, Window, max_metres }
+import ./boundary { Area, corner_after, crossings, is_crossed, turn }
+import ./geometry { Cell, CellIndex, CellSize, Metres, Point, Window, max_metres }
 
-pub data Corner { x: Metres, y: Metres }
+part proofs/fence
+
+pub type Corner = Point where 0 <= it.x <= max_metres and 0 <= it.y <= max_metres
 
 // The last corner is joined to the first.
 pub data Outline { corners: List<Corner>, is_exclusion: Bool }
@@ -19,7 +22,13 @@ data Edge { from: Corner, to: Corner }
 // The edges of one outline that reach into one band.
 data Piece { edges: List<Edge>, is_exclusion: Bool }
 
-data Square { west: Int, south: Int, side: Int }
+type Shift = Int where 0 <= it <= 24
+
+// These ranges hold a cell that's in the window, and keep the products below within an Int.
+type Offset = Int where -max_metres <= it <= 2 * max_metres
+type Side = Int where 1 <= it <= 3 * max_metres
+
+data Square { west: Offset, south: Offset, side: Side }
 
 type Placement = inside | across | outside
 
@@ -28,52 +37,214 @@ pub type Fence {
   pub readonly window: Window,
   cell_size: CellSize,
   error: Metres,
-  shift: Int,
+  shift: Shift,
   bands: List<List<Piece>>,
+}
+  claim @bands.size == (@window.north >> @shift) + 1
+  claim @window.east * @cell_size <= 2 * max_metres and @window.north * @cell_size <= 2 * max_metres
+
+// The area touches a paddock, and isn't wholly inside an exclusion.
+pub spec fn is_within(outlines: [Outline], area: Area) -> Bool {
+  (any each in outlines { not each.is_exclusion and area.touches(each.corners) })
+    and not any each in outlines { each.is_exclusion and area.is_inside(each.corners) }
+}
+
+// Whether the search considers a cell.
+pub spec fn Fence.has(self, cell: Cell) -> Bool {
+  opaque
+
+  @window.has(cell)
+    and is_allowed_by(@bands[cell.row >> @shift], Area.around(cell, @cell_size, @error))
 }
 
 // The map ends at its last cell, in the north-east.
 pub fn Fence.new(outlines: [Outline], last: Cell, cell_size: CellSize, error: Metres) -> Fence {
-  var low = Corner { x: max_metres, y: max_metres }, high = Corner { x: 0, y: 0 }
-  for outline in outlines {
-    if outline.is_exclusion { continue }
-    for corner in outline.corners {
-      low = Corner { x: min(low.x, corner.x), y: min(low.y, corner.y) }
-      high = Corner { x: max(high.x, corner.x), y: max(high.y, corner.y) }
-    }
+  claim every cell: Cell {
+    result.has(cell)
+      == (cell.column <= last.column
+        and cell.row <= last.row
+        and is_within(outlines, Area.around(cell, cell_size, error)))
   }
 
-  var window = touching(low, high, cell_size, error)
+  var window = around_paddocks(outlines, cell_size, error)
   window.east = min(window.east, last.column)
   window.north = min(window.north, last.row)
   shift = max(u64(window.north).bit_width() - band_bits, 0)
   var bands = List.filled((window.north >> shift) + 1, List<Piece>())
-  for outline in outlines {
-    var by_band = Map<Int, List<Edge>>()
-    for i, from in outline.corners {
-      to = outline.corners[(i + 1) % outline.corners.size]
-      rows = touching(
-        Corner { x: 0, y: min(from.y, to.y) },
-        Corner { x: 0, y: max(from.y, to.y) },
-        cell_size,
-        error,
-      )
-
-      for band in (rows.south >> shift)..=(min(rows.north, window.north) >> shift) {
-        by_band.get_or_insert(band, []).push(Edge { from, to })
+  for done, outline in outlines {
+    invariant bands.size == (window.north >> shift) + 1
+    invariant every cell: Cell {
+      if cell.row <= window.north {
+        stand_for(bands[cell.row >> shift], outlines[..done], Area.around(cell, cell_size, error))
       }
     }
 
+    spec before = bands
+    by_band = edges_by_band(outline.corners, window.north, shift, cell_size, error)
     for band, edges in by_band {
+      invariant bands.size == before.size
+      invariant every b in 0..bands.size {
+        bands[b]
+          == if by_band.has(b) and not _rest.has(b) {
+            before[b] + [Piece { edges: by_band[b], is_exclusion: outline.is_exclusion }]
+          } else {
+            before[b]
+          }
+      }
+
       bands[band].push(Piece { edges, is_exclusion: outline.is_exclusion })
+    }
+
+    prove every cell: Cell {
+      if cell.row <= window.north {
+        stand_for(
+          bands[cell.row >> shift],
+          outlines[..done + 1],
+          Area.around(cell, cell_size, error),
+        )
+      }
+    } by {
+      one_more_outline(
+        before[cell.row >> shift],
+        bands[cell.row >> shift],
+        outlines,
+        done,
+        by_band.get(cell.row >> shift),
+        Area.around(cell, cell_size, error),
+      )
     }
   }
 
-  Fence { window, cell_size, error, shift, bands }
+  fence = Fence { window, cell_size, error, shift, bands }
+  prove every cell: Cell {
+    fence.has(cell)
+      == (window.has(cell) and is_within(outlines, Area.around(cell, cell_size, error)))
+  } by {
+    unfold fence.has(cell)
+  }
+
+  fence
+}
+
+// A window with every cell that touches a paddock.
+fn around_paddocks(outlines: [Outline], cell_size: CellSize, error: Metres) -> Window {
+  claim result.east * cell_size <= 2 * max_metres and result.north * cell_size <= 2 * max_metres
+  claim every cell: Cell {
+    if is_within(outlines, Area.around(cell, cell_size, error)) { result.has(cell) }
+  }
+
+  var low: Corner = Point { x: max_metres, y: max_metres }
+  var high: Corner = Point { x: 0, y: 0 }
+  for done, outline in outlines {
+    invariant every each in outlines[..done] {
+      each.is_exclusion or are_between(each.corners, low, high)
+    }
+
+    if outline.is_exclusion { continue }
+    for i, corner in outline.corners {
+      invariant every each in outlines[..done] {
+        each.is_exclusion or are_between(each.corners, low, high)
+      }
+
+      invariant are_between(outline.corners[..i], low, high)
+
+      low = Point { x: min(low.x, corner.x), y: min(low.y, corner.y) }
+      high = Point { x: max(high.x, corner.x), y: max(high.y, corner.y) }
+    }
+  }
+
+  proof paddocks_are_between(outlines, low, high)
+  touching(low, high, cell_size, error)
+}
+
+// Lists a ring's edges under each band that they reach into, up to the last row.
+fn edges_by_band(
+  corners: [Corner],
+  last_row: CellIndex,
+  shift: Shift,
+  cell_size: CellSize,
+  error: Metres,
+) -> Map<Int, List<Edge>> {
+  claim every cell: Cell {
+    if cell.row <= last_row {
+      are_enough(
+        result.get(cell.row >> shift) else [],
+        corners,
+        corners.size,
+        Area.around(cell, cell_size, error),
+      )
+    }
+  }
+
+  var by_band = Map<Int, List<Edge>>()
+  for i, from in corners {
+    invariant every cell: Cell {
+      if cell.row <= last_row {
+        are_enough(
+          by_band.get(cell.row >> shift) else [],
+          corners,
+          i,
+          Area.around(cell, cell_size, error),
+        )
+      }
+    }
+
+    to = corners[(i + 1) % corners.size]
+    rows = touching(
+      Point { x: 0, y: min(from.y, to.y) },
+      Point { x: 0, y: max(from.y, to.y) },
+      cell_size,
+      error,
+    )
+
+    spec before = by_band
+    (first, last) = (rows.south >> shift, min(rows.north, last_row) >> shift)
+    for band in first..last + 1 {
+      invariant every b: Int {
+        (by_band.get(b) else [])
+          == (before.get(b) else []) + if first <= b < band { [Edge { from, to }] } else { [] }
+      }
+
+      by_band.get_or_insert(band, []).push(Edge { from, to })
+    }
+
+    prove to == corner_after(corners, i)
+    prove every cell: Cell {
+      if cell.row <= last_row {
+        are_enough(
+          by_band.get(cell.row >> shift) else [],
+          corners,
+          i + 1,
+          Area.around(cell, cell_size, error),
+        )
+      }
+    } by {
+      shift_keeps_order(rows.south, cell.row, shift)
+      shift_keeps_order(cell.row, min(rows.north, last_row), shift)
+      one_more_edge(
+        before.get(cell.row >> shift) else [],
+        by_band.get(cell.row >> shift) else [],
+        corners,
+        i,
+        Area.around(cell, cell_size, error),
+      )
+    }
+  }
+
+  by_band
 }
 
 // The cells whose widened squares touch the rectangle between two corners.
 fn touching(low: Corner, high: Corner, cell_size: CellSize, error: Metres) -> Window {
+  claim result.east * cell_size <= 2 * max_metres and result.north * cell_size <= 2 * max_metres
+  claim every cell: Cell {
+    spec area = Area.around(cell, cell_size, error)
+    (cell.column >= result.west) == (area.east >= low.x)
+      and (cell.column <= result.east) == (area.west <= high.x)
+      and (cell.row >= result.south) == (area.north >= low.y)
+      and (cell.row <= result.north) == (area.south <= high.y)
+  }
+
   Window {
     west: max(low.x - error - 1, 0) / cell_size,
     south: max(low.y - error - 1, 0) / cell_size,
@@ -83,7 +254,14 @@ fn touching(low: Corner, high: Corner, cell_size: CellSize, error: Metres) -> Wi
 }
 
 pub fn Fence.allows(self, cell: Cell) -> Bool {
-  band = @bands.get(cell.row >> @shift) else return false
+  claim result == @has(cell)
+  claim never panics
+
+  proof unfold @has(cell)
+  Window { west, south, east, north } = @window
+  if not (west <= cell.column <= east and south <= cell.row <= north) { return false }
+  proof shift_keeps_order(cell.row, north, @shift)
+  band = @bands[cell.row >> @shift]
   square = Square {
     west: cell.column * @cell_size - @error,
     south: cell.row * @cell_size - @error,
@@ -91,7 +269,11 @@ pub fn Fence.allows(self, cell: Cell) -> Bool {
   }
 
   var touches_paddock = false
-  for piece in band {
+  prove square.area() == Area.around(cell, @cell_size, @error)
+  for done, piece in band {
+    invariant touches_paddock == touch_paddock(band[..done], square.area())
+    invariant not exclude(band[..done], square.area())
+
     placement = place(square, piece.edges)
     if piece.is_exclusion and placement is :inside { return false }
     if not piece.is_exclusion and placement is not :outside { touches_paddock = true }
@@ -103,8 +285,14 @@ pub fn Fence.allows(self, cell: Cell) -> Bool {
 // If no edge touches the square, all of it is on one side. Then it's inside if a ray that goes east
 // from its south-west corner crosses an odd number of edges.
 fn place(square: Square, edges: [Edge]) -> Placement {
+  claim result == placement_of(edges, square.area())
+
   var is_inside = false
-  for edge in edges {
+  for done, edge in edges {
+    invariant not meet(edges[..done], square.area())
+    invariant is_inside == (crossed(edges[..done], square.area()) % 2 == 1)
+
+    proof ray_test_is_right(edge, square.area())
     if edge.touches(square) { return :across }
     (from, to) = (edge.from, edge.to)
     if (from.y > square.south) != (to.y > square.south) {
@@ -117,11 +305,16 @@ fn place(square: Square, edges: [Edge]) -> Placement {
 }
 
 // This is positive to the left of the edge, and zero on its line.
-fn Edge.side_of(self, x: Int, y: Int) -> Int {
+fn Edge.side_of(self, x: Offset, y: Offset) -> Int {
+  claim result == turn(@from, @to, x, y)
+
   (@to.x - @from.x) * (y - @from.y) - (@to.y - @from.y) * (x - @from.x)
 }
 
 fn Edge.touches(self, square: Square) -> Bool {
+  claim result == square.area().meets(@from, @to)
+
+  proof unfold square.area().meets(@from, @to)
   Square { west, south, side } = square
   if max(@from.x, @to.x) < west or min(@from.x, @to.x) > west + side { return false }
   if max(@from.y, @to.y) < south or min(@from.y, @to.y) > south + side { return false }

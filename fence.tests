@@ -2,7 +2,7 @@ import random
 import ./plain { Land, Spot }
 
 fn outline(ring: [Spot], is_exclusion: Bool) -> Outline {
-  Outline { corners: ring.map(((x, y)) => Corner { x, y }), is_exclusion }
+  Outline { corners: ring.map(((x, y)) => Point { x, y }), is_exclusion }
 }
 
 fn fence_for(land: Land) -> Fence {

@@ -90,7 +90,7 @@ fn outline(format: Format, points: [Point], is_exclusion: Bool) -> Outline fails
     fail :corner_off_map(point)
   }
 
-  Outline { corners: points.map(point => Corner { x: point.x, y: point.y }), is_exclusion }
+  Outline { corners: points.map(point => Corner(point)), is_exclusion }
 }
 
 // Takes in a message. The slot is the one in which the tag made it, however late it arrives.

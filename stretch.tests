@@ -6,7 +6,7 @@ import ./geometry { Point }
 // be worked out by hand: tag 0's grids have 11, 21 and 14 columns in slots 1, 2 and 3.
 fn lane(max_walk: Metres) -> Rules {
   settings = Settings { width: 1000, height: 1000, report_bits: 8, check_bits: 0, fix_every: 4 }
-  corners = [(1, 1), (499, 1), (499, 9), (1, 9)].map(((x, y)) => Corner { x, y })
+  corners = [(1, 1), (499, 1), (499, 9), (1, 9)].map(((x, y)) => Corner(Point { x, y }))
   fence =
     Fence.new([Outline { corners, is_exclusion: false }], Cell { column: 100, row: 100 }, 10, 0)
   Rules { format: Format.new(settings), fence, max_walk, error: 0 }

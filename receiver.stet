@@ -1,9 +1,10 @@
 // The receiver keeps only the messages. Tracks are worked out from them when they're asked for, so
 // they can't depend on the order of arrival, or go stale.
 
-import ./fence { Corner, Fence, Outline }
-import ./format { Format, Message, Settings, Slot, Tag }
-import ./geometry { Metres, Point, cell_at }
+import ./boundary { Area }
+import ./fence { Corner, Outline, is_within }
+import ./format { Format, Message, Slot, Tag }
+import ./geometry { Cell, Metres, Point }
 import ./herd
 import ./history { Heard, History }
 import ./stretch { Layer, Rules }
@@ -68,23 +69,34 @@ pub type Receiver {
   histories: Map<Tag, History>,
   horizon: Slot = 0,
 }
+  claim every method { @rules == old @rules and @options == old @options }
 
 pub fn Receiver.new(format: Format, limits: Limits, options: Options = Options {}) -> Receiver
     fails BadLimits {
+  claim if succeeds { result.follows(format, limits) and result.options == options }
+  claim if succeeds { result.histories.is_empty() and result.horizon == 0 }
+  claim if limits.are_well_formed(format) { succeeds or fails :search_too_large(_) } else { fails }
+
   if limits.paddocks.is_empty() { fail :no_paddock }
   paddocks = limits.paddocks.map(corners => outline(format, corners, is_exclusion: false))
   exclusions = limits.exclusions.map(corners => outline(format, corners, is_exclusion: true))
-  Settings { width, height, cell_size, .. } = format.settings
-  last = cell_at(width, height, cell_size)
-  fence = Fence.new(paddocks + exclusions, last, cell_size, limits.position_error)
-  search = format.most_look_alikes(fence.window)
-  if search > options.max_search { fail :search_too_large(search) }
+  outlines = paddocks + exclusions
+  prove every area: Area {
+    is_within(outlines, area) == area.is_within(limits.paddocks, limits.exclusions)
+  }
 
-  rules = Rules { format, fence, max_walk: limits.max_walk, error: limits.position_error }
+  rules = Rules.new(format, outlines, limits.max_walk, limits.position_error)
+  search = format.most_look_alikes(rules.fence.window)
+  if search > options.max_search { fail :search_too_large(search) }
   Receiver { rules, options, histories: Map() }
 }
 
 fn outline(format: Format, points: [Point], is_exclusion: Bool) -> Outline fails BadLimits {
+  claim succeeds == is_ring(format, points)
+  claim if succeeds {
+    result.corners == points and result.is_exclusion == is_exclusion
+  }
+
   if points.size < 3 { fail :too_few_corners }
   if points.first_where(point => not format.is_on_map(point)) is some(point) {
     fail :corner_off_map(point)
@@ -167,6 +179,28 @@ pub fn Receiver.forget_before(edit self, slot: Slot) {
 
   @horizon = max(@horizon, slot)
   for _, edit history in @histories { history.forget_before(slot) }
+}
+
+// The receiver's rules are the ones that it was given, with every paddock and every exclusion.
+internal spec fn Receiver.follows(self, format: Format, limits: Limits) -> Bool {
+  @rules.format == format
+    and @rules.max_walk == limits.max_walk
+    and @rules.error == limits.position_error
+    and every cell: Cell {
+      spec area = Area.around(cell, format.settings.cell_size, limits.position_error)
+      @rules.fence.has(cell)
+        == (format.has_cell(cell) and area.is_within(limits.paddocks, limits.exclusions))
+    }
+}
+
+spec fn Limits.are_well_formed(self, format: Format) -> Bool {
+  @paddocks.size > 0
+    and (every ring in @paddocks { is_ring(format, ring) })
+    and every ring in @exclusions { is_ring(format, ring) }
+}
+
+spec fn is_ring(format: Format, corners: [Point]) -> Bool {
+  corners.size >= 3 and every corner in corners { format.is_on_map(corner) }
 }
 
 // Whether a tag's slot has its message, or has been forgotten.

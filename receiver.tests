@@ -1,3 +1,6 @@
+import ./format { Settings }
+import ./geometry { cell_at }
+
 const spot = Point { x: 1234, y: 567 }
 
 fn farm() -> Format { Format.new(Settings { width: 4000, height: 3000 }) }

@@ -5,13 +5,35 @@
 // those that lead on to the report after. What's left is exactly the cells that some walk through
 // the whole stretch passes. A fix has only one cell, so nothing beyond it could narrow them more.
 
-import ./fence { Fence }
-import ./format { Format, Tag }
-import ./geometry { Cell, Metres }
+import ./boundary { Area }
+import ./fence { Fence, Outline, is_within }
+import ./format { Format, Settings, Tag }
+import ./geometry { Cell, Metres, cell_at }
 import ./history { Heard }
 import ./speed { Reach }
 
-pub data Rules { format: Format, fence: Fence, max_walk: Metres, error: Metres }
+pub type Rules {
+  pub readonly format: Format,
+  pub readonly fence: Fence,
+  pub readonly max_walk: Metres,
+  pub readonly error: Metres,
+}
+  claim every cell: Cell {
+    if @fence.has(cell) { @format.has_cell(cell) }
+  }
+
+pub fn Rules.new(format: Format, outlines: [Outline], max_walk: Metres, error: Metres) -> Rules {
+  claim result.format == format and result.max_walk == max_walk and result.error == error
+  claim every cell: Cell {
+    result.fence.has(cell)
+      == (format.has_cell(cell)
+        and is_within(outlines, Area.around(cell, format.settings.cell_size, error)))
+  }
+
+  Settings { width, height, cell_size, .. } = format.settings
+  fence = Fence.new(outlines, cell_at(width, height, cell_size), cell_size, error)
+  Rules { format, fence, max_walk, error }
+}
 
 // One report's candidates, row by row. It's linked if they can be reached from the report before.
 pub data Layer { cells: List<Cell> = [], is_linked: Bool = false }

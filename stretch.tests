@@ -1,5 +1,4 @@
-import ./fence { Corner, Outline }
-import ./format { Settings }
+import ./fence { Corner }
 import ./geometry { Point }
 
 // The animal walks along a lane that's one cell wide. There's no check value, so the candidates can
@@ -7,9 +6,7 @@ import ./geometry { Point }
 fn lane(max_walk: Metres) -> Rules {
   settings = Settings { width: 1000, height: 1000, report_bits: 8, check_bits: 0, fix_every: 4 }
   corners = [(1, 1), (499, 1), (499, 9), (1, 9)].map(((x, y)) => Corner(Point { x, y }))
-  fence =
-    Fence.new([Outline { corners, is_exclusion: false }], Cell { column: 100, row: 100 }, 10, 0)
-  Rules { format: Format.new(settings), fence, max_walk, error: 0 }
+  Rules.new(Format.new(settings), [Outline { corners, is_exclusion: false }], max_walk, error: 0)
 }
 
 // Each step is a slot, and the column that the animal was in.

@@ -19,6 +19,7 @@ pub fn History.add(edit self, heard: Heard) -> Addition {
   claim (result is :added) == every each in old @messages { each.slot != heard.slot }
   claim if result is :added { @messages.has(heard) } else { identical(self, old self) }
   claim every each in old @messages { @messages.has(each) }
+  claim every each in @messages { each == heard or (old @messages).has(each) }
 
   at = @count_before(heard.slot)
   if at < @messages.size and @messages[at].slot == heard.slot {
@@ -53,6 +54,7 @@ pub fn History.closing_fix(self, index: Size) -> Size {
 // Drops the messages that can't affect any report from a slot on.
 pub fn History.forget_before(edit self, slot: Slot) {
   claim every each in old @messages { each.slot < slot or @messages.has(each) }
+  claim every each in @messages { (old @messages).has(each) }
 
   @messages.remove_range(0, @opening_fix(@count_before(slot)))
 }

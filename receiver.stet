@@ -64,11 +64,15 @@ Refusal is Shown {
 }
 
 pub type Receiver {
-  rules: Rules,
+  internal readonly rules: Rules,
   options: Options,
   histories: Map<Tag, History>,
   horizon: Slot = 0,
 }
+  claim every tag, history in @histories {
+    every heard in history.messages { heard.is_fix == @rules.format.is_fix(tag, heard.slot) }
+  }
+
   claim every method { @rules == old @rules and @options == old @options }
 
 pub fn Receiver.new(format: Format, limits: Limits, options: Options = Options {}) -> Receiver
@@ -108,12 +112,25 @@ fn outline(format: Format, points: [Point], is_exclusion: Bool) -> Outline fails
 // Takes in a message. The slot is the one in which the tag made it, however late it arrives.
 pub fn Receiver.receive(edit self, tag: Tag, slot: Slot, message: Message) -> Receipt
     fails Refusal {
+  claim if succeeds {
+    (old self).receipt_for(tag, slot, message) returns receipt and receipt == result
+  }
+
+  claim if fails refusal {
+    (old self).receipt_for(tag, slot, message) fails reason and reason == refusal
+  }
+
+  claim if succeeds and result is :stored {
+    @adds_only(old self, tag, slot, message.bits)
+  } else {
+    identical(self, old self)
+  }
+
   spec is_well_formed = message.size == (old @rules).format.allowance(tag, slot)
     and (old @rules).format.is_plausible(tag, slot, message.bits)
 
   claim (succeeds and result is :stored)
     == (is_well_formed and not (old self).is_done_with(tag, slot))
-  claim if fails or result is not :stored { identical(self, old self) }
   claim if (old self).is_done_with(tag, slot) { identical(self, old self) }
   claim if succeeds { @is_done_with(tag, slot) }
   claim every other: Tag {
@@ -137,7 +154,31 @@ pub fn Receiver.receive(edit self, tag: Tag, slot: Slot, message: Message) -> Re
 // The same, for a message that was sent as `message.bytes()`.
 pub fn Receiver.receive_bytes(edit self, tag: Tag, slot: Slot, bytes: [u8]) -> Receipt
     fails Refusal {
+  spec size = (old @rules).format.allowance(tag, slot)
+  spec sent = Message.from_bytes(bytes, size)
+
   claim if fails or result is not :stored { identical(self, old self) }
+  claim if sent is some(message) {
+    if succeeds {
+      (old self).receipt_for(tag, slot, message) returns receipt
+        and receipt == result
+        and (result is not :stored or @adds_only(old self, tag, slot, message.bits))
+    } else {
+      fails refusal
+        and (old self).receipt_for(tag, slot, message) fails reason
+        and reason == refusal
+    }
+  } else {
+    fails :wrong_size
+  }
+
+  claim if (old self).is_done_with(tag, slot) { identical(self, old self) }
+  claim if succeeds { @is_done_with(tag, slot) }
+  claim every other: Tag {
+    every time: Slot {
+      if (old self).is_done_with(other, time) { @is_done_with(other, time) }
+    }
+  }
 
   message = Message.from_bytes(bytes, @rules.format.allowance(tag, slot)) else fail :wrong_size
   @receive(tag, slot, message)
@@ -171,6 +212,12 @@ pub fn Receiver.slots_to_revisit(self, tag: Tag, slot: Slot) -> (Slot, Slot)? {
 // Frees the messages from before a slot, apart from those that later reports rest on. From then on,
 // earlier slots have no reports, and their messages are ignored, so a repeat can't bring one back.
 pub fn Receiver.forget_before(edit self, slot: Slot) {
+  claim @horizon == max(old @horizon, slot)
+  claim every tag: Tag {
+    (every heard in (old self).messages(tag) { heard.slot < slot or @messages(tag).has(heard) })
+      and every heard in @messages(tag) { (old self).messages(tag).has(heard) }
+  }
+
   claim every tag: Tag {
     every time: Slot {
       if (old self).is_done_with(tag, time) { @is_done_with(tag, time) }
@@ -201,6 +248,42 @@ spec fn Limits.are_well_formed(self, format: Format) -> Bool {
 
 spec fn is_ring(format: Format, corners: [Point]) -> Bool {
   corners.size >= 3 and every corner in corners { format.is_on_map(corner) }
+}
+
+// A tag's stored messages, in order of their slots.
+internal spec fn Receiver.messages(self, tag: Tag) -> [Heard] {
+  if @histories.get(tag) is some(history) { history.messages } else { [] }
+}
+
+// The answer that a message is due.
+internal spec fn Receiver.receipt_for(self, tag: Tag, slot: Slot, message: Message) -> Receipt
+    fails Refusal {
+  if slot < @horizon { return :too_late }
+  if message.size != @rules.format.allowance(tag, slot) { fail :wrong_size }
+  if not @rules.format.is_plausible(tag, slot, message.bits) { fail :damaged }
+  if every heard in @messages(tag) { heard.slot != slot } { return :stored }
+  if any heard in @messages(tag) { heard.slot == slot and heard.bits == message.bits } {
+    return :repeat
+  }
+
+  fail :differs
+}
+
+// The receiver has what it had before, and one more message.
+internal spec fn Receiver.adds_only(
+  self,
+  before: Receiver,
+  tag: Tag,
+  slot: Slot,
+  bits: u64,
+) -> Bool {
+  spec added = Heard { slot, is_fix: @rules.format.is_fix(tag, slot), bits }
+  @horizon == before.horizon and every other: Tag {
+    every heard: Heard {
+      @messages(other).has(heard)
+        == (before.messages(other).has(heard) or (other == tag and heard == added))
+    }
+  }
 }
 
 // Whether a tag's slot has its message, or has been forgotten.

@@ -124,3 +124,32 @@ proof fn joined_cells_are_near(reach: Reach) {
     }
   }
 }
+
+// On a map, the cap on a reach and the tests that guard against overflow change no answer.
+pub proof fn joins_is_exact(reach: Reach, limit: Int, a: Cell, b: Cell) {
+  require limit >= 0, reach.metres == min(limit, max_reach)
+  require max(a.column, b.column) * reach.cell_size <= max_metres
+  require max(a.row, b.row) * reach.cell_size <= max_metres
+
+  spec across = max((a.column - b.column).abs() - 1, 0) * reach.cell_size
+  spec along = max((a.row - b.row).abs() - 1, 0) * reach.cell_size
+  claim reach.joins(a, b) == (across * across + along * along <= limit * limit)
+  claim reach.joins(b, a) == reach.joins(a, b)
+
+  prove across == gap(a.column, b.column, reach.cell_size) and 0 <= across <= max_metres
+  prove along == gap(a.row, b.row, reach.cell_size) and 0 <= along <= max_metres
+  cap_is_harmless(across, along, limit, reach.metres)
+}
+
+proof fn cap_is_harmless(across: Metres, along: Metres, limit: Int, cap: Int) {
+  require limit >= 0, cap == min(limit, max_reach)
+
+  claim (across <= cap and along <= cap and across * across + along * along <= cap * cap)
+    == (across * across + along * along <= limit * limit)
+
+  squares_keep_order(across, max_metres)
+  squares_keep_order(along, max_metres)
+  squares_keep_order(cap, limit)
+  if across > limit { squares_keep_order(limit + 1, across) }
+  if along > limit { squares_keep_order(limit + 1, along) }
+}

@@ -8,9 +8,12 @@
 import ./boundary { Area }
 import ./fence { Fence, Outline, is_within }
 import ./format { Format, Settings, Tag }
-import ./geometry { Cell, Metres, cell_at }
+import ./geometry { Cell, Metres, are_in_order, cell_at }
 import ./history { Heard }
 import ./speed { Reach }
+import ./walk { Walk, has_a_walk, is_candidate, is_on_a_walk, is_step }
+
+part proofs/stretch
 
 pub type Rules {
   pub readonly format: Format,
@@ -42,6 +45,9 @@ pub data Layer { cells: List<Cell> = [], is_linked: Bool = false }
 // the whole stretch. If none does, the layers have what fits each part between two breaks. The
 // caller keeps the layers from one stretch to the next, so that their memory is reused.
 pub fn Rules.solve(self, tag: Tag, stretch: [Heard], edit layers: List<Layer>) -> Bool {
+  proved require stretch.size > 0
+  claim @is_solved(tag, stretch, layers, result)
+
   layers.grow_to(stretch.size, Layer {})
   if stretch[0].is_fix or not stretch[stretch.size - 1].is_fix {
     return @sweep(tag, stretch, edit layers)
@@ -49,23 +55,46 @@ pub fn Rules.solve(self, tag: Tag, stretch: [Heard], edit layers: List<Layer>) -
 
   // Starting from the only fix saves searching the whole farm for the first report.
   fits = @sweep(tag, stretch.reversed(), edit layers)
+  spec backwards = layers
   layers[..stretch.size].reverse()
+  proof solved_in_reverse(self, tag, stretch, backwards, layers, fits)
   fits
+}
+
+// If any walk fits, each layer has just the cells that the walks pass. Either way, a layer is empty
+// only if its message has no candidates.
+pub spec fn Rules.is_solved(self, tag: Tag, stretch: [Heard], layers: [Layer], fits: Bool) -> Bool {
+  layers.size >= stretch.size
+    and fits == has_a_walk(self, tag, stretch)
+    and (every i in 0..stretch.size { @are_listed(tag, stretch[i], layers[i].cells) })
+    and (not fits or every i in 0..stretch.size {
+      every cell: Cell {
+        layers[i].cells.has(cell) == is_on_a_walk(self, tag, stretch, i, cell)
+      }
+    })
+}
+
+// These are some of a message's candidates, in order, and at least one if it has any.
+pub spec fn Rules.are_listed(self, tag: Tag, heard: Heard, cells: [Cell]) -> Bool {
+  are_in_order(cells)
+    and (every cell in cells { is_candidate(self, tag, heard, cell) })
+    and (cells.size > 0 or every cell: Cell { not is_candidate(self, tag, heard, cell) })
 }
 
 // The limits are the same in both directions of time, so the messages may be in either order.
 fn Rules.sweep(self, tag: Tag, stretch: [Heard], edit layers: [Layer]) -> Bool {
+  proved require 0 < stretch.size <= layers.size
+  claim @is_solved(tag, stretch, layers, result)
+
   var fits = true
   for i, heard in stretch {
+    invariant is_swept(self, tag, stretch, layers, i, fits)
+
+    spec before = layers
+    spec fitted = fits
     layers[i].cells.clear()
     if i > 0 and not layers[i - 1].cells.is_empty() {
-      @list_reachable(
-        tag,
-        heard,
-        @reach(stretch[i - 1], heard),
-        layers[i - 1].cells,
-        edit layers[i].cells,
-      )
+      @list_reachable(tag, stretch[i - 1], layers[i - 1].cells, heard, edit layers[i].cells)
     }
 
     layers[i].is_linked = not layers[i].cells.is_empty()
@@ -73,24 +102,49 @@ fn Rules.sweep(self, tag: Tag, stretch: [Heard], edit layers: [Layer]) -> Bool {
       @list_fenced(tag, heard, edit layers[i].cells)
       if i > 0 or layers[i].cells.is_empty() { fits = false }
     }
+
+    proof one_more_layer(self, tag, stretch, before, layers, i, fitted, fits)
   }
 
   for i in reverse 1..stretch.size {
+    invariant is_swept(self, tag, stretch, layers, stretch.size, fits)
+    invariant lead_on(self, stretch, layers, i)
+
+    spec before = layers
+
     // A lone candidate is the one that the next report was reached from, so it stays.
     if layers[i].is_linked and layers[i - 1].cells.size > 1 {
-      keep_joined(edit layers[i - 1].cells, layers[i].cells, @reach(stretch[i - 1], stretch[i]))
+      @keep_joined(stretch[i - 1], edit layers[i - 1].cells, stretch[i], layers[i].cells)
     }
+
+    proof one_layer_back(self, tag, stretch, before, layers, i, fits)
   }
 
+  proof both_passes_solve(self, tag, stretch, layers, fits)
   fits
 }
 
 fn Rules.reach(self, a: Heard, b: Heard) -> Reach {
+  claim every from: Cell {
+    every to: Cell {
+      if @format.has_cell(from) and @format.has_cell(to) {
+        result.joins(from, to) == is_step(self, a, from, b, to)
+          and result.joins(to, from) == is_step(self, a, from, b, to)
+      }
+    }
+  }
+
   slots = max(a.slot, b.slot) - min(a.slot, b.slot)
-  Reach.new(@max_walk, slots, @error, @format.settings.cell_size)
+  reach = Reach.new(@max_walk, slots, @error, @format.settings.cell_size)
+  proof reach_is_right(self, a, b, reach)
+  reach
 }
 
 fn Rules.list_fenced(self, tag: Tag, heard: Heard, edit cells: List<Cell>) {
+  claim are_in_order(cells)
+  claim every cell: Cell { cells.has(cell) == is_candidate(self, tag, heard, cell) }
+
+  proof @fence.is_in_window()
   @format.list_matches(tag, heard.slot, heard.bits, @fence.window, edit cells, cell => {
     @fence.allows(cell)
   })
@@ -99,17 +153,34 @@ fn Rules.list_fenced(self, tag: Tag, heard: Heard, edit cells: List<Cell>) {
 fn Rules.list_reachable(
   self,
   tag: Tag,
-  heard: Heard,
-  reach: Reach,
+  before: Heard,
   from: [Cell],
+  heard: Heard,
   edit cells: List<Cell>,
 ) {
+  proved require @are_listed(tag, before, from)
+  claim are_in_order(cells)
+  claim every cell: Cell {
+    cells.has(cell)
+      == (is_candidate(self, tag, heard, cell) and is_reached(self, before, from, heard, cell))
+  }
+
+  proof @fence.is_in_window()
+  reach = @reach(before, heard)
   window = reach.narrow(@fence.window, from)
   @format.list_matches(tag, heard.slot, heard.bits, window, edit cells, cell => {
     reach.joins_any(cell, from) and @fence.allows(cell)
   })
 }
 
-fn keep_joined(edit cells: List<Cell>, others: [Cell], reach: Reach) {
-  cells.retain(cell => reach.joins_any(cell, others))
+fn Rules.keep_joined(self, heard: Heard, edit cells: List<Cell>, after: Heard, to: [Cell]) {
+  proved require are_in_order(cells), are_in_order(to)
+  proved require every cell in cells { @fence.has(cell) }, every cell in to { @fence.has(cell) }
+  claim are_in_order(cells)
+  claim every cell: Cell {
+    cells.has(cell) == ((old cells).has(cell) and leads_on(self, heard, cell, after, to))
+  }
+
+  reach = @reach(heard, after)
+  cells.retain(cell => reach.joins_any(cell, to))
 }

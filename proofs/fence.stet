@@ -119,3 +119,11 @@ proof fn ray_test_is_right(edge: Edge, area: Area) {
 proof fn shift_keeps_order(a: CellIndex, b: CellIndex, shift: Shift) {
   claim if a <= b { a >> shift <= b >> shift }
 }
+
+pub proof fn Fence.is_in_window(self) {
+  claim every cell: Cell {
+    if @has(cell) { @window.has(cell) }
+  } by {
+    unfold @has(cell)
+  }
+}

@@ -37,5 +37,8 @@ pub fn cell_at(x: Metres, y: Metres, size: CellSize) -> Cell {
 }
 
 pub fn Cell.centre(self, size: CellSize) -> Point {
+  claim result.x / size == @column and result.y / size == @row
+  claim result.x % size == size / 2 and result.y % size == size / 2
+
   Point { x: @column * size + size / 2, y: @row * size + size / 2 }
 }

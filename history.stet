@@ -42,11 +42,17 @@ pub fn History.count_before(self, slot: Int) -> Size {
 
 // The index of the last fix before an index, or 0 if there's none.
 pub fn History.opening_fix(self, index: Size) -> Size {
+  claim result <= max(index - 1, 0) and (result == 0 or @messages[result].is_fix)
+  claim every i in result + 1..index { not @messages[i].is_fix }
+
   @messages[..index].find_last_where(each => each.is_fix) else 0
 }
 
 // The index of the first fix after an index, or the number of messages if there's none.
 pub fn History.closing_fix(self, index: Size) -> Size {
+  claim index < result <= @messages.size and (result == @messages.size or @messages[result].is_fix)
+  claim every i in index + 1..result { not @messages[i].is_fix }
+
   later = @messages[index + 1..]
   index + 1 + (later.find_where(each => each.is_fix) else later.size)
 }

@@ -1,9 +1,12 @@
 // What the receiver says about each report, by the hard limits alone.
 
 import ./format { Slot, Tag }
-import ./geometry { Cell, CellSize, Point }
+import ./geometry { Cell, CellSize, Point, are_in_order }
 import ./history { Heard, History }
 import ./stretch { Layer, Rules }
+import ./walk { fix_after, fix_before, has_a_walk, is_candidate, is_on_a_walk, satisfies_limits }
+
+part proofs/track
 
 // Each point is the centre of a cell.
 pub type Verdict =
@@ -22,6 +25,67 @@ pub data Report { slot: Slot, verdict: Verdict }
 // A slot whose message hasn't arrived has no report.
 pub data Track { tag: Tag, reports: List<Report> }
 
+// The verdict that the hard limits give one of a tag's messages. It leaves open the order of a
+// doubtful report's points, and a conflict's guesses.
+internal spec fn Verdict.is_right(
+  self,
+  rules: Rules,
+  tag: Tag,
+  messages: [Heard],
+  at: Int,
+) -> Bool {
+  opaque
+
+  require 0 <= at < messages.size
+
+  size = rules.format.settings.cell_size
+  is_stray = messages[at].is_fix
+    and every cell: Cell { not is_candidate(rules, tag, messages[at], cell) }
+  match self {
+    :certain(point) => any cell: Cell {
+      point == cell.centre(size) and every other: Cell {
+        satisfies_limits(rules, tag, messages, at, other) == (other == cell)
+      }
+    }
+    :doubtful(points) => points.size > 1
+      and (every point in points {
+        any cell: Cell { point == cell.centre(size) }
+      })
+      and every cell: Cell {
+        points.count_of(cell.centre(size))
+          == if satisfies_limits(rules, tag, messages, at, cell) { 1 } else { 0 }
+      }
+    :conflict(_) => not is_stray
+      and every cell: Cell { not satisfies_limits(rules, tag, messages, at, cell) }
+    :outside(point) => is_stray and any cell: Cell {
+      point == cell.centre(size)
+        and rules.format.has_cell(cell)
+        and rules.format.sends(tag, messages[at].slot, cell, messages[at].bits)
+    }
+  }
+}
+
+// There's a report for each message in a range of slots and for no other, in order, and each has
+// the right verdict.
+pub spec fn are_right(
+  reports: [Report],
+  rules: Rules,
+  tag: Tag,
+  messages: [Heard],
+  first: Slot,
+  last: Slot,
+) -> Bool {
+  (every report in reports {
+    first <= report.slot <= last and any at in 0..messages.size {
+      messages[at].slot == report.slot and report.verdict.is_right(rules, tag, messages, at)
+    }
+  })
+    and (every heard in messages {
+      heard.slot < first or heard.slot > last or any report in reports { report.slot == heard.slot }
+    })
+    and every i in 1..reports.size { reports[i - 1].slot < reports[i].slot }
+}
+
 // Returns a tag's reports for the slots from first to last. The layers are only scratch space.
 pub fn resolve(
   rules: Rules,
@@ -31,6 +95,12 @@ pub fn resolve(
   last: Slot,
   edit layers: List<Layer>,
 ) -> List<Report> {
+  proved require every heard in history.messages {
+    heard.is_fix == rules.format.is_fix(tag, heard.slot)
+  }
+
+  claim are_right(result, rules, tag, history.messages, first, last)
+
   messages = history.messages
   (from, to) = (history.count_before(first), history.count_before(Int(last) + 1))
   var reports = List<Report>()
@@ -40,22 +110,47 @@ pub fn resolve(
   // A fix belongs to two stretches, and is reported with the one that it opens.
   var start = history.opening_fix(from), earlier_fits = true
   while start < to {
+    invariant 0 <= start <= messages.size and reports.size == max(min(start, to) - from, 0)
+    invariant start == 0 or start == messages.size or messages[start].is_fix
+    invariant start < from
+      or start == messages.size
+      or earlier_fits == has_walk_up_to(rules, tag, messages, start)
+    invariant are_right_from(reports, rules, tag, messages, from)
+
     end = history.closing_fix(start)
     fits = rules.solve(tag, messages[start..min(end + 1, messages.size)], edit layers)
     for i in max(start, from)..min(end, to) {
+      invariant reports.size == max(min(i, to) - from, 0)
+      invariant are_right_from(reports, rules, tag, messages, from)
+
       cells = layers[i - start].cells
+      proof stretch_decides(rules, tag, messages, start, end, i, layers, fits, earlier_fits)
       verdict = if cells.is_empty() and messages[i].is_fix {
         Verdict.outside(fix_position(rules, tag, messages[i]))
       } else {
         judge(cells, fits and (i > start or earlier_fits), rules.format.settings.cell_size)
       }
 
+      prove verdict.is_right(rules, tag, messages, i) by {
+        verdict_is_right(
+          rules,
+          tag,
+          messages,
+          i,
+          cells,
+          fits and (i > start or earlier_fits),
+          verdict,
+        )
+      }
+
       reports.push(Report { slot: messages[i].slot, verdict })
     }
 
+    prove end == messages.size or fix_before(messages, end) == start
     (start, earlier_fits) = (end, fits)
   }
 
+  prove every at in from..to { reports[at - from].slot == messages[at].slot }
   reports
 }
 

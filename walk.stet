@@ -46,3 +46,39 @@ pub spec fn is_on_a_walk(rules: Rules, tag: Tag, messages: [Heard], at: Int, cel
 pub spec fn has_a_walk(rules: Rules, tag: Tag, messages: [Heard]) -> Bool {
   any walk: Walk { walk.fits(rules, tag, messages) }
 }
+
+// Some walk from the fix before a message to the fix after it is in this cell at the time. Where
+// there's no such fix, the walk goes as far as the messages do.
+pub spec fn satisfies_limits(
+  rules: Rules,
+  tag: Tag,
+  messages: [Heard],
+  at: Int,
+  cell: Cell,
+) -> Bool {
+  opaque
+
+  require 0 <= at < messages.size
+
+  (first, last) = (fix_before(messages, at), fix_after(messages, at))
+  is_on_a_walk(rules, tag, messages[first..last + 1], at - first, cell)
+}
+
+pub spec fn fix_before(messages: [Heard], at: Int) -> Int {
+  require 0 <= at < messages.size
+  claim 0 <= result <= max(at - 1, 0) and (result == 0 or messages[result].is_fix)
+  claim every i in result + 1..at { not messages[i].is_fix }
+
+  if at == 0 { 0 } else if messages[at - 1].is_fix { at - 1 } else { fix_before(messages, at - 1) }
+}
+
+pub spec fn fix_after(messages: [Heard], at: Int) -> Int {
+  require 0 <= at < messages.size
+  decreases messages.size - at
+  claim min(at + 1, messages.size - 1) <= result < messages.size
+  claim result == messages.size - 1 or messages[result].is_fix
+  claim every i in at + 1..result { not messages[i].is_fix }
+
+  if at == messages.size - 1 { return at }
+  if messages[at + 1].is_fix { at + 1 } else { fix_after(messages, at + 1) }
+}

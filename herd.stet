@@ -132,7 +132,7 @@ fn Crowd.support(self, point: Point, voter: Size) -> F64 {
 }
 
 // The tracks have the same reports, and only the order of their candidates may differ.
-spec fn only_reordered(before: [Track], after: [Track]) -> Bool {
+pub spec fn only_reordered(before: [Track], after: [Track]) -> Bool {
   after.size == before.size and every i in 0..before.size {
     after[i].tag == before[i].tag
       and after[i].reports.size == before[i].reports.size
@@ -143,7 +143,7 @@ spec fn only_reordered(before: [Track], after: [Track]) -> Bool {
   }
 }
 
-spec fn is_reordering(before: Verdict, after: Verdict) -> Bool {
+pub spec fn is_reordering(before: Verdict, after: Verdict) -> Bool {
   match before {
     :certain(_) | :outside(_) => after == before
     :doubtful(points) => after is :doubtful(ranked) and is_permutation(ranked, points)

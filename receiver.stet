@@ -8,7 +8,9 @@ import ./geometry { Cell, Metres, Point }
 import ./herd
 import ./history { Heard, History }
 import ./stretch { Layer, Rules }
-import ./track { Track, resolve }
+import ./track { Track, are_right, resolve }
+
+part proofs/receiver
 
 // The hard limits. A certain report is only as good as they are.
 pub data Limits {
@@ -187,14 +189,34 @@ pub fn Receiver.receive_bytes(edit self, tag: Tag, slot: Slot, bytes: [u8]) -> R
 // Returns the reports for the slots from first to last, inclusive, in order of tag and then slot. A
 // tag that has none is left out. Messages from outside that range still count as evidence.
 pub fn Receiver.tracks(self, first: Slot = 0, last: Slot = 0xffff_ffff) -> List<Track> {
+  claim every each in result { @is_right(each, first, last) }
+  claim every tag: Tag {
+    not @has_reports(tag, first, last) or any each in result { each.tag == tag }
+  }
+
+  claim every i in 1..result.size { result[i - 1].tag < result[i].tag }
+
   var tracks = List<Track>(), layers = List<Layer>()
   for tag, history in @histories {
+    invariant every each in tracks { @is_right(each, first, last) and not _rest.has(each.tag) }
+    invariant every other: Tag {
+      _rest.has(other)
+        or not @has_reports(other, first, last)
+        or any each in tracks { each.tag == other }
+    }
+
+    invariant every i in 0..tracks.size {
+      every j in 0..i { tracks[j].tag != tracks[i].tag }
+    }
+
     reports = resolve(@rules, tag, history, max(first, @horizon), last, edit layers)
     if not reports.is_empty() { tracks.push(Track { tag, reports }) }
   }
 
   tracks.sort_by(each => each.tag)
+  spec unranked = tracks
   herd.rank(edit tracks, @options.herd_radius)
+  proof ranking_keeps_tracks_right(self, unranked, tracks, first, last)
   tracks
 }
 
@@ -253,6 +275,16 @@ spec fn is_ring(format: Format, corners: [Point]) -> Bool {
 // A tag's stored messages, in order of their slots.
 internal spec fn Receiver.messages(self, tag: Tag) -> [Heard] {
   if @histories.get(tag) is some(history) { history.messages } else { [] }
+}
+
+// A track has its tag's reports for the slots that were asked for and haven't been forgotten.
+internal spec fn Receiver.is_right(self, each: Track, first: Slot, last: Slot) -> Bool {
+  each.reports.size > 0
+    and are_right(each.reports, @rules, each.tag, @messages(each.tag), max(first, @horizon), last)
+}
+
+internal spec fn Receiver.has_reports(self, tag: Tag, first: Slot, last: Slot) -> Bool {
+  any heard in @messages(tag) { max(first, @horizon) <= heard.slot <= last }
 }
 
 // The answer that a message is due.

@@ -1,16 +1,38 @@
 // This file is only here for its proofs, and the package's users can't import it.
 
 import ./format { Format, Message, Slot, Tag }
-import ./geometry { Point }
-import ./receiver { Receipt, Receiver, Refusal }
+import ./boundary { Area }
+import ./geometry { Point, cell_at }
+import ./history { Heard }
+import ./stretch { Rules }
+import ./track { Verdict }
+import ./walk { Walk, is_candidate, is_step, satisfies_limits }
+import ./receiver { Limits, Options, Receipt, Receiver, Refusal }
+
+part proofs/proved
 
 // A message can arrive by either of two calls.
 pub type Delivery = as_bits(Message) | as_bytes(List<u8>)
+
+spec fn Delivery.bits(self) -> Int {
+  match self {
+    :as_bits(message) => message.bits
+    :as_bytes(bytes) => little_endian(bytes)
+  }
+}
 
 pub type Event = receive(Tag, Slot, Delivery) | forget_before(Slot)
 
 inline fn deliver(edit receiver: Receiver, tag: Tag, slot: Slot, delivery: Delivery) -> Receipt
     fails Refusal {
+  // Nothing is stored but what was delivered.
+  claim every other: Tag {
+    every heard in receiver.messages(other) {
+      (old receiver).messages(other).has(heard)
+        or (other == tag and heard.slot == slot and heard.bits == delivery.bits())
+    }
+  }
+
   match delivery {
     :as_bits(message) => receiver.receive(tag, slot, message)
     :as_bytes(bytes) => receiver.receive_bytes(tag, slot, bytes)
@@ -63,4 +85,103 @@ pub fn good_message_is_stored(
   delivery: Delivery = if is_bytes { :as_bytes(message.bytes()) } else { :as_bits(message) }
   receipt = deliver(edit receiver, tag, slot, delivery) catch _ { return proof_only(false) }
   proof_only(receipt is :stored and receiver.adds_only(before, tag, slot, message.bits))
+}
+
+// Where an animal really was in a slot, and the position that its tag was given.
+pub data Whereabouts { place: Point, reading: Point }
+
+// The animal stays on the pasture, walks no faster than the limit, and has its position read to
+// within the error.
+spec fn keeps_to(limits: Limits, truth: Map<Slot, Whereabouts>) -> Bool {
+  every slot, now in truth {
+    Area.of(now.place).is_within(limits.paddocks, limits.exclusions)
+      and are_within(now.place, now.reading, limits.position_error)
+      and every later, then in truth {
+        later <= slot or are_within(now.place, then.place, limits.max_walk * (Int(later) - slot))
+      }
+  }
+}
+
+spec fn are_within(a: Point, b: Point, metres: Int) -> Bool {
+  opaque
+
+  (b.x - a.x) * (b.x - a.x) + (b.y - a.y) * (b.y - a.y) <= metres * metres
+}
+
+// What arrives is what the tag sent.
+spec fn is_intact(
+  format: Format,
+  tag: Tag,
+  slot: Slot,
+  truth: Map<Slot, Whereabouts>,
+  delivery: Delivery,
+) -> Bool {
+  truth.get(slot) is some(now)
+    and format.encode(tag, slot, now.reading) returns sent
+    and match delivery {
+      :as_bits(message) => message == sent
+      :as_bytes(bytes) => bytes == sent.bytes()
+    }
+}
+
+// The verdict has the cell that a position is in, and doesn't say that a limit was broken.
+spec fn includes(verdict: Verdict, position: Point, format: Format) -> Bool {
+  size = format.settings.cell_size
+  match verdict {
+    :certain(point) => point.x / size == position.x / size and point.y / size == position.y / size
+    :doubtful(points) => any point in points {
+      point.x / size == position.x / size and point.y / size == position.y / size
+    }
+    :conflict(_) | :outside(_) => false
+  }
+}
+
+// An animal that keeps to the limits is never ruled out, so a certain report of it is never wrong.
+// Its messages may be lost, late or repeated, slots may be forgotten, and other tags may send
+// anything at all.
+pub fn animal_is_never_ruled_out(
+  format: Format,
+  limits: Limits,
+  options: Options,
+  tag: Tag,
+  truth: Map<Slot, Whereabouts>,
+  events: [Event],
+  first: Slot,
+  last: Slot,
+) -> ProofOnly<Bool> {
+  proved require keeps_to(limits, truth)
+  proved require every event in events {
+    if event is :receive(sender, slot, delivery) and sender == tag {
+      is_intact(format, tag, slot, truth, delivery)
+    }
+  }
+
+  claim result
+
+  var receiver = Receiver.new(format, limits, options) catch _ { return proof_only(true) }
+  for event in events {
+    invariant receiver.follows(format, limits)
+    invariant every heard in receiver.messages(tag) { was_sent(format, tag, truth, heard) }
+
+    proof if event is :receive(sender, slot, sent) and sender == tag {
+      intact_was_sent(format, tag, slot, truth, sent)
+    }
+
+    match event {
+      :receive(sender, slot, sent) => _ = deliver(edit receiver, sender, slot, sent) catch _ {
+        continue
+      }
+      :forget_before(slot) => receiver.forget_before(slot)
+    }
+  }
+
+  tracks = receiver.tracks(first, last)
+  proof right_verdicts_include_truth(receiver, format, limits, tag, truth)
+  proof_only(
+    every each in tracks {
+      each.tag != tag or every report in each.reports {
+        truth.get(report.slot) is some(now) and includes(report.verdict, now.reading, format)
+      }
+    }
+  )
 }

@@ -108,7 +108,7 @@ proof fn gap_is_within(a: Metres, b: Metres, size: CellSize, limit: Distance) {
   squares_keep_order(between, b - a)
 }
 
-proof fn squares_keep_order(small: Int, large: Int) {
+pub proof fn squares_keep_order(small: Int, large: Int) {
   require 0 <= small <= large or 0 <= small <= -large
 
   claim small * small <= large * large

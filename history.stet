@@ -61,6 +61,14 @@ pub fn History.closing_fix(self, index: Size) -> Size {
 pub fn History.forget_before(edit self, slot: Slot) {
   claim every each in old @messages { each.slot < slot or @messages.has(each) }
   claim every each in @messages { (old @messages).has(each) }
+  claim keeps_opening_fix(old @messages, @messages, slot)
 
   @messages.remove_range(0, @opening_fix(@count_before(slot)))
+}
+
+// A message is dropped only if it's earlier than a fix that's kept, and that's before the slot.
+pub spec fn keeps_opening_fix(before: [Heard], after: [Heard], slot: Slot) -> Bool {
+  every each in before {
+    after.has(each) or (after.size > 0 and after[0].is_fix and each.slot < after[0].slot < slot)
+  }
 }

@@ -6,7 +6,7 @@ import ./fence { Corner, Outline, is_within }
 import ./format { Format, Message, Slot, Tag }
 import ./geometry { Cell, Metres, Point }
 import ./herd
-import ./history { Heard, History }
+import ./history { Heard, History, keeps_opening_fix }
 import ./stretch { Layer, Rules }
 import ./track { Track, are_right, resolve }
 
@@ -235,6 +235,10 @@ pub fn Receiver.slots_to_revisit(self, tag: Tag, slot: Slot) -> (Slot, Slot)? {
 // earlier slots have no reports, and their messages are ignored, so a repeat can't bring one back.
 pub fn Receiver.forget_before(edit self, slot: Slot) {
   claim @horizon == max(old @horizon, slot)
+  claim every tag: Tag {
+    keeps_opening_fix((old self).messages(tag), @messages(tag), slot)
+  }
+
   claim every tag: Tag {
     (every heard in (old self).messages(tag) { heard.slot < slot or @messages(tag).has(heard) })
       and every heard in @messages(tag) { (old self).messages(tag).has(heard) }

@@ -197,6 +197,12 @@ internal fn Format.is_plausible(self, tag: Tag, slot: Slot, bits: u64) -> Bool {
     if @has_cell(cell) and @sends(tag, slot, cell, bits) { result }
   }
 
+  // Padding has to be zero, and a fix has to be one that the tag could have sent.
+  claim if result { bits < 1 << @allowance(tag, slot) }
+  claim if result and @is_fix(tag, slot) {
+    any cell: Cell { @has_cell(cell) and @sends(tag, slot, cell, bits) }
+  }
+
   proof @grid_for(tag, slot).remainders_are_kept(bits, @salt(tag, slot))
   if @is_fix(tag, slot) { return @read_fix(tag, slot, bits) is not none }
   @grid_for(tag, slot).remainders(bits) is not none

@@ -107,6 +107,13 @@ test "a farm that's too large for its reports is refused, unless the caller allo
   expect Receiver.new(format, vast, Options { max_search: 50_000_000 }) succeeds
 }
 
+// The farm has 401 by 301 cells. The grid that's 19 by 13 repeats most: 22 by 24 times.
+test "max_search is the most cells that one report may need tried" {
+  whole = limits([(0, 0), (4000, 0), (4000, 3000), (0, 3000)])
+  expect Receiver.new(farm(), whole, Options { max_search: 527 }) fails :search_too_large(528)
+  expect Receiver.new(farm(), whole, Options { max_search: 528 }) succeeds
+}
+
 test "an animal that stands still is found, with settings and limits of any size" (
   settings: Settings,
   distances: [Metres; 3],

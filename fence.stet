@@ -135,19 +135,9 @@ fn around_paddocks(outlines: [Outline], cell_size: CellSize, error: Metres) -> W
 
   var low: Corner = Point { x: max_metres, y: max_metres }
   var high: Corner = Point { x: 0, y: 0 }
-  for done, outline in outlines {
-    invariant every each in outlines[..done] {
-      each.is_exclusion or are_between(each.corners, low, high)
-    }
-
+  for outline in outlines {
     if outline.is_exclusion { continue }
-    for i, corner in outline.corners {
-      invariant every each in outlines[..done] {
-        each.is_exclusion or are_between(each.corners, low, high)
-      }
-
-      invariant are_between(outline.corners[..i], low, high)
-
+    for corner in outline.corners {
       low = Point { x: min(low.x, corner.x), y: min(low.y, corner.y) }
       high = Point { x: max(high.x, corner.x), y: max(high.y, corner.y) }
     }
@@ -257,10 +247,8 @@ pub fn Fence.allows(self, cell: Cell) -> Bool {
   claim result == @has(cell)
   claim never panics
 
-  proof unfold @has(cell)
   Window { west, south, east, north } = @window
   if not (west <= cell.column <= east and south <= cell.row <= north) { return false }
-  proof shift_keeps_order(cell.row, north, @shift)
   band = @bands[cell.row >> @shift]
   square = Square {
     west: cell.column * @cell_size - @error,
@@ -269,9 +257,7 @@ pub fn Fence.allows(self, cell: Cell) -> Bool {
   }
 
   var touches_paddock = false
-  prove square.area() == Area.around(cell, @cell_size, @error)
   for done, piece in band {
-    invariant touches_paddock == touch_paddock(band[..done], square.area())
     invariant not exclude(band[..done], square.area())
 
     placement = place(square, piece.edges)
@@ -314,7 +300,6 @@ fn Edge.side_of(self, x: Offset, y: Offset) -> Int {
 fn Edge.touches(self, square: Square) -> Bool {
   claim result == square.area().meets(@from, @to)
 
-  proof unfold square.area().meets(@from, @to)
   Square { west, south, side } = square
   if max(@from.x, @to.x) < west or min(@from.x, @to.x) > west + side { return false }
   if max(@from.y, @to.y) < south or min(@from.y, @to.y) > south + side { return false }

@@ -74,7 +74,6 @@ pub inline fn Grid.list_matches(
   first_row = first_from(window.south, lowest.row, @rows)
   for row in first_row..=window.north by @rows {
     invariant row % @rows == lowest.row
-    invariant are_in_order(cells)
     invariant every cell: Cell {
       cells.has(cell)
         == (window.has(cell) and @gives(cell, salt, code) and keep(cell) and cell.row < row)
@@ -83,7 +82,6 @@ pub inline fn Grid.list_matches(
     proof step_skips_nothing(row, @rows)
     for column in first_column..=window.east by @columns {
       invariant column % @columns == lowest.column
-      invariant are_in_order(cells)
       invariant every cell: Cell {
         cells.has(cell)
           == (window.has(cell)

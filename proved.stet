@@ -160,8 +160,9 @@ pub fn animal_is_never_ruled_out(
 
   var receiver = Receiver.new(format, limits, options) catch _ { return proof_only(true) }
   for event in events {
+    // The limits stay as they were given, and only the tag's true messages are stored for it.
     invariant receiver.follows(format, limits)
-    invariant every heard in receiver.messages(tag) { was_sent(format, tag, truth, heard) }
+      and every heard in receiver.messages(tag) { was_sent(format, tag, truth, heard) }
 
     proof if event is :receive(sender, slot, sent) and sender == tag {
       intact_was_sent(format, tag, slot, truth, sent)

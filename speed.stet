@@ -67,7 +67,6 @@ pub fn Reach.narrow(self, window: Window, cells: [Cell]) -> Window {
     if window.has(cell) and any other in cells { @joins(cell, other) } { result.has(cell) }
   }
 
-  proof joined_cells_are_near(self)
   var west = max_metres, south = max_metres, east = 0, north = 0
   for cell in cells {
     (west, east) = (min(west, cell.column), max(east, cell.column))
@@ -136,8 +135,6 @@ pub proof fn joins_is_exact(reach: Reach, limit: Int, a: Cell, b: Cell) {
   claim reach.joins(a, b) == (across * across + along * along <= limit * limit)
   claim reach.joins(b, a) == reach.joins(a, b)
 
-  prove across == gap(a.column, b.column, reach.cell_size) and 0 <= across <= max_metres
-  prove along == gap(a.row, b.row, reach.cell_size) and 0 <= along <= max_metres
   cap_is_harmless(across, along, limit, reach.metres)
 }
 
@@ -146,10 +143,4 @@ proof fn cap_is_harmless(across: Metres, along: Metres, limit: Int, cap: Int) {
 
   claim (across <= cap and along <= cap and across * across + along * along <= cap * cap)
     == (across * across + along * along <= limit * limit)
-
-  squares_keep_order(across, max_metres)
-  squares_keep_order(along, max_metres)
-  squares_keep_order(cap, limit)
-  if across > limit { squares_keep_order(limit + 1, across) }
-  if along > limit { squares_keep_order(limit + 1, along) }
 }

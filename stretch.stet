@@ -108,6 +108,8 @@ fn Rules.sweep(self, tag: Tag, stretch: [Heard], edit layers: [Layer]) -> Bool {
 
   for i in reverse 1..stretch.size {
     invariant is_swept(self, tag, stretch, layers, stretch.size, fits)
+
+    // This is what the pass back adds.
     invariant lead_on(self, stretch, layers, i)
 
     spec before = layers
@@ -144,7 +146,6 @@ fn Rules.list_fenced(self, tag: Tag, heard: Heard, edit cells: List<Cell>) {
   claim are_in_order(cells)
   claim every cell: Cell { cells.has(cell) == is_candidate(self, tag, heard, cell) }
 
-  proof @fence.is_in_window()
   @format.list_matches(tag, heard.slot, heard.bits, @fence.window, edit cells, cell => {
     @fence.allows(cell)
   })
@@ -165,7 +166,6 @@ fn Rules.list_reachable(
       == (is_candidate(self, tag, heard, cell) and is_reached(self, before, from, heard, cell))
   }
 
-  proof @fence.is_in_window()
   reach = @reach(before, heard)
   window = reach.narrow(@fence.window, from)
   @format.list_matches(tag, heard.slot, heard.bits, window, edit cells, cell => {

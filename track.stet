@@ -115,6 +115,8 @@ pub fn resolve(
     invariant start < from
       or start == messages.size
       or earlier_fits == has_walk_up_to(rules, tag, messages, start)
+
+    // The reports so far have the right verdicts.
     invariant are_right_from(reports, rules, tag, messages, from)
 
     end = history.closing_fix(start)
@@ -146,11 +148,9 @@ pub fn resolve(
       reports.push(Report { slot: messages[i].slot, verdict })
     }
 
-    prove end == messages.size or fix_before(messages, end) == start
     (start, earlier_fits) = (end, fits)
   }
 
-  prove every at in from..to { reports[at - from].slot == messages[at].slot }
   reports
 }
 

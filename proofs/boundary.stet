@@ -44,21 +44,14 @@ proof fn side_that_misses(area: Area, point: Point, a: Point, b: Point) {
   claim (is_crossed(a, b, point.x, point.y) == is_crossed(a, b, area.west, area.south))
     == (is_between_rays(area, point, a) == is_between_rays(area, point, b))
 
-  unfold area.meets(a, b)
-  unfold Area.of(point).meets(a, b)
   if area.overlaps_bounds(a, b) {
-    unfold is_crossed(a, b, point.x, point.y)
-    unfold is_crossed(a, b, area.west, area.south)
     turn_keeps_sign(area, a, b, point.x, point.y)
     if area.south < a.y <= point.y {
       turn_keeps_sign(area, a, b, area.east, a.y)
       level_with_corner(a, b, a, area.east)
     }
 
-    if area.south < b.y <= point.y {
-      turn_keeps_sign(area, a, b, area.east, b.y)
-      level_with_corner(a, b, b, area.east)
-    }
+    if area.south < b.y <= point.y { turn_keeps_sign(area, a, b, area.east, b.y) }
   } else {
     ray_from_beyond(a, b, point.x, point.y)
     ray_from_beyond(a, b, area.west, area.south)
@@ -79,15 +72,6 @@ proof fn turn_keeps_sign(area: Area, a: Point, b: Point, x: Int, y: Int) {
   )
 
   claim low <= turn(a, b, x, y) <= high
-
-  product_is_between(b.x - a.x, area.south - a.y, y - a.y, area.north - a.y)
-  product_is_between(b.y - a.y, area.west - a.x, x - a.x, area.east - a.x)
-}
-
-proof fn product_is_between(factor: Int, low: Int, n: Int, high: Int) {
-  require low <= n <= high
-
-  claim min(factor * low, factor * high) <= factor * n <= max(factor * low, factor * high)
 }
 
 proof fn level_with_corner(a: Point, b: Point, corner: Point, x: Int) {
@@ -96,8 +80,6 @@ proof fn level_with_corner(a: Point, b: Point, corner: Point, x: Int) {
   spec side = turn(a, b, x, corner.y)
   claim (side > 0) == ((b.y > a.y and corner.x > x) or (b.y < a.y and corner.x < x))
   claim (side < 0) == ((b.y > a.y and corner.x < x) or (b.y < a.y and corner.x > x))
-
-  prove side == (b.y - a.y) * (corner.x - x)
 }
 
 // A ray crosses a side only if it's level with it. It then does from the west of both ends, and
@@ -107,9 +89,6 @@ pub proof fn ray_from_beyond(a: Point, b: Point, x: Int, y: Int) {
   claim if not is_level or x > max(a.x, b.x) { not is_crossed(a, b, x, y) }
   claim if is_level and x < min(a.x, b.x) { is_crossed(a, b, x, y) }
   claim if is_level and turn(a, b, x, y) == 0 { min(a.x, b.x) <= x <= max(a.x, b.x) }
-
-  unfold is_crossed(a, b, x, y)
-  prove turn(a, b, x, y) == (b.x - x) * (y - a.y) + (a.x - x) * (b.y - y)
 }
 
 // An area that lies beyond all of a ring's corners, in one direction, doesn't touch the ring.
@@ -120,10 +99,6 @@ pub proof fn beyond_every_corner(area: Area, ring: [Point]) {
     or (every corner in ring { corner.y > area.north })
 
   claim not area.touches(ring)
-
-  prove every i in 0..ring.size { not area.meets(ring[i], corner_after(ring, i)) } by {
-    unfold area.meets(ring[i], corner_after(ring, i))
-  }
 
   if ring.size > 0 { crossings_from_beyond(area, ring, ring.size) }
 }

@@ -83,9 +83,6 @@ proof fn one_more_edge(before: [Edge], after: [Edge], ring: [Corner], i: Int, ar
     or (after == before and (max(from.y, to.y) < area.south or min(from.y, to.y) > area.north))
 
   claim are_enough(after, ring, i + 1, area)
-
-  unfold area.meets(from, to)
-  boundary.ray_from_beyond(from, to, area.west, area.south)
 }
 
 proof fn paddocks_are_between(outlines: [Outline], low: Point, high: Point) {
@@ -110,20 +107,8 @@ proof fn ray_test_is_right(edge: Edge, area: Area) {
       == ((from.y > area.south) != (to.y > area.south)
         and (turn(from, to, area.west, area.south) > 0) == (to.y > from.y))
   }
-
-  unfold area.meets(from, to)
-  unfold is_crossed(from, to, area.west, area.south)
-  boundary.ray_from_beyond(from, to, area.west, area.south)
 }
 
 proof fn shift_keeps_order(a: CellIndex, b: CellIndex, shift: Shift) {
   claim if a <= b { a >> shift <= b >> shift }
-}
-
-pub proof fn Fence.is_in_window(self) {
-  claim every cell: Cell {
-    if @has(cell) { @window.has(cell) }
-  } by {
-    unfold @has(cell)
-  }
 }

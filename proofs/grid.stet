@@ -24,10 +24,8 @@ proof fn match_is_found(grid: Grid, code: u64, salt: u64, cell: Cell) {
       and cell.row % grid.rows == lowest.row
       and grid.passes_check(cell, salt, code))
 
-  unfold grid.gives(cell, salt, code)
   digits = (cell.row % grid.rows) * grid.columns + cell.column % grid.columns
   index_splits(cell.row % grid.rows, cell.column % grid.columns, grid.columns)
-  prove 0 <= digits < 1 << grid.digit_bits
   parts_are_separate(hash(cell, salt), u64(digits), code, grid.digit_bits, grid.size)
 }
 

@@ -21,8 +21,6 @@ proof fn intact_was_sent(
 
   claim every heard: Heard {
     if heard.slot == slot and heard.bits == delivery.bits() { was_sent(format, tag, truth, heard) }
-  } by {
-    unfold was_sent(format, tag, truth, heard)
   }
 }
 
@@ -95,9 +93,7 @@ proof fn right_verdicts_include_truth(
       at,
       cells[at],
     )
-    unfold satisfies_limits(rules, tag, messages, at, cells[at])
     prove satisfies_limits(rules, tag, messages, at, cells[at])
-    unfold verdict.is_right(rules, tag, messages, at)
     prove if verdict is :doubtful(points) { points.has(cells[at].centre(size)) }
   }
 }
@@ -115,11 +111,11 @@ proof fn honest_step(rules: Rules, a: Heard, was: Whereabouts, b: Heard, now: Wh
   spec to = cell_at(now.reading.x, now.reading.y, size)
   claim is_step(rules, a, from, b, to)
 
-  unfold are_within(was.place, was.reading, rules.error)
   unfold are_within(was.reading, was.place, rules.error)
+
+  // From one reading to the next is an error, a walk and another error.
   distances_add(was.reading, was.place, now.place, rules.error, walked)
   distances_add(was.reading, now.place, now.reading, rules.error + walked, rules.error)
-  unfold are_within(was.reading, now.reading, rules.error + walked + rules.error)
   rounding_closes_gap(was.reading.x, now.reading.x, size)
   rounding_closes_gap(was.reading.y, now.reading.y, size)
   unfold is_step(rules, a, from, b, to)
@@ -138,10 +134,6 @@ proof fn within_in_each_direction(a: Point, b: Point, metres: Int) {
   require metres >= 0, are_within(a, b, metres)
 
   claim -metres <= b.x - a.x <= metres and -metres <= b.y - a.y <= metres
-
-  unfold are_within(a, b, metres)
-  root_is_within(b.x - a.x, metres)
-  root_is_within(b.y - a.y, metres)
 }
 
 // The triangle inequality.
@@ -150,9 +142,6 @@ proof fn distances_add(a: Point, b: Point, c: Point, first: Int, second: Int) {
 
   claim are_within(a, c, first + second)
 
-  unfold are_within(a, b, first)
-  unfold are_within(b, c, second)
-  unfold are_within(a, c, first + second)
   lengths_add(b.x - a.x, b.y - a.y, c.x - b.x, c.y - b.y, first, second)
 }
 
@@ -162,6 +151,8 @@ proof fn lengths_add(p: Int, q: Int, u: Int, v: Int, r: Int, s: Int) {
   claim (p + u) * (p + u) + (q + v) * (q + v) <= (r + s) * (r + s)
 
   spec (dot, cross) = (p * u + q * v, p * v - q * u)
+
+  // Lagrange's identity, which bounds the dot product.
   prove dot * dot + cross * cross == (p * p + q * q) * (u * u + v * v)
   products_keep_order(p * p + q * q, r * r, u * u + v * v, s * s)
   speed.squares_keep_order(0, cross)
@@ -178,6 +169,4 @@ proof fn root_is_within(n: Int, limit: Int) {
   require limit >= 0, n * n <= limit * limit
 
   claim -limit <= n <= limit
-
-  if n > limit or n < -limit { speed.squares_keep_order(limit + 1, n) }
 }

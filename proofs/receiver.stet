@@ -39,7 +39,4 @@ proof fn order_is_free(
     before.is_right(rules, tag, messages, at)
 
   claim after.is_right(rules, tag, messages, at)
-
-  unfold before.is_right(rules, tag, messages, at)
-  unfold after.is_right(rules, tag, messages, at)
 }

@@ -140,7 +140,6 @@ proof fn both_passes_solve(rules: Rules, tag: Tag, stretch: [Heard], layers: [La
         layers[i].cells.has(cell) == is_on_a_walk(rules, tag, stretch, i, cell)
       }
     } by {
-      unfold is_on_a_walk(rules, tag, stretch, i, cell)
       if layers[i].cells.has(cell) {
         spec (back, on) = (
           traced_back(rules, tag, stretch, layers, i, cell),
@@ -151,7 +150,6 @@ proof fn both_passes_solve(rules: Rules, tag: Tag, stretch: [Heard], layers: [La
     }
 
     prove is_on_a_walk(rules, tag, stretch, 0, layers[0].cells[0])
-    unfold is_on_a_walk(rules, tag, stretch, 0, layers[0].cells[0])
   }
 }
 
@@ -228,11 +226,7 @@ proof fn reach_is_right(rules: Rules, a: Heard, b: Heard, reach: Reach) {
       }
     }
   } by {
-    unfold is_step(rules, a, from, b, to)
-    spec size = reach.cell_size
     spec limit = rules.max_walk * (Int(a.slot) - b.slot).abs() + 2 * rules.error
-    prove from.column * size <= geometry.max_metres and from.row * size <= geometry.max_metres
-    prove to.column * size <= geometry.max_metres and to.row * size <= geometry.max_metres
     speed.joins_is_exact(reach, limit, from, to)
   }
 }

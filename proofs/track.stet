@@ -52,19 +52,13 @@ proof fn stretch_decides(
       == (fits and (at > start or earlier_fits) and cells.has(cell))
   }
 
-  walk.walks_pass_somewhere(rules, tag, stretch, at - start)
-  prove fix_after(messages, at) == stop - 1
   prove every cell: Cell {
     satisfies_limits(rules, tag, messages, at, cell)
       == ((at > start or earlier_fits) and is_on_a_walk(rules, tag, stretch, at - start, cell))
   } by {
-    unfold satisfies_limits(rules, tag, messages, at, cell)
     spec first = fix_before(messages, at)
-    if at > start or at == 0 {
-      prove first == start
-    } else {
+    if at == start and at > 0 {
       spec both = messages[first..stop]
-      prove both[..at - first + 1] == messages[first..at + 1] and both[at - first..] == stretch
       fix_joins_stretches(rules, tag, both, at - first, cell)
     }
   }
@@ -79,8 +73,6 @@ proof fn fix_joins_stretches(rules: Rules, tag: Tag, messages: [Heard], at: Int,
   claim is_on_a_walk(rules, tag, messages, at, cell)
     == (has_a_walk(rules, tag, earlier) and is_on_a_walk(rules, tag, later, 0, cell))
 
-  walk.walks_pass_somewhere(rules, tag, earlier, at)
-  walk.walks_pass_somewhere(rules, tag, later, 0)
   if is_on_a_walk(rules, tag, messages, at, cell) {
     walk.walk_is_cut(rules, tag, messages, 0, at + 1, at, cell)
     walk.walk_is_cut(rules, tag, messages, at, messages.size, at, cell)
@@ -124,8 +116,6 @@ proof fn verdict_is_right(
 
   claim verdict.is_right(rules, tag, messages, at)
 
-  unfold verdict.is_right(rules, tag, messages, at)
-  if cells.size > 0 { prove is_candidate(rules, tag, messages[at], cells[0]) }
   centres_are_distinct(cells, size)
 }
 

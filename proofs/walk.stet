@@ -5,9 +5,6 @@ pub proof fn steps_go_both_ways(rules: Rules, a: Heard, b: Heard) {
     every to: Cell {
       is_step(rules, a, from, b, to) == is_step(rules, b, to, a, from)
     }
-  } by {
-    unfold is_step(rules, a, from, b, to)
-    unfold is_step(rules, b, to, a, from)
   }
 }
 
@@ -15,8 +12,6 @@ pub proof fn walk_is_witness(rules: Rules, tag: Tag, messages: [Heard], walk: Wa
   require walk.fits(rules, tag, messages), 0 <= at < messages.size
 
   claim is_on_a_walk(rules, tag, messages, at, walk.cells[at]) and has_a_walk(rules, tag, messages)
-
-  unfold is_on_a_walk(rules, tag, messages, at, walk.cells[at])
 }
 
 // A walk for some messages is one for any run of them.
@@ -33,7 +28,6 @@ pub proof fn walk_is_cut(
 
   claim is_on_a_walk(rules, tag, messages[from..to], at - from, cell)
 
-  unfold is_on_a_walk(rules, tag, messages, at, cell)
   prove every walk: Walk {
     if walk.fits(rules, tag, messages) {
       is_on_a_walk(rules, tag, messages[from..to], at - from, walk.cells[at])
@@ -51,8 +45,6 @@ pub proof fn walks_are_joined(rules: Rules, tag: Tag, messages: [Heard], at: Int
 
   claim is_on_a_walk(rules, tag, messages, at, cell)
 
-  unfold is_on_a_walk(rules, tag, messages[..at + 1], at, cell)
-  unfold is_on_a_walk(rules, tag, messages[at..], 0, cell)
   prove every first: Walk {
     if first.fits(rules, tag, messages[..at + 1]) and first.cells[at] == cell {
       is_on_a_walk(rules, tag, messages, at, cell)
@@ -73,7 +65,6 @@ pub proof fn walk_is_reversed(rules: Rules, tag: Tag, messages: [Heard], at: Int
 
   claim is_on_a_walk(rules, tag, messages.reversed(), messages.size - 1 - at, cell)
 
-  unfold is_on_a_walk(rules, tag, messages, at, cell)
   prove every walk: Walk {
     if walk.fits(rules, tag, messages) {
       is_on_a_walk(rules, tag, messages.reversed(), messages.size - 1 - at, walk.cells[at])
@@ -83,13 +74,6 @@ pub proof fn walk_is_reversed(rules: Rules, tag: Tag, messages: [Heard], at: Int
     prove every i in 1..back.size {
       is_step(rules, back[i - 1], cells[i - 1], back[i], cells[i])
     } by {
-      prove is_step(
-        rules,
-        messages[back.size - i - 1],
-        walk.cells[back.size - i - 1],
-        messages[back.size - i],
-        walk.cells[back.size - i],
-      )
       steps_go_both_ways(rules, back[i - 1], back[i])
     }
 
@@ -119,10 +103,6 @@ pub proof fn time_can_be_reversed(rules: Rules, tag: Tag, messages: [Heard]) {
     if is_on_a_walk(rules, tag, messages, at, cell) {
       walk_is_reversed(rules, tag, messages, at, cell)
     }
-
-    if is_on_a_walk(rules, tag, back, last - at, cell) {
-      walk_is_reversed(rules, tag, back, last - at, cell)
-    }
   }
 
   walks_pass_somewhere(rules, tag, messages, 0)
@@ -136,19 +116,9 @@ pub proof fn walks_pass_somewhere(rules: Rules, tag: Tag, messages: [Heard], at:
     == any cell: Cell { is_on_a_walk(rules, tag, messages, at, cell) }
   claim every cell: Cell {
     if is_on_a_walk(rules, tag, messages, at, cell) { is_candidate(rules, tag, messages[at], cell) }
-  } by {
-    unfold is_on_a_walk(rules, tag, messages, at, cell)
-  }
-
-  prove every cell: Cell {
-    if is_on_a_walk(rules, tag, messages, at, cell) { has_a_walk(rules, tag, messages) }
-  } by {
-    unfold is_on_a_walk(rules, tag, messages, at, cell)
   }
 
   prove every walk: Walk {
     if walk.fits(rules, tag, messages) { is_on_a_walk(rules, tag, messages, at, walk.cells[at]) }
-  } by {
-    walk_is_witness(rules, tag, messages, walk, at)
   }
 }

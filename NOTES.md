@@ -19,6 +19,7 @@
 - Fences limit where an animal is, and not its route. It may go from one paddock to another.
 - A cell is within the fence if, widened by the position error, it touches a paddock and isn't wholly inside any one exclusion.
 - A reported point is its cell's centre, so it may lie just beyond a fence or the map's edge.
+- `receive_bytes` refuses the wrong number of bytes even for a forgotten slot, where `receive` answers `too_late` to anything.
 - If two different messages arrive for one tag and slot, the first stays and the second is refused. This and forgetting are the only exceptions to rule 6.
 - A fix with a wrong check value is refused, as is any message with impossible digits or padding. Other damage to a short report can only show later, as a conflict.
 - A fix between a stretch in conflict and a sound one is marked as a conflict, but still anchors the sound one.

@@ -91,17 +91,35 @@ This is what a tag in another language needs. All division rounds down.
 - Bytes are little-endian, and padded with zeros.
 
 ## What's proved
+A cell *satisfies the limits* for a report if it's on some walk from the fix before to the fix after, in which every cell would have sent its message, is within the fence, and is close enough to the last. walk.stet and boundary.stet define that, without the shortcuts that the search and the fence take.
+
+**The verdicts** (`Receiver.tracks`)
+- A report is certain exactly when one cell satisfies the limits, and its point is that cell's centre. A doubtful report lists every cell that does, once each, and no other. If none does, the report is a conflict, or outside if it's a fix from beyond the fence.
+- That's still so after ranking. The herd changes only the order of candidates.
+- There's one report for each stored message in the slots that were asked for and not forgotten, in order of tag and then slot.
+- The limits are the ones given to `Receiver.new`, with every paddock and every exclusion. It refuses only limits that are malformed, or whose search it reckons too large.
+
+**The animal** (proved.stet)
+- If an animal stays on the pasture and within the speed limit, its positions are within the error, and its messages arrive intact, then each of its reports includes the cell that its tag reported from. So a certain report is never wrong, and none is a conflict or outside. Messages may be lost, late or repeated, slots may be forgotten, and other tags may send anything.
+
+**The messages,** by `receive` and by `receive_bytes` alike
 - Every message fits its bit allowance. Encoding fails only for a position that's off the map, and never panics or allocates.
+- What a tag encodes is stored, bit for bit, unless its slot already has a message or is earlier than one given to `forget_before`. Nothing else is added or lost.
 - Once a message has been accepted, repeating it changes nothing, whatever was received or forgotten in between. A refused message changes nothing either.
-- A message for a new slot is stored if it has the right size and passes the test for damage. That test itself is only tested.
-- A report is marked certain exactly when the search found a walk that fits and left one candidate. That the search leaves the right candidates, and that its answers reach the right reports, is only tested.
-- Ranking by the herd changes only the order of candidates. It can't add one, remove one or make one certain.
-- If two positions are within a distance of each other, their cells pass the speed test for that distance.
+- A message of the wrong size or with bad padding is never stored, and nor is a fix that no cell of the map would have sent.
+- Forgetting keeps every message from the last fix before the slot on.
+
+**Where the proofs stop**
+- They're about calls that return. Outside encoding and the tests of a cell against the fence and the speed limit, indexes and sums are checked as the receiver runs, where the compiler hasn't proved them safe. Nothing is proved about the receiver's time or memory.
+- "Would have sent" means by this package's own encoder. That it follows the format above is only tested.
+- Inside a ring means that a ray from the point crosses its border an odd number of times.
 
 ## What's only tested
-- On random farms, the candidates are exactly those of a slow, plain version that tries every cell. That includes animals that break the limits, and damaged messages. Fences and the herd's ranking have plain versions too.
-- An animal that keeps to the limits is never ruled out.
-- The order of arrival, the range of slots that's asked for, and forgetting earlier slots make no difference to a report.
-- The bytes on the air match the format above.
+- The order in which the herd puts candidates, against a plain version, and that it uses `herd_radius`.
+- Which guesses a conflict lists, on a few examples.
+- The order of arrival, the range of slots that's asked for, and forgetting earlier slots make no difference to a report, down to the order of its candidates.
+- `slots_to_revisit` covers every report that a message changed.
+- The bytes on the air match the format above, a short report with impossible digits is refused, and the check value rules out about as many look-alikes as it should.
+- How large a search `max_search` allows, and that forgetting frees old messages.
 
-The receiver's indexes and sums are checked as it runs, where the compiler hasn't proved them safe.
+As a check on the definitions that the proofs use, the tests also compare the candidates with a slow, plain version on random farms. Those have one to three paddocks with ponds, on maps from tens of metres to the largest, with slots from the first to the last, animals that break the limits, and damaged messages.

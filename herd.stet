@@ -20,7 +20,7 @@ data Crowd { radius: Int, votes: List<Vote> }
 data Member { track: Size, report: Size }
 
 // Puts each report's likeliest candidate first. Ties keep their order.
-pub fn rank(edit tracks: [Track], radius: Metres) {
+pub fn rank(edit tracks: [Track], radius: Metres, max_votes: Size) {
   claim only_reordered(old tracks, tracks)
 
   if radius == 0 { return }
@@ -28,7 +28,7 @@ pub fn rank(edit tracks: [Track], radius: Metres) {
   var cursors = List.filled(tracks.size, Size(0))
   for slot in slots_to_rank(tracks) {
     find_members(tracks, slot, edit cursors, edit members)
-    crowd.gather(tracks, members)
+    crowd.gather(tracks, members, max_votes)
     for member in members {
       invariant only_reordered(old tracks, tracks)
 
@@ -61,7 +61,10 @@ fn find_members(tracks: [Track], slot: Slot, edit cursors: [Size], edit members:
   }
 }
 
-fn Crowd.gather(edit self, tracks: [Track], members: [Member]) {
+fn Crowd.gather(edit self, tracks: [Track], members: [Member], max_votes: Size) {
+  // However many candidates there are, each is compared with a limited number of votes.
+  claim @votes.size <= members.size + max_votes
+
   @votes.clear()
   for member in members {
     match tracks[member.track].reports[member.report].verdict {

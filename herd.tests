@@ -8,12 +8,12 @@ const near_east = Point { x: 880, y: 530 }
 const north = Point { x: 500, y: 900 }
 
 // Each verdict is one animal's, in the same slot.
-fn ranked(verdicts: [Verdict], radius: Metres = 100) -> List<Verdict> {
+fn ranked(verdicts: [Verdict], radius: Metres = 100, max_votes: Size = 250_000) -> List<Verdict> {
   var tracks = List.filled_by(verdicts.size, i => {
     Track { tag: u64(i), reports: [Report { slot: 7, verdict: verdicts[i] }] }
   })
 
-  rank(edit tracks, radius)
+  rank(edit tracks, radius, max_votes)
   tracks.map(each => each.reports[0].verdict)
 }
 
@@ -48,13 +48,48 @@ test "animals beyond the radius don't count" {
   expect ranked([:doubtful([west, east]), :certain(near_east)], 37)[0] == :doubtful([east, west])
 }
 
-fn plain_support(tracks: [Track], tag: u64, slot: Slot, point: Point, radius: Int) -> F64 {
+test "when votes run short, the most doubtful animal loses its vote, but is still ranked" {
+  three = Verdict.doubtful([north, near_east, Point { x: 0, y: 0 }])
+  (max_votes, first) = each((Size(5), east), (Size(4), west))
+  verdicts = ranked([three, :doubtful([west, east])], max_votes: max_votes)
+  expect verdicts[0] is :doubtful(points) and points[0] == near_east
+  expect verdicts[1] is :doubtful(points) and points[0] == first
+}
+
+test "a certain animal always has its vote" {
+  expect ranked([:doubtful([west, east]), :certain(near_east)], max_votes: 0)[0]
+    == :doubtful([east, west])
+}
+
+// Counts a doubtful report's candidates, and those of the doubtful reports that go before it.
+fn votes_up_to(tracks: [Track], slot: Slot, tag: u64, size: Size) -> Int {
+  var votes = 0
+  for other in tracks {
+    for report in other.reports.filter(each => each.slot == slot) {
+      if report.verdict is :doubtful(points) and (points.size, other.tag) <= (size, tag) {
+        votes += points.size
+      }
+    }
+  }
+
+  votes
+}
+
+fn plain_support(
+  tracks: [Track],
+  tag: u64,
+  slot: Slot,
+  point: Point,
+  radius: Int,
+  max_votes: Size,
+) -> F64 {
   var total = 0.0
   for other in tracks.filter(each => each.tag != tag) {
     for report in other.reports.filter(each => each.slot == slot) {
       places: List<Point> = match report.verdict {
         :certain(place) => [place]
-        :doubtful(several) => several
+        :doubtful(several) if votes_up_to(tracks, slot, other.tag, several.size) <= max_votes =>
+          several
         else => []
       }
 
@@ -84,17 +119,18 @@ test "it agrees with trying every pair of animals" (seed: u64) {
   }
 
   radius = rng.between(1, 150)
+  max_votes = if rng.chance(0.5) { 250_000 } else { Size(rng.below(100)) }
   var expected = copy tracks
   for edit each in expected {
     tag = each.tag
     for edit report in each.reports {
       slot = report.slot
       if edit report.verdict is :doubtful(points) {
-        points.sort_by(point => -plain_support(tracks, tag, slot, point, radius))
+        points.sort_by(point => -plain_support(tracks, tag, slot, point, radius, max_votes))
       }
     }
   }
 
-  rank(edit tracks, radius)
+  rank(edit tracks, radius, max_votes)
   expect tracks == expected
 }

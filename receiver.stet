@@ -34,6 +34,11 @@ pub data Options {
   // tried. A receiver that would have to try more than this many isn't made, since it could fill
   // the memory.
   max_search: Int = 10_000_000,
+
+  // Ranking compares each candidate with the other animals' candidates nearby. To keep that quick,
+  // doubtful reports take part only until they have this many candidates in all for one slot, those
+  // with the fewest first. The rest are still ranked, but don't speak for other animals.
+  max_votes: Size = 250_000,
 }
 
 pub type BadLimits = no_paddock | too_few_corners | corner_off_map(Point) | search_too_large(Int)
@@ -215,7 +220,7 @@ pub fn Receiver.tracks(self, first: Slot = 0, last: Slot = 0xffff_ffff) -> List<
 
   tracks.sort_by(each => each.tag)
   spec unranked = tracks
-  herd.rank(edit tracks, @options.herd_radius)
+  herd.rank(edit tracks, @options.herd_radius, @options.max_votes)
   proof ranking_keeps_tracks_right(self, unranked, tracks, first, last)
   tracks
 }

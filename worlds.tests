@@ -15,6 +15,7 @@ data World {
   land: Land,
   max_walk: Int,
   herd_radius: Int,
+  max_votes: Size,
   slots: List<Slot>,
   sent: List<Sent> = [],
 }
@@ -130,6 +131,7 @@ fn World.new(edit rng: random.Rng, is_unruly: Bool) -> World {
     max_walk: rng.between(0, 6 * unit),
     herd_radius: rng.between(0, 30 * unit),
     slots: any_slots(edit rng),
+    max_votes: if rng.chance(0.5) { 250_000 } else { rng.below(30) },
   }
 
   for _ in 0..3 { world.add_animal(edit rng, is_unruly) }
@@ -170,7 +172,8 @@ fn World.receiver(self, arrivals: [Sent]) -> Receiver {
     position_error: @land.error,
   }
 
-  var receiver = Receiver.new(@format, limits, Options { herd_radius: @herd_radius })
+  var receiver =
+    Receiver.new(@format, limits, Options { herd_radius: @herd_radius, max_votes: @max_votes })
   for each in arrivals {
     _ = receiver.receive(each.tag, each.slot, each.message) catch :damaged { continue }
   }
@@ -271,7 +274,7 @@ test "candidates go from south to north, until the herd within the chosen radius
     }
   }
 
-  herd.rank(edit expected, world.herd_radius)
+  herd.rank(edit expected, world.herd_radius, world.max_votes)
   expect world.receiver(world.sent).tracks() == expected
 }
 

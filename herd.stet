@@ -2,7 +2,8 @@
 //
 // Every animal has one vote, which a doubtful one splits evenly among its candidates. That helps
 // even when no animal is certain, since true places cluster and look-alikes scatter. A vote counts
-// in full on the spot, and fades to nothing at the herd radius.
+// in full on the spot, and fades to nothing at the herd radius. If a slot has too many candidates,
+// the most doubtful animals don't vote, since they say the least and cost the most.
 
 import ./format { Slot }
 import ./geometry { Metres, Point }
@@ -66,14 +67,23 @@ fn Crowd.gather(edit self, tracks: [Track], members: [Member], max_votes: Size) 
   claim @votes.size <= members.size + max_votes
 
   @votes.clear()
+  var doubters = List<(Size, [Point])>()
   for member in members {
     match tracks[member.track].reports[member.report].verdict {
       :certain(point) => @add(point, 1.0, member.track)
-      :doubtful(points) => for point in points { @add(point, 1.0 / F64(points.size), member.track) }
+      :doubtful(points) => doubters.push((member.track, points[..]))
 
       // An animal that has broken the limits says nothing about those that haven't.
       :conflict(_) | :outside(_) => {}
     }
+  }
+
+  doubters.sort_by_int(((_, points)) => points.size)
+  var left = max_votes
+  for (voter, points) in doubters {
+    if points.size > left { break }
+    left -= points.size
+    for point in points { @add(point, 1.0 / F64(points.size), voter) }
   }
 
   @votes.sort_by_int(vote => vote.key)

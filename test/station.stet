@@ -1,5 +1,6 @@
 // Switches on a large herd's tags on a station that's 100 km across. Until its first fix, each
-// animal has some 25,000 candidates, and ranking them has to take about as long as finding them.
+// animal has some 25,000 candidates, and ranking them may take a few times as long as finding them.
+// A wide herd radius makes it plain if that time grows with the square of the herd.
 
 import herdcode { Format, Limits, Options, Point, Receiver, Settings, Track }
 import random
@@ -35,8 +36,8 @@ fn is_put_with_the_herd(track: Track) -> Bool {
 
 fn main() -> u8 {
   (_, unranked) = first_slot(Options { herd_radius: 0 })
-  (tracks, ranked) = first_slot(Options {})
+  (tracks, ranked) = first_slot(Options { herd_radius: 500 })
   found = tracks.count(is_put_with_the_herd)
   Console.print("{unranked} unranked, {ranked} ranked, and {found} of {cows} are put with the herd")
-  if ranked < unranked * 8 and found == cows { 0 } else { 1 }
+  if ranked < unranked * 16 and found == cows { 0 } else { 1 }
 }

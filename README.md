@@ -17,40 +17,53 @@ fn main() {
   limits = Limits { paddocks: [paddock], max_walk: 100, position_error: 10 }
   var receiver = Receiver.new(format, limits)
 
-  tag = u64(13)
   for slot in [u32(1), 2, 3] {
-    // On the tag:
-    bytes = format.encode(tag, slot, Point { x: 1200 + 30 * Int(slot), y: 800 }).bytes()
+    var first = slot, last = slot
+    for tag in [u64(12), 13] {
+      // On the tag:
+      bytes = format.encode(tag, slot, Point { x: 1200 + 30 * Int(slot), y: 800 }).bytes()
 
-    // At the receiver. A bad message is no reason to stop.
-    _ = receiver.receive_bytes(tag, slot, bytes) catch refusal {
-      Log.line("tag {tag}: {refusal}")
-      continue
+      // At the receiver. A bad message is no reason to stop.
+      _ = receiver.receive_bytes(tag, slot, bytes) catch refusal {
+        Log.line("tag {tag}: {refusal}")
+        continue
+      }
+
+      (from, to) = receiver.slots_to_revisit(tag, slot) else continue
+      (first, last) = (min(first, from), max(last, to))
     }
 
-    Console.print("After {bytes.size} bytes in slot {slot}:")
-    (first, last) = receiver.slots_to_revisit(tag, slot) else continue
-    for report in receiver.tracks(first, last).flat_map(track => track.reports) {
-      Console.print("  slot {report.slot}: " + match report.verdict {
-        :certain(point) => "at {point.x}, {point.y}"
-        :doubtful(points) => "one of {points.size} places"
-        :conflict(_) => "the limits were broken"
-        :outside(point) => "strayed to {point.x}, {point.y}"
-      })
+    // This resolves the whole herd, so call it once a slot, and not after every message.
+    Console.print("After slot {slot}:")
+    for track in receiver.tracks(first, last) {
+      for report in track.reports {
+        Console.print("  tag {track.tag}, slot {report.slot}: " + match report.verdict {
+          :certain(point) => "at {point.x}, {point.y}"
+          :doubtful(points) => "one of {points.size} places"
+          :conflict(_) => "the limits were broken"
+          :outside(point) => "strayed to {point.x}, {point.y}"
+        })
+      }
     }
   }
 }
 ```
 ```text
-After 2 bytes in slot 1:
-  slot 1: one of 26 places
-After 2 bytes in slot 2:
-  slot 1: one of 6 places
-  slot 2: one of 6 places
-After 4 bytes in slot 3:
-  slot 1: at 1235, 805
-  slot 2: at 1265, 805
-  slot 3: at 1295, 805
+After slot 1:
+  tag 12, slot 1: one of 25 places
+  tag 13, slot 1: one of 26 places
+After slot 2:
+  tag 12, slot 1: one of 3 places
+  tag 12, slot 2: one of 3 places
+  tag 13, slot 1: one of 6 places
+  tag 13, slot 2: one of 6 places
+After slot 3:
+  tag 12, slot 1: at 1235, 805
+  tag 12, slot 2: at 1265, 805
+  tag 12, slot 3: at 1295, 805
+  tag 13, slot 1: at 1235, 805
+  tag 13, slot 2: at 1265, 805
+  tag 13, slot 3: at 1295, 805
 ```
 
 Time is counted in *slots*, such as one every two minutes, and a tag reports once in each. The tag's number and the slot aren't in the message, so they have to come from the radio link, as its address and frame counter or as a time slot. A repeat or a late message has to be given the slot in which it was made.

@@ -5,6 +5,11 @@
 - **Do the tag's number and the time count against the allowance?** Taken as no. The radio link supplies them, and the caller passes them in beside the message.
 - **May the check value rule out a candidate?** Taken as yes. A candidate is a cell from which the tag would have sent exactly this message, check value included.
 - **What if no candidate satisfies the limits?** Nobody can tell which report is at fault, so none is certain from the fix before to the fix after, those two included.
+- **How long should the receiver wait for a fix?** Taken as for ever. So a tag whose fixes never arrive stays in conflict once it's in one, is never forgotten, and makes every call of `tracks` slower. A tag that falls silent is never dropped either. Starting afresh after a few missed fixes would bound the cost, but would change which reports are certain.
+- **Must damage to a short report be caught?** Taken as the radio link's job, since the check value is spent on ruling out look-alikes. A damaged report that's stored can be certain and wrong for good, and a good copy that comes later is refused. The other choices are to keep some check bits for damage alone, or to mark a slot as a conflict once two messages differ.
+- **Does the speed limit hold over many slots at once?** Taken as only from each report to the next, so the allowance for error and rounding is given at every step. With a `max_walk` of 0, an error of 10 m and cells of 10 m, an animal that goes 30 m in every slot is still certain. A stricter limit would need a larger search.
+- **Should a ring that crosses itself be refused?** Taken as no. A rectangle whose corners are given in the wrong order silently loses half its land, and animals there are taken for strays.
+- **Does a long log have to load quickly in any order?** Taken as no, to keep each message at 16 bytes. README.md has the times.
 
 ## Rules that must always hold
 1. A report is certain only when exactly one candidate satisfies the speed and boundary limits.
@@ -17,12 +22,13 @@
 ## Other rules
 - The speed limit applies between each report and the next that was heard, in a straight line between the nearest points of their cells. It allows `max_walk` for each slot between them, and twice the position error.
 - Fences limit where an animal is, and not its route. It may go from one paddock to another.
-- A cell is within the fence if, widened by the position error, it touches a paddock and isn't wholly inside any one exclusion.
+- A cell is within the fence if, widened by the position error, it touches a paddock and isn't wholly inside any one exclusion. So the seam between two exclusions that only touch is allowed.
 - A reported point is its cell's centre, so it may lie just beyond a fence or the map's edge.
 - `receive_bytes` refuses the wrong number of bytes even for a forgotten slot, where `receive` answers `too_late` to anything.
 - If two different messages arrive for one tag and slot, the first stays and the second is refused. This and forgetting are the only exceptions to rule 6.
 - A fix with a wrong check value is refused, as is any message with impossible digits or padding. Other damage to a short report can only show later, as a conflict.
 - A fix between a stretch in conflict and a sound one is marked as a conflict, but still anchors the sound one.
-- Only reports from the same slot count as the herd, and those in conflict or outside don't. Candidates that tie are listed from south to north, and then from west to east.
+- Only reports from the same slot count as the herd, and those in conflict or outside don't. Candidates that tie are listed from south to north, and then from west to east, though rounding can break a tie between two that both have animals near.
+- Certain reports always count as the herd. Doubtful ones count while their candidates fit in `max_votes`, those with the fewest first, and then in order of tag.
 - Each report is ranked by itself, so the first candidates of several doubtful reports needn't form a possible walk.
 - A receiver's limits never change. For a herd that rotates, list all of its paddocks.

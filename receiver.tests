@@ -5,8 +5,10 @@ const spot = Point { x: 1234, y: 567 }
 
 fn farm() -> Format { Format.new(Settings { width: 4000, height: 3000 }) }
 
+fn ring(corners: [(Int, Int)]) -> List<Point> { corners.map(((x, y)) => Point { x, y }) }
+
 fn limits(corners: [(Int, Int)]) -> Limits {
-  Limits { paddocks: [corners.map(((x, y)) => Point { x, y })], max_walk: 100, position_error: 5 }
+  Limits { paddocks: [ring(corners)], max_walk: 100, position_error: 5 }
 }
 
 fn fresh() -> Receiver {
@@ -22,6 +24,19 @@ test "limits that describe no usable land are refused" {
     x: 4001,
     y: 0,
   })
+}
+
+test "a paddock that crosses itself is refused" {
+  expect Receiver.new(farm(), limits([(200, 200), (3800, 200), (200, 2800), (3800, 2800)])) fails _
+  expect Receiver.new(farm(), limits([(200, 200), (3800, 200), (3800, 2800), (200, 2800)])) succeeds
+}
+
+test "an exclusion that crosses itself is refused, wherever it's listed" {
+  good = limits([(200, 200), (3800, 200), (3800, 2800), (200, 2800)])
+  pond = ring([(500, 500), (700, 500), (700, 700), (500, 700)])
+  crossed = ring([(1000, 1000), (1200, 1200), (1200, 1000), (1000, 1200)])
+  exclusions: List<List<Point>> = if each(true, false) { [crossed] } else { [pond, crossed] }
+  expect Receiver.new(farm(), Limits { ..good, exclusions }) fails _
 }
 
 test "a message is stored once, and another for its slot is refused" {

@@ -96,6 +96,24 @@ pub spec fn turn(a: Point, b: Point, x: Int, y: Int) -> Int {
   (b.x - a.x) * (y - a.y) - (b.y - a.y) * (x - a.x)
 }
 
+pub spec fn crosses_itself(ring: [Point]) -> Bool {
+  any i in 0..ring.size {
+    any j in 0..i { cross(ring[j], corner_after(ring, j), ring[i], corner_after(ring, i)) }
+  }
+}
+
+// The side from a to b and the one from c to d aren't parallel, and meet at a point that's an end
+// of neither. By Cramer's rule, their lines meet `first / whole` of the way along one, and
+// `second / whole` of the way along the other.
+pub spec fn cross(a: Point, b: Point, c: Point, d: Point) -> Bool {
+  opaque
+
+  whole = (b.x - a.x) * (d.y - c.y) - (b.y - a.y) * (d.x - c.x)
+  first = (c.x - a.x) * (d.y - c.y) - (c.y - a.y) * (d.x - c.x)
+  second = (c.x - a.x) * (b.y - a.y) - (c.y - a.y) * (b.x - a.x)
+  (0 < first < whole and 0 < second < whole) or (whole < first < 0 and whole < second < 0)
+}
+
 // If an animal may stand on a point, every area that has the point is within the fence.
 pub proof fn pasture_is_never_ruled_out(
   area: Area,

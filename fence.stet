@@ -17,7 +17,7 @@ pub data Outline { corners: List<Corner>, is_exclusion: Bool }
 // with its cell. More bands than this would take more memory for little gain.
 const band_bits = 10
 
-data Edge { from: Corner, to: Corner }
+pub data Edge { from: Corner, to: Corner }
 
 // The edges of one outline that reach into one band.
 data Piece { edges: List<Edge>, is_exclusion: Bool }

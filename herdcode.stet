@@ -3,6 +3,7 @@
 
 pub module
 
+import ./fence
 import ./format
 import ./geometry
 import ./grid
@@ -29,6 +30,8 @@ pub type Track = track.Track
 pub type Report = track.Report
 pub type Verdict = track.Verdict
 pub type BadLimits = receiver.BadLimits
+pub type Edge = fence.Edge
+pub type Corner = fence.Corner
 pub type Refusal = receiver.Refusal
 
 // The ranges of the settings and limits.

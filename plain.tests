@@ -23,6 +23,21 @@ fn sides(ring: [Spot]) -> List<(Spot, Spot)> {
   List.filled_by(ring.size, i => (ring[i], ring[(i + 1) % ring.size]))
 }
 
+// The pairs of a ring's sides that meet, but not at an end of either. Parallel sides can't.
+pub fn crossings(ring: [Spot]) -> List<((Spot, Spot), (Spot, Spot))> {
+  var pairs = List<((Spot, Spot), (Spot, Spot))>()
+  all = sides(ring)
+  for i, (a, b) in all {
+    for (c, d) in all[i + 1..] {
+      is_at_an_end = [a, b].any(end => is_on_segment(c, d, end))
+        or [c, d].any(end => is_on_segment(a, b, end))
+      if segments_meet(a, b, c, d) and not is_at_an_end { pairs.push(((a, b), (c, d))) }
+    }
+  }
+
+  pairs
+}
+
 // For a spot that isn't on the ring, this counts the sides that pass to the north of it.
 fn encloses(ring: [Spot], spot: Spot) -> Bool {
   north = sides(ring).count(((a, b)) => {

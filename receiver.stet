@@ -1,8 +1,8 @@
 // The receiver keeps only the messages. Tracks are worked out from them when they're asked for, so
 // they can't depend on the order of arrival, or go stale.
 
-import ./boundary { Area }
-import ./fence { Corner, Outline, is_within }
+import ./boundary { Area, corner_after, cross, crosses_itself }
+import ./fence { Corner, Edge, Outline, is_within }
 import ./format { Format, Message, Slot, Tag }
 import ./geometry { Cell, Metres, Point }
 import ./herd
@@ -41,7 +41,13 @@ pub data Options {
   max_votes: Size = 250_000,
 }
 
-pub type BadLimits = no_paddock | too_few_corners | corner_off_map(Point) | search_too_large(Int)
+pub type BadLimits =
+  | no_paddock
+  | too_few_corners
+  | corner_off_map(Point)
+  | search_too_large(Int)
+  // Two edges of one paddock or exclusion, in the order that it lists them.
+  | crosses_itself(Edge, Edge)
 
 BadLimits is Shown {
   fn text(self) -> Text {
@@ -51,8 +57,14 @@ BadLimits is Shown {
       :corner_off_map(point) => "the corner at ({point.x}, {point.y}) is off the map"
       :search_too_large(cells) =>
         "a report could need {cells} cells tried, which is over max_search"
+      :crosses_itself(first, second) =>
+        "a paddock or an exclusion crosses itself, where {describe(first)} meets {describe(second)}"
     }
   }
+}
+
+fn describe(edge: Edge) -> Text {
+  "the edge from ({edge.from.x}, {edge.from.y}) to ({edge.to.x}, {edge.to.y})"
 }
 
 // A message is too late if its slot has been forgotten.
@@ -86,7 +98,21 @@ pub fn Receiver.new(format: Format, limits: Limits, options: Options = Options {
     fails BadLimits {
   claim if succeeds { result.follows(format, limits) and result.options == options }
   claim if succeeds { result.histories.is_empty() and result.horizon == 0 }
-  claim if limits.are_well_formed(format) { succeeds or fails :search_too_large(_) } else { fails }
+  claim if limits.are_well_formed(format) {
+    succeeds or fails :search_too_large(_) or fails :crosses_itself(_, _)
+  } else {
+    fails :no_paddock or fails :too_few_corners or fails :corner_off_map(_)
+  }
+
+  // No ring that crosses itself is accepted, and no other is refused as if it did.
+  spec rings = limits.paddocks + limits.exclusions
+  claim if succeeds {
+    every ring in rings { not crosses_itself(ring) }
+  }
+
+  claim if fails :crosses_itself(first, second) {
+    any ring in rings { is_crossing(ring, first, second) }
+  }
 
   if limits.paddocks.is_empty() { fail :no_paddock }
   paddocks = limits.paddocks.map(corners => outline(format, corners, is_exclusion: false))
@@ -279,6 +305,18 @@ spec fn Limits.are_well_formed(self, format: Format) -> Bool {
 
 spec fn is_ring(format: Format, corners: [Point]) -> Bool {
   corners.size >= 3 and every corner in corners { format.is_on_map(corner) }
+}
+
+// These are two of a ring's edges, in its order, and they cross.
+spec fn is_crossing(ring: [Point], first: Edge, second: Edge) -> Bool {
+  cross(first.from, first.to, second.from, second.to) and any i in 0..ring.size {
+    any j in 0..i {
+      first.from == ring[j]
+        and first.to == corner_after(ring, j)
+        and second.from == ring[i]
+        and second.to == corner_after(ring, i)
+    }
+  }
 }
 
 // A tag's stored messages, in order of their slots.

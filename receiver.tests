@@ -1,5 +1,7 @@
+import random
 import ./format { Settings }
-import ./geometry { cell_at }
+import ./geometry { cell_at, max_metres }
+import ./plain { Spot }
 
 const spot = Point { x: 1234, y: 567 }
 
@@ -37,6 +39,32 @@ test "an exclusion that crosses itself is refused, wherever it's listed" {
   crossed = ring([(1000, 1000), (1200, 1200), (1200, 1000), (1000, 1200)])
   exclusions: List<List<Point>> = if each(true, false) { [crossed] } else { [pond, crossed] }
   expect Receiver.new(farm(), Limits { ..good, exclusions }) fails _
+}
+
+fn ends(edge: Edge) -> (Spot, Spot) { ((edge.from.x, edge.from.y), (edge.to.x, edge.to.y)) }
+
+// With few places for corners, many rings repeat one, run back along an edge or touch themselves.
+test "limits are refused just when a ring crosses itself, and the refusal says where" (seed: u64) {
+  var rng = random.new(seed)
+  side = max_metres
+  format = Format.new(Settings { width: side, height: side, cell_size: side / 9 })
+  for (places, step) in [(2, 1), (4, 1), (3, side / 3), (side, 1)] {
+    rings = List.filled_by(rng.between(1, 3), _ => {
+      List.filled_by(rng.between(3, 6), _ => {
+        (rng.between(0, places) * step, rng.between(0, places) * step)
+      })
+    })
+
+    (all, count) = (rings.map(corners => ring(corners)), rng.between(1, rings.size))
+    land = Limits { ..limits([]), paddocks: copy all[..count], exclusions: copy all[count..] }
+    crossings = rings.flat_map(corners => plain.crossings(corners))
+    if crossings.is_empty() {
+      expect Receiver.new(format, land) succeeds
+    } else {
+      expect Receiver.new(format, land) fails :crosses_itself(first, second)
+        and crossings.has((ends(first), ends(second)))
+    }
+  }
 }
 
 test "a message is stored once, and another for its slot is refused" {

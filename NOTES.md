@@ -8,7 +8,6 @@
 - **How long should the receiver wait for a fix?** Taken as for ever. So a tag whose fixes never arrive stays in conflict once it's in one, is never forgotten, and makes every call of `tracks` slower. A tag that falls silent is never dropped either. Starting afresh after a few missed fixes would bound the cost, but would change which reports are certain.
 - **Must damage to a short report be caught?** Taken as the radio link's job, since the check value is spent on ruling out look-alikes. A damaged report that's stored can be certain and wrong for good, and a good copy that comes later is refused. The other choices are to keep some check bits for damage alone, or to mark a slot as a conflict once two messages differ.
 - **Does the speed limit hold over many slots at once?** Taken as only from each report to the next, so the allowance for error and rounding is given at every step. With a `max_walk` of 0, an error of 10 m and cells of 10 m, an animal that goes 30 m in every slot is still certain. A stricter limit would need a larger search.
-- **Should a ring that crosses itself be refused?** Taken as no. A rectangle whose corners are given in the wrong order silently loses half its land, and animals there are taken for strays.
 - **Does a long log have to load quickly in any order?** Taken as no, to keep each message at 16 bytes. README.md has the times.
 
 ## Rules that must always hold
@@ -18,11 +17,13 @@
 4. Every message fits its bit allowance.
 5. A repeated message changes nothing, and nor does a refused one.
 6. The tracks depend on which messages arrived, and not on their order.
+7. No receiver is made with a ring that crosses itself: one with two edges that aren't parallel, and meet at a point that's an end of neither.
 
 ## Other rules
 - The speed limit applies between each report and the next that was heard, in a straight line between the nearest points of their cells. It allows `max_walk` for each slot between them, and twice the position error.
 - Fences limit where an animal is, and not its route. It may go from one paddock to another.
 - A cell is within the fence if, widened by the position error, it touches a paddock and isn't wholly inside any one exclusion. So the seam between two exclusions that only touch is allowed.
+- Limits are refused for a crossing only if there's no other reason, even a search that's too large. The two edges come in the ring's order.
 - A reported point is its cell's centre, so it may lie just beyond a fence or the map's edge.
 - `receive_bytes` refuses the wrong number of bytes even for a forgotten slot, where `receive` answers `too_late` to anything.
 - If two different messages arrive for one tag and slot, the first stays and the second is refused. This and forgetting are the only exceptions to rule 6.

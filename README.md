@@ -88,6 +88,8 @@ Time is counted in *slots*, such as one every two minutes, and a tag reports onc
 
 **Certain means certain if the limits are true and the messages are intact.** When an animal bolts or strays, or a short report is damaged, a look-alike cell can be marked certain. After a bolt or a stray, the next few reports or the next fix usually expose it, and those reports then become conflicts. Damage is worse: for an animal that stands still, with the demo's bits and speed limit, one flipped bit in five left a wrong report certain for good. So set the limits generously, and use a radio link that drops damaged frames. The check value is no defence against forgery.
 
+**Listing the corners.** `Receiver.new` refuses a paddock or an exclusion that crosses itself, and gives the two edges. Only one kind of crossing is caught: two edges that aren't parallel, and meet at a point that's an end of neither. So a ring may repeat a corner, have corners in a line or touch itself, and different rings may overlap. A ring that passes through itself exactly at a corner is accepted too, and can lose land.
+
 **Choosing the bits.** Count the cells in a circle whose radius is `max_walk + 2 * position_error + cell_size`. Most reports are certain if that's under a third of 2^`report_bits`. As it nears the whole, most are doubtful, and they take longer to resolve.
 
 demo/main.stet follows forty cows for a day, and loses one message in five. No certain report is wrong. Three quarters are certain on arrival, and 86% once they're revisited. Of the rest, 96% have the true cell first.
@@ -116,7 +118,8 @@ A cell *satisfies the limits* for a report if it's on some walk from the fix bef
 - A report is certain exactly when one cell satisfies the limits, and its point is that cell's centre. A doubtful report lists every cell that does, once each, and no other. If none does, the report is a conflict, or outside if it's a fix from beyond the fence.
 - That's still so after ranking. The herd changes only the order of candidates.
 - There's one report for each stored message in the slots that were asked for and not forgotten, in order of tag and then slot.
-- The limits are the ones given to `Receiver.new`, with every paddock and every exclusion. It refuses only limits that are malformed, or whose search it reckons too large.
+- The limits are the ones given to `Receiver.new`, with every paddock and every exclusion. It refuses only limits that are malformed, that have a ring which crosses itself, or whose search it reckons too large.
+- No receiver is made with a ring that crosses itself, and such a refusal gives two edges of one ring that really cross.
 
 **The animal** (proved.stet)
 - If an animal stays on the pasture and within the speed limit, its positions are within the error, and its messages arrive intact, then each of its reports includes the cell that its tag reported from. So a certain report is never wrong, and none is a conflict or outside. Messages may be lost, late or repeated, slots may be forgotten, and other tags may send anything.

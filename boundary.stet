@@ -98,7 +98,9 @@ pub spec fn turn(a: Point, b: Point, x: Int, y: Int) -> Int {
 
 pub spec fn crosses_itself(ring: [Point]) -> Bool {
   any i in 0..ring.size {
-    any j in 0..i { cross(ring[j], corner_after(ring, j), ring[i], corner_after(ring, i)) }
+    any j in 0..i {
+      cross(ring[j], corner_after(ring, j), ring[i], corner_after(ring, i))
+    }
   }
 }
 

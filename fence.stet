@@ -291,7 +291,7 @@ fn place(square: Square, edges: [Edge]) -> Placement {
 }
 
 // This is positive to the left of the edge, and zero on its line.
-fn Edge.side_of(self, x: Offset, y: Offset) -> Int {
+internal fn Edge.side_of(self, x: Offset, y: Offset) -> Int {
   claim result == turn(@from, @to, x, y)
 
   (@to.x - @from.x) * (y - @from.y) - (@to.y - @from.y) * (x - @from.x)

@@ -29,8 +29,8 @@ pub fn crossings(ring: [Spot]) -> List<((Spot, Spot), (Spot, Spot))> {
   all = sides(ring)
   for i, (a, b) in all {
     for (c, d) in all[i + 1..] {
-      is_at_an_end = [a, b].any(end => is_on_segment(c, d, end))
-        or [c, d].any(end => is_on_segment(a, b, end))
+      is_at_an_end =
+        [a, b].any(end => is_on_segment(c, d, end)) or [c, d].any(end => is_on_segment(a, b, end))
       if segments_meet(a, b, c, d) and not is_at_an_end { pairs.push(((a, b), (c, d))) }
     }
   }

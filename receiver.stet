@@ -1,7 +1,8 @@
 // The receiver keeps only the messages. Tracks are worked out from them when they're asked for, so
 // they can't depend on the order of arrival, or go stale.
 
-import ./boundary { Area, corner_after, cross, crosses_itself }
+import ./boundary { Area, crosses_itself }
+import ./crossing { find_crossing, is_crossing }
 import ./fence { Corner, Edge, Outline, is_within }
 import ./format { Format, Message, Slot, Tag }
 import ./geometry { Cell, Metres, Point }
@@ -15,7 +16,7 @@ part proofs/receiver
 // The hard limits. A certain report is only as good as they are.
 pub data Limits {
   // An animal is always in some paddock and in no exclusion, such as a pond. Each is a list of
-  // corners, and the last is joined to the first.
+  // corners, and the last is joined to the first. It may touch itself, but not cross itself.
   paddocks: List<List<Point>>,
   exclusions: List<List<Point>> = [],
 
@@ -125,6 +126,10 @@ pub fn Receiver.new(format: Format, limits: Limits, options: Options = Options {
   rules = Rules.new(format, outlines, limits.max_walk, limits.position_error)
   search = format.most_look_alikes(rules.fence.window)
   if search > options.max_search { fail :search_too_large(search) }
+  for each in outlines {
+    if find_crossing(each.corners) is some((first, second)) { fail :crosses_itself(first, second) }
+  }
+
   Receiver { rules, options, histories: Map() }
 }
 
@@ -305,18 +310,6 @@ spec fn Limits.are_well_formed(self, format: Format) -> Bool {
 
 spec fn is_ring(format: Format, corners: [Point]) -> Bool {
   corners.size >= 3 and every corner in corners { format.is_on_map(corner) }
-}
-
-// These are two of a ring's edges, in its order, and they cross.
-spec fn is_crossing(ring: [Point], first: Edge, second: Edge) -> Bool {
-  cross(first.from, first.to, second.from, second.to) and any i in 0..ring.size {
-    any j in 0..i {
-      first.from == ring[j]
-        and first.to == corner_after(ring, j)
-        and second.from == ring[i]
-        and second.to == corner_after(ring, i)
-    }
-  }
 }
 
 // A tag's stored messages, in order of their slots.

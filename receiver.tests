@@ -28,8 +28,12 @@ test "limits that describe no usable land are refused" {
   })
 }
 
-test "a paddock that crosses itself is refused" {
-  expect Receiver.new(farm(), limits([(200, 200), (3800, 200), (200, 2800), (3800, 2800)])) fails _
+test "a paddock that crosses itself is refused, with the two edges" {
+  crossed = limits([(200, 200), (3800, 200), (200, 2800), (3800, 2800)])
+  expect Receiver.new(farm(), crossed) fails refusal
+    and "{refusal}"
+      == "a paddock or an exclusion crosses itself, where the edge from (3800, 200) "
+        + "to (200, 2800) meets the edge from (3800, 2800) to (200, 200)"
   expect Receiver.new(farm(), limits([(200, 200), (3800, 200), (3800, 2800), (200, 2800)])) succeeds
 }
 
@@ -38,7 +42,31 @@ test "an exclusion that crosses itself is refused, wherever it's listed" {
   pond = ring([(500, 500), (700, 500), (700, 700), (500, 700)])
   crossed = ring([(1000, 1000), (1200, 1200), (1200, 1000), (1000, 1200)])
   exclusions: List<List<Point>> = if each(true, false) { [crossed] } else { [pond, crossed] }
-  expect Receiver.new(farm(), Limits { ..good, exclusions }) fails _
+  expect Receiver.new(farm(), Limits { ..good, exclusions }) fails :crosses_itself(_, _)
+}
+
+test "a ring may repeat a corner, have corners in a line, or touch itself" {
+  shapes: List<List<Spot>> = [
+    [(200, 200), (2000, 200), (3800, 200), (3800, 2800), (3800, 2800), (200, 2800), (200, 200)],
+    [(200, 200), (3800, 200), (2000, 1500), (3800, 2800), (200, 2800), (2000, 1500)],
+    [(200, 200), (3800, 200), (3800, 2800), (2000, 200), (200, 2800)],
+  ]
+
+  (shape, candidates) = each((0, 22), (1, 13), (2, 12))
+  var receiver = Receiver.new(farm(), Limits { ..limits(shapes[shape]), position_error: 10 })
+  _ = receiver.receive(0, 1, farm().encode(0, 1, spot))
+  expect receiver.tracks()[0].reports[0].verdict is :doubtful(points)
+    and points.size == candidates
+    and points.has(Point { x: 1235, y: 565 })
+}
+
+test "a ring that crosses itself is the last reason for a refusal" {
+  off_map = limits([(200, 200), (3800, 200), (200, 2800), (5000, 2800)])
+  expect Receiver.new(farm(), off_map) fails :corner_off_map(Point { x: 5000, y: 2800 })
+
+  crossed = limits([(200, 200), (3800, 200), (200, 2800), (3800, 2800)])
+  expect Receiver.new(farm(), Limits { ..crossed, exclusions: [[]] }) fails :too_few_corners
+  expect Receiver.new(farm(), crossed, Options { max_search: 1 }) fails :search_too_large(_)
 }
 
 fn ends(edge: Edge) -> (Spot, Spot) { ((edge.from.x, edge.from.y), (edge.to.x, edge.to.y)) }

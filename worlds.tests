@@ -24,11 +24,15 @@ fn pick<T: Copy>(edit rng: random.Rng, choices: [T]) -> T {
   rng.choice(choices) else panic("there's nothing to pick")
 }
 
-// A ring with its corners anywhere in a square. It may cross itself.
+// A ring with its corners anywhere in a square. It may touch itself, but a receiver would refuse
+// one that crossed itself.
 fn any_ring(edit rng: random.Rng, low: Spot, side: Int) -> List<Spot> {
-  List.filled_by(rng.between(3, 6), _ => {
-    (low.0 + rng.between(0, side), low.1 + rng.between(0, side))
-  })
+  corners = rng.between(3, 6)
+  loop {
+    ring =
+      List.filled_by(corners, _ => (low.0 + rng.between(0, side), low.1 + rng.between(0, side)))
+    if plain.crossings(ring).is_empty() { return ring }
+  }
 }
 
 // One farm in four is an L with a pond in its corner, near the map's origin. The others have up to

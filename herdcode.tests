@@ -115,3 +115,15 @@ test "no candidate is off the map, even when the fence runs along its edge" {
   expect verdicts(receiver)[0] is :doubtful(points)
     and points.all(each => max(each.x, each.y) < 100)
 }
+
+test "candidates that a doubtful neighbour supports equally go from south to north" {
+  format = Format.new(Settings { width: 300, height: 300, report_bits: 6, check_bits: 0 })
+  limits = Limits { paddocks: [rectangle(0, 0, 300, 300)], max_walk: 50, position_error: 0 }
+  var receiver = Receiver.new(format, limits)
+  _ = receiver.receive(0, 1, format.encode(0, 1, at(25, 115)))
+  _ = receiver.receive(1, 1, format.encode(1, 1, at(195, 275)))
+  :doubtful(points) = verdicts(receiver)[0] else panic("it has many look-alikes")
+  expect points[..4] == [at(125, 115), at(225, 115), at(125, 235), at(225, 235)]
+  expect points[4..8] == [at(175, 115), at(275, 115), at(175, 235), at(275, 235)]
+  expect points[8..] == [at(75, 115), at(75, 235), at(25, 115), at(25, 235)]
+}

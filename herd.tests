@@ -1,4 +1,5 @@
 import random
+import ./geometry { max_metres }
 import ./track { Report }
 
 const west = Point { x: 100, y: 500 }
@@ -75,6 +76,7 @@ fn votes_up_to(tracks: [Track], slot: Slot, tag: u64, size: Size) -> Int {
   votes
 }
 
+// This is exact. It's multiplied by every voter's number of candidates, so that nothing is rounded.
 fn plain_support(
   tracks: [Track],
   tag: u64,
@@ -82,8 +84,8 @@ fn plain_support(
   point: Point,
   radius: Int,
   max_votes: Size,
-) -> F64 {
-  var total = 0.0
+) -> Int {
+  var total = 0, scale = 1
   for other in tracks.filter(each => each.tag != tag) {
     for report in other.reports.filter(each => each.slot == slot) {
       places: List<Point> = match report.verdict {
@@ -93,24 +95,30 @@ fn plain_support(
         else => []
       }
 
-      for place in places {
-        squared = (place.x - point.x).pow(2) + (place.y - point.y).pow(2)
-        total += F64(max(radius * radius - squared, 0)) / F64(places.size)
-      }
+      if places.is_empty() { continue }
+      closeness = places.sum(place => {
+        max(radius * radius - (place.x - point.x).pow(2) - (place.y - point.y).pow(2), 0)
+      })
+
+      (total, scale) = (total * places.size + closeness * scale, scale * places.size)
     }
   }
 
   total
 }
 
-// The numbers of candidates are powers of two, so that the sums are exact.
+// Where the points are far apart on a lattice, many of them tie.
 test "it agrees with trying every pair of animals" (seed: u64) {
   var rng = random.new(seed), tracks = List<Track>()
+  step = if rng.chance(0.5) { 1 } else { 50 }
   for tag in 0..rng.between(1, 8) {
     var reports = List<Report>()
     for slot in 0..4 {
-      points =
-        List.filled_by(1 << rng.below(6), _ => Point { x: rng.below(200), y: rng.below(200) })
+      size = if rng.chance(0.5) { 1 << rng.below(6) } else { rng.between(1, 36) }
+      points = List.filled_by(size, _ => {
+        Point { x: rng.below(200 / step) * step, y: rng.below(200 / step) * step }
+      })
+
       verdict: Verdict = if points.size == 1 { :certain(points[0]) } else { :doubtful(points) }
       if rng.chance(0.7) { reports.push(Report { slot: u32(slot), verdict }) }
     }
@@ -133,4 +141,19 @@ test "it agrees with trying every pair of animals" (seed: u64) {
 
   rank(edit tracks, radius, max_votes)
   expect tracks == expected
+}
+
+// Each neighbour's candidates come in pairs that mirror each other, so it supports a point and the
+// point's mirror image equally.
+test "equal support is a tie, for any number of candidates and any radius" (seed: u64) {
+  var rng = random.new(seed)
+  side = if rng.chance(0.5) { 200 } else { max_metres }
+  neighbours = List.filled_by(rng.between(1, 4), _ => {
+    half = List.filled_by(rng.between(1, 60), _ => Point { x: rng.below(side), y: rng.below(side) })
+    Verdict.doubtful(half + half.map(point => Point { ..point, y: side - point.y }))
+  })
+
+  south = Point { x: rng.below(side), y: rng.below(side / 2) }
+  tied = Verdict.doubtful([south, Point { ..south, y: side - south.y }])
+  expect ranked([tied] + neighbours, rng.between(side / 2, side))[0] == tied
 }

@@ -29,7 +29,7 @@
 - If two different messages arrive for one tag and slot, the first stays and the second is refused. This and forgetting are the only exceptions to rule 6.
 - A fix with a wrong check value is refused, as is any message with impossible digits or padding. Other damage to a short report can only show later, as a conflict.
 - A fix between a stretch in conflict and a sound one is marked as a conflict, but still anchors the sound one.
-- Only reports from the same slot count as the herd, and those in conflict or outside don't. Candidates that tie are listed from south to north, and then from west to east, though rounding can break a tie between two that both have animals near.
+- Only reports from the same slot count as the herd, and those in conflict or outside don't. Candidates that tie are listed from south to north, and then from west to east. Two candidates always tie if each other animal supports them equally.
 - Certain reports always count as the herd. Doubtful ones count while their candidates fit in `max_votes`, those with the fewest first, and then in order of tag.
 - Each report is ranked by itself, so the first candidates of several doubtful reports needn't form a possible walk.
 - A receiver's limits never change. For a herd that rotates, list all of its paddocks.

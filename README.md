@@ -90,6 +90,8 @@ Time is counted in *slots*, such as one every two minutes, and a tag reports onc
 
 **Listing the corners.** `Receiver.new` refuses a paddock or an exclusion that crosses itself, and gives the two edges. Only one kind of crossing is caught: two edges that aren't parallel, and meet at a point that's an end of neither. So a ring may repeat a corner, have corners in a line or touch itself, and different rings may overlap. A ring that passes through itself exactly at a corner is accepted too, and can lose land.
 
+**The order of candidates.** Each other animal has one vote, which a doubtful one splits evenly among its candidates. Candidates with equal support go from south to north, and then from west to east. A vote has 144,403,552,893,600 parts, so it splits exactly among up to 36 candidates, and otherwise each share is rounded down to a whole part. That never separates two candidates that each animal supports equally.
+
 **Choosing the bits.** Count the cells in a circle whose radius is `max_walk + 2 * position_error + cell_size`. Most reports are certain if that's under a third of 2^`report_bits`. As it nears the whole, most are doubtful, and they take longer to resolve.
 
 demo/main.stet follows forty cows for a day, and loses one message in five. No certain report is wrong. Three quarters are certain on arrival, and 86% once they're revisited. Of the rest, 96% have the true cell first.
@@ -137,7 +139,7 @@ A cell *satisfies the limits* for a report if it's on some walk from the fix bef
 - Inside a ring means that a ray from the point crosses its border an odd number of times.
 
 ## What's only tested
-- The order in which the herd puts candidates, against a plain version, and that it uses `herd_radius` and `max_votes`. test/station.stet times it for a large herd on a large farm.
+- The order in which the herd puts candidates, against a plain version with exact fractions, that ties keep their order, and that it uses `herd_radius` and `max_votes`. test/station.stet times it for a large herd on a large farm.
 - Which guesses a conflict lists, on a few examples.
 - The order of arrival, the range of slots that's asked for, and forgetting earlier slots make no difference to a report, down to the order of its candidates.
 - `slots_to_revisit` covers every report that a message changed.

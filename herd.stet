@@ -6,16 +6,25 @@
 // the most doubtful animals don't vote, since they say the least and cost the most.
 
 import ./format { Slot }
-import ./geometry { Metres, Point }
+import ./geometry { Metres, Point, max_metres }
 import ./track { Track, Verdict }
 
 const short_list = 20
 
+// Support is counted in whole numbers, since a sum of floats depends on its order, and would break
+// ties. This is the least number that 1 to 36 all divide. A share that isn't whole is rounded down.
+const whole_vote = 144_403_552_893_600
+
+type Weight = Int where 0 <= it <= whole_vote
+
+// A cell's centre may be beyond the map's edge.
+type Coordinate = Int where 0 <= it <= 2 * max_metres
+
 // The key sorts votes into strips that are one radius high, and from west to east in each.
-data Vote { key: Int, x: F64, y: F64, weight: F64, voter: Size }
+data Vote { key: Int, x: Coordinate, y: Coordinate, weight: Weight, voter: Size }
 
 // The votes for one slot, in order of their keys.
-data Crowd { radius: Int, votes: List<Vote> }
+data Crowd { radius: Metres, votes: List<Vote> }
 
 // The position of a report in a list of tracks.
 data Member { track: Size, report: Size }
@@ -70,7 +79,7 @@ fn Crowd.gather(edit self, tracks: [Track], members: [Member], max_votes: Size) 
   var doubters = List<(Size, [Point])>()
   for member in members {
     match tracks[member.track].reports[member.report].verdict {
-      :certain(point) => @add(point, 1.0, member.track)
+      :certain(point) => @add(point, whole_vote, member.track)
       :doubtful(points) => doubters.push((member.track, points[..]))
 
       // An animal that has broken the limits says nothing about those that haven't.
@@ -83,15 +92,15 @@ fn Crowd.gather(edit self, tracks: [Track], members: [Member], max_votes: Size) 
   for (voter, points) in doubters {
     if points.size > left { break }
     left -= points.size
-    for point in points { @add(point, 1.0 / F64(points.size), voter) }
+    for point in points { @add(point, whole_vote / points.size, voter) }
   }
 
   @votes.sort_by_int(vote => vote.key)
 }
 
-fn Crowd.add(edit self, point: Point, weight: F64, voter: Size) {
+fn Crowd.add(edit self, point: Point, weight: Weight, voter: Size) {
   key = key_of(point.y / @radius, point.x)
-  @votes.push(Vote { key, x: F64(point.x), y: F64(point.y), weight, voter })
+  @votes.push(Vote { key, x: point.x, y: point.y, weight, voter })
 }
 
 // A strip is far wider than any map, so that a search past its end finds nothing from the next.
@@ -115,7 +124,7 @@ fn Crowd.sort_by_support(self, edit points: [Point], voter: Size) {
     return
   }
 
-  var supports = [0.0; short_list]
+  var supports = [i128(0); short_list]
   for i in 0..points.size {
     supports[i] = @support(points[i], voter)
     var at = i
@@ -128,16 +137,16 @@ fn Crowd.sort_by_support(self, edit points: [Point], voter: Size) {
 }
 
 // Adds up the other animals' votes for a point.
-fn Crowd.support(self, point: Point, voter: Size) -> F64 {
-  (x, y, limit) = (F64(point.x), F64(point.y), F64(@radius * @radius))
+fn Crowd.support(self, point: Point, voter: Size) -> i128 {
+  (x, y, limit) = (Coordinate(point.x), Coordinate(point.y), @radius * @radius)
   middle = point.y / @radius
-  var total = 0.0
+  var total = i128(0)
   for strip in middle - 1..=middle + 1 {
     (west, east) = (key_of(strip, point.x - @radius), key_of(strip, point.x + @radius))
     for vote in @votes[@votes.partition_point(vote => vote.key < west)..] {
       if vote.key > east { break }
-      closeness = max(limit - (vote.x - x) * (vote.x - x) - (vote.y - y) * (vote.y - y), 0.0)
-      if vote.voter != voter { total += vote.weight * closeness }
+      closeness = max(limit - (vote.x - x) * (vote.x - x) - (vote.y - y) * (vote.y - y), 0)
+      if vote.voter != voter { total += i128(vote.weight) * closeness }
     }
   }
 

@@ -170,6 +170,58 @@ test "a receiver that forgets keeps only a stretch for each tag" {
   }
 }
 
+const resting_place = Point { x: 2000, y: 2000 }
+
+fn square_farm(max_walk: Metres) -> Receiver {
+  whole = limits([(0, 0), (4000, 0), (4000, 4000), (0, 4000)])
+  format = Format.new(Settings { width: 4000, height: 4000 })
+  Receiver.new(format, Limits { ..whole, max_walk, position_error: 10 })
+}
+
+fn Receiver.verdict(self, slot: Slot) -> track.Verdict { @tracks(slot, slot)[0].reports[0].verdict }
+
+test "a badly set tag holds little all week, and recovers once it's set" {
+  var receiver = square_farm(150)
+  format = receiver.rules.format
+  badly_set = Format.new(Settings { ..format.settings, fix_bits: 40 })
+  for slot in u32(0)..5040 {
+    message = badly_set.encode(0, slot, resting_place)
+    _ = receiver.receive(0, slot, message) catch :wrong_size { continue }
+    expect match receiver.verdict(slot) {
+      :doubtful(_) => slot <= 2
+      :certain(_) => slot == 3
+      :conflict(_) => slot > 3
+      :outside(_) => false
+    }
+
+    if slot % 30 == 29 { receiver.forget_before(slot - 29) }
+    expect receiver.histories[0].messages.size <= 120
+  }
+
+  for slot in u32(5040)..=5056 {
+    _ = receiver.receive(0, slot, format.encode(0, slot, resting_place))
+  }
+
+  for slot in u32(5036)..=5056 {
+    verdict = receiver.verdict(slot)
+    expect match slot {
+      5036..=5040 => verdict is :conflict(_)
+      5047 | 5050 => verdict is :doubtful(points) and points.size == 2
+      else => verdict == :certain(Point { x: 2005, y: 2005 })
+    }
+  }
+}
+
+test "a fix still settles a report that comes a week later, after forgetting" {
+  var receiver = square_farm(0)
+  for slot in [u32(0), 5039] {
+    _ = receiver.receive(0, slot, receiver.rules.format.encode(0, slot, resting_place))
+  }
+
+  receiver.forget_before(5039)
+  expect receiver.verdict(5039) == :certain(Point { x: 2005, y: 2005 })
+}
+
 test "a farm that's too large for its reports is refused, unless the caller allows it" {
   side = 1_000_000
   format = Format.new(Settings { width: side, height: side, fix_bits: 48 })

@@ -286,6 +286,14 @@ pub fn Receiver.forget_before(edit self, slot: Slot) {
     }
   }
 
+  // However long a tag goes without a fix, little is left of its forgotten slots.
+  claim every tag, history in @histories {
+    every heard in history.messages {
+      heard.slot >= @horizon
+        or heard.slot - history.messages[0].slot <= 4 * @rules.format.settings.fix_every
+    }
+  }
+
   @horizon = max(@horizon, slot)
   for _, edit history in @histories { history.forget_before(slot) }
 }

@@ -338,3 +338,46 @@ test "forgetting changes no later report, and can't be undone by repeats" (
 
   expect receiver.tracks() == world.receiver(world.sent).tracks(horizon)
 }
+
+// The same farm for much longer, with most of its fixes lost, and its messages a little out of
+// order.
+fn World.with_few_fixes(self, edit rng: random.Rng, is_unruly: Bool) -> World {
+  var world = World {
+    ..self,
+    format: Format.new(Settings { ..@format.settings, fix_every: rng.between(2, 4) }),
+    slots: List.filled_by(60, slot => u32(slot)),
+    sent: [],
+  }
+
+  for _ in 0..2 { world.add_animal(edit rng, is_unruly) }
+  format = world.format
+  world.sent.retain(sent => not format.is_fix(sent.tag, sent.slot) or rng.chance(0.15))
+  world.sent.sort_by(sent => Int(sent.slot) + rng.below(8))
+  world
+}
+
+test "without fixes, forgetting still frees old messages and changes no report" (
+  seed: u64,
+  is_unruly: Bool,
+) {
+  var rng = random.new(seed)
+  world = World(edit rng, is_unruly).with_few_fixes(edit rng, is_unruly)
+  var forgetful = world.receiver([]), complete = world.receiver([]), horizon = u32(0)
+  for sent in world.sent {
+    receipt = forgetful.receive(sent.tag, sent.slot, sent.message) catch :damaged { continue }
+    if receipt is :stored { _ = complete.receive(sent.tag, sent.slot, sent.message) }
+    if rng.chance(0.3) {
+      slot = sent.slot.saturating_sub(u32(rng.below(6)))
+      forgetful.forget_before(slot)
+      horizon = max(horizon, slot)
+      expect forgetful.tracks() == complete.tracks(horizon)
+
+      // Only a message that's still held has slots to revisit.
+      held =
+        world.slots[..horizon].count(each => forgetful.slots_to_revisit(sent.tag, each) is not none)
+      expect held <= 4 * world.format.settings.fix_every + 1
+    }
+  }
+
+  expect forgetful.tracks() == complete.tracks(horizon)
+}

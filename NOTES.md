@@ -5,19 +5,19 @@
 - **Do the tag's number and the time count against the allowance?** Taken as no. The radio link supplies them, and the caller passes them in beside the message.
 - **May the check value rule out a candidate?** Taken as yes. A candidate is a cell from which the tag would have sent exactly this message, check value included.
 - **What if no candidate satisfies the limits?** Nobody can tell which report is at fault, so none is certain from the fix before to the fix after, those two included.
-- **How long should the receiver wait for a fix?** Taken as for ever. So a tag whose fixes never arrive stays in conflict once it's in one, is never forgotten, and makes every call of `tracks` slower. A tag that falls silent is never dropped either. Starting afresh after a few missed fixes would bound the cost, but would change which reports are certain.
 - **Must damage to a short report be caught?** Taken as the radio link's job, since the check value is spent on ruling out look-alikes. A damaged report that's stored can be certain and wrong for good, and a good copy that comes later is refused. The other choices are to keep some check bits for damage alone, or to mark a slot as a conflict once two messages differ.
 - **Does the speed limit hold over many slots at once?** Taken as only from each report to the next, so the allowance for error and rounding is given at every step. With a `max_walk` of 0, an error of 10 m and cells of 10 m, an animal that goes 30 m in every slot is still certain. A stricter limit would need a larger search.
 - **Does a long log have to load quickly in any order?** Taken as no, to keep each message at 16 bytes. README.md has the times.
 
 ## Rules that must always hold
 1. A report is certain only when exactly one candidate satisfies the speed and boundary limits.
-2. While an animal keeps to those limits and its messages arrive intact, its true place is never ruled out. So a certain report is never wrong.
+2. While an animal keeps to those limits and its messages arrive intact, its true place is never ruled out, however many fixes are lost. So a certain report is never wrong.
 3. The herd only changes the order of candidates. It never adds one, removes one or makes one certain.
 4. Every message fits its bit allowance.
 5. A repeated message changes nothing, and nor does a refused one.
 6. The tracks depend on which messages arrived, and not on their order.
 7. No receiver is made with a ring that crosses itself: one with two edges that aren't parallel, and meet at a point that's an end of neither.
+8. Forgetting old slots never changes the report for a slot that's kept.
 
 ## Other rules
 - The speed limit applies between each report and the next that was heard, in a straight line between the nearest points of their cells. It allows `max_walk` for each slot between them, and twice the position error.
@@ -29,6 +29,9 @@
 - If two different messages arrive for one tag and slot, the first stays and the second is refused. This and forgetting are the only exceptions to rule 6.
 - A fix with a wrong check value is refused, as is any message with impossible digits or padding. Other damage to a short report can only show later, as a conflict.
 - A fix between a stretch in conflict and a sound one is marked as a conflict, but still anchors the sound one.
+- The receiver waits for a fix for ever, and never starts a tag afresh. A tag in conflict stays so until its next fix, and one that falls silent is never dropped.
+- A stretch is a tag's messages from one stored fix to the next, or as far as they go. It's overdue if its first and last are more than 4 × `fix_every` slots apart, so that at least four fixes in a row were missed. If an overdue stretch is in conflict, none of its short reports has guesses, whether or not anything was forgotten. Its fixes keep theirs.
+- So long as old slots are forgotten, a tag's time and memory stop growing once its stretch is overdue. With a very large `fix_every`, that takes as long as four fixes would.
 - Only reports from the same slot count as the herd, and those in conflict or outside don't. Candidates that tie are listed from south to north, and then from west to east. Two candidates always tie if each other animal supports them equally.
 - Certain reports always count as the herd. Doubtful ones count while their candidates fit in `max_votes`, those with the fewest first, and then in order of tag.
 - Each report is ranked by itself, so the first candidates of several doubtful reports needn't form a possible walk.

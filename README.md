@@ -77,13 +77,13 @@ Time is counted in *slots*, such as one every two minutes, and a tag reports onc
 | `receiver.receive(tag, slot, message)`, `receive_bytes` | Store a message. They may come in any order, or not at all. |
 | `receiver.tracks(first, last)` | Resolves each tag's reports for those slots, or for all, from what has arrived so far. |
 | `receiver.slots_to_revisit(tag, slot)` | Says which slots a message may have changed. |
-| `receiver.forget_before(slot)` | Frees old messages, up to each tag's last fix before that slot. Until then each takes 16 bytes. |
+| `receiver.forget_before(slot)` | Frees old messages, and changes no later report. Until then each takes 16 bytes. A tag keeps those since its last fix, but no more than 4 × `fix_every` slots' worth. |
 
 | Verdict | What it means |
 |-|-|
 | `certain(point)` | Exactly one candidate satisfies the speed and boundary limits. |
 | `doubtful(points)` | Several do. Those with the most of the herd within `herd_radius` come first. If no animal is that near, the order means nothing. |
-| `conflict(points)` | Nothing satisfies them between the fixes on either side. The points are only guesses, and there may be none. |
+| `conflict(points)` | Nothing satisfies them between the fixes on either side. The points are only guesses, and there may be none. A short report has none if its tag went more than 4 × `fix_every` slots without a fix at the time. |
 | `outside(point)` | A full fix came from beyond the fence. |
 
 **Certain means certain if the limits are true and the messages are intact.** When an animal bolts or strays, or a short report is damaged, a look-alike cell can be marked certain. After a bolt or a stray, the next few reports or the next fix usually expose it, and those reports then become conflicts. Damage is worse: for an animal that stands still, with the demo's bits and speed limit, one flipped bit in five left a wrong report certain for good. So set the limits generously, and use a radio link that drops damaged frames. The check value is no defence against forgery.
@@ -100,8 +100,9 @@ demo/bench.stet times it. On one core, for 100 cows over a month, a message take
 
 **What's slow.** These times are for a farm that's 100 km across, with the default settings.
 - Until a tag's first fix, and after it breaks a limit, the whole farm is searched. A report can then have 25,000 candidates, which take 12 ms and 400 KB to list and rank, so a herd of 1,000 takes 12 s in its first slot. `max_search` limits one report, and not the herd.
-- Each call of `tracks` goes back to each tag's last fix. If a tag's fixes are all refused, as when it has other settings, nothing of it is forgotten, and after a week it adds 15 s to every call. Stop passing in a tag whose fixes keep being refused.
-- A tag that's heard only a few times a day can add 60 ms to a call, and 10 s on a farm that's 400 km across.
+- Each call of `tracks` goes back to each tag's last fix, or to what `forget_before` left of it. A tag whose fixes are all refused, as when it has other settings, adds about 2 ms for each of its slots until it has missed four. Once those slots are forgotten, it adds almost nothing. If `fix_every` is very large, that's a long wait.
+- A tag that's heard only a few times a day can add 60 ms to a call, and 10 s on a farm that's 400 km across. If it also misses its fixes, `forget_before` does that search too as it frees each message, and keeps one report's candidates in their place.
+- A ring whose edges mostly span the same stretch from west to east is checked pair by pair. A zigzag of 10,000 corners takes 0.1 s, and one of 50,000 takes 3 s. A round paddock of a million takes 0.15 s.
 - On a farm of any size, storing a message moves the tag's later ones. So load a long log oldest first: a year of one tag takes 12 ms that way, and 27 s newest first.
 
 ## The format
@@ -131,19 +132,23 @@ A cell *satisfies the limits* for a report if it's on some walk from the fix bef
 - What a tag with the receiver's settings encodes is stored, bit for bit, unless its slot already has a message or is earlier than one given to `forget_before`. Nothing else is added or lost.
 - Once a message has been accepted, repeating it changes nothing, whatever was received or forgotten in between. A refused message changes nothing either.
 - A message of the wrong size or with bad padding is never stored, and nor is a fix that no cell of the map would have sent.
-- Forgetting keeps every message from the last fix before the slot on.
+
+**Forgetting**
+- The verdicts above are judged by every message that was ever stored, forgotten or not. So forgetting never changes a kept report's kind of verdict, or the cells of a certain or doubtful one.
+- The messages that a tag still holds from forgotten slots span at most 4 × `fix_every` slots, with or without fixes.
 
 **Where the proofs stop**
-- They're about calls that return. Outside encoding and the tests of a cell against the fence and the speed limit, indexes and sums are checked as the receiver runs, where the compiler hasn't proved them safe. Nothing is proved about the receiver's time or memory, except that ranking keeps to its limit on a slot's votes.
+- They're about calls that return. Outside encoding and the tests of a cell against the fence and the speed limit, indexes and sums are checked as the receiver runs, where the compiler hasn't proved them safe. Nothing is proved about the receiver's time or memory, except that ranking keeps to its limit on a slot's votes, and forgetting to its limit on old messages.
 - "Would have sent" means by this package's own encoder. That it follows the format above is only tested.
 - Inside a ring means that a ray from the point crosses its border an odd number of times.
 
 ## What's only tested
 - The order in which the herd puts candidates, against a plain version with exact fractions, that ties keep their order, and that it uses `herd_radius` and `max_votes`. test/station.stet times it for a large herd on a large farm.
-- Which guesses a conflict lists, on a few examples.
-- The order of arrival, the range of slots that's asked for, and forgetting earlier slots make no difference to a report, down to the order of its candidates.
+- Which guesses a conflict lists, and when it has none, on a few examples.
+- The order of arrival, the range of slots that's asked for, and forgetting earlier slots make no difference to a report, down to its guesses and the order of its candidates.
 - `slots_to_revisit` covers every report that a message changed.
 - The bytes on the air match the format above, a short report with impossible digits is refused, and the check value rules out about as many look-alikes as it should.
-- Which settings `Format.new` accepts, how large a search `max_search` allows, and that forgetting frees old messages.
+- Which settings `Format.new` accepts, how large a search `max_search` allows, and which refusal comes first when limits have several faults.
+- A tag whose fixes are all refused costs no more on its seventh day than on its second (test/badly_set_tag.stet), and a round paddock of 10,000 corners is accepted within a second (test/round_paddock.stet).
 
 As a check on the definitions that the proofs use, the tests also compare the candidates with a slow, plain version on random farms. Those have one to three paddocks with ponds, on maps from tens of metres to the largest, with slots from the first to the last, animals that break the limits, and damaged messages.

@@ -48,6 +48,31 @@ test "a fix that can't be reached takes back the certainty of its stretch, and o
   ]
 }
 
+test "a short report has no guesses once its stretch lasts more than four periods between fixes" {
+  var receiver = lane(0)
+  for slot in 0..=1 { send(edit receiver, 0, u32(slot), 50) }
+  closing = each(16, 20)
+  send(edit receiver, 0, u32(closing), 400)
+  guesses: List<Point> = if closing == 16 { [at(55, 5)] } else { [] }
+  expect verdicts(receiver)[1] == :conflict(guesses)
+
+  // The fixes keep theirs.
+  expect verdicts(receiver)[0] == :conflict([at(55, 5)])
+  expect verdicts(receiver)[2] == :conflict([at(405, 5)])
+}
+
+// Each step may be a cell longer than the limit, so one more report can bridge a gap.
+test "a late report still mends a break after the slots before it are forgotten" {
+  var receiver = lane(0)
+  for slot in [u32(0), 21, 22] { send(edit receiver, 0, slot, 50) }
+  send(edit receiver, 0, 25, 70)
+  receiver.forget_before(23)
+  expect verdicts(receiver) == [:conflict([])]
+
+  send(edit receiver, 0, 23, 60)
+  expect verdicts(receiver) == [:certain(at(65, 5)), :certain(at(75, 5))]
+}
+
 test "a fix from beyond the fence says where the stray is" {
   var receiver = lane(1000)
   send(edit receiver, 0, 0, 600)

@@ -1,10 +1,20 @@
 // The messages that have been heard from one tag, in order of their slots.
 
 import ./format { Slot }
+import ./geometry { Cell }
 
 pub data Heard { slot: Slot, is_fix: Bool, bits: u64 }
 
-pub type History { pub readonly messages: List<Heard> }
+pub type History {
+  pub readonly messages: List<Heard>,
+
+  // If messages since the last fix were forgotten, these stand in for them. They're the cells in
+  // which a walk through those can be, at the first message that's left. If there's no such walk,
+  // the list is empty.
+  pub readonly origins: List<Cell>? = none,
+
+  pub readonly forgotten: ProofOnly<List<Heard>> = proof_only([]),
+}
   claim every i in 0..@messages.size {
     every j in 0..i { @messages[j].slot < @messages[i].slot }
   }
@@ -13,6 +23,9 @@ pub type Addition = added | repeat | differs
 
 pub fn History.new() -> History { History { messages: [] } }
 
+// Every message that was ever added.
+pub spec fn History.all(self) -> [Heard] { @forgotten + @messages }
+
 // Keeps a message, unless its slot already has one.
 pub fn History.add(edit self, heard: Heard) -> Addition {
   claim (result is :repeat) == (old @messages).has(heard)
@@ -20,6 +33,10 @@ pub fn History.add(edit self, heard: Heard) -> Addition {
   claim if result is :added { @messages.has(heard) } else { identical(self, old self) }
   claim every each in old @messages { @messages.has(each) }
   claim every each in @messages { each == heard or (old @messages).has(each) }
+  claim @origins == old @origins and @forgotten == old @forgotten
+  claim if (old @messages).first() is some(first) and first.slot < heard.slot {
+    @messages.first() == first
+  }
 
   at = @count_before(heard.slot)
   if at < @messages.size and @messages[at].slot == heard.slot {
@@ -57,18 +74,18 @@ pub fn History.closing_fix(self, index: Size) -> Size {
   index + 1 + (later.find_where(each => each.is_fix) else later.size)
 }
 
-// Drops the messages that can't affect any report from a slot on.
-pub fn History.forget_before(edit self, slot: Slot) {
-  claim every each in old @messages { each.slot < slot or @messages.has(each) }
-  claim every each in @messages { (old @messages).has(each) }
-  claim keeps_opening_fix(old @messages, @messages, slot)
-
-  @messages.remove_range(0, @opening_fix(@count_before(slot)))
+// The origins of the stretch that begins at an index, if its beginning was forgotten.
+pub fn History.origins_at(self, index: Size) -> [Cell]? {
+  if index == 0 and @origins is some(cells) { cells[..] } else { none }
 }
 
-// A message is dropped only if it's earlier than a fix that's kept, and that's before the slot.
-pub spec fn keeps_opening_fix(before: [Heard], after: [Heard], slot: Slot) -> Bool {
-  every each in before {
-    after.has(each) or (after.size > 0 and after[0].is_fix and each.slot < after[0].slot < slot)
-  }
+// Forgets the messages before an index. Unless that's a fix, origins have to stand in for them.
+pub fn History.drop_before(edit self, index: Size, take origins: List<Cell>?) {
+  proved require index < @messages.size
+  claim @messages == (old @messages)[index..] and @origins == origins
+  claim @forgotten == old @forgotten + (old @messages)[..index]
+
+  @forgotten = proof_only(@forgotten + @messages[..index])
+  @messages.remove_range(0, index)
+  @origins = origins
 }

@@ -1,13 +1,14 @@
-// The receiver keeps only the messages. Tracks are worked out from them when they're asked for, so
-// they can't depend on the order of arrival, or go stale.
+// The receiver keeps only the messages, and what forgotten ones have settled. Tracks are worked out
+// when they're asked for, so they can't depend on the order of arrival, or go stale.
 
 import ./boundary { Area, crosses_itself }
 import ./crossing { find_crossing, is_crossing }
 import ./fence { Corner, Edge, Outline, is_within }
+import ./forgetting { forget, loses_nothing }
 import ./format { Format, Message, Slot, Tag }
 import ./geometry { Cell, Metres, Point }
 import ./herd
-import ./history { Heard, History, keeps_opening_fix }
+import ./history { Heard, History }
 import ./stretch { Layer, Rules }
 import ./track { Track, are_right, resolve }
 
@@ -90,7 +91,8 @@ pub type Receiver {
   horizon: Slot = 0,
 }
   claim every tag, history in @histories {
-    every heard in history.messages { heard.is_fix == @rules.format.is_fix(tag, heard.slot) }
+    loses_nothing(@rules, tag, history, @horizon)
+      and every heard in history.all() { heard.is_fix == @rules.format.is_fix(tag, heard.slot) }
   }
 
   claim every method { @rules == old @rules and @options == old @options }
@@ -271,15 +273,9 @@ pub fn Receiver.slots_to_revisit(self, tag: Tag, slot: Slot) -> (Slot, Slot)? {
 // earlier slots have no reports, and their messages are ignored, so a repeat can't bring one back.
 pub fn Receiver.forget_before(edit self, slot: Slot) {
   claim @horizon == max(old @horizon, slot)
-  claim every tag: Tag {
-    keeps_opening_fix((old self).messages(tag), @messages(tag), slot)
-  }
 
-  claim every tag: Tag {
-    (every heard in (old self).messages(tag) { heard.slot < slot or @messages(tag).has(heard) })
-      and every heard in @messages(tag) { (old self).messages(tag).has(heard) }
-  }
-
+  // The verdicts of `tracks` rest on these, so they're the same as if nothing had been forgotten.
+  claim every tag: Tag { @messages(tag) == (old self).messages(tag) }
   claim every tag: Tag {
     every time: Slot {
       if (old self).is_done_with(tag, time) { @is_done_with(tag, time) }
@@ -287,7 +283,7 @@ pub fn Receiver.forget_before(edit self, slot: Slot) {
   }
 
   // However long a tag goes without a fix, little is left of its forgotten slots.
-  claim every tag, history in @histories {
+  claim every _, history in @histories {
     every heard in history.messages {
       heard.slot >= @horizon
         or heard.slot - history.messages[0].slot <= 4 * @rules.format.settings.fix_every
@@ -295,7 +291,8 @@ pub fn Receiver.forget_before(edit self, slot: Slot) {
   }
 
   @horizon = max(@horizon, slot)
-  for _, edit history in @histories { history.forget_before(slot) }
+  var layers = List<Layer>()
+  for tag, edit history in @histories { forget(@rules, tag, edit history, @horizon, edit layers) }
 }
 
 // The receiver's rules are the ones that it was given, with every paddock and every exclusion.
@@ -320,9 +317,9 @@ spec fn is_ring(format: Format, corners: [Point]) -> Bool {
   corners.size >= 3 and every corner in corners { format.is_on_map(corner) }
 }
 
-// A tag's stored messages, in order of their slots.
+// The messages that were stored for a tag, forgotten or not, in order of their slots.
 internal spec fn Receiver.messages(self, tag: Tag) -> [Heard] {
-  if @histories.get(tag) is some(history) { history.messages } else { [] }
+  if @histories.get(tag) is some(history) { history.all() } else { [] }
 }
 
 // A track has its tag's reports for the slots that were asked for and haven't been forgotten.

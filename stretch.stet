@@ -4,6 +4,8 @@
 // A pass forward keeps the cells that can be reached from the report before, and a pass back keeps
 // those that lead on to the report after. What's left is exactly the cells that some walk through
 // the whole stretch passes. A fix has only one cell, so nothing beyond it could narrow them more.
+//
+// If a stretch's first messages were forgotten, its walks begin in the origins that they left.
 
 import ./boundary { Area }
 import ./fence { Fence, Outline, is_within }
@@ -11,9 +13,13 @@ import ./format { Format, Settings, Tag }
 import ./geometry { Cell, Metres, are_in_order, cell_at }
 import ./history { Heard }
 import ./speed { Reach }
-import ./walk { Walk, has_a_walk, is_candidate, is_on_a_walk, is_step }
+import ./walk { Walk, has_a_walk_from, is_candidate, is_on_a_walk_from, is_step }
 
 part proofs/stretch
+
+// A stretch is overdue if it lasts longer than this many periods between fixes, so that it has
+// missed at least as many in a row.
+const patience = 4
 
 pub type Rules {
   pub readonly format: Format,
@@ -41,54 +47,82 @@ pub fn Rules.new(format: Format, outlines: [Outline], max_walk: Metres, error: M
 // One report's candidates, row by row. It's linked if they can be reached from the report before.
 pub data Layer { cells: List<Cell> = [], is_linked: Bool = false }
 
-// Leaves each message's candidates in the layer with its index, and returns whether any walk fits
-// the whole stretch. If none does, the layers have what fits each part between two breaks. The
-// caller keeps the layers from one stretch to the next, so that their memory is reused.
-pub fn Rules.solve(self, tag: Tag, stretch: [Heard], edit layers: List<Layer>) -> Bool {
+// Only an overdue stretch is ever given origins.
+pub fn Rules.is_overdue(self, origins: [Cell]?, stretch: [Heard]) -> Bool {
   proved require stretch.size > 0
-  claim @is_solved(tag, stretch, layers, result)
+
+  slots = (Int(stretch[stretch.size - 1].slot) - stretch[0].slot).abs()
+  origins is not none or slots > patience * @format.settings.fix_every
+}
+
+// Leaves each message's candidates in the layer with its index, and returns whether any walk fits
+// the whole stretch. If none does, the layers have what fits each part between two breaks, or just
+// the fixes if it's overdue. The caller keeps the layers from one stretch to the next, so that
+// their memory is reused.
+pub fn Rules.solve(
+  self,
+  tag: Tag,
+  origins: [Cell]?,
+  stretch: [Heard],
+  edit layers: List<Layer>,
+) -> Bool {
+  proved require stretch.size > 0, @can_begin(tag, origins, stretch[0])
+  claim @is_solved(tag, origins, stretch, layers, result)
 
   layers.grow_to(stretch.size, Layer {})
-  if stretch[0].is_fix or not stretch[stretch.size - 1].is_fix {
-    return @sweep(tag, stretch, edit layers)
+  if origins is not none or stretch[0].is_fix or not stretch[stretch.size - 1].is_fix {
+    return @sweep(tag, origins, stretch, edit layers)
   }
 
   // Starting from the only fix saves searching the whole farm for the first report.
-  fits = @sweep(tag, stretch.reversed(), edit layers)
+  fits = @sweep(tag, none, stretch.reversed(), edit layers)
   spec backwards = layers
   layers[..stretch.size].reverse()
   proof solved_in_reverse(self, tag, stretch, backwards, layers, fits)
   fits
 }
 
-// If any walk fits, each layer has just the cells that the walks pass. Either way, a layer is empty
-// only if its message has no candidates.
-pub spec fn Rules.is_solved(self, tag: Tag, stretch: [Heard], layers: [Layer], fits: Bool) -> Bool {
+// If any walk fits, each layer has just the cells that the walks pass. Either way, a fix's layer is
+// empty only if it has no candidates.
+pub spec fn Rules.is_solved(
+  self,
+  tag: Tag,
+  origins: [Cell]?,
+  stretch: [Heard],
+  layers: [Layer],
+  fits: Bool,
+) -> Bool {
   layers.size >= stretch.size
-    and fits == has_a_walk(self, tag, stretch)
+    and fits == has_a_walk_from(self, tag, origins, stretch)
     and (every i in 0..stretch.size { @are_listed(tag, stretch[i], layers[i].cells) })
     and (not fits or every i in 0..stretch.size {
-      every cell: Cell {
-        layers[i].cells.has(cell) == is_on_a_walk(self, tag, stretch, i, cell)
+      layers[i].cells.size > 0 and every cell: Cell {
+        layers[i].cells.has(cell) == is_on_a_walk_from(self, tag, origins, stretch, i, cell)
       }
     })
 }
 
-// These are some of a message's candidates, in order, and at least one if it has any.
+// These are some of a message's candidates, in order. If it's a fix that has one, that's there.
 pub spec fn Rules.are_listed(self, tag: Tag, heard: Heard, cells: [Cell]) -> Bool {
   are_in_order(cells)
     and (every cell in cells { is_candidate(self, tag, heard, cell) })
-    and (cells.size > 0 or every cell: Cell { not is_candidate(self, tag, heard, cell) })
+    and (cells.size > 0
+      or not heard.is_fix
+      or every cell: Cell { not is_candidate(self, tag, heard, cell) })
+}
+
+pub spec fn Rules.can_begin(self, tag: Tag, origins: [Cell]?, first: Heard) -> Bool {
+  if origins is some(cells) { not first.is_fix and @are_listed(tag, first, cells) } else { true }
 }
 
 // The limits are the same in both directions of time, so the messages may be in either order.
-fn Rules.sweep(self, tag: Tag, stretch: [Heard], edit layers: [Layer]) -> Bool {
-  proved require 0 < stretch.size <= layers.size
-  claim @is_solved(tag, stretch, layers, result)
+fn Rules.sweep(self, tag: Tag, origins: [Cell]?, stretch: [Heard], edit layers: [Layer]) -> Bool {
+  proved require 0 < stretch.size <= layers.size, @can_begin(tag, origins, stretch[0])
+  claim @is_solved(tag, origins, stretch, layers, result)
 
   var fits = true
   for i, heard in stretch {
-    invariant is_swept(self, tag, stretch, layers, i, fits)
+    invariant is_swept(self, tag, origins, stretch, layers, i, fits)
 
     spec before = layers
     spec fitted = fits
@@ -99,15 +133,27 @@ fn Rules.sweep(self, tag: Tag, stretch: [Heard], edit layers: [Layer]) -> Bool {
 
     layers[i].is_linked = not layers[i].cells.is_empty()
     if not layers[i].is_linked {
-      @list_fenced(tag, heard, edit layers[i].cells)
+      // Guessing takes a search of the whole farm after each break, which could go on for ever.
+      if i > 0 and @is_overdue(origins, stretch) {
+        proof break_leaves_no_walk(self, tag, origins, stretch, before, i, fitted)
+        @list_only_fixes(tag, stretch, edit layers)
+        return false
+      }
+
+      if i == 0 and origins is some(cells) {
+        layers[i].cells.extend(cells)
+      } else {
+        @list_fenced(tag, heard, edit layers[i].cells)
+      }
+
       if i > 0 or layers[i].cells.is_empty() { fits = false }
     }
 
-    proof one_more_layer(self, tag, stretch, before, layers, i, fitted, fits)
+    proof one_more_layer(self, tag, origins, stretch, before, layers, i, fitted, fits)
   }
 
   for i in reverse 1..stretch.size {
-    invariant is_swept(self, tag, stretch, layers, stretch.size, fits)
+    invariant is_swept(self, tag, origins, stretch, layers, stretch.size, fits)
 
     // This is what the pass back adds.
     invariant lead_on(self, stretch, layers, i)
@@ -119,10 +165,10 @@ fn Rules.sweep(self, tag: Tag, stretch: [Heard], edit layers: [Layer]) -> Bool {
       @keep_joined(stretch[i - 1], edit layers[i - 1].cells, stretch[i], layers[i].cells)
     }
 
-    proof one_layer_back(self, tag, stretch, before, layers, i, fits)
+    proof one_layer_back(self, tag, origins, stretch, before, layers, i, fits)
   }
 
-  proof both_passes_solve(self, tag, stretch, layers, fits)
+  proof both_passes_solve(self, tag, origins, stretch, layers, fits)
   fits
 }
 
@@ -149,6 +195,18 @@ fn Rules.list_fenced(self, tag: Tag, heard: Heard, edit cells: List<Cell>) {
   @format.list_matches(tag, heard.slot, heard.bits, @fence.window, edit cells, cell => {
     @fence.allows(cell)
   })
+}
+
+fn Rules.list_only_fixes(self, tag: Tag, stretch: [Heard], edit layers: [Layer]) {
+  proved require stretch.size <= layers.size
+  claim every i in 0..stretch.size { @are_listed(tag, stretch[i], layers[i].cells) }
+
+  for i, heard in stretch {
+    invariant every j in 0..i { @are_listed(tag, stretch[j], layers[j].cells) }
+
+    layers[i].cells.clear()
+    if heard.is_fix { @list_fenced(tag, heard, edit layers[i].cells) }
+  }
 }
 
 fn Rules.list_reachable(

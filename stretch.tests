@@ -17,7 +17,7 @@ fn solved(rules: Rules, steps: [(u32, Int)]) -> (Bool, List<List<Int>>) {
     stretch.push(Heard { slot, is_fix: rules.format.is_fix(0, slot), bits: message.bits })
   }
 
-  fits = rules.solve(0, stretch, edit layers)
+  fits = rules.solve(0, none, stretch, edit layers)
   (fits, layers.map(layer => layer.cells.map(cell => Int(cell.column))))
 }
 

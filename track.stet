@@ -1,5 +1,6 @@
 // What the receiver says about each report, by the hard limits alone.
 
+import ./forgetting { loses_nothing }
 import ./format { Slot, Tag }
 import ./geometry { Cell, CellSize, Point, are_in_order }
 import ./history { Heard, History }
@@ -15,7 +16,8 @@ pub type Verdict =
   // Several do. The herd puts the likeliest first.
   | doubtful(List<Point>)
   // No walk within the limits fits the reports between the fixes on either side. These points fit
-  // the nearest reports. They may all be wrong, and there may be none.
+  // the nearest reports. They may all be wrong, and there may be none, as for a short report whose
+  // tag has missed several fixes in a row.
   | conflict(List<Point>)
   // A full fix from beyond the fence.
   | outside(Point)
@@ -95,11 +97,12 @@ pub fn resolve(
   last: Slot,
   edit layers: List<Layer>,
 ) -> List<Report> {
-  proved require every heard in history.messages {
-    heard.is_fix == rules.format.is_fix(tag, heard.slot)
-  }
+  spec all = history.all()
+  spec skipped = history.forgotten.size
 
-  claim are_right(result, rules, tag, history.messages, first, last)
+  proved require every heard in all { heard.is_fix == rules.format.is_fix(tag, heard.slot) }
+  proved require loses_nothing(rules, tag, history, first)
+  claim are_right(result, rules, tag, all, first, last)
 
   messages = history.messages
   (from, to) = (history.count_before(first), history.count_before(Int(last) + 1))
@@ -114,31 +117,36 @@ pub fn resolve(
     invariant start == 0 or start == messages.size or messages[start].is_fix
     invariant start < from
       or start == messages.size
-      or earlier_fits == has_walk_up_to(rules, tag, messages, start)
+      or earlier_fits == has_walk_up_to(rules, tag, all, skipped + start)
 
     // The reports so far have the right verdicts.
-    invariant are_right_from(reports, rules, tag, messages, from)
+    invariant are_right_from(reports, rules, tag, all, skipped + from)
 
     end = history.closing_fix(start)
-    fits = rules.solve(tag, messages[start..min(end + 1, messages.size)], edit layers)
+    fits = rules.solve(
+      tag,
+      history.origins_at(start),
+      messages[start..min(end + 1, messages.size)],
+      edit layers,
+    )
     for i in max(start, from)..min(end, to) {
       invariant reports.size == max(min(i, to) - from, 0)
-      invariant are_right_from(reports, rules, tag, messages, from)
+      invariant are_right_from(reports, rules, tag, all, skipped + from)
 
       cells = layers[i - start].cells
-      proof stretch_decides(rules, tag, messages, start, end, i, layers, fits, earlier_fits)
+      proof stretch_decides(rules, tag, history, first, start, end, i, layers, fits, earlier_fits)
       verdict = if cells.is_empty() and messages[i].is_fix {
         Verdict.outside(fix_position(rules, tag, messages[i]))
       } else {
         judge(cells, fits and (i > start or earlier_fits), rules.format.settings.cell_size)
       }
 
-      prove verdict.is_right(rules, tag, messages, i) by {
+      prove verdict.is_right(rules, tag, all, skipped + i) by {
         verdict_is_right(
           rules,
           tag,
-          messages,
-          i,
+          all,
+          skipped + i,
           cells,
           fits and (i > start or earlier_fits),
           verdict,
@@ -146,6 +154,10 @@ pub fn resolve(
       }
 
       reports.push(Report { slot: messages[i].slot, verdict })
+    }
+
+    proof if end < messages.size {
+      stretch_is_closed(rules, tag, history, first, start, end, layers, fits)
     }
 
     (start, earlier_fits) = (end, fits)

@@ -47,6 +47,37 @@ pub spec fn has_a_walk(rules: Rules, tag: Tag, messages: [Heard]) -> Bool {
   any walk: Walk { walk.fits(rules, tag, messages) }
 }
 
+// The same three, for walks that begin in one of some cells, if any are given.
+pub spec fn Walk.fits_from(
+  self,
+  rules: Rules,
+  tag: Tag,
+  origins: [Cell]?,
+  messages: [Heard],
+) -> Bool {
+  @fits(rules, tag, messages)
+    and if origins is some(cells) { @cells.size > 0 and cells.has(@cells[0]) }
+}
+
+pub spec fn is_on_a_walk_from(
+  rules: Rules,
+  tag: Tag,
+  origins: [Cell]?,
+  messages: [Heard],
+  at: Int,
+  cell: Cell,
+) -> Bool {
+  opaque
+
+  0 <= at < messages.size and any walk: Walk {
+    walk.fits_from(rules, tag, origins, messages) and walk.cells[at] == cell
+  }
+}
+
+pub spec fn has_a_walk_from(rules: Rules, tag: Tag, origins: [Cell]?, messages: [Heard]) -> Bool {
+  any walk: Walk { walk.fits_from(rules, tag, origins, messages) }
+}
+
 // Some walk from the fix before a message to the fix after it is in this cell at the time. Where
 // there's no such fix, the walk goes as far as the messages do.
 pub spec fn satisfies_limits(

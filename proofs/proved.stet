@@ -66,7 +66,7 @@ proof fn right_verdicts_include_truth(
   prove every i in 1..messages.size {
     is_step(rules, messages[i - 1], cells[i - 1], messages[i], cells[i])
   } by {
-    prove messages[i - 1].slot < messages[i].slot
+    receiver.messages_are_in_order(tag, i)
     honest_step(
       rules,
       messages[i - 1],

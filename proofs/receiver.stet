@@ -40,3 +40,9 @@ proof fn order_is_free(
 
   claim after.is_right(rules, tag, messages, at)
 }
+
+internal proof fn Receiver.messages_are_in_order(self, tag: Tag, i: Int) {
+  require 0 < i < @messages(tag).size
+
+  claim @messages(tag)[i - 1].slot < @messages(tag)[i].slot
+}

@@ -12,6 +12,7 @@ spec fn leads_on(rules: Rules, heard: Heard, cell: Cell, after: Heard, to: [Cell
 spec fn is_swept(
   rules: Rules,
   tag: Tag,
+  origins: [Cell]?,
   stretch: [Heard],
   layers: [Layer],
   done: Int,
@@ -24,7 +25,11 @@ spec fn is_swept(
     })
     and (not fits
       or every i in 0..done { layers[i].cells.size > 0 and (i == 0 or layers[i].is_linked) })
-    and keeps_walks(rules, tag, stretch, layers, done, fits)
+    and (done == 0
+      or if origins is some(cells) {
+        every cell in layers[0].cells { cells.has(cell) }
+      })
+    and keeps_walks(rules, tag, origins, stretch, layers, done, fits)
 }
 
 spec fn is_linked(rules: Rules, stretch: [Heard], layers: [Layer], i: Int) -> Bool {
@@ -39,6 +44,7 @@ spec fn is_linked(rules: Rules, stretch: [Heard], layers: [Layer], i: Int) -> Bo
 spec fn keeps_walks(
   rules: Rules,
   tag: Tag,
+  origins: [Cell]?,
   stretch: [Heard],
   layers: [Layer],
   done: Int,
@@ -47,7 +53,7 @@ spec fn keeps_walks(
   require 0 <= done <= stretch.size <= layers.size
 
   every each: Walk {
-    if each.fits(rules, tag, stretch) {
+    if each.fits_from(rules, tag, origins, stretch) {
       fits and every i in 0..done { layers[i].cells.has(each.cells[i]) }
     }
   }
@@ -65,6 +71,7 @@ spec fn lead_on(rules: Rules, stretch: [Heard], layers: [Layer], from: Int) -> B
 proof fn one_more_layer(
   rules: Rules,
   tag: Tag,
+  origins: [Cell]?,
   stretch: [Heard],
   before: [Layer],
   after: [Layer],
@@ -72,15 +79,17 @@ proof fn one_more_layer(
   fitted: Bool,
   fits: Bool,
 ) {
-  require is_swept(rules, tag, stretch, before, i, fitted), i < stretch.size
+  require is_swept(rules, tag, origins, stretch, before, i, fitted), i < stretch.size
   require after.size == before.size, every j in 0..i { after[j] == before[j] }
-  require are_in_order(after[i].cells)
+  require are_in_order(after[i].cells), rules.can_begin(tag, origins, stretch[0])
   require if after[i].is_linked {
     i > 0 and fits == fitted and after[i].cells.size > 0 and every cell: Cell {
       after[i].cells.has(cell)
         == (is_candidate(rules, tag, stretch[i], cell)
           and is_reached(rules, stretch[i - 1], before[i - 1].cells, stretch[i], cell))
     }
+  } else if i == 0 and origins is some(cells) {
+    fits == (fitted and cells.size > 0) and after[i].cells == cells
   } else {
     fits == (fitted and i == 0 and after[i].cells.size > 0) and every cell: Cell {
       after[i].cells.has(cell) == is_candidate(rules, tag, stretch[i], cell)
@@ -90,19 +99,38 @@ proof fn one_more_layer(
     }
   }
 
-  claim is_swept(rules, tag, stretch, after, i + 1, fits)
+  claim is_swept(rules, tag, origins, stretch, after, i + 1, fits)
+}
+
+proof fn break_leaves_no_walk(
+  rules: Rules,
+  tag: Tag,
+  origins: [Cell]?,
+  stretch: [Heard],
+  layers: [Layer],
+  i: Int,
+  fits: Bool,
+) {
+  require is_swept(rules, tag, origins, stretch, layers, i, fits), 0 < i < stretch.size
+  require every cell: Cell {
+    not (is_candidate(rules, tag, stretch[i], cell)
+      and is_reached(rules, stretch[i - 1], layers[i - 1].cells, stretch[i], cell))
+  }
+
+  claim not has_a_walk_from(rules, tag, origins, stretch)
 }
 
 proof fn one_layer_back(
   rules: Rules,
   tag: Tag,
+  origins: [Cell]?,
   stretch: [Heard],
   before: [Layer],
   after: [Layer],
   i: Int,
   fits: Bool,
 ) {
-  require is_swept(rules, tag, stretch, before, stretch.size, fits), 0 < i < stretch.size
+  require is_swept(rules, tag, origins, stretch, before, stretch.size, fits), 0 < i < stretch.size
   require lead_on(rules, stretch, before, i + 1)
   require after.size == before.size,
     every j in 0..stretch.size { j == i - 1 or after[j] == before[j] }
@@ -117,7 +145,7 @@ proof fn one_layer_back(
     after[i - 1] == before[i - 1]
   }
 
-  claim is_swept(rules, tag, stretch, after, stretch.size, fits)
+  claim is_swept(rules, tag, origins, stretch, after, stretch.size, fits)
   claim lead_on(rules, stretch, after, i)
 
   if before[i].is_linked {
@@ -128,59 +156,69 @@ proof fn one_layer_back(
 }
 
 // Every cell that's left can be traced back to the first message, and on to the last.
-proof fn both_passes_solve(rules: Rules, tag: Tag, stretch: [Heard], layers: [Layer], fits: Bool) {
-  require stretch.size > 0, is_swept(rules, tag, stretch, layers, stretch.size, fits)
+proof fn both_passes_solve(
+  rules: Rules,
+  tag: Tag,
+  origins: [Cell]?,
+  stretch: [Heard],
+  layers: [Layer],
+  fits: Bool,
+) {
+  require stretch.size > 0, is_swept(rules, tag, origins, stretch, layers, stretch.size, fits)
   require lead_on(rules, stretch, layers, 1)
 
-  claim rules.is_solved(tag, stretch, layers, fits)
+  claim rules.is_solved(tag, origins, stretch, layers, fits)
 
   if fits {
     prove every i in 0..stretch.size {
       every cell: Cell {
-        layers[i].cells.has(cell) == is_on_a_walk(rules, tag, stretch, i, cell)
+        layers[i].cells.has(cell) == is_on_a_walk_from(rules, tag, origins, stretch, i, cell)
       }
     } by {
       if layers[i].cells.has(cell) {
         spec (back, on) = (
-          traced_back(rules, tag, stretch, layers, i, cell),
-          traced_on(rules, tag, stretch, layers, i, cell),
+          traced_back(rules, tag, origins, stretch, layers, i, cell),
+          traced_on(rules, tag, origins, stretch, layers, i, cell),
         )
-        walk.walk_is_witness(rules, tag, stretch, Walk { cells: back[..i] + on }, i)
+        walk.walk_from_is_witness(rules, tag, origins, stretch, Walk { cells: back[..i] + on }, i)
       }
     }
 
-    prove is_on_a_walk(rules, tag, stretch, 0, layers[0].cells[0])
+    prove is_on_a_walk_from(rules, tag, origins, stretch, 0, layers[0].cells[0])
   }
 }
 
 spec fn traced_back(
   rules: Rules,
   tag: Tag,
+  origins: [Cell]?,
   stretch: [Heard],
   layers: [Layer],
   i: Int,
   cell: Cell,
 ) -> [Cell] {
-  require is_swept(rules, tag, stretch, layers, stretch.size, true)
+  require is_swept(rules, tag, origins, stretch, layers, stretch.size, true)
   require 0 <= i < stretch.size, layers[i].cells.has(cell)
-  claim Walk { cells: result }.fits(rules, tag, stretch[..i + 1]) and result[i] == cell
+  claim Walk { cells: result }.fits_from(rules, tag, origins, stretch[..i + 1])
+    and result[i] == cell
 
   if i == 0 { return [cell] }
   from = layers[i - 1].cells.first_where(
     each => is_step(rules, stretch[i - 1], each, stretch[i], cell)
   ) else never
-  traced_back(rules, tag, stretch, layers, i - 1, from) + [cell]
+  traced_back(rules, tag, origins, stretch, layers, i - 1, from) + [cell]
 }
 
 spec fn traced_on(
   rules: Rules,
   tag: Tag,
+  origins: [Cell]?,
   stretch: [Heard],
   layers: [Layer],
   i: Int,
   cell: Cell,
 ) -> [Cell] {
-  require is_swept(rules, tag, stretch, layers, stretch.size, true),
+  require is_swept(rules, tag, origins, stretch, layers, stretch.size, true),
     lead_on(rules, stretch, layers, 1)
   require 0 <= i < stretch.size, layers[i].cells.has(cell)
   decreases stretch.size - i
@@ -190,7 +228,7 @@ spec fn traced_on(
   to = layers[i + 1].cells.first_where(
     each => is_step(rules, stretch[i], cell, stretch[i + 1], each)
   ) else never
-  [cell] + traced_on(rules, tag, stretch, layers, i + 1, to)
+  [cell] + traced_on(rules, tag, origins, stretch, layers, i + 1, to)
 }
 
 proof fn solved_in_reverse(
@@ -201,13 +239,15 @@ proof fn solved_in_reverse(
   layers: [Layer],
   fits: Bool,
 ) {
-  require stretch.size > 0, rules.is_solved(tag, stretch.reversed(), backwards, fits)
+  require stretch.size > 0, rules.is_solved(tag, none, stretch.reversed(), backwards, fits)
   require layers.size == backwards.size
   require every i in 0..stretch.size { layers[i] == backwards[stretch.size - 1 - i] }
 
-  claim rules.is_solved(tag, stretch, layers, fits)
+  claim rules.is_solved(tag, none, stretch, layers, fits)
 
   walk.time_can_be_reversed(rules, tag, stretch)
+  walk.no_origins_allow_any_walk(rules, tag, stretch)
+  walk.no_origins_allow_any_walk(rules, tag, stretch.reversed())
 }
 
 proof fn reach_is_right(rules: Rules, a: Heard, b: Heard, reach: Reach) {

@@ -26,12 +26,69 @@ spec fn has_walk_up_to(rules: Rules, tag: Tag, messages: [Heard], at: Int) -> Bo
 proof fn stretch_decides(
   rules: Rules,
   tag: Tag,
-  messages: [Heard],
+  history: History,
+  horizon: Slot,
   start: Int,
   end: Int,
   at: Int,
   layers: [Layer],
   fits: Bool,
+  earlier_fits: Bool,
+) {
+  spec (messages, all, skipped) = (history.messages, history.all(), history.forgotten.size)
+  spec stop = min(end + 1, messages.size)
+
+  require 0 <= start <= at < end <= messages.size
+  require loses_nothing(rules, tag, history, horizon), messages[at].slot >= horizon
+  require start == 0 or messages[start].is_fix, end == messages.size or messages[end].is_fix
+  require every i in start + 1..end { not messages[i].is_fix }
+  require messages[at].is_fix == rules.format.is_fix(tag, messages[at].slot)
+  require at > start or earlier_fits == has_walk_up_to(rules, tag, all, skipped + start)
+  require rules.is_solved(tag, history.origins_at(start), messages[start..stop], layers, fits)
+
+  spec cells = layers[at - start].cells
+  claim rules.are_listed(tag, messages[at], cells) and (cells.size > 0 or not fits)
+  claim every cell: Cell {
+    satisfies_limits(rules, tag, all, skipped + at, cell)
+      == (fits and (at > start or earlier_fits) and cells.has(cell))
+  }
+
+  forgetting.solved_in_full(rules, tag, history, horizon, start, stop, layers, fits)
+  spec opening = forgetting.true_start(history, start)
+  walks_decide(rules, tag, all, opening, skipped + end, skipped + at, earlier_fits)
+}
+
+// The stretch that was solved is the one that its last fix closes.
+proof fn stretch_is_closed(
+  rules: Rules,
+  tag: Tag,
+  history: History,
+  horizon: Slot,
+  start: Int,
+  end: Int,
+  layers: [Layer],
+  fits: Bool,
+) {
+  spec messages = history.messages
+
+  require 0 <= start < end < messages.size, loses_nothing(rules, tag, history, horizon)
+  require start == 0 or messages[start].is_fix, every i in start + 1..end { not messages[i].is_fix }
+  require rules.is_solved(tag, history.origins_at(start), messages[start..end + 1], layers, fits)
+
+  claim fits == has_walk_up_to(rules, tag, history.all(), history.forgotten.size + end)
+
+  forgetting.solved_in_full(rules, tag, history, horizon, start, end + 1, layers, fits)
+  prove fix_before(history.all(), history.forgotten.size + end)
+    == forgetting.true_start(history, start)
+}
+
+proof fn walks_decide(
+  rules: Rules,
+  tag: Tag,
+  messages: [Heard],
+  start: Int,
+  end: Int,
+  at: Int,
   earlier_fits: Bool,
 ) {
   require 0 <= start <= at < end <= messages.size
@@ -43,16 +100,7 @@ proof fn stretch_decides(
   spec stop = min(end + 1, messages.size)
   spec stretch = messages[start..stop]
 
-  require rules.is_solved(tag, stretch, layers, fits)
-
-  spec cells = layers[at - start].cells
-  claim rules.are_listed(tag, messages[at], cells) and (cells.size > 0 or not fits)
   claim every cell: Cell {
-    satisfies_limits(rules, tag, messages, at, cell)
-      == (fits and (at > start or earlier_fits) and cells.has(cell))
-  }
-
-  prove every cell: Cell {
     satisfies_limits(rules, tag, messages, at, cell)
       == ((at > start or earlier_fits) and is_on_a_walk(rules, tag, stretch, at - start, cell))
   } by {

@@ -122,3 +122,111 @@ pub proof fn walks_pass_somewhere(rules: Rules, tag: Tag, messages: [Heard], at:
     if walk.fits(rules, tag, messages) { is_on_a_walk(rules, tag, messages, at, walk.cells[at]) }
   }
 }
+
+pub proof fn walk_from_is_witness(
+  rules: Rules,
+  tag: Tag,
+  origins: [Cell]?,
+  messages: [Heard],
+  walk: Walk,
+  at: Int,
+) {
+  require walk.fits_from(rules, tag, origins, messages), 0 <= at < messages.size
+
+  claim is_on_a_walk_from(rules, tag, origins, messages, at, walk.cells[at])
+  claim has_a_walk_from(rules, tag, origins, messages)
+}
+
+pub proof fn no_origins_allow_any_walk(rules: Rules, tag: Tag, messages: [Heard]) {
+  claim has_a_walk_from(rules, tag, none, messages) == has_a_walk(rules, tag, messages)
+  claim every at in 0..messages.size {
+    every cell: Cell {
+      is_on_a_walk_from(rules, tag, none, messages, at, cell)
+        == is_on_a_walk(rules, tag, messages, at, cell)
+    }
+  } by {
+    unfold is_on_a_walk_from(rules, tag, none, messages, at, cell)
+    unfold is_on_a_walk(rules, tag, messages, at, cell)
+  }
+}
+
+// All that matters about the messages before one is where the walks up to it can end.
+pub proof fn origins_stand_in(
+  rules: Rules,
+  tag: Tag,
+  messages: [Heard],
+  first: Int,
+  origins: [Cell],
+) {
+  require 0 <= first < messages.size
+  require every cell: Cell {
+    origins.has(cell) == is_on_a_walk(rules, tag, messages[..first + 1], first, cell)
+  }
+
+  spec later = messages[first..]
+  claim has_a_walk_from(rules, tag, origins, later) == has_a_walk(rules, tag, messages)
+  claim every at in 0..later.size {
+    every cell: Cell {
+      is_on_a_walk_from(rules, tag, origins, later, at, cell)
+        == is_on_a_walk(rules, tag, messages, first + at, cell)
+    }
+  }
+
+  prove every at in 0..later.size {
+    every walk: Walk {
+      if walk.fits(rules, tag, messages) {
+        is_on_a_walk_from(rules, tag, origins, later, at, walk.cells[first + at])
+          and has_a_walk_from(rules, tag, origins, later)
+      }
+    }
+  } by {
+    walk_is_witness(
+      rules,
+      tag,
+      messages[..first + 1],
+      Walk { cells: walk.cells[..first + 1] },
+      first,
+    )
+    walk_from_is_witness(rules, tag, origins, later, Walk { cells: walk.cells[first..] }, at)
+  }
+
+  prove every at in 0..later.size {
+    every walk: Walk {
+      if walk.fits_from(rules, tag, origins, later) {
+        is_on_a_walk(rules, tag, messages, first + at, walk.cells[at])
+          and has_a_walk(rules, tag, messages)
+      }
+    }
+  } by {
+    walk_is_extended(rules, tag, messages, first, walk, at)
+  }
+}
+
+proof fn walk_is_extended(
+  rules: Rules,
+  tag: Tag,
+  messages: [Heard],
+  first: Int,
+  walk: Walk,
+  at: Int,
+) {
+  require 0 <= first <= first + at < messages.size, walk.fits(rules, tag, messages[first..])
+  require is_on_a_walk(rules, tag, messages[..first + 1], first, walk.cells[0])
+
+  claim is_on_a_walk(rules, tag, messages, first + at, walk.cells[at])
+  claim has_a_walk(rules, tag, messages)
+
+  prove every lead: Walk {
+    if lead.fits(rules, tag, messages[..first + 1]) and lead.cells[first] == walk.cells[0] {
+      is_on_a_walk(rules, tag, messages, first + at, walk.cells[at])
+    }
+  } by {
+    walk_is_witness(
+      rules,
+      tag,
+      messages,
+      Walk { cells: lead.cells[..first] + walk.cells },
+      first + at,
+    )
+  }
+}

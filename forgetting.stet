@@ -1,0 +1,73 @@
+// Frees a tag's old messages, without changing any later report.
+//
+// Nothing before a fix matters to the reports after it. While no fix comes, all that matters about
+// the old messages is where a walk through them can end, so those cells are kept in their place.
+
+import ./format { Slot, Tag }
+import ./geometry { Cell }
+import ./history { Heard, History }
+import ./stretch { Layer, Rules }
+import ./walk { has_a_walk, is_on_a_walk }
+
+part proofs/forgetting
+
+// No more messages may be added before the horizon, since one that came between two others could
+// mend a break. The layers are only scratch space.
+pub fn forget(
+  rules: Rules,
+  tag: Tag,
+  edit history: History,
+  horizon: Slot,
+  edit layers: List<Layer>,
+) {
+  proved require loses_nothing(rules, tag, history, horizon)
+  claim loses_nothing(rules, tag, history, horizon) and history.all() == (old history).all()
+  claim every heard in history.messages {
+    heard.slot >= horizon
+      or heard.slot - history.messages[0].slot <= 4 * rules.format.settings.fix_every
+  }
+
+  fix = history.opening_fix(history.count_before(horizon))
+  if fix > 0 { history.drop_before(fix, origins: none) }
+
+  // A stretch that isn't overdue is kept whole, since a conflict's guesses rest on all of it.
+  count = history.count_before(horizon)
+  if count < 2 or not rules.is_overdue(history.origins_at(0), history.messages[..count]) { return }
+  fits = rules.solve(tag, history.origins_at(0), history.messages[..count], edit layers)
+  origins = if fits { copy layers[count - 1].cells } else { List<Cell>() }
+  spec before = history
+  history.drop_before(count - 1, origins)
+  proof origins_move_on(rules, tag, before, history, horizon, count, layers, fits)
+}
+
+// What's been forgotten is before the horizon, and is cut off by a fix or has the right origins.
+pub spec fn loses_nothing(rules: Rules, tag: Tag, history: History, horizon: Slot) -> Bool {
+  forgotten = history.forgotten[..]
+  if forgotten.size == 0 { return history.origins is none }
+  first = history.messages.first() else return false
+  first.slot < horizon
+    and (every heard in forgotten { heard.slot < first.slot })
+    and (every i in 1..forgotten.size { forgotten[i - 1].slot < forgotten[i].slot })
+    and if history.origins is some(cells) {
+      rules.can_begin(tag, cells, first)
+        and are_ends(rules, tag, forgotten[last_fix(forgotten)..] + [first], cells)
+    } else {
+      first.is_fix
+    }
+}
+
+// These are the cells in which a walk through the messages can end.
+spec fn are_ends(rules: Rules, tag: Tag, messages: [Heard], cells: [Cell]) -> Bool {
+  opaque
+
+  every cell: Cell {
+    cells.has(cell) == is_on_a_walk(rules, tag, messages, messages.size - 1, cell)
+  }
+}
+
+spec fn last_fix(messages: [Heard]) -> Int {
+  claim 0 <= result <= max(messages.size - 1, 0) and (result == 0 or messages[result].is_fix)
+  claim every i in result + 1..messages.size { not messages[i].is_fix }
+
+  messages.find_last_where(heard => heard.is_fix) else 0
+}

@@ -1,0 +1,80 @@
+part of forgetting
+
+// Where the stretch that begins at an index really began, among all of the tag's messages.
+pub spec fn true_start(history: History, start: Int) -> Int {
+  if start == 0 and history.origins is not none {
+    last_fix(history.forgotten)
+  } else {
+    history.forgotten.size + start
+  }
+}
+
+// Solving what's left of a stretch gives the same cells as solving all of it.
+pub proof fn solved_in_full(
+  rules: Rules,
+  tag: Tag,
+  history: History,
+  horizon: Slot,
+  start: Int,
+  stop: Int,
+  layers: [Layer],
+  fits: Bool,
+) {
+  require 0 <= start < stop <= history.messages.size, loses_nothing(rules, tag, history, horizon)
+
+  spec left = history.messages[start..stop]
+
+  require rules.is_solved(tag, history.origins_at(start), left, layers, fits)
+
+  spec whole = history.all()[true_start(history, start)..history.forgotten.size + stop]
+  spec gone = whole.size - left.size
+  claim fits == has_a_walk(rules, tag, whole)
+  claim every i in 0..left.size {
+    every cell: Cell {
+      (fits and layers[i].cells.has(cell)) == is_on_a_walk(rules, tag, whole, gone + i, cell)
+    }
+  }
+
+  prove whole[gone..] == left
+  if history.origins_at(start) is some(cells) {
+    spec lead = history.forgotten[last_fix(history.forgotten)..] + [left[0]]
+    prove whole[..gone + 1] == lead
+    unfold are_ends(rules, tag, lead, cells)
+    walk.origins_stand_in(rules, tag, whole, gone, cells)
+  } else {
+    prove whole == left
+    walk.no_origins_allow_any_walk(rules, tag, left)
+  }
+}
+
+proof fn origins_move_on(
+  rules: Rules,
+  tag: Tag,
+  before: History,
+  after: History,
+  horizon: Slot,
+  count: Int,
+  layers: [Layer],
+  fits: Bool,
+) {
+  spec messages = before.messages
+
+  require 2 <= count <= messages.size, messages[count - 1].slot < horizon
+  require every i in 1..count { not messages[i].is_fix }
+  require loses_nothing(rules, tag, before, horizon)
+  require rules.is_solved(tag, before.origins_at(0), messages[..count], layers, fits)
+  require after.messages == messages[count - 1..]
+  require after.forgotten == before.forgotten + messages[..count - 1]
+
+  spec cells = if fits { layers[count - 1].cells[..] } else { [] }
+
+  require after.origins is some(origins) and origins == cells
+
+  claim loses_nothing(rules, tag, after, horizon)
+
+  solved_in_full(rules, tag, before, horizon, 0, count, layers, fits)
+  spec whole = before.all()[true_start(before, 0)..before.forgotten.size + count]
+  prove last_fix(after.forgotten) == true_start(before, 0)
+  prove after.forgotten[last_fix(after.forgotten)..] + [messages[count - 1]] == whole
+  prove are_ends(rules, tag, whole, cells) by { unfold are_ends(rules, tag, whole, cells) }
+}

@@ -1,14 +1,5 @@
 # Notes
 
-## Open questions about the spec
-- **Is there one bit allowance, or one for each kind of message?** If a full fix fitted where a short report does, remainders would be pointless. So there are two, both fixed when the format is made.
-- **Do the tag's number and the time count against the allowance?** Taken as no. The radio link supplies them, and the caller passes them in beside the message.
-- **May the check value rule out a candidate?** Taken as yes. A candidate is a cell from which the tag would have sent exactly this message, check value included.
-- **What if no candidate satisfies the limits?** Nobody can tell which report is at fault, so none is certain from the fix before to the fix after, those two included.
-- **Must damage to a short report be caught?** Taken as the radio link's job, since the check value is spent on ruling out look-alikes. A damaged report that's stored can be certain and wrong for good, and a good copy that comes later is refused. The other choices are to keep some check bits for damage alone, or to mark a slot as a conflict once two messages differ.
-- **Does the speed limit hold over many slots at once?** Taken as only from each report to the next, so the allowance for error and rounding is given at every step. With a `max_walk` of 0, an error of 10 m and cells of 10 m, an animal that goes 30 m in every slot is still certain. A stricter limit would need a larger search.
-- **Does a long log have to load quickly in any order?** Taken as no, to keep each message at 16 bytes. README.md has the times.
-
 ## Rules that must always hold
 1. A report is certain only when exactly one candidate satisfies the speed and boundary limits.
 2. While an animal keeps to those limits and its messages arrive intact, its true place is never ruled out, however many fixes are lost. So a certain report is never wrong.
@@ -20,14 +11,17 @@
 8. Forgetting old slots never changes the report for a slot that's kept.
 
 ## Other rules
-- The speed limit applies between each report and the next that was heard, in a straight line between the nearest points of their cells. It allows `max_walk` for each slot between them, and twice the position error.
+- There are two bit allowances, one for a short report and one for a fix, both fixed when the format is made. The tag's number and the slot come from the radio link, and count against neither.
+- A candidate is a cell from which the tag would have sent exactly this message, check value included.
+- If no candidate satisfies the limits, no report is certain from the fix before to the fix after, those two included.
+- The speed limit applies between each report and the next that was heard, in a straight line between the nearest points of their cells. It allows `max_walk` for each slot between them, and twice the position error. There's no limit over many slots at once, so error and rounding are allowed for at every step.
 - Fences limit where an animal is, and not its route. It may go from one paddock to another.
 - A cell is within the fence if, widened by the position error, it touches a paddock and isn't wholly inside any one exclusion. So the seam between two exclusions that only touch is allowed.
 - Limits are refused for a crossing only if there's no other reason, even a search that's too large. The two edges come in the ring's order.
 - A reported point is its cell's centre, so it may lie just beyond a fence or the map's edge.
 - `receive_bytes` refuses the wrong number of bytes even for a forgotten slot, where `receive` answers `too_late` to anything.
 - If two different messages arrive for one tag and slot, the first stays and the second is refused. This and forgetting are the only exceptions to rule 6.
-- A fix with a wrong check value is refused, as is any message with impossible digits or padding. Other damage to a short report can only show later, as a conflict.
+- A fix with a wrong check value is refused, as is any message with impossible digits or padding. Other damage to a short report is the radio link's job to catch. If such a report is stored, it may show later as a conflict, or be certain and wrong for good.
 - A fix between a stretch in conflict and a sound one is marked as a conflict, but still anchors the sound one.
 - The receiver waits for a fix for ever, and never starts a tag afresh. A tag in conflict stays so until its next fix, and one that falls silent is never dropped.
 - A stretch is a tag's messages from one stored fix to the next, or as far as they go. It's overdue if its first and last are more than 4 × `fix_every` slots apart, so that at least four fixes in a row were missed. If an overdue stretch is in conflict, none of its short reports has guesses, whether or not anything was forgotten. Its fixes keep theirs.
@@ -36,3 +30,4 @@
 - Certain reports always count as the herd. Doubtful ones count while their candidates fit in `max_votes`, those with the fewest first, and then in order of tag.
 - Each report is ranked by itself, so the first candidates of several doubtful reports needn't form a possible walk.
 - A receiver's limits never change. For a herd that rotates, list all of its paddocks.
+- A long log need only load quickly oldest first.

@@ -20,13 +20,12 @@ pub fn find_crossing(ring: [Corner]) -> (Edge, Edge)? {
   var order = List.filled_by(edges.size, i => i)
   order.sort_by_int(i => west(edges[i]))
   for done, i in order {
+    // No edge that's done crosses a later one.
     invariant every a in 0..done {
       every b in a + 1..order.size { not are_crossed(edges[order[a]], edges[order[b]]) }
     }
 
     for at in done + 1..order.size {
-      invariant every b in done + 1..at { not are_crossed(edges[i], edges[order[b]]) }
-
       j = order[at]
       if west(edges[j]) >= east(edges[i]) {
         prove every b in at..order.size { not are_crossed(edges[i], edges[order[b]]) } by {

@@ -202,8 +202,6 @@ fn Rules.list_only_fixes(self, tag: Tag, stretch: [Heard], edit layers: [Layer])
   claim every i in 0..stretch.size { @are_listed(tag, stretch[i], layers[i].cells) }
 
   for i, heard in stretch {
-    invariant every j in 0..i { @are_listed(tag, stretch[j], layers[j].cells) }
-
     layers[i].cells.clear()
     if heard.is_fix { @list_fenced(tag, heard, edit layers[i].cells) }
   }

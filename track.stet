@@ -114,7 +114,6 @@ pub fn resolve(
   var start = history.opening_fix(from), earlier_fits = true
   while start < to {
     invariant 0 <= start <= messages.size and reports.size == max(min(start, to) - from, 0)
-    invariant start == 0 or start == messages.size or messages[start].is_fix
     invariant start < from
       or start == messages.size
       or earlier_fits == has_walk_up_to(rules, tag, all, skipped + start)
@@ -130,9 +129,6 @@ pub fn resolve(
       edit layers,
     )
     for i in max(start, from)..min(end, to) {
-      invariant reports.size == max(min(i, to) - from, 0)
-      invariant are_right_from(reports, rules, tag, all, skipped + from)
-
       cells = layers[i - start].cells
       proof stretch_decides(rules, tag, history, first, start, end, i, layers, fits, earlier_fits)
       verdict = if cells.is_empty() and messages[i].is_fix {

@@ -3,15 +3,11 @@ part of crossing
 proof fn straddling_is_crossing(a: Edge, b: Edge) {
   claim are_crossed(a, b) == (straddles(a, b) and straddles(b, a))
   claim are_crossed(a, b) == are_crossed(b, a)
-
-  unfold cross(a.from, a.to, b.from, b.to)
-  unfold cross(b.from, b.to, a.from, a.to)
 }
 
 proof fn crossed_edges_overlap(a: Edge, b: Edge) {
   claim if are_crossed(a, b) { west(b) < east(a) }
 
-  unfold cross(a.from, a.to, b.from, b.to)
   spec (p, q, r, s) = (a.from, a.to, b.from, b.to)
   spec whole = (q.x - p.x) * (s.y - r.y) - (q.y - p.y) * (s.x - r.x)
   spec first = (r.x - p.x) * (s.y - r.y) - (r.y - p.y) * (s.x - r.x)
@@ -19,20 +15,6 @@ proof fn crossed_edges_overlap(a: Edge, b: Edge) {
 
   // The point where they cross is as far east along one as along the other.
   prove p.x * whole + (q.x - p.x) * first == r.x * whole + (s.x - r.x) * second
-  if are_crossed(a, b) {
-    if whole > 0 {
-      spans_overlap(p.x, q.x, r.x, s.x, first, second, whole)
-    } else {
-      spans_overlap(p.x, q.x, r.x, s.x, -first, -second, -whole)
-    }
-  }
-}
-
-proof fn spans_overlap(p: Int, q: Int, r: Int, s: Int, first: Int, second: Int, whole: Int) {
-  require 0 < first < whole, 0 < second < whole, p != q or r != s
-  require p * whole + (q - p) * first == r * whole + (s - r) * second
-
-  claim min(r, s) < max(p, q)
 }
 
 proof fn every_pair_was_tried(ring: [Point], edges: [Edge], order: [Int]) {
@@ -46,8 +28,5 @@ proof fn every_pair_was_tried(ring: [Point], edges: [Edge], order: [Int]) {
 
   prove every i in 0..ring.size {
     every j in 0..i { not are_crossed(edges[j], edges[i]) }
-  } by {
-    straddling_is_crossing(edges[i], edges[j])
-    prove order.has(i) and order.has(j)
   }
 }

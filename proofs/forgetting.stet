@@ -37,12 +37,8 @@ pub proof fn solved_in_full(
 
   prove whole[gone..] == left
   if history.origins_at(start) is some(cells) {
-    spec lead = history.forgotten[last_fix(history.forgotten)..] + [left[0]]
-    prove whole[..gone + 1] == lead
-    unfold are_ends(rules, tag, lead, cells)
     walk.origins_stand_in(rules, tag, whole, gone, cells)
   } else {
-    prove whole == left
     walk.no_origins_allow_any_walk(rules, tag, left)
   }
 }
@@ -73,8 +69,5 @@ proof fn origins_move_on(
   claim loses_nothing(rules, tag, after, horizon)
 
   solved_in_full(rules, tag, before, horizon, 0, count, layers, fits)
-  spec whole = before.all()[true_start(before, 0)..before.forgotten.size + count]
   prove last_fix(after.forgotten) == true_start(before, 0)
-  prove after.forgotten[last_fix(after.forgotten)..] + [messages[count - 1]] == whole
-  prove are_ends(rules, tag, whole, cells) by { unfold are_ends(rules, tag, whole, cells) }
 }

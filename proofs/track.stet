@@ -78,8 +78,6 @@ proof fn stretch_is_closed(
   claim fits == has_walk_up_to(rules, tag, history.all(), history.forgotten.size + end)
 
   forgetting.solved_in_full(rules, tag, history, horizon, start, end + 1, layers, fits)
-  prove fix_before(history.all(), history.forgotten.size + end)
-    == forgetting.true_start(history, start)
 }
 
 proof fn walks_decide(

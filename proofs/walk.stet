@@ -144,9 +144,6 @@ pub proof fn no_origins_allow_any_walk(rules: Rules, tag: Tag, messages: [Heard]
       is_on_a_walk_from(rules, tag, none, messages, at, cell)
         == is_on_a_walk(rules, tag, messages, at, cell)
     }
-  } by {
-    unfold is_on_a_walk_from(rules, tag, none, messages, at, cell)
-    unfold is_on_a_walk(rules, tag, messages, at, cell)
   }
 }
 

@@ -119,7 +119,8 @@ A cell *satisfies the limits* for a report if it's on some walk from the fix bef
 
 **The verdicts** (`Receiver.tracks`)
 - A report is certain exactly when one cell satisfies the limits, and its point is that cell's centre. A doubtful report lists every cell that does, once each, and no other. If none does, the report is a conflict, or outside if it's a fix from beyond the fence.
-- That's still so after ranking. The herd changes only the order of candidates.
+- A conflict has a guess whenever its message has a candidate within the fence, unless it's a short report whose tag went more than 4 × `fix_every` slots without a fix at the time.
+- That's all still so after ranking. The herd changes only the order of candidates.
 - There's one report for each stored message in the slots that were asked for and not forgotten, in order of tag and then slot.
 - The limits are the ones given to `Receiver.new`, with every paddock and every exclusion. It refuses only limits that are malformed, that have a ring which crosses itself, or whose search it reckons too large.
 - No receiver is made with a ring that crosses itself, and such a refusal gives two edges of one ring that really cross.
@@ -144,7 +145,7 @@ A cell *satisfies the limits* for a report if it's on some walk from the fix bef
 
 ## What's only tested
 - The order in which the herd puts candidates, against a plain version with exact fractions, that ties keep their order, and that it uses `herd_radius` and `max_votes`. test/station.stet times it for a large herd on a large farm.
-- Which guesses a conflict lists, and when it has none, on a few examples.
+- Which guesses a conflict lists, on a few examples. On random farms, that they're candidates within the fence, and that a short report has none after four missed fixes.
 - The order of arrival, the range of slots that's asked for, and forgetting earlier slots make no difference to a report, down to its guesses and the order of its candidates.
 - `slots_to_revisit` covers every report that a message changed.
 - The bytes on the air match the format above, a short report with impossible digits is refused, and the check value rules out about as many look-alikes as it should.

@@ -7,7 +7,7 @@ import ./format { Slot, Tag }
 import ./geometry { Cell }
 import ./history { Heard, History }
 import ./stretch { Layer, Rules }
-import ./walk { has_a_walk, is_on_a_walk }
+import ./walk { has_a_walk, is_long, is_on_a_walk }
 
 part proofs/forgetting
 
@@ -40,7 +40,8 @@ pub fn forget(
   proof origins_move_on(rules, tag, before, history, horizon, count, layers, fits)
 }
 
-// What's been forgotten is before the horizon, and is cut off by a fix or has the right origins.
+// What's been forgotten is before the horizon, and is cut off by a fix, or else is part of an
+// overdue stretch and has the right origins.
 pub spec fn loses_nothing(rules: Rules, tag: Tag, history: History, horizon: Slot) -> Bool {
   forgotten = history.forgotten[..]
   if forgotten.size == 0 { return history.origins is none }
@@ -50,6 +51,7 @@ pub spec fn loses_nothing(rules: Rules, tag: Tag, history: History, horizon: Slo
     and (every i in 1..forgotten.size { forgotten[i - 1].slot < forgotten[i].slot })
     and if history.origins is some(cells) {
       rules.can_begin(tag, cells, first)
+        and is_long(rules, forgotten[last_fix(forgotten)], first)
         and are_ends(rules, tag, forgotten[last_fix(forgotten)..] + [first], cells)
     } else {
       first.is_fix

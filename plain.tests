@@ -104,10 +104,16 @@ fn Land.survivors(self, max_walk: Int, stretch: [Sighting]) -> List<List<Spot>> 
   }
 }
 
-// The cells that satisfy the limits, judged from the fix before a report to the fix after it.
-pub fn Land.candidates(self, max_walk: Int, sightings: [Sighting], index: Int) -> List<Spot> {
+// The positions of the fixes on either side of a report, or else of the first and last reports.
+pub fn fixes_around(sightings: [Sighting], index: Int) -> (Int, Int) {
   var first = max(index - 1, 0), last = min(index + 1, sightings.size - 1)
   while first > 0 and not sightings[first].is_fix { first -= 1 }
   while last < sightings.size - 1 and not sightings[last].is_fix { last += 1 }
+  (first, last)
+}
+
+// The cells that satisfy the limits, judged from the fix before a report to the fix after it.
+pub fn Land.candidates(self, max_walk: Int, sightings: [Sighting], index: Int) -> List<Spot> {
+  (first, last) = fixes_around(sightings, index)
   @survivors(max_walk, sightings[first..last + 1])[index - first]
 }

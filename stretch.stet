@@ -13,7 +13,7 @@ import ./format { Format, Settings, Tag }
 import ./geometry { Cell, Metres, are_in_order, cell_at }
 import ./history { Heard }
 import ./speed { Reach }
-import ./walk { Walk, has_a_walk_from, is_candidate, is_on_a_walk_from, is_step }
+import ./walk { Walk, has_a_walk_from, is_candidate, is_long, is_on_a_walk_from, is_step }
 
 part proofs/stretch
 
@@ -50,6 +50,7 @@ pub data Layer { cells: List<Cell> = [], is_linked: Bool = false }
 // Only an overdue stretch is ever given origins.
 pub fn Rules.is_overdue(self, origins: [Cell]?, stretch: [Heard]) -> Bool {
   proved require stretch.size > 0
+  claim result == (origins is not none or is_long(self, stretch[0], stretch[stretch.size - 1]))
 
   slots = (Int(stretch[stretch.size - 1].slot) - stretch[0].slot).abs()
   origins is not none or slots > patience * @format.settings.fix_every
@@ -82,8 +83,8 @@ pub fn Rules.solve(
   fits
 }
 
-// If any walk fits, each layer has just the cells that the walks pass. Either way, a fix's layer is
-// empty only if it has no candidates.
+// If any walk fits, each layer has just the cells that the walks pass. Either way, a layer is empty
+// only if its message has no candidates, or is a short report in an overdue stretch.
 pub spec fn Rules.is_solved(
   self,
   tag: Tag,
@@ -92,9 +93,12 @@ pub spec fn Rules.is_solved(
   layers: [Layer],
   fits: Bool,
 ) -> Bool {
-  layers.size >= stretch.size
+  layers.size >= stretch.size > 0
     and fits == has_a_walk_from(self, tag, origins, stretch)
     and (every i in 0..stretch.size { @are_listed(tag, stretch[i], layers[i].cells) })
+    and (origins is not none
+      or is_long(self, stretch[0], stretch[stretch.size - 1])
+      or every i in 0..stretch.size { @has_a_guess(tag, stretch[i], layers[i].cells) })
     and (not fits or every i in 0..stretch.size {
       layers[i].cells.size > 0 and every cell: Cell {
         layers[i].cells.has(cell) == is_on_a_walk_from(self, tag, origins, stretch, i, cell)
@@ -106,9 +110,12 @@ pub spec fn Rules.is_solved(
 pub spec fn Rules.are_listed(self, tag: Tag, heard: Heard, cells: [Cell]) -> Bool {
   are_in_order(cells)
     and (every cell in cells { is_candidate(self, tag, heard, cell) })
-    and (cells.size > 0
-      or not heard.is_fix
-      or every cell: Cell { not is_candidate(self, tag, heard, cell) })
+    and (not heard.is_fix or @has_a_guess(tag, heard, cells))
+}
+
+// There's a cell, unless the message has no candidates.
+pub spec fn Rules.has_a_guess(self, tag: Tag, heard: Heard, cells: [Cell]) -> Bool {
+  cells.size > 0 or every cell: Cell { not is_candidate(self, tag, heard, cell) }
 }
 
 pub spec fn Rules.can_begin(self, tag: Tag, origins: [Cell]?, first: Heard) -> Bool {

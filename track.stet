@@ -5,7 +5,9 @@ import ./format { Slot, Tag }
 import ./geometry { Cell, CellSize, Point, are_in_order }
 import ./history { Heard, History }
 import ./stretch { Layer, Rules }
-import ./walk { fix_after, fix_before, has_a_walk, is_candidate, is_on_a_walk, satisfies_limits }
+import ./walk {
+  fix_after, fix_before, has_a_walk, is_candidate, is_on_a_walk, may_lack_guesses, satisfies_limits,
+}
 
 part proofs/track
 
@@ -28,7 +30,7 @@ pub data Report { slot: Slot, verdict: Verdict }
 pub data Track { tag: Tag, reports: List<Report> }
 
 // The verdict that the hard limits give one of a tag's messages. It leaves open the order of a
-// doubtful report's points, and a conflict's guesses.
+// doubtful report's points, and which guesses a conflict has.
 internal spec fn Verdict.is_right(
   self,
   rules: Rules,
@@ -57,8 +59,11 @@ internal spec fn Verdict.is_right(
         points.count_of(cell.centre(size))
           == if satisfies_limits(rules, tag, messages, at, cell) { 1 } else { 0 }
       }
-    :conflict(_) => not is_stray
-      and every cell: Cell { not satisfies_limits(rules, tag, messages, at, cell) }
+    :conflict(guesses) => not is_stray
+      and (every cell: Cell { not satisfies_limits(rules, tag, messages, at, cell) })
+      and (guesses.size > 0
+        or may_lack_guesses(rules, messages, at)
+        or every cell: Cell { not is_candidate(rules, tag, messages[at], cell) })
     :outside(point) => is_stray and any cell: Cell {
       point == cell.centre(size)
         and rules.format.has_cell(cell)

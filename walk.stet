@@ -95,6 +95,19 @@ pub spec fn satisfies_limits(
   is_on_a_walk(rules, tag, messages[first..last + 1], at - first, cell)
 }
 
+// A stretch from one of these messages to the other is overdue.
+pub spec fn is_long(rules: Rules, a: Heard, b: Heard) -> Bool {
+  (Int(a.slot) - b.slot).abs() > 4 * rules.format.settings.fix_every
+}
+
+// The message is a short report in an overdue stretch.
+pub spec fn may_lack_guesses(rules: Rules, messages: [Heard], at: Int) -> Bool {
+  require 0 <= at < messages.size
+
+  not messages[at].is_fix
+    and is_long(rules, messages[fix_before(messages, at)], messages[fix_after(messages, at)])
+}
+
 pub spec fn fix_before(messages: [Heard], at: Int) -> Int {
   require 0 <= at < messages.size
   claim 0 <= result <= max(at - 1, 0) and (result == 0 or messages[result].is_fix)

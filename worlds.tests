@@ -233,7 +233,16 @@ test "the candidates are exactly those that satisfy the limits" (seed: u64, is_u
       match report.verdict {
         :certain(point) => expect world.cells([point]) == expected
         :doubtful(several) => expect several.size > 1 and world.cells(several) == expected
-        :conflict(_) => expect expected == []
+        :conflict(guesses) => {
+          expect expected == []
+          fenced = sightings[i].cells.filter(cell => world.land.allows(cell))
+          (first, last) = plain.fixes_around(sightings, i)
+          is_overdue =
+            sightings[last].slot - sightings[first].slot > 4 * world.format.settings.fix_every
+          expect guesses.is_empty()
+            == (fenced.is_empty() or (is_overdue and not sightings[i].is_fix))
+          expect world.cells(guesses).all(cell => fenced.has(cell))
+        }
         :outside(point) => {
           cell = world.cells([point])[0]
           expect sightings[i].is_fix and world.would_send(heard[i], cell)

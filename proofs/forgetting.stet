@@ -59,6 +59,7 @@ proof fn origins_move_on(
   require every i in 1..count { not messages[i].is_fix }
   require loses_nothing(rules, tag, before, horizon)
   require rules.is_solved(tag, before.origins_at(0), messages[..count], layers, fits)
+  require before.origins is not none or is_long(rules, messages[0], messages[count - 1])
   require after.messages == messages[count - 1..]
   require after.forgotten == before.forgotten + messages[..count - 1]
 

@@ -20,6 +20,8 @@ spec fn is_swept(
 ) -> Bool {
   0 <= done <= stretch.size <= layers.size
     and (every i in 0..done { rules.are_listed(tag, stretch[i], layers[i].cells) })
+    and (origins is not none
+      or every i in 0..done { rules.has_a_guess(tag, stretch[i], layers[i].cells) })
     and (every i in 1..done {
       not layers[i].is_linked or is_linked(rules, stretch, layers, i)
     })

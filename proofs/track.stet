@@ -48,6 +48,7 @@ proof fn stretch_decides(
 
   spec cells = layers[at - start].cells
   claim rules.are_listed(tag, messages[at], cells) and (cells.size > 0 or not fits)
+  claim rules.has_a_guess(tag, messages[at], cells) or may_lack_guesses(rules, all, skipped + at)
   claim every cell: Cell {
     satisfies_limits(rules, tag, all, skipped + at, cell)
       == (fits and (at > start or earlier_fits) and cells.has(cell))
@@ -55,6 +56,10 @@ proof fn stretch_decides(
 
   forgetting.solved_in_full(rules, tag, history, horizon, start, stop, layers, fits)
   spec opening = forgetting.true_start(history, start)
+  prove if not messages[at].is_fix {
+    fix_before(all, skipped + at) == opening and fix_after(all, skipped + at) == skipped + stop - 1
+  }
+
   walks_decide(rules, tag, all, opening, skipped + end, skipped + at, earlier_fits)
 }
 
@@ -142,6 +147,7 @@ proof fn verdict_is_right(
   require 0 <= at < messages.size,
     rules.are_listed(tag, messages[at], cells),
     cells.size > 0 or not fits
+  require rules.has_a_guess(tag, messages[at], cells) or may_lack_guesses(rules, messages, at)
   require messages[at].is_fix == rules.format.is_fix(tag, messages[at].slot)
   require every cell: Cell {
     satisfies_limits(rules, tag, messages, at, cell) == (fits and cells.has(cell))
@@ -153,7 +159,7 @@ proof fn verdict_is_right(
     rules.format.read_fix(tag, messages[at].slot, messages[at].bits) is some(cell)
       and verdict == :outside(cell.centre(size))
   } else if not fits {
-    verdict is :conflict(_)
+    verdict is :conflict(guesses) and guesses.size == cells.size
   } else if cells.size == 1 {
     verdict == :certain(cells[0].centre(size))
   } else {

@@ -73,7 +73,7 @@ Time is counted in *slots*, such as one every two minutes, and a tag reports onc
 | `Format.new(settings)` | Fixes the map, the cell size, the bit allowances and how often there's a fix. See `Settings` in format.stet. |
 | `format.encode(tag, slot, position)` | Makes a message, as `bits` and their `size`, or as `bytes()`. It keeps no state. |
 | `format.allowance(tag, slot)`, `format.is_fix(tag, slot)` | Say what a slot's message will be. |
-| `Receiver.new(format, limits, options)` | Takes paddocks, exclusions such as ponds, and the speed limit. See `Limits` and `Options` in receiver.stet. |
+| `Receiver.new(format, limits, options)` | Takes paddocks, exclusions such as ponds, and the speed limit. See `Limits` in limits.stet, and `Options` in receiver.stet. |
 | `receiver.receive(tag, slot, message)`, `receive_bytes` | Store a message. They may come in any order, or not at all. |
 | `receiver.tracks(first, last)` | Resolves each tag's reports for those slots, or for all, from what has arrived so far. |
 | `receiver.slots_to_revisit(tag, slot)` | Says which slots a message may have changed. |

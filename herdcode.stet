@@ -7,6 +7,7 @@ import ./fence
 import ./format
 import ./geometry
 import ./grid
+import ./limits
 import ./receiver
 import ./track
 
@@ -22,14 +23,14 @@ pub type BadFormat = format.BadFormat
 pub type OffMap = format.OffMap
 
 // For the receiver.
-pub type Limits = receiver.Limits
+pub type Limits = limits.Limits
 pub type Options = receiver.Options
 pub type Receiver = receiver.Receiver
 pub type Receipt = receiver.Receipt
 pub type Track = track.Track
 pub type Report = track.Report
 pub type Verdict = track.Verdict
-pub type BadLimits = receiver.BadLimits
+pub type BadLimits = limits.BadLimits
 pub type Edge = fence.Edge
 pub type Corner = fence.Corner
 pub type Refusal = receiver.Refusal

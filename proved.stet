@@ -7,7 +7,8 @@ import ./history { Heard }
 import ./stretch { Rules }
 import ./track { Verdict }
 import ./walk { Walk, is_candidate, is_step, satisfies_limits }
-import ./receiver { Limits, Options, Receipt, Receiver, Refusal }
+import ./limits { Limits }
+import ./receiver { Options, Receipt, Receiver, Refusal }
 
 part proofs/proved
 
@@ -161,7 +162,8 @@ pub fn animal_is_never_ruled_out(
   var receiver = Receiver.new(format, limits, options) catch _ { return proof_only(true) }
   for event in events {
     // The limits stay as they were given, and only the tag's true messages are stored for it.
-    invariant receiver.follows(format, limits)
+    invariant receiver.rules.format == format
+      and receiver.rules.bounds.given == limits
       and every heard in receiver.messages(tag) { was_sent(format, tag, truth, heard) }
 
     proof if event is :receive(sender, slot, sent) and sender == tag {

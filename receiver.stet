@@ -1,32 +1,18 @@
 // The receiver keeps only the messages, and what forgotten ones have settled. Tracks are worked out
 // when they're asked for, so they can't depend on the order of arrival, or go stale.
 
-import ./boundary { Area, crosses_itself }
-import ./crossing { find_crossing, is_crossing }
-import ./fence { Corner, Edge, Outline, is_within }
+import ./boundary { crosses_itself }
+import ./crossing { is_crossing }
 import ./forgetting { forget, loses_nothing }
 import ./format { Format, Message, Slot, Tag }
-import ./geometry { Cell, Metres, Point }
+import ./geometry { Metres }
 import ./herd
 import ./history { Heard, History }
+import ./limits { BadLimits, Bounds, Limits }
 import ./stretch { Layer, Rules }
 import ./track { Track, are_right, resolve }
 
 part proofs/receiver
-
-// The hard limits. A certain report is only as good as they are.
-pub data Limits {
-  // An animal is always in some paddock and in no exclusion, such as a pond. Each is a list of
-  // corners, and the last is joined to the first. It may touch itself, but not cross itself.
-  paddocks: List<List<Point>>,
-  exclusions: List<List<Point>> = [],
-
-  // The farthest that an animal can go in one slot.
-  max_walk: Metres,
-
-  // The farthest that a position given to a tag can be from the true one.
-  position_error: Metres,
-}
 
 pub data Options {
   // Animals within this distance of a candidate speak for it. With 0, candidates aren't ranked.
@@ -41,32 +27,6 @@ pub data Options {
   // doubtful reports take part only until they have this many candidates in all for one slot, those
   // with the fewest first. The rest are still ranked, but don't speak for other animals.
   max_votes: Size = 250_000,
-}
-
-pub type BadLimits =
-  | no_paddock
-  | too_few_corners
-  | corner_off_map(Point)
-  | search_too_large(Int)
-  // Two edges of one paddock or exclusion, in the order that it lists them.
-  | crosses_itself(Edge, Edge)
-
-BadLimits is Shown {
-  fn text(self) -> Text {
-    match self {
-      :no_paddock => "there has to be a paddock"
-      :too_few_corners => "a paddock or an exclusion needs at least three corners"
-      :corner_off_map(point) => "the corner at ({point.x}, {point.y}) is off the map"
-      :search_too_large(cells) =>
-        "a report could need {cells} cells tried, which is over max_search"
-      :crosses_itself(first, second) =>
-        "a paddock or an exclusion crosses itself, where {describe(first)} meets {describe(second)}"
-    }
-  }
-}
-
-fn describe(edge: Edge) -> Text {
-  "the edge from ({edge.from.x}, {edge.from.y}) to ({edge.to.x}, {edge.to.y})"
 }
 
 // A message is too late if its slot has been forgotten.
@@ -99,7 +59,8 @@ pub type Receiver {
 
 pub fn Receiver.new(format: Format, limits: Limits, options: Options = Options {}) -> Receiver
     fails BadLimits {
-  claim if succeeds { result.follows(format, limits) and result.options == options }
+  claim if succeeds { result.rules.format == format and result.options == options }
+  claim if succeeds { result.rules.bounds.given == limits }
   claim if succeeds { result.histories.is_empty() and result.horizon == 0 }
   claim if limits.are_well_formed(format) {
     succeeds or fails :search_too_large(_) or fails :crosses_itself(_, _)
@@ -117,36 +78,8 @@ pub fn Receiver.new(format: Format, limits: Limits, options: Options = Options {
     any ring in rings { is_crossing(ring, first, second) }
   }
 
-  if limits.paddocks.is_empty() { fail :no_paddock }
-  paddocks = limits.paddocks.map(corners => outline(format, corners, is_exclusion: false))
-  exclusions = limits.exclusions.map(corners => outline(format, corners, is_exclusion: true))
-  outlines = paddocks + exclusions
-  prove every area: Area {
-    is_within(outlines, area) == area.is_within(limits.paddocks, limits.exclusions)
-  }
-
-  rules = Rules.new(format, outlines, limits.max_walk, limits.position_error)
-  search = format.most_look_alikes(rules.fence.window)
-  if search > options.max_search { fail :search_too_large(search) }
-  for each in outlines {
-    if find_crossing(each.corners) is some((first, second)) { fail :crosses_itself(first, second) }
-  }
-
+  rules = Rules.new(format, Bounds.new(format, limits, options.max_search))
   Receiver { rules, options, histories: Map() }
-}
-
-fn outline(format: Format, points: [Point], is_exclusion: Bool) -> Outline fails BadLimits {
-  claim succeeds == is_ring(format, points)
-  claim if succeeds {
-    result.corners == points and result.is_exclusion == is_exclusion
-  }
-
-  if points.size < 3 { fail :too_few_corners }
-  if points.first_where(point => not format.is_on_map(point)) is some(point) {
-    fail :corner_off_map(point)
-  }
-
-  Outline { corners: points.map(point => Corner(point)), is_exclusion }
 }
 
 // Takes in a message. The slot is the one in which the tag made it, however late it arrives.
@@ -293,28 +226,6 @@ pub fn Receiver.forget_before(edit self, slot: Slot) {
   @horizon = max(@horizon, slot)
   var layers = List<Layer>()
   for tag, edit history in @histories { forget(@rules, tag, edit history, @horizon, edit layers) }
-}
-
-// The receiver's rules are the ones that it was given, with every paddock and every exclusion.
-internal spec fn Receiver.follows(self, format: Format, limits: Limits) -> Bool {
-  @rules.format == format
-    and @rules.max_walk == limits.max_walk
-    and @rules.error == limits.position_error
-    and every cell: Cell {
-      spec area = Area.around(cell, format.settings.cell_size, limits.position_error)
-      @rules.fence.has(cell)
-        == (format.has_cell(cell) and area.is_within(limits.paddocks, limits.exclusions))
-    }
-}
-
-spec fn Limits.are_well_formed(self, format: Format) -> Bool {
-  @paddocks.size > 0
-    and (every ring in @paddocks { is_ring(format, ring) })
-    and every ring in @exclusions { is_ring(format, ring) }
-}
-
-spec fn is_ring(format: Format, corners: [Point]) -> Bool {
-  corners.size >= 3 and every corner in corners { format.is_on_map(corner) }
 }
 
 // The messages that were stored for a tag, forgotten or not, in order of their slots.

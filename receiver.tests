@@ -1,6 +1,7 @@
 import random
+import ./fence { Edge }
 import ./format { Settings }
-import ./geometry { cell_at, max_metres }
+import ./geometry { Point, cell_at, max_metres }
 import ./plain { Spot }
 
 const spot = Point { x: 1234, y: 567 }

@@ -7,11 +7,10 @@
 //
 // If a stretch's first messages were forgotten, its walks begin in the origins that they left.
 
-import ./boundary { Area }
-import ./fence { Fence, Outline, is_within }
-import ./format { Format, Settings, Tag }
-import ./geometry { Cell, Metres, are_in_order, cell_at }
+import ./format { Format, Tag }
+import ./geometry { Cell, are_in_order }
 import ./history { Heard }
+import ./limits { Bounds }
 import ./speed { Reach }
 import ./walk { Walk, has_a_walk_from, is_candidate, is_long, is_on_a_walk_from, is_step }
 
@@ -21,27 +20,13 @@ part proofs/stretch
 // missed at least as many in a row.
 const patience = 4
 
-pub type Rules {
-  pub readonly format: Format,
-  pub readonly fence: Fence,
-  pub readonly max_walk: Metres,
-  pub readonly error: Metres,
-}
-  claim every cell: Cell {
-    if @fence.has(cell) { @format.has_cell(cell) }
-  }
+pub type Rules { pub readonly format: Format, pub readonly bounds: Bounds }
+  claim @bounds.are_true(@format)
 
-pub fn Rules.new(format: Format, outlines: [Outline], max_walk: Metres, error: Metres) -> Rules {
-  claim result.format == format and result.max_walk == max_walk and result.error == error
-  claim every cell: Cell {
-    result.fence.has(cell)
-      == (format.has_cell(cell)
-        and is_within(outlines, Area.around(cell, format.settings.cell_size, error)))
-  }
+pub fn Rules.new(format: Format, take bounds: Bounds) -> Rules {
+  proved require bounds.are_true(format)
 
-  Settings { width, height, cell_size, .. } = format.settings
-  fence = Fence.new(outlines, cell_at(width, height, cell_size), cell_size, error)
-  Rules { format, fence, max_walk, error }
+  Rules { format, bounds }
 }
 
 // One report's candidates, row by row. It's linked if they can be reached from the report before.
@@ -190,7 +175,7 @@ fn Rules.reach(self, a: Heard, b: Heard) -> Reach {
   }
 
   slots = max(a.slot, b.slot) - min(a.slot, b.slot)
-  reach = Reach.new(@max_walk, slots, @error, @format.settings.cell_size)
+  reach = Reach.new(@bounds.max_walk, slots, @bounds.error, @format.settings.cell_size)
   proof reach_is_right(self, a, b, reach)
   reach
 }
@@ -199,8 +184,8 @@ fn Rules.list_fenced(self, tag: Tag, heard: Heard, edit cells: List<Cell>) {
   claim are_in_order(cells)
   claim every cell: Cell { cells.has(cell) == is_candidate(self, tag, heard, cell) }
 
-  @format.list_matches(tag, heard.slot, heard.bits, @fence.window, edit cells, cell => {
-    @fence.allows(cell)
+  @format.list_matches(tag, heard.slot, heard.bits, @bounds.fence.window, edit cells, cell => {
+    @bounds.fence.allows(cell)
   })
 }
 
@@ -230,15 +215,16 @@ fn Rules.list_reachable(
   }
 
   reach = @reach(before, heard)
-  window = reach.narrow(@fence.window, from)
+  window = reach.narrow(@bounds.fence.window, from)
   @format.list_matches(tag, heard.slot, heard.bits, window, edit cells, cell => {
-    reach.joins_any(cell, from) and @fence.allows(cell)
+    reach.joins_any(cell, from) and @bounds.fence.allows(cell)
   })
 }
 
 fn Rules.keep_joined(self, heard: Heard, edit cells: List<Cell>, after: Heard, to: [Cell]) {
   proved require are_in_order(cells), are_in_order(to)
-  proved require every cell in cells { @fence.has(cell) }, every cell in to { @fence.has(cell) }
+  proved require every cell in cells { @bounds.fence.has(cell) },
+    every cell in to { @bounds.fence.has(cell) }
   claim are_in_order(cells)
   claim every cell: Cell {
     cells.has(cell) == ((old cells).has(cell) and leads_on(self, heard, cell, after, to))

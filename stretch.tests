@@ -1,12 +1,15 @@
-import ./fence { Corner }
-import ./geometry { Point }
+import ./format { Settings }
+import ./geometry { Metres, Point }
+import ./limits { Limits }
 
 // The animal walks along a lane that's one cell wide. There's no check value, so the candidates can
 // be worked out by hand: tag 0's grids have 11, 21 and 14 columns in slots 1, 2 and 3.
 fn lane(max_walk: Metres) -> Rules {
   settings = Settings { width: 1000, height: 1000, report_bits: 8, check_bits: 0, fix_every: 4 }
-  corners = [(1, 1), (499, 1), (499, 9), (1, 9)].map(((x, y)) => Corner(Point { x, y }))
-  Rules.new(Format.new(settings), [Outline { corners, is_exclusion: false }], max_walk, error: 0)
+  format = Format.new(settings)
+  corners = [(1, 1), (499, 1), (499, 9), (1, 9)].map(((x, y)) => Point { x, y })
+  limits = Limits { paddocks: [corners], max_walk, position_error: 0 }
+  Rules.new(format, Bounds.new(format, limits, max_search: 100))
 }
 
 // Each step is a slot, and the column that the animal was in.

@@ -13,7 +13,7 @@ pub spec data Walk { cells: List<Cell> }
 
 // The tag would have sent this message from the cell, and the cell is within the fence.
 pub spec fn is_candidate(rules: Rules, tag: Tag, heard: Heard, cell: Cell) -> Bool {
-  rules.format.sends(tag, heard.slot, cell, heard.bits) and rules.fence.has(cell)
+  rules.format.sends(tag, heard.slot, cell, heard.bits) and rules.bounds.fence.has(cell)
 }
 
 // The nearest points of two cells are close enough for the time between two messages.
@@ -23,7 +23,7 @@ pub spec fn is_step(rules: Rules, a: Heard, from: Cell, b: Heard, to: Cell) -> B
   size = rules.format.settings.cell_size
   across = max((from.column - to.column).abs() - 1, 0) * size
   along = max((from.row - to.row).abs() - 1, 0) * size
-  limit = rules.max_walk * (Int(a.slot) - b.slot).abs() + 2 * rules.error
+  limit = rules.bounds.max_walk * (Int(a.slot) - b.slot).abs() + 2 * rules.bounds.error
   across * across + along * along <= limit * limit
 }
 

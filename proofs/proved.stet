@@ -42,7 +42,8 @@ proof fn right_verdicts_include_truth(
 ) {
   spec (rules, messages) = (receiver.rules, receiver.messages(tag))
 
-  require receiver.follows(format, limits), keeps_to(limits, truth)
+  require receiver.rules.format == format and receiver.rules.bounds.given == limits,
+    keeps_to(limits, truth)
   require every heard in messages { was_sent(format, tag, truth, heard) }
 
   claim every at in 0..messages.size {
@@ -99,11 +100,11 @@ proof fn right_verdicts_include_truth(
 }
 
 proof fn honest_step(rules: Rules, a: Heard, was: Whereabouts, b: Heard, now: Whereabouts) {
-  spec walked = rules.max_walk * (Int(b.slot) - a.slot)
+  spec walked = rules.bounds.max_walk * (Int(b.slot) - a.slot)
 
   require a.slot < b.slot, are_within(was.place, now.place, walked)
-  require are_within(was.place, was.reading, rules.error),
-    are_within(now.place, now.reading, rules.error)
+  require are_within(was.place, was.reading, rules.bounds.error),
+    are_within(now.place, now.reading, rules.bounds.error)
   require rules.format.is_on_map(was.reading), rules.format.is_on_map(now.reading)
 
   spec size = rules.format.settings.cell_size
@@ -111,11 +112,17 @@ proof fn honest_step(rules: Rules, a: Heard, was: Whereabouts, b: Heard, now: Wh
   spec to = cell_at(now.reading.x, now.reading.y, size)
   claim is_step(rules, a, from, b, to)
 
-  unfold are_within(was.reading, was.place, rules.error)
+  unfold are_within(was.reading, was.place, rules.bounds.error)
 
   // From one reading to the next is an error, a walk and another error.
-  distances_add(was.reading, was.place, now.place, rules.error, walked)
-  distances_add(was.reading, now.place, now.reading, rules.error + walked, rules.error)
+  distances_add(was.reading, was.place, now.place, rules.bounds.error, walked)
+  distances_add(
+    was.reading,
+    now.place,
+    now.reading,
+    rules.bounds.error + walked,
+    rules.bounds.error,
+  )
   rounding_closes_gap(was.reading.x, now.reading.x, size)
   rounding_closes_gap(was.reading.y, now.reading.y, size)
   unfold is_step(rules, a, from, b, to)

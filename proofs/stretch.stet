@@ -254,9 +254,9 @@ proof fn solved_in_reverse(
 
 proof fn reach_is_right(rules: Rules, a: Heard, b: Heard, reach: Reach) {
   require reach == Reach.new(
-    rules.max_walk,
+    rules.bounds.max_walk,
     max(a.slot, b.slot) - min(a.slot, b.slot),
-    rules.error,
+    rules.bounds.error,
     rules.format.settings.cell_size,
   )
 
@@ -268,7 +268,7 @@ proof fn reach_is_right(rules: Rules, a: Heard, b: Heard, reach: Reach) {
       }
     }
   } by {
-    spec limit = rules.max_walk * (Int(a.slot) - b.slot).abs() + 2 * rules.error
+    spec limit = rules.bounds.max_walk * (Int(a.slot) - b.slot).abs() + 2 * rules.bounds.error
     speed.joins_is_exact(reach, limit, from, to)
   }
 }

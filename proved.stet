@@ -8,6 +8,7 @@ import ./stretch { Rules }
 import ./track { Verdict }
 import ./walk { Walk, is_candidate, is_step, satisfies_limits }
 import ./limits { Limits }
+import ./schedule { Schedule }
 import ./receiver { Options, Receipt, Receiver, Refusal }
 
 part proofs/proved
@@ -91,14 +92,15 @@ pub fn good_message_is_stored(
 // Where an animal really was in a slot, and the position that its tag was given.
 pub data Whereabouts { place: Point, reading: Point }
 
-// The animal stays on the pasture, walks no faster than the limit, and has its position read to
-// within the error.
-spec fn keeps_to(limits: Limits, truth: Map<Slot, Whereabouts>) -> Bool {
+// In each slot, the animal stays on that slot's pasture, walks no faster than its limit, and has
+// its position read to within its error.
+spec fn keeps_to(schedule: Schedule, tag: Tag, truth: Map<Slot, Whereabouts>) -> Bool {
   every slot, now in truth {
+    spec limits = schedule.in_force(tag, slot).given
     Area.of(now.place).is_within(limits.paddocks, limits.exclusions)
       and are_within(now.place, now.reading, limits.position_error)
       and every later, then in truth {
-        later <= slot or are_within(now.place, then.place, limits.max_walk * (Int(later) - slot))
+        later <= slot or are_within(now.place, then.place, schedule.sum_of_speeds(tag, slot, later))
       }
   }
 }
@@ -150,7 +152,6 @@ pub fn animal_is_never_ruled_out(
   first: Slot,
   last: Slot,
 ) -> ProofOnly<Bool> {
-  proved require keeps_to(limits, truth)
   proved require every event in events {
     if event is :receive(sender, slot, delivery) and sender == tag {
       is_intact(format, tag, slot, truth, delivery)
@@ -161,9 +162,8 @@ pub fn animal_is_never_ruled_out(
 
   var receiver = Receiver.new(format, limits, options) catch _ { return proof_only(true) }
   for event in events {
-    // The limits stay as they were given, and only the tag's true messages are stored for it.
+    // Only the tag's true messages are stored for it.
     invariant receiver.rules.format == format
-      and receiver.rules.bounds.given == limits
       and every heard in receiver.messages(tag) { was_sent(format, tag, truth, heard) }
 
     proof if event is :receive(sender, slot, sent) and sender == tag {
@@ -179,9 +179,10 @@ pub fn animal_is_never_ruled_out(
   }
 
   tracks = receiver.tracks(first, last)
-  proof right_verdicts_include_truth(receiver, format, limits, tag, truth)
+  spec is_obedient = keeps_to(receiver.rules.schedule, tag, truth)
+  proof if is_obedient { right_verdicts_include_truth(receiver, format, tag, truth) }
   proof_only(
-    every each in tracks {
+    not is_obedient or every each in tracks {
       each.tag != tag or every report in each.reports {
         truth.get(report.slot) is some(now) and includes(report.verdict, now.reading, format)
       }

@@ -9,6 +9,7 @@ import ./geometry { Metres }
 import ./herd
 import ./history { Heard, History }
 import ./limits { BadLimits, Bounds, Limits }
+import ./schedule { Scope }
 import ./stretch { Layer, Rules }
 import ./track { Track, are_right, resolve }
 
@@ -60,7 +61,12 @@ pub type Receiver {
 pub fn Receiver.new(format: Format, limits: Limits, options: Options = Options {}) -> Receiver
     fails BadLimits {
   claim if succeeds { result.rules.format == format and result.options == options }
-  claim if succeeds { result.rules.bounds.given == limits }
+  claim if succeeds {
+    result.rules.schedule.initial.given == limits and every scope: Scope {
+      every slot: Slot { result.rules.schedule.change_at(scope, slot) is none }
+    }
+  }
+
   claim if succeeds { result.histories.is_empty() and result.horizon == 0 }
   claim if limits.are_well_formed(format) {
     succeeds or fails :search_too_large(_) or fails :crosses_itself(_, _)

@@ -3,7 +3,7 @@
 // It keeps only the changes that stand, in order of their slots, so nothing can depend on when they
 // were given.
 
-import ./format { Slot, Tag }
+import ./format { Format, Slot, Tag }
 import ./limits { Bounds }
 
 const last_slot = 0xffff_ffff
@@ -58,10 +58,26 @@ pub spec fn Schedule.sum_of_speeds(self, tag: Tag, from: Slot, to: Slot) -> Int 
   }
 }
 
+// How far apart a tag's reports for two slots can be. Each may be off by its own slot's error.
+pub spec fn Schedule.distance_allowed(self, tag: Tag, a: Slot, b: Slot) -> Int {
+  @sum_of_speeds(tag, min(a, b), max(a, b)) + @in_force(tag, a).error + @in_force(tag, b).error
+}
+
 // The span's limits are in force for the tag in all of its slots.
 pub spec fn Schedule.agrees_with(self, tag: Tag, span: Span) -> Bool {
   every slot: Slot {
     if span.has(slot) { @in_force(tag, slot) == span.bounds }
+  }
+}
+
+// Every set of limits in it was prepared for this format.
+pub spec fn Schedule.is_for(self, format: Format) -> Bool {
+  opaque
+
+  @initial.are_true(format) and every scope: Scope {
+    every slot: Slot {
+      if @change_at(scope, slot) is some(:to(bounds)) { bounds.are_true(format) }
+    }
   }
 }
 
@@ -126,8 +142,21 @@ pub fn Schedule.span_at(self, tag: Tag, slot: Slot) -> Span {
 
 pub fn Span.has(self, slot: Slot) -> Bool { @first <= slot <= @last }
 
+// If the span has both slots, as it nearly always does, nothing needs looking up.
+pub inline fn Schedule.max_distance(self, tag: Tag, span: Span, a: Slot, b: Slot) -> Int {
+  proved require @agrees_with(tag, span)
+  claim result == @distance_allowed(tag, a, b)
+
+  (from, to) = (min(a, b), max(a, b))
+  if span.first <= from and to <= span.last {
+    return span.bounds.max_walk * Int(to - from) + 2 * span.bounds.error
+  }
+
+  @max_walk(tag, from, to) + @span_at(tag, a).bounds.error + @span_at(tag, b).bounds.error
+}
+
 // The farthest that a tag's animal can go from one slot to a later one.
-pub fn Schedule.max_walk(self, tag: Tag, from: Slot, to: Slot) -> Int {
+fn Schedule.max_walk(self, tag: Tag, from: Slot, to: Slot) -> Int {
   claim result == @sum_of_speeds(tag, from, to)
 
   // A silence may last a season, so this steps through both lists, and doesn't search at each

@@ -10,9 +10,10 @@ type Distance = Int where 0 <= it <= max_reach
 // How far apart two reports of one animal can be.
 pub data Reach { metres: Distance, cell_size: CellSize }
 
-// Each of the two reports may be off by the position error.
-pub fn Reach.new(max_walk: Metres, slots: u32, error: Metres, cell_size: CellSize) -> Reach {
-  Reach { metres: min(max_walk * Int(slots) + 2 * error, max_reach), cell_size }
+pub fn Reach.new(metres: Int, cell_size: CellSize) -> Reach {
+  require metres >= 0
+
+  Reach { metres: min(metres, max_reach), cell_size }
 }
 
 // Whether the nearest points of two cells are within reach.

@@ -3,7 +3,7 @@ import random
 const origin = Cell { column: 0, row: 0 }
 
 test "the limit is on the gap between two cells, in a straight line" {
-  reach = Reach.new(max_walk: 20, slots: 2, error: 5, cell_size: 10)
+  reach = Reach.new(metres: 50, cell_size: 10)
   expect reach.metres == 50
   expect reach.joins(origin, Cell { column: 6, row: 1 })
   expect not reach.joins(origin, Cell { column: 7, row: 0 })
@@ -12,7 +12,7 @@ test "the limit is on the gap between two cells, in a straight line" {
 }
 
 test "after the longest silence, an animal may be anywhere" {
-  reach = Reach.new(each(1, max_metres), u32.max_value(), error: 0, cell_size: 1)
+  reach = Reach.new(each(1, max_metres) * Int(u32.max_value()), cell_size: 1)
   expect reach.joins(origin, Cell { column: max_metres, row: max_metres })
 }
 

@@ -7,10 +7,12 @@
 //
 // If a stretch's first messages were forgotten, its walks begin in the origins that they left.
 
-import ./format { Format, Tag }
+import ./fence { Fence }
+import ./format { Format, Slot, Tag }
 import ./geometry { Cell, are_in_order }
 import ./history { Heard }
 import ./limits { Bounds }
+import ./schedule { Change, Schedule, Scope, Span }
 import ./speed { Reach }
 import ./walk { Walk, has_a_walk_from, is_candidate, is_long, is_on_a_walk_from, is_step }
 
@@ -20,13 +22,21 @@ part proofs/stretch
 // missed at least as many in a row.
 const patience = 4
 
-pub type Rules { pub readonly format: Format, pub readonly bounds: Bounds }
-  claim @bounds.are_true(@format)
+pub type Rules { pub readonly format: Format, pub readonly schedule: Schedule }
+  claim @schedule.is_for(@format)
 
 pub fn Rules.new(format: Format, take bounds: Bounds) -> Rules {
   proved require bounds.are_true(format)
 
-  Rules { format, bounds }
+  Rules { format, schedule: Schedule(bounds) }
+}
+
+// Replaces any change that stands for a slot. With none, that's cancelled.
+pub fn Rules.set(edit self, scope: Scope, slot: Slot, take change: Change?) {
+  proved require if change is some(:to(bounds)) { bounds.are_true(@format) }
+  claim @format == old @format and @schedule.differs_only_by(old @schedule, scope, slot, change)
+
+  @schedule.set(scope, slot, change)
 }
 
 // One report's candidates, row by row. It's linked if they can be reached from the report before.
@@ -112,15 +122,17 @@ fn Rules.sweep(self, tag: Tag, origins: [Cell]?, stretch: [Heard], edit layers: 
   proved require 0 < stretch.size <= layers.size, @can_begin(tag, origins, stretch[0])
   claim @is_solved(tag, origins, stretch, layers, result)
 
-  var fits = true
+  var fits = true, span = @schedule.span_at(tag, stretch[0].slot)
   for i, heard in stretch {
     invariant is_swept(self, tag, origins, stretch, layers, i, fits)
+    invariant @schedule.agrees_with(tag, span)
 
     spec before = layers
     spec fitted = fits
+    if not span.has(heard.slot) { span = @schedule.span_at(tag, heard.slot) }
     layers[i].cells.clear()
     if i > 0 and not layers[i - 1].cells.is_empty() {
-      @list_reachable(tag, stretch[i - 1], layers[i - 1].cells, heard, edit layers[i].cells)
+      @list_reachable(tag, span, stretch[i - 1], layers[i - 1].cells, heard, edit layers[i].cells)
     }
 
     layers[i].is_linked = not layers[i].cells.is_empty()
@@ -135,7 +147,7 @@ fn Rules.sweep(self, tag: Tag, origins: [Cell]?, stretch: [Heard], edit layers: 
       if i == 0 and origins is some(cells) {
         layers[i].cells.extend(cells)
       } else {
-        @list_fenced(tag, heard, edit layers[i].cells)
+        @list_fenced(tag, span.bounds.fence, heard, edit layers[i].cells)
       }
 
       if i > 0 or layers[i].cells.is_empty() { fits = false }
@@ -148,13 +160,13 @@ fn Rules.sweep(self, tag: Tag, origins: [Cell]?, stretch: [Heard], edit layers: 
     invariant is_swept(self, tag, origins, stretch, layers, stretch.size, fits)
 
     // This is what the pass back adds.
-    invariant lead_on(self, stretch, layers, i)
+    invariant lead_on(self, tag, stretch, layers, i)
 
     spec before = layers
 
     // A lone candidate is the one that the next report was reached from, so it stays.
     if layers[i].is_linked and layers[i - 1].cells.size > 1 {
-      @keep_joined(stretch[i - 1], edit layers[i - 1].cells, stretch[i], layers[i].cells)
+      @keep_joined(tag, span, stretch[i - 1], edit layers[i - 1].cells, stretch[i], layers[i].cells)
     }
 
     proof one_layer_back(self, tag, origins, stretch, before, layers, i, fits)
@@ -164,28 +176,29 @@ fn Rules.sweep(self, tag: Tag, origins: [Cell]?, stretch: [Heard], edit layers: 
   fits
 }
 
-fn Rules.reach(self, a: Heard, b: Heard) -> Reach {
+fn Rules.reach(self, tag: Tag, span: Span, a: Heard, b: Heard) -> Reach {
+  proved require @schedule.agrees_with(tag, span)
   claim every from: Cell {
     every to: Cell {
       if @format.has_cell(from) and @format.has_cell(to) {
-        result.joins(from, to) == is_step(self, a, from, b, to)
-          and result.joins(to, from) == is_step(self, a, from, b, to)
+        result.joins(from, to) == is_step(self, tag, a, from, b, to)
+          and result.joins(to, from) == is_step(self, tag, a, from, b, to)
       }
     }
   }
 
-  slots = max(a.slot, b.slot) - min(a.slot, b.slot)
-  reach = Reach.new(@bounds.max_walk, slots, @bounds.error, @format.settings.cell_size)
-  proof reach_is_right(self, a, b, reach)
+  reach = Reach.new(@schedule.max_distance(tag, span, a.slot, b.slot), @format.settings.cell_size)
+  proof reach_is_right(self, tag, a, b, reach)
   reach
 }
 
-fn Rules.list_fenced(self, tag: Tag, heard: Heard, edit cells: List<Cell>) {
+fn Rules.list_fenced(self, tag: Tag, fence: Fence, heard: Heard, edit cells: List<Cell>) {
+  proved require fence == @schedule.in_force(tag, heard.slot).fence
   claim are_in_order(cells)
   claim every cell: Cell { cells.has(cell) == is_candidate(self, tag, heard, cell) }
 
-  @format.list_matches(tag, heard.slot, heard.bits, @bounds.fence.window, edit cells, cell => {
-    @bounds.fence.allows(cell)
+  @format.list_matches(tag, heard.slot, heard.bits, fence.window, edit cells, cell => {
+    fence.allows(cell)
   })
 }
 
@@ -195,41 +208,54 @@ fn Rules.list_only_fixes(self, tag: Tag, stretch: [Heard], edit layers: [Layer])
 
   for i, heard in stretch {
     layers[i].cells.clear()
-    if heard.is_fix { @list_fenced(tag, heard, edit layers[i].cells) }
+    if heard.is_fix {
+      fence = @schedule.span_at(tag, heard.slot).bounds.fence
+      @list_fenced(tag, fence, heard, edit layers[i].cells)
+    }
   }
 }
 
 fn Rules.list_reachable(
   self,
   tag: Tag,
+  span: Span,
   before: Heard,
   from: [Cell],
   heard: Heard,
   edit cells: List<Cell>,
 ) {
-  proved require @are_listed(tag, before, from)
+  proved require @are_listed(tag, before, from),
+    @schedule.agrees_with(tag, span),
+    span.has(heard.slot)
   claim are_in_order(cells)
   claim every cell: Cell {
     cells.has(cell)
-      == (is_candidate(self, tag, heard, cell) and is_reached(self, before, from, heard, cell))
+      == (is_candidate(self, tag, heard, cell) and is_reached(self, tag, before, from, heard, cell))
   }
 
-  reach = @reach(before, heard)
-  window = reach.narrow(@bounds.fence.window, from)
+  reach = @reach(tag, span, before, heard)
+  window = reach.narrow(span.bounds.fence.window, from)
   @format.list_matches(tag, heard.slot, heard.bits, window, edit cells, cell => {
-    reach.joins_any(cell, from) and @bounds.fence.allows(cell)
+    reach.joins_any(cell, from) and span.bounds.fence.allows(cell)
   })
 }
 
-fn Rules.keep_joined(self, heard: Heard, edit cells: List<Cell>, after: Heard, to: [Cell]) {
-  proved require are_in_order(cells), are_in_order(to)
-  proved require every cell in cells { @bounds.fence.has(cell) },
-    every cell in to { @bounds.fence.has(cell) }
+fn Rules.keep_joined(
+  self,
+  tag: Tag,
+  span: Span,
+  heard: Heard,
+  edit cells: List<Cell>,
+  after: Heard,
+  to: [Cell],
+) {
+  proved require @schedule.agrees_with(tag, span)
+  proved require @are_listed(tag, heard, cells), @are_listed(tag, after, to)
   claim are_in_order(cells)
   claim every cell: Cell {
-    cells.has(cell) == ((old cells).has(cell) and leads_on(self, heard, cell, after, to))
+    cells.has(cell) == ((old cells).has(cell) and leads_on(self, tag, heard, cell, after, to))
   }
 
-  reach = @reach(heard, after)
+  reach = @reach(tag, span, heard, after)
   cells.retain(cell => reach.joins_any(cell, to))
 }

@@ -4,13 +4,17 @@ import ./limits { Limits }
 
 // The animal walks along a lane that's one cell wide. There's no check value, so the candidates can
 // be worked out by hand: tag 0's grids have 11, 21 and 14 columns in slots 1, 2 and 3.
-fn lane(max_walk: Metres) -> Rules {
-  settings = Settings { width: 1000, height: 1000, report_bits: 8, check_bits: 0, fix_every: 4 }
-  format = Format.new(settings)
-  corners = [(1, 1), (499, 1), (499, 9), (1, 9)].map(((x, y)) => Point { x, y })
-  limits = Limits { paddocks: [corners], max_walk, position_error: 0 }
-  Rules.new(format, Bounds.new(format, limits, max_search: 100))
+fn lane_format() -> Format {
+  Format.new(Settings { width: 1000, height: 1000, report_bits: 8, check_bits: 0, fix_every: 4 })
 }
+
+fn lane_bounds(max_walk: Metres, end: Int = 499) -> Bounds {
+  corners = [(1, 1), (end, 1), (end, 9), (1, 9)].map(((x, y)) => Point { x, y })
+  limits = Limits { paddocks: [corners], max_walk, position_error: 0 }
+  Bounds.new(lane_format(), limits, max_search: 100)
+}
+
+fn lane(max_walk: Metres) -> Rules { Rules.new(lane_format(), lane_bounds(max_walk)) }
 
 // Each step is a slot, and the column that the animal was in.
 fn solved(rules: Rules, steps: [(u32, Int)]) -> (Bool, List<List<Int>>) {
@@ -49,4 +53,22 @@ test "a jump breaks the stretch, and each part is narrowed by itself" {
 
 test "a fix beyond the fence has no candidates" {
   expect solved(lane(1000), [(0, 60)]) == (false, [[]])
+}
+
+test "a report is within its own slot's fence, and a silent slot's fence doesn't count" {
+  var rules = lane(1000)
+  rules.set(:herd, 1, :to(lane_bounds(1000, end: 199)))
+  rules.set(:herd, 2, :to(lane_bounds(1000, end: 9)))
+  rules.set(:herd, 3, :to(lane_bounds(1000, end: 299)))
+  expect solved(rules, [(0, 40), (1, 14), (3, 25)]) == (true, [[40], [3, 14], [11, 25]])
+}
+
+// A fix at the end is where the search starts, so this also goes back in time.
+test "the earlier report's speed limit doesn't count, and the later one's does" {
+  var rules = lane(0)
+  slot = u32(each(3, 4))
+  rules.set(:tag(0), slot, :to(lane_bounds(130)))
+  rules.set(:tag(0), slot + 1, :back_to_herd)
+  columns: List<Int> = if slot == 4 { [11, 25, 39] } else { [25] }
+  expect solved(rules, [(3, 25), (4, 25)]) == (true, [columns, [25]])
 }

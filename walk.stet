@@ -11,19 +11,20 @@ part proofs/walk
 // One cell for each of some messages.
 pub spec data Walk { cells: List<Cell> }
 
-// The tag would have sent this message from the cell, and the cell is within the fence.
+// The tag would have sent this message from the cell, and the cell is within its slot's fence.
 pub spec fn is_candidate(rules: Rules, tag: Tag, heard: Heard, cell: Cell) -> Bool {
-  rules.format.sends(tag, heard.slot, cell, heard.bits) and rules.bounds.fence.has(cell)
+  rules.format.sends(tag, heard.slot, cell, heard.bits)
+    and rules.schedule.in_force(tag, heard.slot).fence.has(cell)
 }
 
 // The nearest points of two cells are close enough for the time between two messages.
-pub spec fn is_step(rules: Rules, a: Heard, from: Cell, b: Heard, to: Cell) -> Bool {
+pub spec fn is_step(rules: Rules, tag: Tag, a: Heard, from: Cell, b: Heard, to: Cell) -> Bool {
   opaque
 
   size = rules.format.settings.cell_size
   across = max((from.column - to.column).abs() - 1, 0) * size
   along = max((from.row - to.row).abs() - 1, 0) * size
-  limit = rules.bounds.max_walk * (Int(a.slot) - b.slot).abs() + 2 * rules.bounds.error
+  limit = rules.schedule.distance_allowed(tag, a.slot, b.slot)
   across * across + along * along <= limit * limit
 }
 
@@ -31,7 +32,7 @@ pub spec fn Walk.fits(self, rules: Rules, tag: Tag, messages: [Heard]) -> Bool {
   @cells.size == messages.size
     and (every i in 0..messages.size { is_candidate(rules, tag, messages[i], @cells[i]) })
     and every i in 1..messages.size {
-      is_step(rules, messages[i - 1], @cells[i - 1], messages[i], @cells[i])
+      is_step(rules, tag, messages[i - 1], @cells[i - 1], messages[i], @cells[i])
     }
 }
 

@@ -36,14 +36,12 @@ spec fn true_cell(format: Format, truth: Map<Slot, Whereabouts>, heard: Heard) -
 proof fn right_verdicts_include_truth(
   receiver: Receiver,
   format: Format,
-  limits: Limits,
   tag: Tag,
   truth: Map<Slot, Whereabouts>,
 ) {
   spec (rules, messages) = (receiver.rules, receiver.messages(tag))
 
-  require receiver.rules.format == format and receiver.rules.bounds.given == limits,
-    keeps_to(limits, truth)
+  require rules.format == format, keeps_to(rules.schedule, tag, truth)
   require every heard in messages { was_sent(format, tag, truth, heard) }
 
   claim every at in 0..messages.size {
@@ -58,6 +56,7 @@ proof fn right_verdicts_include_truth(
   spec cells = messages.map(heard => true_cell(format, truth, heard))
   prove every i in 0..messages.size { is_candidate(rules, tag, messages[i], cells[i]) } by {
     spec now = truth[messages[i].slot]
+    spec limits = rules.schedule.in_force(tag, messages[i].slot).given
     spec area = Area.around(cells[i], size, limits.position_error)
     within_in_each_direction(now.place, now.reading, limits.position_error)
     boundary.pasture_is_never_ruled_out(area, now.place, limits.paddocks, limits.exclusions)
@@ -65,11 +64,12 @@ proof fn right_verdicts_include_truth(
   }
 
   prove every i in 1..messages.size {
-    is_step(rules, messages[i - 1], cells[i - 1], messages[i], cells[i])
+    is_step(rules, tag, messages[i - 1], cells[i - 1], messages[i], cells[i])
   } by {
     receiver.messages_are_in_order(tag, i)
     honest_step(
       rules,
+      tag,
       messages[i - 1],
       truth[messages[i - 1].slot],
       messages[i],
@@ -99,33 +99,36 @@ proof fn right_verdicts_include_truth(
   }
 }
 
-proof fn honest_step(rules: Rules, a: Heard, was: Whereabouts, b: Heard, now: Whereabouts) {
-  spec walked = rules.bounds.max_walk * (Int(b.slot) - a.slot)
+proof fn honest_step(
+  rules: Rules,
+  tag: Tag,
+  a: Heard,
+  was: Whereabouts,
+  b: Heard,
+  now: Whereabouts,
+) {
+  spec walked = rules.schedule.sum_of_speeds(tag, a.slot, b.slot)
+  spec first_error = rules.schedule.in_force(tag, a.slot).error
+  spec second_error = rules.schedule.in_force(tag, b.slot).error
 
   require a.slot < b.slot, are_within(was.place, now.place, walked)
-  require are_within(was.place, was.reading, rules.bounds.error),
-    are_within(now.place, now.reading, rules.bounds.error)
+  require are_within(was.place, was.reading, first_error),
+    are_within(now.place, now.reading, second_error)
   require rules.format.is_on_map(was.reading), rules.format.is_on_map(now.reading)
 
   spec size = rules.format.settings.cell_size
   spec from = cell_at(was.reading.x, was.reading.y, size)
   spec to = cell_at(now.reading.x, now.reading.y, size)
-  claim is_step(rules, a, from, b, to)
+  claim is_step(rules, tag, a, from, b, to)
 
-  unfold are_within(was.reading, was.place, rules.bounds.error)
+  unfold are_within(was.reading, was.place, first_error)
 
   // From one reading to the next is an error, a walk and another error.
-  distances_add(was.reading, was.place, now.place, rules.bounds.error, walked)
-  distances_add(
-    was.reading,
-    now.place,
-    now.reading,
-    rules.bounds.error + walked,
-    rules.bounds.error,
-  )
+  distances_add(was.reading, was.place, now.place, first_error, walked)
+  distances_add(was.reading, now.place, now.reading, first_error + walked, second_error)
   rounding_closes_gap(was.reading.x, now.reading.x, size)
   rounding_closes_gap(was.reading.y, now.reading.y, size)
-  unfold is_step(rules, a, from, b, to)
+  unfold is_step(rules, tag, a, from, b, to)
 }
 
 proof fn rounding_closes_gap(a: Int, b: Int, size: Int) {

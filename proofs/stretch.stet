@@ -1,11 +1,25 @@
 part of stretch
 
-spec fn is_reached(rules: Rules, before: Heard, from: [Cell], heard: Heard, cell: Cell) -> Bool {
-  any other in from { is_step(rules, before, other, heard, cell) }
+spec fn is_reached(
+  rules: Rules,
+  tag: Tag,
+  before: Heard,
+  from: [Cell],
+  heard: Heard,
+  cell: Cell,
+) -> Bool {
+  any other in from { is_step(rules, tag, before, other, heard, cell) }
 }
 
-spec fn leads_on(rules: Rules, heard: Heard, cell: Cell, after: Heard, to: [Cell]) -> Bool {
-  any other in to { is_step(rules, heard, cell, after, other) }
+spec fn leads_on(
+  rules: Rules,
+  tag: Tag,
+  heard: Heard,
+  cell: Cell,
+  after: Heard,
+  to: [Cell],
+) -> Bool {
+  any other in to { is_step(rules, tag, heard, cell, after, other) }
 }
 
 // What the pass forward makes true of the first layers, and the pass back keeps true.
@@ -23,7 +37,7 @@ spec fn is_swept(
     and (origins is not none
       or every i in 0..done { rules.has_a_guess(tag, stretch[i], layers[i].cells) })
     and (every i in 1..done {
-      not layers[i].is_linked or is_linked(rules, stretch, layers, i)
+      not layers[i].is_linked or is_linked(rules, tag, stretch, layers, i)
     })
     and (not fits
       or every i in 0..done { layers[i].cells.size > 0 and (i == 0 or layers[i].is_linked) })
@@ -34,11 +48,11 @@ spec fn is_swept(
     and keeps_walks(rules, tag, origins, stretch, layers, done, fits)
 }
 
-spec fn is_linked(rules: Rules, stretch: [Heard], layers: [Layer], i: Int) -> Bool {
+spec fn is_linked(rules: Rules, tag: Tag, stretch: [Heard], layers: [Layer], i: Int) -> Bool {
   require 0 < i < stretch.size <= layers.size
 
   layers[i].cells.size > 0 and every cell in layers[i].cells {
-    is_reached(rules, stretch[i - 1], layers[i - 1].cells, stretch[i], cell)
+    is_reached(rules, tag, stretch[i - 1], layers[i - 1].cells, stretch[i], cell)
   }
 }
 
@@ -62,10 +76,10 @@ spec fn keeps_walks(
 }
 
 // From an index on, every cell before a linked layer leads on to it.
-spec fn lead_on(rules: Rules, stretch: [Heard], layers: [Layer], from: Int) -> Bool {
+spec fn lead_on(rules: Rules, tag: Tag, stretch: [Heard], layers: [Layer], from: Int) -> Bool {
   1 <= from and stretch.size <= layers.size and every i in from..stretch.size {
     not layers[i].is_linked or every cell in layers[i - 1].cells {
-      leads_on(rules, stretch[i - 1], cell, stretch[i], layers[i].cells)
+      leads_on(rules, tag, stretch[i - 1], cell, stretch[i], layers[i].cells)
     }
   }
 }
@@ -88,7 +102,7 @@ proof fn one_more_layer(
     i > 0 and fits == fitted and after[i].cells.size > 0 and every cell: Cell {
       after[i].cells.has(cell)
         == (is_candidate(rules, tag, stretch[i], cell)
-          and is_reached(rules, stretch[i - 1], before[i - 1].cells, stretch[i], cell))
+          and is_reached(rules, tag, stretch[i - 1], before[i - 1].cells, stretch[i], cell))
     }
   } else if i == 0 and origins is some(cells) {
     fits == (fitted and cells.size > 0) and after[i].cells == cells
@@ -97,7 +111,7 @@ proof fn one_more_layer(
       after[i].cells.has(cell) == is_candidate(rules, tag, stretch[i], cell)
         and not (i > 0
           and is_candidate(rules, tag, stretch[i], cell)
-          and is_reached(rules, stretch[i - 1], before[i - 1].cells, stretch[i], cell))
+          and is_reached(rules, tag, stretch[i - 1], before[i - 1].cells, stretch[i], cell))
     }
   }
 
@@ -116,7 +130,7 @@ proof fn break_leaves_no_walk(
   require is_swept(rules, tag, origins, stretch, layers, i, fits), 0 < i < stretch.size
   require every cell: Cell {
     not (is_candidate(rules, tag, stretch[i], cell)
-      and is_reached(rules, stretch[i - 1], layers[i - 1].cells, stretch[i], cell))
+      and is_reached(rules, tag, stretch[i - 1], layers[i - 1].cells, stretch[i], cell))
   }
 
   claim not has_a_walk_from(rules, tag, origins, stretch)
@@ -133,7 +147,7 @@ proof fn one_layer_back(
   fits: Bool,
 ) {
   require is_swept(rules, tag, origins, stretch, before, stretch.size, fits), 0 < i < stretch.size
-  require lead_on(rules, stretch, before, i + 1)
+  require lead_on(rules, tag, stretch, before, i + 1)
   require after.size == before.size,
     every j in 0..stretch.size { j == i - 1 or after[j] == before[j] }
   require after[i - 1].is_linked == before[i - 1].is_linked, are_in_order(after[i - 1].cells)
@@ -141,18 +155,25 @@ proof fn one_layer_back(
     every cell: Cell {
       after[i - 1].cells.has(cell)
         == (before[i - 1].cells.has(cell)
-          and leads_on(rules, stretch[i - 1], cell, stretch[i], before[i].cells))
+          and leads_on(rules, tag, stretch[i - 1], cell, stretch[i], before[i].cells))
     }
   } else {
     after[i - 1] == before[i - 1]
   }
 
   claim is_swept(rules, tag, origins, stretch, after, stretch.size, fits)
-  claim lead_on(rules, stretch, after, i)
+  claim lead_on(rules, tag, stretch, after, i)
 
   if before[i].is_linked {
-    prove is_reached(rules, stretch[i - 1], before[i - 1].cells, stretch[i], before[i].cells[0])
-    prove is_linked(rules, stretch, after, i)
+    prove is_reached(
+      rules,
+      tag,
+      stretch[i - 1],
+      before[i - 1].cells,
+      stretch[i],
+      before[i].cells[0],
+    )
+    prove is_linked(rules, tag, stretch, after, i)
     prove after[i - 1].cells.size > 0
   }
 }
@@ -167,7 +188,7 @@ proof fn both_passes_solve(
   fits: Bool,
 ) {
   require stretch.size > 0, is_swept(rules, tag, origins, stretch, layers, stretch.size, fits)
-  require lead_on(rules, stretch, layers, 1)
+  require lead_on(rules, tag, stretch, layers, 1)
 
   claim rules.is_solved(tag, origins, stretch, layers, fits)
 
@@ -206,7 +227,7 @@ spec fn traced_back(
 
   if i == 0 { return [cell] }
   from = layers[i - 1].cells.first_where(
-    each => is_step(rules, stretch[i - 1], each, stretch[i], cell)
+    each => is_step(rules, tag, stretch[i - 1], each, stretch[i], cell)
   ) else never
   traced_back(rules, tag, origins, stretch, layers, i - 1, from) + [cell]
 }
@@ -221,14 +242,14 @@ spec fn traced_on(
   cell: Cell,
 ) -> [Cell] {
   require is_swept(rules, tag, origins, stretch, layers, stretch.size, true),
-    lead_on(rules, stretch, layers, 1)
+    lead_on(rules, tag, stretch, layers, 1)
   require 0 <= i < stretch.size, layers[i].cells.has(cell)
   decreases stretch.size - i
   claim Walk { cells: result }.fits(rules, tag, stretch[i..]) and result[0] == cell
 
   if i == stretch.size - 1 { return [cell] }
   to = layers[i + 1].cells.first_where(
-    each => is_step(rules, stretch[i], cell, stretch[i + 1], each)
+    each => is_step(rules, tag, stretch[i], cell, stretch[i + 1], each)
   ) else never
   [cell] + traced_on(rules, tag, origins, stretch, layers, i + 1, to)
 }
@@ -252,23 +273,20 @@ proof fn solved_in_reverse(
   walk.no_origins_allow_any_walk(rules, tag, stretch.reversed())
 }
 
-proof fn reach_is_right(rules: Rules, a: Heard, b: Heard, reach: Reach) {
-  require reach == Reach.new(
-    rules.bounds.max_walk,
-    max(a.slot, b.slot) - min(a.slot, b.slot),
-    rules.bounds.error,
-    rules.format.settings.cell_size,
-  )
+proof fn reach_is_right(rules: Rules, tag: Tag, a: Heard, b: Heard, reach: Reach) {
+  spec limit = rules.schedule.distance_allowed(tag, a.slot, b.slot)
+
+  require reach.metres == min(limit, 2 * geometry.max_metres),
+    reach.cell_size == rules.format.settings.cell_size
 
   claim every from: Cell {
     every to: Cell {
       if rules.format.has_cell(from) and rules.format.has_cell(to) {
-        reach.joins(from, to) == is_step(rules, a, from, b, to)
-          and reach.joins(to, from) == is_step(rules, a, from, b, to)
+        reach.joins(from, to) == is_step(rules, tag, a, from, b, to)
+          and reach.joins(to, from) == is_step(rules, tag, a, from, b, to)
       }
     }
   } by {
-    spec limit = rules.bounds.max_walk * (Int(a.slot) - b.slot).abs() + 2 * rules.bounds.error
     speed.joins_is_exact(reach, limit, from, to)
   }
 }

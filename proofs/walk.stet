@@ -1,9 +1,9 @@
 part of walk
 
-pub proof fn steps_go_both_ways(rules: Rules, a: Heard, b: Heard) {
+pub proof fn steps_go_both_ways(rules: Rules, tag: Tag, a: Heard, b: Heard) {
   claim every from: Cell {
     every to: Cell {
-      is_step(rules, a, from, b, to) == is_step(rules, b, to, a, from)
+      is_step(rules, tag, a, from, b, to) == is_step(rules, tag, b, to, a, from)
     }
   }
 }
@@ -72,9 +72,9 @@ pub proof fn walk_is_reversed(rules: Rules, tag: Tag, messages: [Heard], at: Int
   } by {
     spec (back, cells) = (messages.reversed(), walk.cells.reversed())
     prove every i in 1..back.size {
-      is_step(rules, back[i - 1], cells[i - 1], back[i], cells[i])
+      is_step(rules, tag, back[i - 1], cells[i - 1], back[i], cells[i])
     } by {
-      steps_go_both_ways(rules, back[i - 1], back[i])
+      steps_go_both_ways(rules, tag, back[i - 1], back[i])
     }
 
     walk_is_witness(rules, tag, back, Walk { cells }, messages.size - 1 - at)

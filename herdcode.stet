@@ -9,6 +9,7 @@ import ./geometry
 import ./grid
 import ./limits
 import ./receiver
+import ./schedule
 import ./track
 
 pub type Point = geometry.Point
@@ -27,6 +28,8 @@ pub type Limits = limits.Limits
 pub type Options = receiver.Options
 pub type Receiver = receiver.Receiver
 pub type Receipt = receiver.Receipt
+pub type Scope = schedule.Scope
+pub type ChangeReceipt = receiver.ChangeReceipt
 pub type Track = track.Track
 pub type Report = track.Report
 pub type Verdict = track.Verdict

@@ -1,5 +1,5 @@
-// The receiver keeps only the messages, and what forgotten ones have settled. Tracks are worked out
-// when they're asked for, so they can't depend on the order of arrival, or go stale.
+// The receiver keeps only the limits, the messages, and what forgotten ones have settled. Tracks
+// are worked out when they're asked for, so they can't depend on the order of arrival, or go stale.
 
 import ./boundary { crosses_itself }
 import ./crossing { is_crossing }
@@ -9,7 +9,7 @@ import ./geometry { Metres }
 import ./herd
 import ./history { Heard, History }
 import ./limits { BadLimits, Bounds, Limits }
-import ./schedule { Scope }
+import ./schedule { Change, Scope }
 import ./stretch { Layer, Rules }
 import ./track { Track, are_right, resolve }
 
@@ -32,6 +32,10 @@ pub data Options {
 
 // A message is too late if its slot has been forgotten.
 pub type Receipt = stored | repeat | too_late
+
+// The answer to giving, replacing or cancelling a change of limits. One that's too late, because
+// its slot has been forgotten, alters nothing.
+pub type ChangeReceipt = accepted | too_late
 
 pub type Refusal = wrong_size | damaged | differs
 
@@ -56,7 +60,12 @@ pub type Receiver {
       and every heard in history.all() { heard.is_fix == @rules.format.is_fix(tag, heard.slot) }
   }
 
-  claim every method { @rules == old @rules and @options == old @options }
+  claim every method {
+    @rules.format == old @rules.format and @options == old @options
+  }
+  claim every method except [change_limits, return_to_herd, cancel_change, set_change] {
+    identical(@rules, old @rules)
+  }
 
 pub fn Receiver.new(format: Format, limits: Limits, options: Options = Options {}) -> Receiver
     fails BadLimits {
@@ -208,6 +217,69 @@ pub fn Receiver.slots_to_revisit(self, tag: Tag, slot: Slot) -> (Slot, Slot)? {
   (messages[history.opening_fix(at)].slot, messages[last].slot)
 }
 
+// Gives the herd or one tag other limits, from a slot until its next change. This replaces any
+// change that it had for that slot. A tag's own limits come before the herd's.
+pub fn Receiver.change_limits(edit self, scope: Scope, slot: Slot, limits: Limits) -> ChangeReceipt
+    fails BadLimits {
+  claim (succeeds and result is :too_late) == (slot < old @horizon)
+  claim if fails or result is :too_late {
+    identical(self, old self)
+  } else {
+    @rules.schedule.change_at(scope, slot) is some(:to(bounds))
+      and bounds.given == limits
+      and @changes_only(old self, scope, slot, :to(bounds))
+  }
+
+  // It's refused just as a new receiver would be.
+  claim if fails refusal {
+    Receiver.new(@rules.format, limits, @options) fails reason and reason == refusal
+  }
+
+  claim if succeeds and result is not :too_late {
+    Receiver.new(@rules.format, limits, @options) returns _
+  }
+
+  if slot < @horizon { return :too_late }
+  @set_change(scope, slot, :to(Bounds.new(@rules.format, limits, @options.max_search)))
+}
+
+// The same, for a change that puts a tag back to the herd's limits.
+pub fn Receiver.return_to_herd(edit self, tag: Tag, slot: Slot) -> ChangeReceipt {
+  claim (result is :too_late) == (slot < old @horizon)
+  claim if result is :too_late {
+    identical(self, old self)
+  } else {
+    @changes_only(old self, :tag(tag), slot, :back_to_herd)
+  }
+
+  if slot < @horizon { return :too_late }
+  @set_change(:tag(tag), slot, :back_to_herd)
+}
+
+// Takes back the herd's or a tag's change for a slot, as if it had never been given.
+pub fn Receiver.cancel_change(edit self, scope: Scope, slot: Slot) -> ChangeReceipt {
+  claim (result is :too_late) == (slot < old @horizon)
+  claim if result is :too_late or (old @rules).schedule.change_at(scope, slot) is none {
+    identical(self, old self)
+  } else {
+    @changes_only(old self, scope, slot, none)
+  }
+
+  if slot < @horizon { return :too_late }
+  if not @rules.schedule.has_change(scope, slot) { return :accepted }
+  @set_change(scope, slot, none)
+}
+
+// What forgotten messages left behind rests on the limits of their slots, so those can't change.
+fn Receiver.set_change(edit self, scope: Scope, slot: Slot, take change: Change?) -> ChangeReceipt {
+  proved require slot >= @horizon
+  proved require if change is some(:to(bounds)) { bounds.are_true(@rules.format) }
+  claim result is not :too_late and @changes_only(old self, scope, slot, change)
+
+  @rules.set(scope, slot, change)
+  :accepted
+}
+
 // Frees the messages from before a slot, apart from those that later reports rest on. From then on,
 // earlier slots have no reports, and their messages are ignored, so a repeat can't bring one back.
 pub fn Receiver.forget_before(edit self, slot: Slot) {
@@ -278,6 +350,19 @@ internal spec fn Receiver.adds_only(
         == (before.messages(other).has(heard) or (other == tag and heard == added))
     }
   }
+}
+
+// The receiver is as it was before, but for the change that stands for one slot.
+internal spec fn Receiver.changes_only(
+  self,
+  before: Receiver,
+  scope: Scope,
+  slot: Slot,
+  change: Change?,
+) -> Bool {
+  @rules.schedule.differs_only_by(before.rules.schedule, scope, slot, change)
+    and identical(@histories, before.histories)
+    and @horizon == before.horizon
 }
 
 // Whether a tag's slot has its message, or has been forgotten.

@@ -125,7 +125,7 @@ test "an animal's own limits come first, until it's put back to the herd's" {
 test "cancelling a change that isn't there does nothing" {
   var trial = rotated()
   (scope, slot) = each((Scope.herd, u32(16)), (Scope.herd, u32(18)), (Scope.tag(16), u32(17)))
-  _ = trial.receiver.cancel_change(scope, slot)
+  expect trial.receiver.cancel_change(scope, slot) == :nothing_to_revisit
   expect trial.receiver.tracks() == rotated().receiver.tracks()
 }
 
@@ -136,12 +136,13 @@ test "a muster can be entered afterwards, and replaced" {
   expect was[16..33] == "x".repeat(17)
 
   _ = trial.receiver.change_limits(:herd, 28, west())
-  _ = trial.receiver.change_limits(:herd, 20, Limits { ..west(), max_walk: 300 })
+  expect trial.receiver.change_limits(:herd, 20, Limits { ..west(), max_walk: 300 })
+    == :revisit(16, 32)
   expect trial.marks(0)[16..33] == marks(doubtful: [21, 22, 24])[16..33]
   reports = trial.receiver.tracks()[0].reports
   expect reports[..16] == before[0].reports[..16] and reports[33..] == before[0].reports[33..]
 
-  _ = trial.receiver.change_limits(:herd, 20, west())
+  expect trial.receiver.change_limits(:herd, 20, west()) == :revisit(16, 32)
   expect trial.receiver.tracks() == before
 }
 
@@ -197,7 +198,7 @@ test "changes in forgotten slots still count, and it's too late to alter them" {
   expect trial.receiver.cancel_change(:herd, 21) == :too_late
   expect trial.marks(0) == "." and trial.marks(16) == "x"
 
-  expect trial.receiver.change_limits(:herd, 40, west()) != :too_late
+  expect trial.receiver.change_limits(:herd, 40, west()) == :revisit(40, 48)
   expect trial.marks(0) == "." and trial.marks(16) == "."
 }
 
@@ -228,4 +229,38 @@ test "a change keeps to the receiver's max_search" {
   expect Receiver.new(farm(), both(), options) fails :search_too_large(cells)
     and receiver.change_limits(:herd, 1, both()) fails :search_too_large(same)
     and same == cells
+}
+
+test "the slots to revisit reach past a fix that the change governs, and no further" {
+  (first, last, expected) =
+    each((17, 31, (16, 32)), (16, 31, (0, 32)), (17, 32, (16, 48)), (48, 60, (32, 48)))
+  var trial = Trial()
+  trial.follow(0, _ => at(500, 500))
+  scope = each(Scope.herd, Scope.tag(0))
+  receipt = ChangeReceipt.revisit(u32(expected.0), u32(expected.1))
+  _ = trial.receiver.change_limits(scope, u32(last + 1), west())
+  expect trial.receiver.change_limits(scope, u32(first), east()) == receipt
+  expect trial.receiver.cancel_change(scope, u32(first)) == receipt
+}
+
+test "there's nothing to revisit before a tag's messages or after them, but there is in a silence" {
+  var trial = Trial()
+  for slot in [u32(10), 20] { trial.send(0, slot, at(500, 500)) }
+  scope = each(Scope.herd, Scope.tag(0))
+  expect trial.receiver.change_limits(scope, 21, both()) == :nothing_to_revisit
+  expect trial.receiver.change_limits(scope, 20, both()) == :revisit(10, 20)
+  expect trial.receiver.change_limits(scope, 15, both()) == :revisit(10, 20)
+  expect trial.receiver.change_limits(scope, 10, both()) == :revisit(10, 20)
+  expect trial.receiver.change_limits(scope, 0, both()) == :nothing_to_revisit
+  expect trial.receiver.change_limits(:tag(16), 15, both()) == :nothing_to_revisit
+}
+
+test "a herd's change doesn't concern a tag while it has its own limits" {
+  var trial = Trial()
+  trial.follow(0, _ => at(500, 500))
+  expect trial.receiver.change_limits(:tag(0), 0, west()) == :revisit(0, 48)
+  expect trial.receiver.change_limits(:herd, 1, east()) == :nothing_to_revisit
+  expect trial.receiver.return_to_herd(0, 20) == :revisit(16, 48)
+  _ = trial.receiver.change_limits(:tag(0), 25, west())
+  expect trial.receiver.change_limits(:herd, 1, both()) == :revisit(16, 32)
 }

@@ -74,6 +74,21 @@ pub fn History.closing_fix(self, index: Size) -> Size {
   index + 1 + (later.find_where(each => each.is_fix) else later.size)
 }
 
+// The part of a range of slots that lies from the first message to the last, if any does.
+pub fn History.clip(self, first: Slot, last: Slot) -> (Slot, Slot)? {
+  from = max(first, (try @messages.first()).slot)
+  to = min(last, (try @messages.last()).slot)
+  if from <= to { (from, to) } else { none }
+}
+
+// The slots of the last fix before such a range and the first after it. Where there's none, it's
+// the slot of the first or last message.
+pub fn History.fixes_around(self, first: Slot, last: Slot) -> (Slot, Slot) {
+  opening = @opening_fix(@count_before(first))
+  closing = min(@closing_fix(@count_before(Int(last) + 1) - 1), @messages.size - 1)
+  (@messages[opening].slot, @messages[closing].slot)
+}
+
 // The origins of the stretch that begins at an index, if its beginning was forgotten.
 pub fn History.origins_at(self, index: Size) -> [Cell]? {
   if index == 0 and @origins is some(cells) { cells[..] } else { none }

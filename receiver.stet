@@ -33,9 +33,13 @@ pub data Options {
 // A message is too late if its slot has been forgotten.
 pub type Receipt = stored | repeat | too_late
 
-// The answer to giving, replacing or cancelling a change of limits. One that's too late, because
-// its slot has been forgotten, alters nothing.
-pub type ChangeReceipt = accepted | too_late
+// The answer to giving, replacing or cancelling a change of limits.
+pub type ChangeReceipt =
+  // The first and last slots whose reports may have been altered, for any tag.
+  | revisit(Slot, Slot)
+  | nothing_to_revisit
+  // Its slot has been forgotten, so nothing was done.
+  | too_late
 
 pub type Refusal = wrong_size | damaged | differs
 
@@ -210,11 +214,8 @@ pub fn Receiver.tracks(self, first: Slot = 0, last: Slot = 0xffff_ffff) -> List<
 // none if there's no such message. A fix can settle reports as far back as the fix before it.
 pub fn Receiver.slots_to_revisit(self, tag: Tag, slot: Slot) -> (Slot, Slot)? {
   history = try @histories.get(tag)
-  messages = history.messages
-  at = history.count_before(slot)
-  if (try messages.get(at)).slot != slot { return none }
-  last = min(history.closing_fix(at), messages.size - 1)
-  (messages[history.opening_fix(at)].slot, messages[last].slot)
+  if (try history.messages.get(history.count_before(slot))).slot != slot { return none }
+  history.fixes_around(slot, slot)
 }
 
 // Gives the herd or one tag other limits, from a slot until its next change. This replaces any
@@ -266,7 +267,7 @@ pub fn Receiver.cancel_change(edit self, scope: Scope, slot: Slot) -> ChangeRece
   }
 
   if slot < @horizon { return :too_late }
-  if not @rules.schedule.has_change(scope, slot) { return :accepted }
+  if not @rules.schedule.has_change(scope, slot) { return :nothing_to_revisit }
   @set_change(scope, slot, none)
 }
 
@@ -277,7 +278,30 @@ fn Receiver.set_change(edit self, scope: Scope, slot: Slot, take change: Change?
   claim result is not :too_late and @changes_only(old self, scope, slot, change)
 
   @rules.set(scope, slot, change)
-  :accepted
+  (first, last) = @slots_altered_by(scope, slot) else return :nothing_to_revisit
+  :revisit(max(first, @horizon), last)
+}
+
+// A change can alter a tag's reports as far as the fixes around the slots in which it governs that
+// tag. That's so even if none of those was heard, since their speed limits count.
+fn Receiver.slots_altered_by(self, scope: Scope, slot: Slot) -> (Slot, Slot)? {
+  end = @rules.schedule.end_of_change(scope, slot)
+  if scope is :tag(tag) {
+    history = try @histories.get(tag)
+    (from, to) = try history.clip(slot, end)
+    return history.fixes_around(from, to)
+  }
+
+  var altered: (Slot, Slot)? = none
+  for tag, history in @histories {
+    (earliest, latest) = history.clip(slot, end) else continue
+    (from, to) = @rules.schedule.slots_with_herd(tag, earliest, latest) else continue
+    (opening, closing) = history.fixes_around(from, to)
+    (first, last) = altered else (opening, closing)
+    altered = (min(first, opening), max(last, closing))
+  }
+
+  altered
 }
 
 // Frees the messages from before a slot, apart from those that later reports rest on. From then on,

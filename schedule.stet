@@ -176,6 +176,19 @@ fn Schedule.max_walk(self, tag: Tag, from: Slot, to: Slot) -> Int {
   total
 }
 
+// The last slot that a change governs, or would govern if it stood.
+pub fn Schedule.end_of_change(self, scope: Scope, slot: Slot) -> Slot { @run_at(scope, slot).last }
+
+// The first and last slots of a range in which a tag has the herd's limits, if it ever does.
+pub fn Schedule.slots_with_herd(self, tag: Tag, first: Slot, last: Slot) -> (Slot, Slot)? {
+  own = @entries(:tag(tag))
+  var low = count_until(own, first), high = count_until(own, last)
+  while low <= high and run(own, low).bounds is not none { low += 1 }
+  if low > high { return none }
+  while run(own, high).bounds is not none { high -= 1 }
+  (max(first, run(own, low).first), min(last, run(own, high).last))
+}
+
 fn Schedule.overlay(self, own: Run, herd: Run) -> Span {
   Span {
     first: max(own.first, herd.first),

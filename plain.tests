@@ -74,6 +74,35 @@ pub fn Land.is_pasture(self, spot: Spot) -> Bool {
     and @exclusions.all(ring => ring_meets_square(ring, spot, spot) or not encloses(ring, spot))
 }
 
+pub data Terms { land: Land, max_walk: Int }
+
+// With no tag it's for the herd, and with no terms it's "back to the herd's limits".
+pub data Change { tag: u64?, slot: Int, terms: Terms? }
+
+// The changes that stand, in any order.
+pub data Plan { initial: Terms, changes: List<Change> = [] }
+
+pub fn Plan.latest(self, tag: u64?, slot: Int) -> Change? {
+  @changes.filter(each => each.tag == tag and each.slot <= slot).max_by(each => each.slot)
+}
+
+pub fn Plan.terms(self, tag: u64, slot: Int) -> Terms {
+  @latest(tag, slot)?.terms else @latest(none, slot)?.terms else @initial
+}
+
+// Adds up the speed limits of the slots after one, up to and including another. Slots with no
+// change between them are taken together.
+pub fn Plan.walk(self, tag: u64, from: Int, to: Int) -> Int {
+  cuts = @changes.map(each => each.slot - 1).filter(slot => from < slot < to).sorted() + [to]
+  var total = 0, done = from
+  for cut in cuts {
+    total += @terms(tag, cut).max_walk * (cut - done)
+    done = cut
+  }
+
+  total
+}
+
 // A report, with the cells from which the tag would have sent it.
 pub data Sighting { slot: Int, is_fix: Bool, cells: List<Spot> }
 
@@ -88,14 +117,19 @@ fn Land.can_walk(self, a: Spot, b: Spot, metres: Int) -> Bool {
 }
 
 // Strikes out any cell that has no partner in a neighbouring report, until there are no more.
-fn Land.survivors(self, max_walk: Int, stretch: [Sighting]) -> List<List<Spot>> {
-  var cells = stretch.map(sighting => sighting.cells.filter(cell => @allows(cell)))
+fn Plan.survivors(self, tag: u64, stretch: [Sighting]) -> List<List<Spot>> {
+  lands = stretch.map(sighting => @terms(tag, sighting.slot).land)
+  steps = List.filled_by(stretch.size - 1, i => {
+    @walk(tag, stretch[i].slot, stretch[i + 1].slot) + lands[i].error + lands[i + 1].error
+  })
+
+  var cells =
+    List.filled_by(stretch.size, i => stretch[i].cells.filter(cell => lands[i].allows(cell)))
   loop {
     next = List.filled_by(cells.size, i => cells[i].filter(cell => {
       [i - 1, i + 1].all(j => {
-        other = stretch.get(j) else return true
-        metres = max_walk * (other.slot - stretch[i].slot).abs() + 2 * @error
-        cells[j].any(partner => @can_walk(cell, partner, metres))
+        metres = steps.get(min(i, j)) else return true
+        cells[j].any(partner => lands[i].can_walk(cell, partner, metres))
       })
     }))
 
@@ -113,7 +147,7 @@ pub fn fixes_around(sightings: [Sighting], index: Int) -> (Int, Int) {
 }
 
 // The cells that satisfy the limits, judged from the fix before a report to the fix after it.
-pub fn Land.candidates(self, max_walk: Int, sightings: [Sighting], index: Int) -> List<Spot> {
+pub fn Plan.candidates(self, tag: u64, sightings: [Sighting], index: Int) -> List<Spot> {
   (first, last) = fixes_around(sightings, index)
-  @survivors(max_walk, sightings[first..last + 1])[index - first]
+  @survivors(tag, sightings[first..last + 1])[index - first]
 }

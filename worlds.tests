@@ -4,16 +4,20 @@ import random
 import ./geometry { max_metres }
 import ./herd
 import ./herdcode {
-  Format, Limits, Message, Options, Point, Receiver, Settings, Slot, Tag, Verdict,
+  ChangeReceipt, Format, Limits, Message, Options, Point, Receiver, Scope, Settings, Slot, Tag,
+  Verdict,
 }
-import ./plain { Land, Sighting, Spot }
+import ./plain { Change, Land, Plan, Sighting, Spot, Terms }
 
 data Sent { tag: Tag, slot: Slot, position: Point, message: Message }
 
 data World {
   format: Format,
+  unit: Int,
+
+  // The farm as it's first set up. No change has a paddock beyond the bounds of these.
   land: Land,
-  max_walk: Int,
+  plan: Plan,
   herd_radius: Int,
   max_votes: Size,
   slots: List<Slot>,
@@ -131,33 +135,70 @@ fn World.new(edit rng: random.Rng, is_unruly: Bool) -> World {
   land = any_land(edit rng, unit)
   var world = World {
     format: any_format(edit rng, land),
+    unit,
     land,
-    max_walk: rng.between(0, 6 * unit),
+    plan: Plan { initial: Terms { land, max_walk: rng.between(0, 6 * unit) } },
     herd_radius: rng.between(0, 30 * unit),
     slots: any_slots(edit rng),
     max_votes: if rng.chance(0.5) { 250_000 } else { rng.below(30) },
   }
 
-  for _ in 0..3 { world.add_animal(edit rng, is_unruly) }
+  world.add_herd(edit rng, 3, is_unruly)
   world
 }
 
+// On half of the farms, the limits change.
+fn World.add_herd(edit self, edit rng: random.Rng, size: Int, is_unruly: Bool) {
+  most_changes = pick(edit rng, [0, 4])
+  @add_changes(edit rng, none, most_changes)
+  for _ in 0..size {
+    tag = rng.next()
+    @add_changes(edit rng, tag, most_changes)
+    @add_animal(edit rng, tag, is_unruly)
+  }
+}
+
+fn World.add_changes(edit self, edit rng: random.Rng, tag: Tag?, most: Int) {
+  for _ in 0..rng.between(0, most) {
+    change = @any_change(edit rng, tag)
+    @plan.changes.retain(each => each.tag != tag or each.slot != change.slot)
+    @plan.changes.push(change)
+  }
+}
+
+// It's for a slot that may be heard, or one beside it. Its land may lack some paddocks and ponds,
+// and have a new paddock.
+fn World.any_change(self, edit rng: random.Rng, tag: Tag?) -> Change {
+  slot = (Int(pick(edit rng, @slots)) + rng.between(-1, 1)).clamp(0, 0xffff_ffff)
+  if tag is not none and rng.chance(0.4) { return Change { tag, slot, terms: none } }
+  var land = Land { ..@land, error: rng.between(0, 2 * @unit) }
+  land.exclusions.retain(_ => rng.chance(0.7))
+  land.paddocks.retain(_ => rng.chance(0.8))
+  if land.paddocks.is_empty() or rng.chance(0.3) {
+    (low, high) = bounds(pick(edit rng, @land.paddocks))
+    land.paddocks.push(any_ring(edit rng, low, min(high.0 - low.0, high.1 - low.1)))
+  }
+
+  Change { tag, slot, terms: Terms { land, max_walk: rng.between(0, 6 * @unit) } }
+}
+
 // An animal wanders, and a quarter of its messages are lost. An unruly one sometimes jumps, or has
-// a bit of a message flipped.
-fn World.add_animal(edit self, edit rng: random.Rng, is_unruly: Bool) {
-  tag = rng.next()
+// a bit of a message flipped. Any other is silent while a change leaves it beyond the fence.
+fn World.add_animal(edit self, edit rng: random.Rng, tag: Tag, is_unruly: Bool) {
   starts = List.filled_by(20, _ => any_spot(edit rng, @land))
   var place = starts.first_where(spot => @land.is_pasture(spot)) else return
   for i, slot in @slots {
-    reach = if i == 0 { 0 } else { min(@max_walk * Int(slot - @slots[i - 1]), max_metres) }
+    land = @plan.terms(tag, slot).land
+    reach = if i == 0 { 0 } else { min(@plan.walk(tag, @slots[i - 1], slot), max_metres) }
 
     // After a long silence it may turn up in another paddock.
-    far = any_spot(edit rng, @land)
+    far = any_spot(edit rng, land)
     is_in_reach = (far.0 - place.0).pow(2) + (far.1 - place.1).pow(2) <= reach * reach
     next = if is_in_reach { far } else { nudged(edit rng, place, reach) }
-    if @land.is_pasture(next) { place = next }
+    if land.is_pasture(next) { place = next }
+    if not is_unruly and not land.is_pasture(place) { continue }
     if is_unruly and rng.chance(0.08) { place = any_spot(edit rng, @land) }
-    (x, y) = nudged(edit rng, place, @land.error)
+    (x, y) = nudged(edit rng, place, land.error)
     var message = @format.encode(tag, slot, Point { x, y }) catch _ { continue }
     if is_unruly and rng.chance(0.03) { message.bits ^= u64(1) << rng.below(message.size) }
     if rng.chance(0.75) {
@@ -168,16 +209,32 @@ fn World.add_animal(edit self, edit rng: random.Rng, is_unruly: Bool) {
 
 fn points(ring: [Spot]) -> List<Point> { ring.map(((x, y)) => Point { x, y }) }
 
-fn World.receiver(self, arrivals: [Sent]) -> Receiver {
-  limits = Limits {
-    paddocks: @land.paddocks.map(ring => points(ring)),
-    exclusions: @land.exclusions.map(ring => points(ring)),
-    max_walk: @max_walk,
-    position_error: @land.error,
+fn limits(terms: Terms) -> Limits {
+  Limits {
+    paddocks: terms.land.paddocks.map(ring => points(ring)),
+    exclusions: terms.land.exclusions.map(ring => points(ring)),
+    max_walk: terms.max_walk,
+    position_error: terms.land.error,
+  }
+}
+
+fn scope(change: Change) -> Scope {
+  if change.tag is some(tag) { :tag(tag) } else { :herd }
+}
+
+fn give(edit receiver: Receiver, change: Change) -> ChangeReceipt {
+  slot = u32(change.slot)
+  if change.terms is some(terms) {
+    return receiver.change_limits(scope(change), slot, limits(terms))
   }
 
-  var receiver =
-    Receiver.new(@format, limits, Options { herd_radius: @herd_radius, max_votes: @max_votes })
+  receiver.return_to_herd(change.tag else panic("the herd has no other limits to go back to"), slot)
+}
+
+fn World.receiver(self, arrivals: [Sent]) -> Receiver {
+  options = Options { herd_radius: @herd_radius, max_votes: @max_votes }
+  var receiver = Receiver.new(@format, limits(@plan.initial), options)
+  for change in @plan.changes { _ = give(edit receiver, change) }
   for each in arrivals {
     _ = receiver.receive(each.tag, each.slot, each.message) catch :damaged { continue }
   }
@@ -229,13 +286,14 @@ test "the candidates are exactly those that satisfy the limits" (seed: u64, is_u
     )
     sightings = heard.map(sent => world.sighting(sent, nearby))
     for i, report in track.reports {
-      expected = world.land.candidates(world.max_walk, sightings, i).sorted()
+      expected = world.plan.candidates(track.tag, sightings, i).sorted()
+      land = world.plan.terms(track.tag, report.slot).land
       match report.verdict {
         :certain(point) => expect world.cells([point]) == expected
         :doubtful(several) => expect several.size > 1 and world.cells(several) == expected
         :conflict(guesses) => {
           expect expected == []
-          fenced = sightings[i].cells.filter(cell => world.land.allows(cell))
+          fenced = sightings[i].cells.filter(cell => land.allows(cell))
           (first, last) = plain.fixes_around(sightings, i)
           is_overdue =
             sightings[last].slot - sightings[first].slot > 4 * world.format.settings.fix_every
@@ -246,7 +304,7 @@ test "the candidates are exactly those that satisfy the limits" (seed: u64, is_u
         :outside(point) => {
           cell = world.cells([point])[0]
           expect sightings[i].is_fix and world.would_send(heard[i], cell)
-          expect not world.land.allows(cell)
+          expect not land.allows(cell)
         }
       }
     }
@@ -355,10 +413,11 @@ fn World.with_few_fixes(self, edit rng: random.Rng, is_unruly: Bool) -> World {
     ..self,
     format: Format.new(Settings { ..@format.settings, fix_every: rng.between(2, 4) }),
     slots: List.filled_by(60, slot => u32(slot)),
+    plan: Plan { initial: @plan.initial },
     sent: [],
   }
 
-  for _ in 0..2 { world.add_animal(edit rng, is_unruly) }
+  world.add_herd(edit rng, 2, is_unruly)
   format = world.format
   world.sent.retain(sent => not format.is_fix(sent.tag, sent.slot) or rng.chance(0.15))
   world.sent.sort_by(sent => Int(sent.slot) + rng.below(8))

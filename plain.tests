@@ -90,6 +90,19 @@ pub fn Plan.terms(self, tag: u64, slot: Int) -> Terms {
   @latest(tag, slot)?.terms else @latest(none, slot)?.terms else @initial
 }
 
+// Whether a change is what decides a tag's limits in a slot, or would be if it stood.
+pub fn Plan.governs(self, change: Change, tag: u64, slot: Int) -> Bool {
+  is_for_tag = if change.tag is none {
+    @latest(tag, slot)?.terms is none
+  } else {
+    change.tag == tag
+  }
+
+  is_for_tag
+    and change.slot <= slot
+    and not @changes.any(each => each.tag == change.tag and change.slot < each.slot <= slot)
+}
+
 // Adds up the speed limits of the slots after one, up to and including another. Slots with no
 // change between them are taken together.
 pub fn Plan.walk(self, tag: u64, from: Int, to: Int) -> Int {

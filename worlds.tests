@@ -449,3 +449,110 @@ test "without fixes, forgetting still frees old messages and changes no report" 
 
   expect forgetful.tracks() == complete.tracks(horizon)
 }
+
+// Gives a change, replaces one or cancels one, in the plan and at the receiver.
+fn World.revise(
+  edit self,
+  edit rng: random.Rng,
+  edit receiver: Receiver,
+) -> (Change, ChangeReceipt) {
+  tag: Tag? = if rng.chance(0.5) { none } else { rng.choice(@sent)?.tag }
+  var change = @any_change(edit rng, tag)
+  if rng.chance(0.5) and rng.choice(@plan.changes) is some(standing) {
+    change = Change { ..@any_change(edit rng, standing.tag), slot: standing.slot }
+  }
+
+  is_cancelled = rng.chance(0.3)
+  receipt = if is_cancelled {
+    receiver.cancel_change(scope(change), u32(change.slot))
+  } else {
+    give(edit receiver, change)
+  }
+
+  if receipt is not :too_late {
+    @plan.changes.retain(each => each.tag != change.tag or each.slot != change.slot)
+    if not is_cancelled { @plan.changes.push(change) }
+  }
+
+  (change, receipt)
+}
+
+test "the tracks depend only on which changes stand" (seed: u64, is_unruly: Bool) {
+  var rng = random.new(seed)
+  var world = World(edit rng, is_unruly)
+  rng.shuffle(edit world.sent)
+  var receiver = world.receiver([])
+  for sent in copy world.sent {
+    if rng.chance(0.3) { _ = world.revise(edit rng, edit receiver) }
+    _ = receiver.receive(sent.tag, sent.slot, sent.message) catch :damaged { continue }
+  }
+
+  rng.shuffle(edit world.plan.changes)
+  expect receiver.tracks() == world.receiver(world.sent).tracks()
+}
+
+// The slots of the fixes on either side of those in which a change governs a tag.
+fn World.fixes_around(self, change: Change, tag: Tag, stored: [Slot]) -> List<Slot> {
+  // Who governs can only alter at a change, so these slots include the first and last.
+  ends = (@plan.changes + [change]).flat_map(each => [each.slot - 1, each.slot]) + [0xffff_ffff]
+  governed = ends.filter(slot => @plan.governs(change, tag, slot)).sorted()
+  (first, last) = (governed.first() else return [], governed.last() else return [])
+  fixes = stored.filter(slot => @format.is_fix(tag, slot))
+  [
+    fixes.last_where(slot => slot < first) else stored[0],
+    fixes.first_where(slot => slot > last) else stored[stored.size - 1],
+  ]
+}
+
+test "the slots to revisit have all that a change altered, and end at the fixes around it" (
+  seed: u64,
+  is_unruly: Bool,
+) {
+  var rng = random.new(seed)
+  var world = World(edit rng, is_unruly)
+  var receiver = world.receiver(world.sent)
+  for _ in 0..8 {
+    before = receiver.tracks()
+    (change, receipt) = world.revise(edit rng, edit receiver)
+    for i, track in receiver.tracks() {
+      for j, report in track.reports {
+        expect report == before[i].reports[j]
+          or (receipt is :revisit(first, last) and first <= report.slot <= last)
+      }
+    }
+
+    if receipt is :revisit(first, last) {
+      fixes = before.flat_map(
+        track => world.fixes_around(change, track.tag, track.reports.map(each => each.slot))
+      )
+      expect fixes.any(slot => slot <= first) and fixes.any(slot => slot >= last)
+    }
+  }
+}
+
+test "changes that come between forgetting and more messages count as if nothing was forgotten" (
+  seed: u64,
+  is_unruly: Bool,
+) {
+  var rng = random.new(seed)
+  var world = World(edit rng, is_unruly).with_few_fixes(edit rng, is_unruly)
+  var forgetful = world.receiver([]), stored = List<Sent>(), horizon = u32(0)
+  for sent in copy world.sent {
+    receipt = forgetful.receive(sent.tag, sent.slot, sent.message) catch :damaged { continue }
+    if receipt is :stored { stored.push(sent) }
+    if not rng.chance(0.2) { continue }
+    horizon = max(horizon, sent.slot.saturating_sub(u32(rng.below(12))))
+    forgetful.forget_before(horizon)
+    before = forgetful.tracks()
+    (change, answer) = world.revise(edit rng, edit forgetful)
+    expect (answer is :too_late) == (change.slot < horizon)
+    after = forgetful.tracks()
+    expect after == world.receiver(stored).tracks(horizon)
+    for i, track in after {
+      for j, report in track.reports {
+        expect report == before[i].reports[j]
+          or (answer is :revisit(first, last) and horizon <= first <= report.slot <= last)
+      }
+    }
+  }
+}

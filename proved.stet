@@ -8,7 +8,7 @@ import ./stretch { Rules }
 import ./track { Verdict }
 import ./walk { Walk, is_candidate, is_step, satisfies_limits }
 import ./limits { Limits }
-import ./schedule { Schedule }
+import ./schedule { Schedule, Scope }
 import ./receiver { Options, Receipt, Receiver, Refusal }
 
 part proofs/proved
@@ -23,7 +23,20 @@ spec fn Delivery.bits(self) -> Int {
   }
 }
 
-pub type Event = receive(Tag, Slot, Delivery) | forget_before(Slot)
+pub type Revision = change_limits(Scope, Limits) | return_to_herd(Tag) | cancel_change(Scope)
+
+pub type Event = receive(Tag, Slot, Delivery) | forget_before(Slot) | revise(Slot, Revision)
+
+fn revise(edit receiver: Receiver, slot: Slot, revision: Revision) {
+  claim receiver.has_same_messages(old receiver)
+    and receiver.rules.format == (old receiver).rules.format
+
+  _ = match revision {
+    :change_limits(scope, limits) => receiver.change_limits(scope, slot, limits) catch _ { return }
+    :return_to_herd(tag) => receiver.return_to_herd(tag, slot)
+    :cancel_change(scope) => receiver.cancel_change(scope, slot)
+  }
+}
 
 inline fn deliver(edit receiver: Receiver, tag: Tag, slot: Slot, delivery: Delivery) -> Receipt
     fails Refusal {
@@ -62,6 +75,7 @@ pub fn repeat_changes_nothing(
         continue
       }
       :forget_before(time) => receiver.forget_before(time)
+      :revise(time, revision) => revise(edit receiver, time, revision)
     }
   }
 
@@ -140,8 +154,8 @@ spec fn includes(verdict: Verdict, position: Point, format: Format) -> Bool {
 }
 
 // An animal that keeps to the limits is never ruled out, so a certain report of it is never wrong.
-// Its messages may be lost, late or repeated, slots may be forgotten, and other tags may send
-// anything at all.
+// Those are the limits that stand at the end, however they were changed on the way. Its messages
+// may be lost, late or repeated, slots may be forgotten, and other tags may send anything at all.
 pub fn animal_is_never_ruled_out(
   format: Format,
   limits: Limits,
@@ -175,12 +189,26 @@ pub fn animal_is_never_ruled_out(
         continue
       }
       :forget_before(slot) => receiver.forget_before(slot)
+      :revise(slot, revision) => revise(edit receiver, slot, revision)
     }
   }
 
   tracks = receiver.tracks(first, last)
   spec is_obedient = keeps_to(receiver.rules.schedule, tag, truth)
-  proof if is_obedient { right_verdicts_include_truth(receiver, format, tag, truth) }
+  proof if is_obedient {
+    right_verdicts_include_truth(receiver, format, tag, truth)
+
+    // Without this step, the search is slow.
+    prove every each in tracks {
+      each.tag != tag or every report in each.reports {
+        any at in 0..receiver.messages(tag).size {
+          receiver.messages(tag)[at].slot == report.slot
+            and report.verdict.is_right(receiver.rules, tag, receiver.messages(tag), at)
+        }
+      }
+    }
+  }
+
   proof_only(
     not is_obedient or every each in tracks {
       each.tag != tag or every report in each.reports {

@@ -277,7 +277,12 @@ fn Receiver.set_change(edit self, scope: Scope, slot: Slot, take change: Change?
   proved require if change is some(:to(bounds)) { bounds.are_true(@rules.format) }
   claim result is not :too_late and @changes_only(old self, scope, slot, change)
 
+  spec before = @rules
   @rules.set(scope, slot, change)
+  prove every tag, history in @histories { loses_nothing(@rules, tag, history, @horizon) } by {
+    forgetting.later_change_loses_nothing(before, @rules, tag, history, @horizon)
+  }
+
   (first, last) = @slots_altered_by(scope, slot) else return :nothing_to_revisit
   :revisit(max(first, @horizon), last)
 }
@@ -385,8 +390,11 @@ internal spec fn Receiver.changes_only(
   change: Change?,
 ) -> Bool {
   @rules.schedule.differs_only_by(before.rules.schedule, scope, slot, change)
-    and identical(@histories, before.histories)
-    and @horizon == before.horizon
+    and @has_same_messages(before)
+}
+
+internal spec fn Receiver.has_same_messages(self, before: Receiver) -> Bool {
+  identical(@histories, before.histories) and @horizon == before.horizon
 }
 
 // Whether a tag's slot has its message, or has been forgotten.

@@ -6,6 +6,8 @@
 import ./format { Format, Slot, Tag }
 import ./limits { Bounds }
 
+part proofs/schedule
+
 const last_slot = 0xffff_ffff
 
 // Who a change is for.
@@ -81,6 +83,51 @@ pub spec fn Schedule.is_for(self, format: Format) -> Bool {
   }
 }
 
+// The same changes stand for every slot before one.
+pub spec fn Schedule.has_same_changes(self, other: Schedule, end: Int) -> Bool {
+  @initial == other.initial and every scope: Scope {
+    every slot: Slot {
+      slot >= end or @change_at(scope, slot) == other.change_at(scope, slot)
+    }
+  }
+}
+
+// The limits depend only on which changes stand, and not on any for a later slot.
+pub proof fn Schedule.same_changes_give_same_limits(
+  self,
+  other: Schedule,
+  tag: Tag,
+  a: Slot,
+  b: Slot,
+) {
+  require @has_same_changes(other, max(a, b) + 1)
+
+  claim @in_force(tag, a) == other.in_force(tag, a)
+  claim @distance_allowed(tag, a, b) == other.distance_allowed(tag, a, b)
+
+  same_in_force(self, other, tag, a)
+  same_in_force(self, other, tag, b)
+  same_sum(self, other, tag, min(a, b), max(a, b))
+}
+
+// With no changes, the initial limits hold throughout.
+pub proof fn Schedule.no_changes_leave_initial_limits(self, tag: Tag, from: Slot, to: Slot) {
+  require from <= to,
+    every scope: Scope {
+      every slot: Slot { @change_at(scope, slot) is none }
+    }
+
+  claim @in_force(tag, to) == @initial
+  claim @distance_allowed(tag, from, to) == @initial.max_walk * (to - from) + 2 * @initial.error
+
+  prove every slot: Slot { @in_force(tag, slot) == @initial } by {
+    none_is_latest(self, :tag(tag), slot)
+    none_is_latest(self, :herd, slot)
+  }
+
+  span_adds_evenly(self, tag, Span { first: 0, last: last_slot, bounds: @initial }, from, from, to)
+}
+
 spec fn are_in_order(entries: [Entry]) -> Bool {
   every i in 0..entries.size {
     every j in 0..i { entries[j].slot < entries[i].slot }
@@ -137,6 +184,13 @@ pub spec fn Schedule.differs_only_by(
 pub fn Schedule.span_at(self, tag: Tag, slot: Slot) -> Span {
   claim result.has(slot) and @agrees_with(tag, result)
 
+  proof overlay_is_in_force(
+    self,
+    tag,
+    slot,
+    count_until(@entries(:tag(tag)), slot),
+    count_until(@entries(:herd), slot),
+  )
   @overlay(@run_at(:tag(tag), slot), @run_at(:herd, slot))
 }
 
@@ -149,6 +203,8 @@ pub inline fn Schedule.max_distance(self, tag: Tag, span: Span, a: Slot, b: Slot
 
   (from, to) = (min(a, b), max(a, b))
   if span.first <= from and to <= span.last {
+    proof span_adds_evenly(self, tag, span, from, from, to)
+    prove span.has(a) and span.has(b)
     return span.bounds.max_walk * Int(to - from) + 2 * span.bounds.error
   }
 
@@ -165,10 +221,17 @@ fn Schedule.max_walk(self, tag: Tag, from: Slot, to: Slot) -> Int {
   var own_count = count_until(own, from), herd_count = count_until(herd, from)
   var slot = from, total = 0
   while slot < to {
+    invariant from <= slot
+      and (slot <= to or slot == from)
+      and total == @sum_of_speeds(tag, from, slot)
+    invariant is_count_until(own, slot, own_count) and is_count_until(herd, slot, herd_count)
+
     if run(own, own_count).last == slot { own_count += 1 }
     if run(herd, herd_count).last == slot { herd_count += 1 }
     span = @overlay(run(own, own_count), run(herd, herd_count))
     last = min(span.last, to)
+    proof overlay_is_in_force(self, tag, slot + 1, own_count, herd_count)
+    proof span_adds_evenly(self, tag, span, from, slot, last)
     total += span.bounds.max_walk * Int(last - slot)
     slot = last
   }

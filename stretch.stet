@@ -180,7 +180,7 @@ fn Rules.reach(self, tag: Tag, span: Span, a: Heard, b: Heard) -> Reach {
   proved require @schedule.agrees_with(tag, span)
   claim every from: Cell {
     every to: Cell {
-      if @format.has_cell(from) and @format.has_cell(to) {
+      if is_candidate(self, tag, a, from) and is_candidate(self, tag, b, to) {
         result.joins(from, to) == is_step(self, tag, a, from, b, to)
           and result.joins(to, from) == is_step(self, tag, a, from, b, to)
       }
@@ -188,6 +188,8 @@ fn Rules.reach(self, tag: Tag, span: Span, a: Heard, b: Heard) -> Reach {
   }
 
   reach = Reach.new(@schedule.max_distance(tag, span, a.slot, b.slot), @format.settings.cell_size)
+  proof walk.candidates_are_on_the_map(self, tag, a)
+  proof walk.candidates_are_on_the_map(self, tag, b)
   proof reach_is_right(self, tag, a, b, reach)
   reach
 }

@@ -1,7 +1,7 @@
 // What it means for a cell to satisfy the hard limits. Only claims use this, and it calls none of
 // the search.
 
-import ./format { Tag }
+import ./format { Slot, Tag }
 import ./geometry { Cell }
 import ./history { Heard }
 import ./stretch { Rules }

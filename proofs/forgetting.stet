@@ -72,3 +72,25 @@ proof fn origins_move_on(
   solved_in_full(rules, tag, before, horizon, 0, count, layers, fits)
   prove last_fix(after.forgotten) == true_start(before, 0)
 }
+
+// A change for a slot that isn't forgotten leaves the origins right.
+pub proof fn later_change_loses_nothing(
+  before: Rules,
+  after: Rules,
+  tag: Tag,
+  history: History,
+  horizon: Slot,
+) {
+  require after.format == before.format, after.schedule.has_same_changes(before.schedule, horizon)
+  require loses_nothing(before, tag, history, horizon)
+
+  claim loses_nothing(after, tag, history, horizon)
+
+  if history.origins is some(cells) {
+    spec (forgotten, first) = (history.forgotten[..], history.messages[0])
+    spec stretch = forgotten[last_fix(forgotten)..] + [first]
+    after.schedule.same_changes_give_same_limits(before.schedule, tag, first.slot, 0)
+    walk.same_walks(before, after, tag, stretch, horizon)
+    prove are_ends(after, tag, stretch, cells)
+  }
+}

@@ -56,6 +56,7 @@ proof fn right_verdicts_include_truth(
   spec cells = messages.map(heard => true_cell(format, truth, heard))
   prove every i in 0..messages.size { is_candidate(rules, tag, messages[i], cells[i]) } by {
     spec now = truth[messages[i].slot]
+    rules.schedule.limits_in_force_are_true(format, tag, messages[i].slot)
     spec limits = rules.schedule.in_force(tag, messages[i].slot).given
     spec area = Area.around(cells[i], size, limits.position_error)
     within_in_each_direction(now.place, now.reading, limits.position_error)

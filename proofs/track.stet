@@ -130,6 +130,7 @@ proof fn fix_joins_stretches(rules: Rules, tag: Tag, messages: [Heard], at: Int,
   }
 
   if has_a_walk(rules, tag, earlier) and is_on_a_walk(rules, tag, later, 0, cell) {
+    walk.candidates_are_on_the_map(rules, tag, messages[at])
     prove rules.format.read_fix(tag, messages[at].slot, messages[at].bits) == cell
     walk.walks_are_joined(rules, tag, messages, at, cell)
   }

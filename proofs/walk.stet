@@ -227,3 +227,51 @@ proof fn walk_is_extended(
     )
   }
 }
+
+pub proof fn candidates_are_on_the_map(rules: Rules, tag: Tag, heard: Heard) {
+  claim every cell: Cell {
+    if is_candidate(rules, tag, heard, cell) { rules.format.has_cell(cell) }
+  }
+
+  rules.schedule.limits_in_force_are_true(rules.format, tag, heard.slot)
+}
+
+// Changes for later slots make no difference to the walks through some messages.
+pub proof fn same_walks(before: Rules, after: Rules, tag: Tag, messages: [Heard], end: Slot) {
+  require after.format == before.format, after.schedule.has_same_changes(before.schedule, end)
+  require every heard in messages { heard.slot < end }
+
+  claim every at in 0..messages.size {
+    every cell: Cell {
+      is_on_a_walk(after, tag, messages, at, cell) == is_on_a_walk(before, tag, messages, at, cell)
+    }
+  }
+
+  prove every i in 0..messages.size {
+    every cell: Cell {
+      is_candidate(after, tag, messages[i], cell) == is_candidate(before, tag, messages[i], cell)
+    }
+  } by {
+    after.schedule.same_changes_give_same_limits(before.schedule, tag, messages[i].slot, 0)
+  }
+
+  prove every i in 1..messages.size {
+    every from: Cell {
+      every to: Cell {
+        is_step(after, tag, messages[i - 1], from, messages[i], to)
+          == is_step(before, tag, messages[i - 1], from, messages[i], to)
+      }
+    }
+  } by {
+    after.schedule.same_changes_give_same_limits(
+      before.schedule,
+      tag,
+      messages[i - 1].slot,
+      messages[i].slot,
+    )
+  }
+
+  prove every walk: Walk {
+    walk.fits(after, tag, messages) == walk.fits(before, tag, messages)
+  }
+}

@@ -77,6 +77,9 @@ Time is counted in *slots*, such as one every two minutes, and a tag reports onc
 | `receiver.receive(tag, slot, message)`, `receive_bytes` | Store a message. They may come in any order, or not at all. |
 | `receiver.tracks(first, last)` | Resolves each tag's reports for those slots, or for all, from what has arrived so far. |
 | `receiver.slots_to_revisit(tag, slot)` | Says which slots a message may have changed. |
+| `receiver.change_limits(scope, slot, limits)` | Gives `:herd` or `:tag(tag)` other limits from that slot on. See "Changing the limits" below. |
+| `receiver.return_to_herd(tag, slot)` | Puts a tag back to the herd's limits from that slot on. |
+| `receiver.cancel_change(scope, slot)` | Takes back either kind of change, as if it had never been given. |
 | `receiver.forget_before(slot)` | Frees old messages, and changes no later report. Until then each takes 16 bytes. A tag keeps those since its last fix, but no more than 4 × `fix_every` slots' worth. |
 
 | Verdict | What it means |
@@ -105,6 +108,51 @@ demo/bench.stet times it. On one core, for 100 cows over a month, a message take
 - A ring whose edges mostly span the same stretch from west to east is checked pair by pair. A zigzag of 10,000 corners takes 0.1 s, and one of 50,000 takes 3 s. A round paddock of a million takes 0.15 s.
 - On a farm of any size, storing a message moves the tag's later ones. So load a long log oldest first: a year of one tag takes 12 ms that way, and 27 s newest first.
 
+## Changing the limits
+A change gives a slot and a whole set of limits, for the herd or for one tag, heard yet or not. It holds until the next change for the same herd or tag, and a second one for the same slot replaces it. In each slot a tag's own limits come first, then the herd's, and then those that the receiver was made with. Changes may be given in any order, in advance or after the messages.
+
+In demo/changes.stet, the usual limits allow 100 m a slot. Tag 0 is mustered at 250 m a slot in slots 20 to 27, and tag 16 gets through the fence. Both are entered afterwards:
+
+```stet
+// A muster: the herd may go 300 m a slot from slot 20, and has the usual limits again from 28.
+_ = receiver.change_limits(:herd, 28, usual)
+muster = receiver.change_limits(:herd, 20, Limits { ..usual, max_walk: 300 })
+show(receiver, "After the muster is entered, {describe(muster)}:")
+
+// A stray: tag 16 may be anywhere on the map from slot 1, until it's brought home in slot 60.
+anywhere = Limits { ..usual, paddocks: [rectangle(0, 0, 4000, 3000)] }
+search = receiver.change_limits(:tag(16), 1, anywhere)
+_ = receiver.return_to_herd(16, 60)
+show(receiver, "After the stray is given the whole map, {describe(search)}:")
+```
+It prints a mark for each of slots 0 to 48: `.` for certain, `?` for doubtful, `x` for a conflict and `o` for outside.
+```text
+With the usual limits:
+  tag 00 ......?.........xxxxxxxxxxxxxxxxx.?.?..?...?.....
+  tag 16 ......?..?......xxxxxxxxxxxxxxxxoxxxxxxxxxxxxxxxo
+After the muster is entered, look again at slots 16 to 32:
+  tag 00 ......?..............??.?.........?.?..?...?.....
+  tag 16 ......?..?......xxxxxxxxxxxxxxxxoxxxxxxxxxxxxxxxo
+After the stray is given the whole map, look again at slots 0 to 48:
+  tag 00 ......?..............??.?.........?.?..?...?.....
+  tag 16 ......?..?...............?....?........?....?....
+```
+
+| Answer | What it means |
+|-|-|
+| `revisit(first, last)` | Ask `tracks` for those slots again. They reach to the stored fixes on either side of the slots that the change governs, or as far as the messages go. |
+| `nothing_to_revisit` | It's done, and no report was altered, as for a change that's given in advance. |
+| `too_late` | Its slot has been forgotten, so nothing was done. This comes before any refusal. |
+
+Otherwise `change_limits` fails just as `Receiver.new` would with those limits and the same options, and alters nothing.
+
+- A report's cell has to be within the fence of its own slot, by that slot's position error. So while a herd moves from one paddock to another, give it both, and the way between.
+- Between two reports, the distance allowed is the sum of the speed limits of every slot after the earlier one, up to and including the later, plus the position error of each report's own slot. Slots with no message count, but their fences don't.
+- A change doesn't start a tag afresh. For an animal that's trucked, raise its speed limit for the journey.
+- A tag with its own limits takes no part in the herd's rotations and musters until it's put back.
+
+A change takes about as long as making a receiver, which is 10 to 20 µs on this farm. One for the herd also takes up to 0.2 µs for each tag, to find the slots to revisit. With a year of daily changes, a day's receiving, forgetting and resolving takes about a tenth longer, and with a change in every slot, resolving takes twice as long. Each change keeps its own fence, which is 40 KB here, and `forget_before` frees none of them.
+
 ## The format
 This is what a tag in another language needs. All division rounds down.
 - The cell is `column = x / cell_size` and `row = y / cell_size`. The map has `width / cell_size + 1` columns and `height / cell_size + 1` rows, and `m` is the fewest bits that can number all of its cells.
@@ -115,27 +163,32 @@ This is what a tag in another language needs. All division rounds down.
 - Bytes are little-endian, and padded with zeros.
 
 ## What's proved
-A cell *satisfies the limits* for a report if it's on some walk from the fix before to the fix after, in which every cell would have sent its message, is within the fence, and is close enough to the last. walk.stet and boundary.stet define that, without the shortcuts that the search and the fence take.
+A cell *satisfies the limits* for a report if it's on some walk from the fix before to the fix after, in which every cell would have sent its message, is within the fence, and is close enough to the last, by the limits in force for that tag in each slot. walk.stet, boundary.stet and the spec functions in schedule.stet define that, without the shortcuts that the search and the fence take.
 
 **The verdicts** (`Receiver.tracks`)
 - A report is certain exactly when one cell satisfies the limits, and its point is that cell's centre. A doubtful report lists every cell that does, once each, and no other. If none does, the report is a conflict, or outside if it's a fix from beyond the fence.
 - A conflict has a guess whenever its message has a candidate within the fence, unless it's a short report whose tag went more than 4 × `fix_every` slots without a fix at the time.
 - That's all still so after ranking. The herd changes only the order of candidates.
 - There's one report for each stored message in the slots that were asked for and not forgotten, in order of tag and then slot.
-- The limits are the ones given to `Receiver.new`, with every paddock and every exclusion. It refuses only limits that are malformed, that have a ring which crosses itself, or whose search it reckons too large.
+- The limits are the ones given to `Receiver.new` or `change_limits`, with every paddock and every exclusion. `Receiver.new` refuses only limits that are malformed, that have a ring which crosses itself, or whose search it reckons too large.
 - No receiver is made with a ring that crosses itself, and such a refusal gives two edges of one ring that really cross.
 
+**Changes of limits**
+- Giving, replacing or cancelling a change alters just what stands for that slot and that herd or tag. No other call alters the limits.
+- The limits in force depend only on which changes stand. So that's all that a report's kind of verdict depends on, or the cells of a certain or doubtful one, besides the messages. With no changes, the receiver's first limits hold throughout.
+- A change is too late exactly when its slot has been forgotten. Otherwise it's refused exactly when a new receiver would be, and for the same reason. Neither alters anything, and nor does cancelling a change that isn't there.
+
 **The animal** (proved.stet)
-- If an animal stays on the pasture and within the speed limit, its positions are within the error, and its messages arrive intact, then each of its reports includes the cell that its tag reported from. So a certain report is never wrong, and none is a conflict or outside. Messages may be lost, late or repeated, slots may be forgotten, and other tags may send anything.
+- If an animal stays on each slot's pasture and within its speed limit, its positions are within that slot's error, and its messages arrive intact, then each of its reports includes the cell that its tag reported from. So a certain report is never wrong, and none is a conflict or outside. Messages may be lost, late or repeated, slots may be forgotten, and other tags may send anything. The limits are those that stand when the tracks are asked for, however they were changed before.
 
 **The messages,** by `receive` and by `receive_bytes` alike
 - Every message fits its bit allowance. Encoding fails only for a position that's off the map, and never panics or allocates.
 - What a tag with the receiver's settings encodes is stored, bit for bit, unless its slot already has a message or is earlier than one given to `forget_before`. Nothing else is added or lost.
-- Once a message has been accepted, repeating it changes nothing, whatever was received or forgotten in between. A refused message changes nothing either.
+- Once a message has been accepted, repeating it changes nothing, whatever was received, forgotten or changed in between. A refused message changes nothing either.
 - A message of the wrong size or with bad padding is never stored, and nor is a fix that no cell of the map would have sent.
 
 **Forgetting**
-- The verdicts above are judged by every message that was ever stored, forgotten or not. So forgetting never changes a kept report's kind of verdict, or the cells of a certain or doubtful one.
+- The verdicts above are judged by every message that was ever stored, forgotten or not. So forgetting never changes a kept report's kind of verdict, or the cells of a certain or doubtful one, even if the limits are changed afterwards.
 - The messages that a tag still holds from forgotten slots span at most 4 × `fix_every` slots, with or without fixes.
 
 **Where the proofs stop**
@@ -146,10 +199,11 @@ A cell *satisfies the limits* for a report if it's on some walk from the fix bef
 ## What's only tested
 - The order in which the herd puts candidates, against a plain version with exact fractions, that ties keep their order, and that it uses `herd_radius` and `max_votes`. test/station.stet times it for a large herd on a large farm.
 - Which guesses a conflict lists, on a few examples. On random farms, that they're candidates within the fence, and that a short report has none after four missed fixes.
-- The order of arrival, the range of slots that's asked for, and forgetting earlier slots make no difference to a report, down to its guesses and the order of its candidates.
-- `slots_to_revisit` covers every report that a message changed.
+- The order of arrival, the order in which changes were given, the range of slots that's asked for, and forgetting earlier slots make no difference to a report, down to its guesses and the order of its candidates.
+- `slots_to_revisit` covers every report that a message changed. The answer to a change covers every report that it altered, and goes no further than the fixes around it.
+- A season's 565 changes take under a second, and then a day takes at most twice as long as with none, and about as long at the end of the year as at its start (test/season.stet).
 - The bytes on the air match the format above, a short report with impossible digits is refused, and the check value rules out about as many look-alikes as it should.
 - Which settings `Format.new` accepts, how large a search `max_search` allows, and which refusal comes first when limits have several faults.
 - A tag whose fixes are all refused costs no more on its seventh day than on its second (test/badly_set_tag.stet), and a round paddock of 10,000 corners is accepted within a second (test/round_paddock.stet).
 
-As a check on the definitions that the proofs use, the tests also compare the candidates with a slow, plain version on random farms. Those have one to three paddocks with ponds, on maps from tens of metres to the largest, with slots from the first to the last, animals that break the limits, and damaged messages.
+As a check on the definitions that the proofs use, the tests also compare the candidates with a slow, plain version on random farms. Those have one to three paddocks with ponds, on maps from tens of metres to the largest, with slots from the first to the last, animals that break the limits, and damaged messages. On half of them, the limits change for the herd and for single tags.

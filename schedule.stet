@@ -105,6 +105,7 @@ pub proof fn Schedule.same_changes_give_same_limits(
   claim @in_force(tag, a) == other.in_force(tag, a)
   claim @distance_allowed(tag, a, b) == other.distance_allowed(tag, a, b)
 
+  // The distance has each end's error, and the speed limits between them.
   same_in_force(self, other, tag, a)
   same_in_force(self, other, tag, b)
   same_sum(self, other, tag, min(a, b), max(a, b))
@@ -124,8 +125,6 @@ pub proof fn Schedule.no_changes_leave_initial_limits(self, tag: Tag, from: Slot
     none_is_latest(self, :tag(tag), slot)
     none_is_latest(self, :herd, slot)
   }
-
-  span_adds_evenly(self, tag, Span { first: 0, last: last_slot, bounds: @initial }, from, from, to)
 }
 
 spec fn are_in_order(entries: [Entry]) -> Bool {
@@ -204,7 +203,6 @@ pub inline fn Schedule.max_distance(self, tag: Tag, span: Span, a: Slot, b: Slot
   (from, to) = (min(a, b), max(a, b))
   if span.first <= from and to <= span.last {
     proof span_adds_evenly(self, tag, span, from, from, to)
-    prove span.has(a) and span.has(b)
     return span.bounds.max_walk * Int(to - from) + 2 * span.bounds.error
   }
 

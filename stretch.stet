@@ -124,8 +124,9 @@ fn Rules.sweep(self, tag: Tag, origins: [Cell]?, stretch: [Heard], edit layers: 
 
   var fits = true, span = @schedule.span_at(tag, stretch[0].slot)
   for i, heard in stretch {
+    // No walk has been ruled out so far, and the span's limits are in force in all of its slots.
     invariant is_swept(self, tag, origins, stretch, layers, i, fits)
-    invariant @schedule.agrees_with(tag, span)
+      and @schedule.agrees_with(tag, span)
 
     spec before = layers
     spec fitted = fits
@@ -157,6 +158,7 @@ fn Rules.sweep(self, tag: Tag, origins: [Cell]?, stretch: [Heard], edit layers: 
   }
 
   for i in reverse 1..stretch.size {
+    // What the pass forward found stays true.
     invariant is_swept(self, tag, origins, stretch, layers, stretch.size, fits)
 
     // This is what the pass back adds.
@@ -188,8 +190,13 @@ fn Rules.reach(self, tag: Tag, span: Span, a: Heard, b: Heard) -> Reach {
   }
 
   reach = Reach.new(@schedule.max_distance(tag, span, a.slot, b.slot), @format.settings.cell_size)
-  proof walk.candidates_are_on_the_map(self, tag, a)
-  proof walk.candidates_are_on_the_map(self, tag, b)
+
+  // The cap on a reach is harmless only if both cells are on the map.
+  proof {
+    walk.candidates_are_on_the_map(self, tag, a)
+    walk.candidates_are_on_the_map(self, tag, b)
+  }
+
   proof reach_is_right(self, tag, a, b, reach)
   reach
 }

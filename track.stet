@@ -119,6 +119,8 @@ pub fn resolve(
   var start = history.opening_fix(from), earlier_fits = true
   while start < to {
     invariant 0 <= start <= messages.size and reports.size == max(min(start, to) - from, 0)
+
+    // A fix needs a walk through the stretch that it closes, as well as the one that it opens.
     invariant start < from
       or start == messages.size
       or earlier_fits == has_walk_up_to(rules, tag, all, skipped + start)

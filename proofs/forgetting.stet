@@ -91,6 +91,5 @@ pub proof fn later_change_loses_nothing(
     spec stretch = forgotten[last_fix(forgotten)..] + [first]
     after.schedule.same_changes_give_same_limits(before.schedule, tag, first.slot, 0)
     walk.same_walks(before, after, tag, stretch, horizon)
-    prove are_ends(after, tag, stretch, cells)
   }
 }

@@ -122,14 +122,11 @@ proof fn honest_step(
   spec to = cell_at(now.reading.x, now.reading.y, size)
   claim is_step(rules, tag, a, from, b, to)
 
-  unfold are_within(was.reading, was.place, first_error)
-
   // From one reading to the next is an error, a walk and another error.
   distances_add(was.reading, was.place, now.place, first_error, walked)
   distances_add(was.reading, now.place, now.reading, first_error + walked, second_error)
   rounding_closes_gap(was.reading.x, now.reading.x, size)
   rounding_closes_gap(was.reading.y, now.reading.y, size)
-  unfold is_step(rules, tag, a, from, b, to)
 }
 
 proof fn rounding_closes_gap(a: Int, b: Int, size: Int) {

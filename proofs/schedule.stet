@@ -14,7 +14,6 @@ proof fn run_is_latest(schedule: Schedule, scope: Scope, count: Size, slot: Slot
 
   claim schedule.latest(scope, slot) == run(entries, count).bounds
 
-  unfold schedule.change_at(scope, slot)
   if slot > 0 and (count == 0 or entries[count - 1].slot < slot) {
     run_is_latest(schedule, scope, count, slot - 1)
   }
@@ -39,7 +38,6 @@ proof fn overlay_is_in_force(
   } by {
     run_is_latest(schedule, :tag(tag), own_count, time)
     run_is_latest(schedule, :herd, herd_count, time)
-    unfold schedule.in_force(tag, time)
   }
 }
 
@@ -57,10 +55,7 @@ proof fn span_adds_evenly(
   claim schedule.sum_of_speeds(tag, from, to)
     == schedule.sum_of_speeds(tag, from, slot) + span.bounds.max_walk * (to - slot)
 
-  if slot < to {
-    span_adds_evenly(schedule, tag, span, from, slot, to - 1)
-    prove span.has(to) and schedule.in_force(tag, to) == span.bounds
-  }
+  if slot < to { span_adds_evenly(schedule, tag, span, from, slot, to - 1) }
 }
 
 pub proof fn Schedule.limits_in_force_are_true(self, format: Format, tag: Tag, slot: Slot) {
@@ -68,6 +63,7 @@ pub proof fn Schedule.limits_in_force_are_true(self, format: Format, tag: Tag, s
 
   claim @in_force(tag, slot).are_true(format)
 
+  // They may be the tag's own, or the herd's.
   latest_is_true(self, format, :tag(tag), slot)
   latest_is_true(self, format, :herd, slot)
 }
@@ -80,21 +76,10 @@ proof fn latest_is_true(schedule: Schedule, format: Format, scope: Scope, slot: 
   if slot > 0 { latest_is_true(schedule, format, scope, slot - 1) }
 }
 
-proof fn same_latest(a: Schedule, b: Schedule, scope: Scope, slot: Slot) {
-  require a.has_same_changes(b, slot + 1)
-
-  claim a.latest(scope, slot) == b.latest(scope, slot)
-
-  if slot > 0 { same_latest(a, b, scope, slot - 1) }
-}
-
 proof fn same_in_force(a: Schedule, b: Schedule, tag: Tag, slot: Slot) {
   require a.has_same_changes(b, slot + 1)
 
   claim a.in_force(tag, slot) == b.in_force(tag, slot)
-
-  same_latest(a, b, :tag(tag), slot)
-  same_latest(a, b, :herd, slot)
 }
 
 proof fn same_sum(a: Schedule, b: Schedule, tag: Tag, from: Slot, to: Slot) {
@@ -102,7 +87,6 @@ proof fn same_sum(a: Schedule, b: Schedule, tag: Tag, from: Slot, to: Slot) {
 
   claim a.sum_of_speeds(tag, from, to) == b.sum_of_speeds(tag, from, to)
 
-  same_in_force(a, b, tag, to)
   if from < to { same_sum(a, b, tag, from, to - 1) }
 }
 

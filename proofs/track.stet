@@ -56,9 +56,6 @@ proof fn stretch_decides(
 
   forgetting.solved_in_full(rules, tag, history, horizon, start, stop, layers, fits)
   spec opening = forgetting.true_start(history, start)
-  prove if not messages[at].is_fix {
-    fix_before(all, skipped + at) == opening and fix_after(all, skipped + at) == skipped + stop - 1
-  }
 
   walks_decide(rules, tag, all, opening, skipped + end, skipped + at, earlier_fits)
 }

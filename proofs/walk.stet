@@ -93,7 +93,6 @@ pub proof fn time_can_be_reversed(rules: Rules, tag: Tag, messages: [Heard]) {
     }
   }
 
-  prove back.reversed() == messages
   prove every at in 0..messages.size {
     every cell: Cell {
       is_on_a_walk(rules, tag, messages, at, cell)

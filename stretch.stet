@@ -27,6 +27,7 @@ pub type Rules { pub readonly format: Format, pub readonly schedule: Schedule }
 
 pub fn Rules.new(format: Format, take bounds: Bounds) -> Rules {
   proved require bounds.are_true(format)
+  claim result.format == format and result.schedule.initial == bounds
 
   Rules { format, schedule: Schedule(bounds) }
 }
@@ -182,7 +183,7 @@ fn Rules.reach(self, tag: Tag, span: Span, a: Heard, b: Heard) -> Reach {
   proved require @schedule.agrees_with(tag, span)
   claim every from: Cell {
     every to: Cell {
-      if is_candidate(self, tag, a, from) and is_candidate(self, tag, b, to) {
+      if @format.has_cell(from) and @format.has_cell(to) {
         result.joins(from, to) == is_step(self, tag, a, from, b, to)
           and result.joins(to, from) == is_step(self, tag, a, from, b, to)
       }
@@ -190,13 +191,6 @@ fn Rules.reach(self, tag: Tag, span: Span, a: Heard, b: Heard) -> Reach {
   }
 
   reach = Reach.new(@schedule.max_distance(tag, span, a.slot, b.slot), @format.settings.cell_size)
-
-  // The cap on a reach is harmless only if both cells are on the map.
-  proof {
-    walk.candidates_are_on_the_map(self, tag, a)
-    walk.candidates_are_on_the_map(self, tag, b)
-  }
-
   proof reach_is_right(self, tag, a, b, reach)
   reach
 }
@@ -242,6 +236,12 @@ fn Rules.list_reachable(
       == (is_candidate(self, tag, heard, cell) and is_reached(self, tag, before, from, heard, cell))
   }
 
+  // A reach is exact only for cells on the map.
+  proof {
+    walk.candidates_are_on_the_map(self, tag, before)
+    walk.candidates_are_on_the_map(self, tag, heard)
+  }
+
   reach = @reach(tag, span, before, heard)
   window = reach.narrow(span.bounds.fence.window, from)
   @format.list_matches(tag, heard.slot, heard.bits, window, edit cells, cell => {
@@ -263,6 +263,12 @@ fn Rules.keep_joined(
   claim are_in_order(cells)
   claim every cell: Cell {
     cells.has(cell) == ((old cells).has(cell) and leads_on(self, tag, heard, cell, after, to))
+  }
+
+  // A reach is exact only for cells on the map.
+  proof {
+    walk.candidates_are_on_the_map(self, tag, heard)
+    walk.candidates_are_on_the_map(self, tag, after)
   }
 
   reach = @reach(tag, span, heard, after)

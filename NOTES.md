@@ -1,14 +1,20 @@
 # Notes
 
+## Open questions
+- Is it right that a dropped tag ignores messages up to the last slot in which it was heard? The ticket has it start "as a tag that was never heard would". But then a repeat of the old animal's message would be stored again, and could put the new one in conflict, against rules 5 and 10. So those rules win. The price is that what the new animal sent before the drop can't be entered again, and that one message with a slot far in the future shuts the tag out until then.
+- Should a drop be able to give the slot of the sale? With just the tag's number, a message of the old animal's that first arrives after the drop, for a slot later than any that was stored, can't be told from the new one's. It's taken for the new one's, so rule 10 doesn't cover it.
+
 ## Rules that must always hold
 1. A report is certain only when exactly one candidate satisfies the speed and boundary limits that are in force for its tag, slot by slot.
 2. While an animal keeps to those limits and its messages arrive intact, its true place is never ruled out, however many fixes are lost. So a certain report is never wrong.
 3. The herd only changes the order of candidates. It never adds one, removes one or makes one certain.
 4. Every message fits its bit allowance.
-5. A repeated message changes nothing, and nor does a refused one. Nor does a change of limits that's refused or too late.
+5. A repeated message changes nothing, even after its tag is dropped, and nor does a refused one. Nor does a change of limits that's refused or too late.
 6. The tracks depend on which messages arrived and which changes of limits stand, and not on their order or when they were given.
 7. No receiver is made with, or changed to, a ring that crosses itself: one with two edges that aren't parallel, and meet at a point that's an end of neither.
 8. Forgetting old slots never changes the report for a slot that's kept.
+9. Dropping a tag changes nothing in another tag's reports but the order of their points.
+10. Once a tag is dropped, the old animal's positions and own limits never narrow the new one's reports, or put them in conflict.
 
 ## Other rules
 - There are two bit allowances, one for a short report and one for a fix, both fixed when the format is made. The tag's number and the slot come from the radio link, and count against neither.
@@ -19,11 +25,11 @@
 - A report is judged by the fence and the position error of its own slot. A cell is within the fence if, widened by the error, it touches a paddock and isn't wholly inside any one exclusion. So the seam between two exclusions that only touch is allowed.
 - Limits are refused for a crossing only if there's no other reason, even a search that's too large. The two edges come in the ring's order.
 - A reported point is its cell's centre, so it may lie just beyond a fence or the map's edge.
-- `receive_bytes` refuses the wrong number of bytes even for a forgotten slot, where `receive` answers `too_late` to anything.
-- If two different messages arrive for one tag and slot, the first stays and the second is refused. This and forgetting are the only exceptions to rule 6.
+- `receive_bytes` refuses the wrong number of bytes even for a forgotten or dropped slot, where `receive` answers `too_late` to anything.
+- If two different messages arrive for one tag and slot, the first stays and the second is refused. This, forgetting and dropping are the only exceptions to rule 6.
 - A fix with a wrong check value is refused, as is any message with impossible digits or padding. Other damage to a short report is the radio link's job to catch. If such a report is stored, it may show later as a conflict, or be certain and wrong for good.
 - A fix between a stretch in conflict and a sound one is marked as a conflict, but still anchors the sound one.
-- The receiver waits for a fix for ever, and never starts a tag afresh, even when its limits change. A tag in conflict stays so until its next fix, and one that falls silent is never dropped.
+- The receiver waits for a fix for ever, and starts a tag afresh only when it's told to drop it. A tag in conflict stays so until its next fix, and one that falls silent is kept.
 - A stretch is a tag's messages from one stored fix to the next, or as far as they go. It's overdue if its first and last are more than 4 × `fix_every` slots apart, so that at least four fixes in a row were missed. If an overdue stretch is in conflict, none of its short reports has guesses, whether or not anything was forgotten. Its fixes keep theirs. Any other conflict has a guess whenever its message has a candidate within the fence.
 - So long as old slots are forgotten, a tag's time and memory stop growing once its stretch is overdue. With a very large `fix_every`, that takes as long as four fixes would.
 - Only reports from the same slot count as the herd, and those in conflict or outside don't. Candidates that tie are listed from south to north, and then from west to east. Two candidates always tie if each other animal supports them equally.
@@ -35,4 +41,7 @@
 - Changes in forgotten slots still count, so `forget_before` frees none of them.
 - The slots to revisit after a change run from the stored fix before the slots that it governs to the one after them, or as far as the messages go, and leave out forgotten slots. A herd's change doesn't govern a tag while that has its own limits. A tag whose messages are all before those slots, or all after, adds nothing.
 - A change that alters no report, such as the same limits given twice, may still name slots to revisit. Cancelling one that isn't there names none.
+- Dropping a tag frees its messages and all of its own changes, even those in forgotten slots or given in advance. It's never refused or too late, and does nothing for a tag that has neither.
+- The slots to revisit after a drop run from the tag's first report that wasn't forgotten to its last. With no such report there are none.
+- After a drop, a message for that tag is `too_late` if its slot is no later than the last that was stored for it, whether or not it's a repeat. Any later one starts a new track. The tag may be given limits for any slot that isn't forgotten.
 - A long log need only load quickly oldest first.

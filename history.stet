@@ -74,6 +74,12 @@ pub fn History.closing_fix(self, index: Size) -> Size {
   index + 1 + (later.find_where(each => each.is_fix) else later.size)
 }
 
+// The first and last slots that have a message, from one slot on, if any does.
+pub fn History.slots_from(self, slot: Slot) -> (Slot, Slot)? {
+  later = @messages[@count_before(slot)..]
+  ((try later.first()).slot, (try later.last()).slot)
+}
+
 // The part of a range of slots that lies from the first message to the last, if any does.
 pub fn History.clip(self, first: Slot, last: Slot) -> (Slot, Slot)? {
   from = max(first, (try @messages.first()).slot)

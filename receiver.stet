@@ -67,7 +67,7 @@ pub type Receiver {
   claim every method {
     @rules.format == old @rules.format and @options == old @options
   }
-  claim every method except [change_limits, return_to_herd, cancel_change, set_change] {
+  claim every method except [change_limits, return_to_herd, cancel_change, set_change, drop_tag] {
     identical(@rules, old @rules)
   }
 
@@ -307,6 +307,30 @@ fn Receiver.slots_altered_by(self, scope: Scope, slot: Slot) -> (Slot, Slot)? {
   }
 
   altered
+}
+
+// Frees a tag's messages and its own changes of limits, so that it can go on another animal.
+// Returns the first and last slots in which it had a report, where the others may now be ranked
+// differently, or none if it had no report.
+pub fn Receiver.drop_tag(edit self, tag: Tag) -> (Slot, Slot)? {
+  claim @rules.schedule.lacks_only(old @rules.schedule, tag) and @horizon == old @horizon
+  claim every other: Tag {
+    @messages(other) == if other == tag { [] } else { (old self).messages(other) }
+  }
+
+  spec had = (old self).messages(tag)
+  claim if result is some((first, last)) {
+    @horizon <= first <= last
+      and (any heard in had { heard.slot == first })
+      and (any heard in had { heard.slot == last })
+      and every heard in had { heard.slot < @horizon or first <= heard.slot <= last }
+  } else {
+    every heard in had { heard.slot < @horizon }
+  }
+
+  @rules.drop_tag(tag)
+  history = try @histories.swap_remove(tag)
+  history.slots_from(@horizon)
 }
 
 // Frees the messages from before a slot, apart from those that later reports rest on. From then on,

@@ -179,6 +179,23 @@ pub spec fn Schedule.differs_only_by(
   }
 }
 
+// Takes away all of a tag's own changes.
+pub fn Schedule.drop_tag(edit self, tag: Tag) {
+  claim @lacks_only(old self, tag)
+
+  @by_scope.swap_remove(:tag(tag))
+}
+
+// The same changes stand as before, except that the tag has none.
+pub spec fn Schedule.lacks_only(self, before: Schedule, tag: Tag) -> Bool {
+  @initial == before.initial and every scope: Scope {
+    every slot: Slot {
+      @change_at(scope, slot)
+        == if scope == :tag(tag) { none } else { before.change_at(scope, slot) }
+    }
+  }
+}
+
 // The limits that are in force for a tag in a slot, and the slots around it that have the same.
 pub fn Schedule.span_at(self, tag: Tag, slot: Slot) -> Span {
   claim result.has(slot) and @agrees_with(tag, result)

@@ -40,6 +40,13 @@ pub fn Rules.set(edit self, scope: Scope, slot: Slot, take change: Change?) {
   @schedule.set(scope, slot, change)
 }
 
+// Takes away all of a tag's own changes.
+pub fn Rules.drop_tag(edit self, tag: Tag) {
+  claim @format == old @format and @schedule.lacks_only(old @schedule, tag)
+
+  @schedule.drop_tag(tag)
+}
+
 // One report's candidates, row by row. It's linked if they can be reached from the report before.
 pub data Layer { cells: List<Cell> = [], is_linked: Bool = false }
 

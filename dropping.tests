@@ -1,0 +1,100 @@
+// Dropping a tag when its animal is sold.
+
+import ./herdcode { Limits, Point, Slot, Tag }
+import ./trial { Trial, at, east, marks, west }
+
+fn stand(edit trial: Trial, tag: Tag, first: Slot, last: Slot, position: Point) {
+  for slot in first..=last { trial.send(tag, slot, position) }
+}
+
+test "a sold animal has no track, and dropping it again does nothing" {
+  var trial = Trial()
+  stand(edit trial, 0, 0, 20, at(1000, 1000))
+  stand(edit trial, 16, 3, 18, at(1030, 1000))
+  expect trial.marks(0) == marks(doubtful: [13])[..21]
+
+  expect trial.receiver.drop_tag(16) == (3, 18)
+  tracks = trial.receiver.tracks()
+  expect tracks.map(track => track.tag) == [0] and trial.marks(0) == marks(doubtful: [13])[..21]
+  expect trial.receiver.slots_to_revisit(16, 5) is none
+
+  for tag in [u64(16), 99] {
+    expect trial.receiver.drop_tag(tag) is none
+    expect trial.receiver.tracks() == tracks
+  }
+}
+
+test "a dropped tag no longer counts as the herd" {
+  var trial = Trial()
+  trial.send(0, 1, at(1000, 2000))
+  trial.send(15, 1, at(1030, 2000))
+  :doubtful(before) = trial.receiver.tracks()[0].reports[0].verdict else panic("it isn't doubtful")
+  expect before.size == 10 and before[0] == at(1005, 2005)
+
+  expect trial.receiver.drop_tag(15) == (1, 1)
+  :doubtful(after) = trial.receiver.tracks()[0].reports[0].verdict else panic("it isn't doubtful")
+  expect after == before.sorted_by(point => (point.y, point.x))
+  expect after[..3] == [at(1005, 395), at(1555, 395), at(1885, 395)]
+}
+
+test "a tag that's used again starts a new track, and can be dropped again" {
+  var undropped = Trial()
+  stand(edit undropped, 0, 0, 20, at(500, 500))
+  var trial = copy undropped
+  stand(edit undropped, 0, 21, 48, at(1500, 2500))
+  expect undropped.marks(0)[16..33] == "x".repeat(17)
+
+  expect trial.receiver.drop_tag(0) == (0, 20)
+  stand(edit trial, 0, 21, 48, at(1500, 2500))
+  expect trial.marks(0) == marks(doubtful: [33, 41, 43])[21..]
+
+  expect trial.receiver.drop_tag(0) == (21, 48)
+  expect trial.receiver.tracks() == []
+}
+
+test "a tag's own limits go, whether forgotten or given in advance, and it can be given others" {
+  var trial = Trial()
+  for (tag, slot) in [(0, 0), (16, 0), (16, 40)] {
+    _ = trial.receiver.change_limits(:tag(u64(tag)), u32(slot), east())
+  }
+
+  for slot in [u32(0), 16, 32, 48] {
+    for tag in [u64(0), 16] { trial.send(tag, slot, at(3000, 1000)) }
+    if slot == 16 {
+      trial.receiver.forget_before(10)
+      expect trial.receiver.drop_tag(16) == (16, 16)
+    }
+  }
+
+  expect trial.marks(0) == "..." and trial.marks(16) == "oo"
+  _ = trial.receiver.change_limits(:tag(16), 30, east())
+  expect trial.marks(16) == ".."
+}
+
+test "a tag that's long been silent has nothing to revisit, and still starts afresh" {
+  (is_dropped, expected) = each((true, "."), (false, "x"))
+  var trial = Trial()
+  stand(edit trial, 0, 0, 20, at(500, 500))
+  trial.receiver.forget_before(30)
+  if is_dropped { expect trial.receiver.drop_tag(0) is none }
+  trial.send(0, 32, at(1500, 2700))
+  expect trial.marks(0) == expected
+}
+
+test "a tag that was never heard loses its own changes, and the herd's stay" {
+  var trial = Trial()
+  _ = trial.receiver.change_limits(:herd, 0, east())
+  _ = trial.receiver.change_limits(:tag(0), 0, west())
+  expect trial.receiver.drop_tag(0) is none
+  trial.send(0, 0, at(3000, 1000))
+  expect trial.marks(0) == "."
+}
+
+test "the old animal's return to the herd doesn't end the new one's own limits" {
+  var trial = Trial()
+  _ = trial.receiver.return_to_herd(0, 10)
+  expect trial.receiver.drop_tag(0) is none
+  _ = trial.receiver.change_limits(:tag(0), 0, east())
+  trial.send(0, 16, at(3000, 1000))
+  expect trial.marks(0) == "."
+}

@@ -1,7 +1,7 @@
 // Dropping a tag when its animal is sold.
 
 import ./herdcode { Limits, Point, Slot, Tag }
-import ./trial { Trial, at, east, marks, west }
+import ./trial { Trial, at, east, farm, marks, west }
 
 fn stand(edit trial: Trial, tag: Tag, first: Slot, last: Slot, position: Point) {
   for slot in first..=last { trial.send(tag, slot, position) }
@@ -97,4 +97,43 @@ test "the old animal's return to the herd doesn't end the new one's own limits" 
   _ = trial.receiver.change_limits(:tag(0), 0, east())
   trial.send(0, 16, at(3000, 1000))
   expect trial.marks(0) == "."
+}
+
+test "the old animal's repeats and late messages can't put the new one in conflict" {
+  var trial = Trial()
+  stand(edit trial, 0, 0, 17, at(500, 500))
+  trial.send(0, 20, at(500, 500))
+  expect trial.receiver.drop_tag(0) == (0, 20)
+
+  // Neither of these lets them back in.
+  if each(true, false) { expect trial.receiver.drop_tag(0) is none }
+  trial.receiver.forget_before(each(u32(0), 20, 21))
+
+  stand(edit trial, 0, 21, 48, at(1500, 2500))
+  for slot in u32(0)..=20 {
+    message = farm().encode(0, slot, at(500, 500))
+    expect trial.receiver.receive(0, slot, message) == :too_late
+    expect trial.receiver.receive_bytes(0, slot, message.bytes()) == :too_late
+  }
+
+  expect trial.marks(0) == marks(doubtful: [33, 41, 43])[21..]
+}
+
+test "a drop shuts out only that tag, and only up to its own last message" {
+  var trial = Trial()
+  trial.send(0, 16, at(500, 500))
+  trial.send(16, 48, at(500, 500))
+  expect trial.receiver.drop_tag(0) == (16, 16) and trial.receiver.drop_tag(32) is none
+  trial.send(0, 17, at(1500, 2500))
+  trial.send(16, 16, at(500, 500))
+  trial.send(32, 0, at(500, 500))
+}
+
+test "a repeat doesn't bring back a dropped tag, even in the first or last slot" {
+  slot = each(u32(0), 0xffff_ffff)
+  var trial = Trial()
+  trial.send(0, slot, at(500, 500))
+  expect trial.receiver.drop_tag(0) == (slot, slot)
+  expect trial.receiver.receive(0, slot, farm().encode(0, slot, at(500, 500))) == :too_late
+  expect trial.receiver.tracks() == []
 }

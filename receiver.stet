@@ -30,7 +30,8 @@ pub data Options {
   max_votes: Size = 250_000,
 }
 
-// A message is too late if its slot has been forgotten.
+// A message is too late if its slot has been forgotten, or if its tag was dropped after being heard
+// in that slot or a later one.
 pub type Receipt = stored | repeat | too_late
 
 // The answer to giving, replacing or cancelling a change of limits.
@@ -58,10 +59,18 @@ pub type Receiver {
   options: Options,
   histories: Map<Tag, History>,
   horizon: Slot = 0,
+
+  // The last slot in which each dropped tag had been heard, until that's forgotten. A message for
+  // that slot or an earlier one is the old animal's.
+  dropped: Map<Tag, Slot>,
 }
   claim every tag, history in @histories {
     loses_nothing(@rules, tag, history, @horizon)
       and every heard in history.all() { heard.is_fix == @rules.format.is_fix(tag, heard.slot) }
+  }
+
+  claim every tag, last in @dropped {
+    every heard in @messages(tag) { last < heard.slot }
   }
 
   claim every method {
@@ -80,7 +89,10 @@ pub fn Receiver.new(format: Format, limits: Limits, options: Options = Options {
     }
   }
 
-  claim if succeeds { result.histories.is_empty() and result.horizon == 0 }
+  claim if succeeds {
+    result.histories.is_empty() and result.dropped.is_empty() and result.horizon == 0
+  }
+
   claim if limits.are_well_formed(format) {
     succeeds or fails :search_too_large(_) or fails :crosses_itself(_, _)
   } else {
@@ -98,7 +110,7 @@ pub fn Receiver.new(format: Format, limits: Limits, options: Options = Options {
   }
 
   rules = Rules.new(format, Bounds.new(format, limits, options.max_search))
-  Receiver { rules, options, histories: Map() }
+  Receiver { rules, options, histories: Map(), dropped: Map() }
 }
 
 // Takes in a message. The slot is the one in which the tag made it, however late it arrives.
@@ -132,6 +144,7 @@ pub fn Receiver.receive(edit self, tag: Tag, slot: Slot, message: Message) -> Re
   }
 
   if slot < @horizon { return :too_late }
+  if @dropped.get(tag) is some(last) and slot <= last { return :too_late }
   if message.size != @rules.format.allowance(tag, slot) { fail :wrong_size }
   if not @rules.format.is_plausible(tag, slot, message.bits) { fail :damaged }
 
@@ -328,8 +341,18 @@ pub fn Receiver.drop_tag(edit self, tag: Tag) -> (Slot, Slot)? {
     every heard in had { heard.slot < @horizon }
   }
 
+  // The old animal's slots are shut, and no others.
+  claim every other: Tag {
+    every time: Slot {
+      @is_dropped(other, time)
+        == ((old self).is_dropped(other, time)
+          or (other == tag and any heard in had { time <= heard.slot }))
+    }
+  }
+
   @rules.drop_tag(tag)
   history = try @histories.swap_remove(tag)
+  if history.messages.last() is some(latest) { @dropped[tag] = latest.slot }
   history.slots_from(@horizon)
 }
 
@@ -337,6 +360,11 @@ pub fn Receiver.drop_tag(edit self, tag: Tag) -> (Slot, Slot)? {
 // earlier slots have no reports, and their messages are ignored, so a repeat can't bring one back.
 pub fn Receiver.forget_before(edit self, slot: Slot) {
   claim @horizon == max(old @horizon, slot)
+  claim every tag: Tag {
+    every time: Slot {
+      time < @horizon or @is_dropped(tag, time) == (old self).is_dropped(tag, time)
+    }
+  }
 
   // The verdicts of `tracks` rest on these, so they're the same as if nothing had been forgotten.
   claim every tag: Tag { @messages(tag) == (old self).messages(tag) }
@@ -355,6 +383,7 @@ pub fn Receiver.forget_before(edit self, slot: Slot) {
   }
 
   @horizon = max(@horizon, slot)
+  @dropped.retain((_, last) => last >= slot)
   var layers = List<Layer>()
   for tag, edit history in @histories { forget(@rules, tag, edit history, @horizon, edit layers) }
 }
@@ -377,7 +406,7 @@ internal spec fn Receiver.has_reports(self, tag: Tag, first: Slot, last: Slot) -
 // The answer that a message is due.
 internal spec fn Receiver.receipt_for(self, tag: Tag, slot: Slot, message: Message) -> Receipt
     fails Refusal {
-  if slot < @horizon { return :too_late }
+  if slot < @horizon or @is_dropped(tag, slot) { return :too_late }
   if message.size != @rules.format.allowance(tag, slot) { fail :wrong_size }
   if not @rules.format.is_plausible(tag, slot, message.bits) { fail :damaged }
   if every heard in @messages(tag) { heard.slot != slot } { return :stored }
@@ -397,7 +426,7 @@ internal spec fn Receiver.adds_only(
   bits: u64,
 ) -> Bool {
   spec added = Heard { slot, is_fix: @rules.format.is_fix(tag, slot), bits }
-  @horizon == before.horizon and every other: Tag {
+  @horizon == before.horizon and identical(@dropped, before.dropped) and every other: Tag {
     every heard: Heard {
       @messages(other).has(heard)
         == (before.messages(other).has(heard) or (other == tag and heard == added))
@@ -418,12 +447,20 @@ internal spec fn Receiver.changes_only(
 }
 
 internal spec fn Receiver.has_same_messages(self, before: Receiver) -> Bool {
-  identical(@histories, before.histories) and @horizon == before.horizon
+  identical(@histories, before.histories)
+    and @horizon == before.horizon
+    and identical(@dropped, before.dropped)
 }
 
-// Whether a tag's slot has its message, or has been forgotten.
+// Whether a tag's slot belongs to an animal that it has since been taken off.
+internal spec fn Receiver.is_dropped(self, tag: Tag, slot: Slot) -> Bool {
+  @dropped.get(tag) is some(last) and slot <= last
+}
+
+// Whether a tag's slot has its message, or has been forgotten or dropped.
 internal spec fn Receiver.is_done_with(self, tag: Tag, slot: Slot) -> Bool {
   slot < @horizon
+    or @is_dropped(tag, slot)
     or (@histories.get(tag) is some(history)
       and any heard in history.messages { heard.slot == slot })
 }

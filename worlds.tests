@@ -5,7 +5,7 @@ import ./geometry { max_metres }
 import ./herd
 import ./herdcode {
   ChangeReceipt, Format, Limits, Message, Options, Point, Receiver, Scope, Settings, Slot, Tag,
-  Verdict,
+  Track, Verdict,
 }
 import ./plain { Change, Land, Plan, Sighting, Spot, Terms }
 
@@ -555,4 +555,76 @@ test "changes that come between forgetting and more messages count as if nothing
       }
     }
   }
+}
+
+// Each report but those of one tag, with its points from south to north.
+fn others_unranked(receiver: Receiver, tag: Tag) -> List<Track> {
+  var tracks = receiver.tracks().filter(track => track.tag != tag)
+  for edit track in tracks {
+    for edit report in track.reports {
+      if edit report.verdict is :doubtful(several) | :conflict(several) {
+        several.sort_by(point => (point.y, point.x))
+      }
+    }
+  }
+
+  tracks
+}
+
+test "a drop only reorders other tags' points, and only in the slots to revisit" (
+  seed: u64,
+  is_unruly: Bool,
+) {
+  var rng = random.new(seed)
+  var world = World(edit rng, is_unruly)
+  if rng.chance(0.5) { world = world.with_few_fixes(edit rng, is_unruly) }
+  var before = world.receiver(world.sent)
+  if rng.chance(0.5) { before.forget_before(pick(edit rng, world.slots)) }
+  for tag in Set.of(world.sent.map(sent => sent.tag)) {
+    var after = copy before
+    revisit = after.drop_tag(tag)
+    expect others_unranked(after, tag) == others_unranked(before, tag)
+
+    reports = before.tracks().filter(track => track.tag == tag).flat_map(track => track.reports)
+    expect revisit == reports.last().map(last => (reports[0].slot, last.slot))
+    for slot in world.slots {
+      expect after.slots_to_revisit(tag, slot) is none
+      expect after.tracks(slot, slot) == before.tracks(slot, slot)
+        or (revisit is some((first, last)) and first <= slot <= last)
+    }
+  }
+}
+
+test "among repeats, changes and forgetting, it's as if a sold animal had never been there" (
+  seed: u64,
+  is_unruly: Bool,
+) {
+  var rng = random.new(seed)
+  var world = World(edit rng, is_unruly).with_few_fixes(edit rng, is_unruly)
+  arrivals = (world.sent + world.sent).sorted_by(sent => Int(sent.slot) + rng.below(12))
+  var receiver = world.receiver([]), kept = List<Sent>(), sold = List<Sent>(), horizon = u32(0)
+  for sent in arrivals {
+    receipt = receiver.receive(sent.tag, sent.slot, sent.message) catch :damaged { continue }
+    expect (receipt is :too_late)
+      == (sent.slot < horizon or sold.any(each => each.tag == sent.tag and each.slot >= sent.slot))
+    if receipt is :stored { kept.push(sent) }
+    match rng.below(30) {
+      0 => {
+        _ = receiver.drop_tag(sent.tag)
+        sold.extend(kept.filter(each => each.tag == sent.tag))
+        kept.retain(each => each.tag != sent.tag)
+        world.plan.changes.retain(each => each.tag != sent.tag)
+      }
+      1 | 2 => {
+        horizon = max(horizon, sent.slot.saturating_sub(u32(rng.below(12))))
+        receiver.forget_before(horizon)
+      }
+      3 => _ = world.revise(edit rng, edit receiver)
+      else => continue
+    }
+
+    expect receiver.tracks() == world.receiver(kept).tracks(horizon)
+  }
+
+  expect receiver.tracks() == world.receiver(kept).tracks(horizon)
 }

@@ -25,7 +25,11 @@ spec fn Delivery.bits(self) -> Int {
 
 pub type Revision = change_limits(Scope, Limits) | return_to_herd(Tag) | cancel_change(Scope)
 
-pub type Event = receive(Tag, Slot, Delivery) | forget_before(Slot) | revise(Slot, Revision)
+pub type Event =
+  | receive(Tag, Slot, Delivery)
+  | forget_before(Slot)
+  | revise(Slot, Revision)
+  | drop_tag(Tag)
 
 fn revise(edit receiver: Receiver, slot: Slot, revision: Revision) {
   claim receiver.has_same_messages(old receiver)
@@ -76,6 +80,7 @@ pub fn repeat_changes_nothing(
       }
       :forget_before(time) => receiver.forget_before(time)
       :revise(time, revision) => revise(edit receiver, time, revision)
+      :drop_tag(sold) => _ = receiver.drop_tag(sold)
     }
   }
 
@@ -190,6 +195,7 @@ pub fn animal_is_never_ruled_out(
       }
       :forget_before(slot) => receiver.forget_before(slot)
       :revise(slot, revision) => revise(edit receiver, slot, revision)
+      :drop_tag(sold) => _ = receiver.drop_tag(sold)
     }
   }
 

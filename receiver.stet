@@ -350,7 +350,20 @@ pub fn Receiver.drop_tag(edit self, tag: Tag) -> (Slot, Slot)? {
     }
   }
 
+  claim every other: Tag {
+    every time: Slot {
+      if (old self).is_done_with(other, time) { @is_done_with(other, time) }
+    }
+  }
+
+  spec before = @rules
   @rules.drop_tag(tag)
+  prove every other, kept in @histories {
+    if other != tag { loses_nothing(@rules, other, kept, @horizon) }
+  } by {
+    forgetting.later_change_loses_nothing(before, @rules, other, kept, @horizon)
+  }
+
   history = try @histories.swap_remove(tag)
   if history.messages.last() is some(latest) { @dropped[tag] = latest.slot }
   history.slots_from(@horizon)

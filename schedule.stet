@@ -83,16 +83,17 @@ pub spec fn Schedule.is_for(self, format: Format) -> Bool {
   }
 }
 
-// The same changes stand for every slot before one.
-pub spec fn Schedule.has_same_changes(self, other: Schedule, end: Int) -> Bool {
-  @initial == other.initial and every scope: Scope {
-    every slot: Slot {
-      slot >= end or @change_at(scope, slot) == other.change_at(scope, slot)
+// The same changes stand for the herd and for a tag, in every slot before one.
+pub spec fn Schedule.has_same_changes(self, other: Schedule, tag: Tag, end: Int) -> Bool {
+  @initial == other.initial and every slot: Slot {
+    if slot < end {
+      @change_at(:herd, slot) == other.change_at(:herd, slot)
+        and @change_at(:tag(tag), slot) == other.change_at(:tag(tag), slot)
     }
   }
 }
 
-// The limits depend only on which changes stand, and not on any for a later slot.
+// The limits depend only on which changes stand, and not on any for a later slot or another tag.
 pub proof fn Schedule.same_changes_give_same_limits(
   self,
   other: Schedule,
@@ -100,7 +101,7 @@ pub proof fn Schedule.same_changes_give_same_limits(
   a: Slot,
   b: Slot,
 ) {
-  require @has_same_changes(other, max(a, b) + 1)
+  require @has_same_changes(other, tag, max(a, b) + 1)
 
   claim @in_force(tag, a) == other.in_force(tag, a)
   claim @distance_allowed(tag, a, b) == other.distance_allowed(tag, a, b)

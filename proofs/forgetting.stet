@@ -73,7 +73,7 @@ proof fn origins_move_on(
   prove last_fix(after.forgotten) == true_start(before, 0)
 }
 
-// A change for a slot that isn't forgotten leaves the origins right.
+// A change for a slot that isn't forgotten, or for another tag, leaves the origins right.
 pub proof fn later_change_loses_nothing(
   before: Rules,
   after: Rules,
@@ -81,7 +81,8 @@ pub proof fn later_change_loses_nothing(
   history: History,
   horizon: Slot,
 ) {
-  require after.format == before.format, after.schedule.has_same_changes(before.schedule, horizon)
+  require after.format == before.format,
+    after.schedule.has_same_changes(before.schedule, tag, horizon)
   require loses_nothing(before, tag, history, horizon)
 
   claim loses_nothing(after, tag, history, horizon)

@@ -77,13 +77,13 @@ proof fn latest_is_true(schedule: Schedule, format: Format, scope: Scope, slot: 
 }
 
 proof fn same_in_force(a: Schedule, b: Schedule, tag: Tag, slot: Slot) {
-  require a.has_same_changes(b, slot + 1)
+  require a.has_same_changes(b, tag, slot + 1)
 
   claim a.in_force(tag, slot) == b.in_force(tag, slot)
 }
 
 proof fn same_sum(a: Schedule, b: Schedule, tag: Tag, from: Slot, to: Slot) {
-  require a.has_same_changes(b, to + 1)
+  require a.has_same_changes(b, tag, to + 1)
 
   claim a.sum_of_speeds(tag, from, to) == b.sum_of_speeds(tag, from, to)
 

@@ -235,9 +235,9 @@ pub proof fn candidates_are_on_the_map(rules: Rules, tag: Tag, heard: Heard) {
   rules.schedule.limits_in_force_are_true(rules.format, tag, heard.slot)
 }
 
-// Changes for later slots make no difference to the walks through some messages.
-pub proof fn same_walks(before: Rules, after: Rules, tag: Tag, messages: [Heard], end: Slot) {
-  require after.format == before.format, after.schedule.has_same_changes(before.schedule, end)
+// Changes for later slots or other tags make no difference to the walks through some messages.
+pub proof fn same_walks(before: Rules, after: Rules, tag: Tag, messages: [Heard], end: Int) {
+  require after.format == before.format, after.schedule.has_same_changes(before.schedule, tag, end)
   require every heard in messages { heard.slot < end }
 
   claim every at in 0..messages.size {

@@ -180,12 +180,66 @@ pub fn animal_is_never_ruled_out(
   claim result
 
   var receiver = Receiver.new(format, limits, options) catch _ { return proof_only(true) }
+  is_never_ruled_out(edit receiver, format, tag, truth, events, first, last)
+}
+
+// The same holds for the next animal to wear a dropped tag, whatever the receiver held before.
+// Anything at all may arrive for the slots up to the last in which the old animal was heard.
+pub fn new_animal_is_never_ruled_out(
+  edit receiver: Receiver,
+  format: Format,
+  tag: Tag,
+  truth: Map<Slot, Whereabouts>,
+  events: [Event],
+  first: Slot,
+  last: Slot,
+) -> ProofOnly<Bool> {
+  proved require receiver.rules.format == format
+  proved require every event in events {
+    if event is :receive(sender, slot, delivery) and sender == tag {
+      is_intact(format, tag, slot, truth, delivery)
+        or any heard in receiver.messages(tag) { slot <= heard.slot }
+    }
+  }
+
+  claim result
+
+  _ = receiver.drop_tag(tag)
+  is_never_ruled_out(edit receiver, format, tag, truth, events, first, last)
+}
+
+// Follows a tag that has no messages yet through some events. Returns whether its reports all
+// include the truth, or else its animal broke the limits.
+fn is_never_ruled_out(
+  edit receiver: Receiver,
+  format: Format,
+  tag: Tag,
+  truth: Map<Slot, Whereabouts>,
+  events: [Event],
+  first: Slot,
+  last: Slot,
+) -> ProofOnly<Bool> {
+  proved require receiver.rules.format == format, receiver.messages(tag).size == 0
+  proved require every event in events {
+    if event is :receive(sender, slot, delivery) and sender == tag {
+      is_intact(format, tag, slot, truth, delivery) or receiver.is_done_with(tag, slot)
+    }
+  }
+
+  claim result
+
+  spec start = receiver
   for event in events {
     // Only the tag's true messages are stored for it.
     invariant receiver.rules.format == format
       and every heard in receiver.messages(tag) { was_sent(format, tag, truth, heard) }
+    invariant every slot: Slot {
+      if start.is_done_with(tag, slot) { receiver.is_done_with(tag, slot) }
+    }
 
-    proof if event is :receive(sender, slot, sent) and sender == tag {
+    proof if event is :receive(sender, slot, sent)
+        and sender == tag
+        and not start.is_done_with(tag, slot) {
       intact_was_sent(format, tag, slot, truth, sent)
     }
 
@@ -219,6 +273,25 @@ pub fn animal_is_never_ruled_out(
     not is_obedient or every each in tracks {
       each.tag != tag or every report in each.reports {
         truth.get(report.slot) is some(now) and includes(report.verdict, now.reading, format)
+      }
+    }
+  )
+}
+
+// A drop leaves another tag with the same messages, and the same verdicts are right for them. All
+// that leaves open is the order of the points, and which guesses a conflict has.
+pub fn drop_leaves_others_alone(edit receiver: Receiver, sold: Tag, tag: Tag) -> ProofOnly<Bool> {
+  proved require tag != sold
+  claim result
+
+  spec (before, messages) = (receiver.rules, receiver.messages(tag))
+  _ = receiver.drop_tag(sold)
+  proof same_verdicts(before, receiver.rules, tag, messages)
+  proof_only(
+    receiver.messages(tag) == messages and every at in 0..messages.size {
+      every verdict: Verdict {
+        verdict.is_right(receiver.rules, tag, messages, at)
+          == verdict.is_right(before, tag, messages, at)
       }
     }
   )

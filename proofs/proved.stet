@@ -178,3 +178,24 @@ proof fn root_is_within(n: Int, limit: Int) {
 
   claim -limit <= n <= limit
 }
+
+// Other tags' changes make no difference to a tag's verdicts.
+proof fn same_verdicts(before: Rules, after: Rules, tag: Tag, messages: [Heard]) {
+  spec end = 1 << 32
+
+  require after.format == before.format, after.schedule.has_same_changes(before.schedule, tag, end)
+
+  claim every at in 0..messages.size {
+    every verdict: Verdict {
+      verdict.is_right(after, tag, messages, at) == verdict.is_right(before, tag, messages, at)
+    }
+  } by {
+    spec stretch = messages[walk.fix_before(messages, at)..walk.fix_after(messages, at) + 1]
+    after.schedule.same_changes_give_same_limits(before.schedule, tag, messages[at].slot, 0)
+    walk.same_walks(before, after, tag, stretch, end)
+    prove every cell: geometry.Cell {
+      satisfies_limits(after, tag, messages, at, cell)
+        == satisfies_limits(before, tag, messages, at, cell)
+    }
+  }
+}

@@ -80,6 +80,7 @@ Time is counted in *slots*, such as one every two minutes, and a tag reports onc
 | `receiver.change_limits(scope, slot, limits)` | Gives `:herd` or `:tag(tag)` other limits from that slot on. See "Changing the limits" below. |
 | `receiver.return_to_herd(tag, slot)` | Puts a tag back to the herd's limits from that slot on. |
 | `receiver.cancel_change(scope, slot)` | Takes back either kind of change, as if it had never been given. |
+| `receiver.drop_tag(tag)` | Frees a tag's messages and its own limits, so that it can go on another animal. See "Dropping a tag" below. |
 | `receiver.forget_before(slot)` | Frees old messages, and changes no later report. Until then each takes 16 bytes. A tag keeps those since its last fix, but no more than 4 × `fix_every` slots' worth. |
 
 | Verdict | What it means |
@@ -153,6 +154,33 @@ Otherwise `change_limits` fails just as `Receiver.new` would with those limits a
 
 A change takes about as long as making a receiver, which is 10 to 20 µs on this farm. One for the herd also takes up to 0.2 µs for each tag, to find the slots to revisit. With a year of daily changes, a day's receiving, forgetting and resolving takes about a tenth longer, and with a change in every slot, resolving takes twice as long. Each change keeps its own fence, which is 40 KB here, and `forget_before` frees none of them.
 
+## Dropping a tag
+When an animal is sold, drop its tag, or the receiver will take the next one to wear it for the same animal. In demo/sale.stet, the two are over 2 km apart:
+
+```stet
+for slot in u32(0)..=20 { _ = receiver.receive(0, slot, format.encode(0, slot, sold)) }
+
+if receiver.drop_tag(0) is some((first, last)) {
+  Console.print("Look again at slots {first} to {last}.")
+}
+
+for slot in u32(21)..=48 { _ = receiver.receive(0, slot, format.encode(0, slot, bought)) }
+```
+```text
+Look again at slots 0 to 20.
+The track now starts in slot 21, and has 0 conflicts.
+```
+
+- The tag's messages are freed, so it has no track, and doesn't count as the herd in any slot. All of its own changes of limits go too, even those in forgotten slots or given in advance. The herd's stay, and so do other tags'.
+- The answer runs from its first report that wasn't forgotten to its last, or is none if it had no such report. In those slots, other tags' points may now be in another order. If you keep a copy of the tracks, remove this tag's, since `tracks` just leaves it out.
+- A drop is never refused or too late. For a tag with no messages and no changes, it does nothing.
+- When the tag is next heard it starts a new track. It can be given its own limits again, and dropped again.
+- Slots up to the last in which it was heard stay the old animal's. `receive` answers `too_late` for those, so a repeat or a late message can't bring that animal back.
+
+**Drop the tag after the old animal's last message has arrived, and before the new one's first.** A message for a later slot than any before the drop is taken for the new animal's. And if the new animal was heard before the drop, those messages are lost with the old one's, and can't be entered again.
+
+Dropping a tag with a year of messages and daily changes takes 1 ms. Only its number and last slot are kept, until that slot is forgotten.
+
 ## The format
 This is what a tag in another language needs. All division rounds down.
 - The cell is `column = x / cell_size` and `row = y / cell_size`. The map has `width / cell_size + 1` columns and `height / cell_size + 1` rows, and `m` is the fewest bits that can number all of its cells.
@@ -174,21 +202,26 @@ A cell *satisfies the limits* for a report if it's on some walk from the fix bef
 - No receiver is made with a ring that crosses itself, and such a refusal gives two edges of one ring that really cross.
 
 **Changes of limits**
-- Giving, replacing or cancelling a change alters just what stands for that slot and that herd or tag. No other call alters the limits.
+- Giving, replacing or cancelling a change alters just what stands for that slot and that herd or tag. No other call alters the limits, except `drop_tag`.
 - The limits in force depend only on which changes stand. So that's all that a report's kind of verdict depends on, or the cells of a certain or doubtful one, besides the messages. With no changes, the receiver's first limits hold throughout.
 - A change is too late exactly when its slot has been forgotten. Otherwise it's refused exactly when a new receiver would be, and for the same reason. Neither alters anything, and nor does cancelling a change that isn't there.
 
+**Dropping a tag**
+- A drop takes away all of that tag's messages and changes, and no others. Its answer is exactly the first and last slots in which the tag had a report. It shuts that tag's slots up to its last message, and no others.
+- It doesn't change the kind of verdict in another tag's reports, or the cells of a certain or doubtful one.
+
 **The animal** (proved.stet)
-- If an animal stays on each slot's pasture and within its speed limit, its positions are within that slot's error, and its messages arrive intact, then each of its reports includes the cell that its tag reported from. So a certain report is never wrong, and none is a conflict or outside. Messages may be lost, late or repeated, slots may be forgotten, and other tags may send anything. The limits are those that stand when the tracks are asked for, however they were changed before.
+- If an animal stays on each slot's pasture and within its speed limit, its positions are within that slot's error, and its messages arrive intact, then each of its reports includes the cell that its tag reported from. So a certain report is never wrong, and none is a conflict or outside. Messages may be lost, late or repeated, slots may be forgotten, tags may be dropped, and other tags may send anything. The limits are those that stand when the tracks are asked for, however they were changed before.
+- The same holds for the next animal to wear a dropped tag, whatever the old one's messages and limits were, and whatever arrives later for the slots up to the last in which it was heard.
 
 **The messages,** by `receive` and by `receive_bytes` alike
 - Every message fits its bit allowance. Encoding fails only for a position that's off the map, and never panics or allocates.
-- What a tag with the receiver's settings encodes is stored, bit for bit, unless its slot already has a message or is earlier than one given to `forget_before`. Nothing else is added or lost.
-- Once a message has been accepted, repeating it changes nothing, whatever was received, forgotten or changed in between. A refused message changes nothing either.
+- What a tag with the receiver's settings encodes is stored, bit for bit, unless its slot already has a message, is earlier than one given to `forget_before`, or was shut by a drop. Nothing else is added or lost.
+- Once a message has been accepted, repeating it changes nothing, whatever was received, forgotten, changed or dropped in between. A refused message changes nothing either.
 - A message of the wrong size or with bad padding is never stored, and nor is a fix that no cell of the map would have sent.
 
 **Forgetting**
-- The verdicts above are judged by every message that was ever stored, forgotten or not. So forgetting never changes a kept report's kind of verdict, or the cells of a certain or doubtful one, even if the limits are changed afterwards.
+- The verdicts above are judged by every message that was stored and hasn't been dropped, forgotten or not. So forgetting never changes a kept report's kind of verdict, or the cells of a certain or doubtful one, even if the limits are changed afterwards.
 - The messages that a tag still holds from forgotten slots span at most 4 × `fix_every` slots, with or without fixes.
 
 **Where the proofs stop**
@@ -201,6 +234,7 @@ A cell *satisfies the limits* for a report if it's on some walk from the fix bef
 - Which guesses a conflict lists, on a few examples. On random farms, that they're candidates within the fence, and that a short report has none after four missed fixes.
 - The order of arrival, the order in which changes were given, the range of slots that's asked for, and forgetting earlier slots make no difference to a report, down to its guesses and the order of its candidates.
 - `slots_to_revisit` covers every report that a message changed. The answer to a change covers every report that it altered, and goes no further than the fixes around it.
+- After a drop, the tracks are as if the old animal had never been heard or given limits, down to their guesses and the order of their candidates. Other tags' conflicts keep the same guesses, and nothing is reordered outside the slots to revisit.
 - A season's 565 changes take under a second, and then a day takes at most twice as long as with none, and about as long at the end of the year as at its start (test/season.stet).
 - The bytes on the air match the format above, a short report with impossible digits is refused, and the check value rules out about as many look-alikes as it should.
 - Which settings `Format.new` accepts, how large a search `max_search` allows, and which refusal comes first when limits have several faults.

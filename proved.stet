@@ -160,7 +160,8 @@ spec fn includes(verdict: Verdict, position: Point, format: Format) -> Bool {
 
 // An animal that keeps to the limits is never ruled out, so a certain report of it is never wrong.
 // Those are the limits that stand at the end, however they were changed on the way. Its messages
-// may be lost, late or repeated, slots may be forgotten, and other tags may send anything at all.
+// may be lost, late or repeated, slots may be forgotten, tags may be dropped, and other tags may
+// send anything at all.
 pub fn animal_is_never_ruled_out(
   format: Format,
   limits: Limits,

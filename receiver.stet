@@ -324,7 +324,8 @@ fn Receiver.slots_altered_by(self, scope: Scope, slot: Slot) -> (Slot, Slot)? {
 
 // Frees a tag's messages and its own changes of limits, so that it can go on another animal.
 // Returns the first and last slots in which it had a report, where the others may now be ranked
-// differently, or none if it had no report.
+// differently, or none if it had no report. From then on, a message is too late unless its slot is
+// after all that the tag had, so a repeat can't bring the old animal back.
 pub fn Receiver.drop_tag(edit self, tag: Tag) -> (Slot, Slot)? {
   claim @rules.schedule.lacks_only(old @rules.schedule, tag) and @horizon == old @horizon
   claim every other: Tag {
@@ -401,7 +402,7 @@ pub fn Receiver.forget_before(edit self, slot: Slot) {
   for tag, edit history in @histories { forget(@rules, tag, edit history, @horizon, edit layers) }
 }
 
-// The messages that were stored for a tag, forgotten or not, in order of their slots.
+// The messages that were stored for a tag since any drop, forgotten or not, in order of slot.
 internal spec fn Receiver.messages(self, tag: Tag) -> [Heard] {
   if @histories.get(tag) is some(history) { history.all() } else { [] }
 }

@@ -108,7 +108,7 @@ pub proof fn Schedule.same_changes_give_same_limits(
 
   // The distance has each end's error, and the speed limits between them.
   same_in_force(self, other, tag, a)
-  same_in_force(self, other, tag, b)
+  same_in_force(self, other, tag, b)  // The other end.
   same_sum(self, other, tag, min(a, b), max(a, b))
 }
 
@@ -121,11 +121,6 @@ pub proof fn Schedule.no_changes_leave_initial_limits(self, tag: Tag, from: Slot
 
   claim @in_force(tag, to) == @initial
   claim @distance_allowed(tag, from, to) == @initial.max_walk * (to - from) + 2 * @initial.error
-
-  prove every slot: Slot { @in_force(tag, slot) == @initial } by {
-    none_is_latest(self, :tag(tag), slot)
-    none_is_latest(self, :herd, slot)
-  }
 }
 
 spec fn are_in_order(entries: [Entry]) -> Bool {

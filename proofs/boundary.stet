@@ -46,13 +46,11 @@ proof fn side_that_misses(area: Area, point: Point, a: Point, b: Point) {
 
   if area.overlaps_bounds(a, b) {
     turn_keeps_sign(area, a, b, point.x, point.y)
-    if area.south < a.y <= point.y {
-      turn_keeps_sign(area, a, b, area.east, a.y)
-      level_with_corner(a, b, a, area.east)
-    }
+    if area.south < a.y <= point.y { turn_keeps_sign(area, a, b, area.east, a.y) }
 
     if area.south < b.y <= point.y { turn_keeps_sign(area, a, b, area.east, b.y) }
   } else {
+    // The point and the area's corner are both beyond the side's bounds.
     ray_from_beyond(a, b, point.x, point.y)
     ray_from_beyond(a, b, area.west, area.south)
   }
@@ -72,14 +70,6 @@ proof fn turn_keeps_sign(area: Area, a: Point, b: Point, x: Int, y: Int) {
   )
 
   claim low <= turn(a, b, x, y) <= high
-}
-
-proof fn level_with_corner(a: Point, b: Point, corner: Point, x: Int) {
-  require corner == a or corner == b
-
-  spec side = turn(a, b, x, corner.y)
-  claim (side > 0) == ((b.y > a.y and corner.x > x) or (b.y < a.y and corner.x < x))
-  claim (side < 0) == ((b.y > a.y and corner.x < x) or (b.y < a.y and corner.x > x))
 }
 
 // A ray crosses a side only if it's level with it. It then does from the west of both ends, and

@@ -89,11 +89,3 @@ proof fn same_sum(a: Schedule, b: Schedule, tag: Tag, from: Slot, to: Slot) {
 
   if from < to { same_sum(a, b, tag, from, to - 1) }
 }
-
-proof fn none_is_latest(schedule: Schedule, scope: Scope, slot: Slot) {
-  require every time: Slot { schedule.change_at(scope, time) is none }
-
-  claim schedule.latest(scope, slot) is none
-
-  if slot > 0 { none_is_latest(schedule, scope, slot - 1) }
-}

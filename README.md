@@ -191,43 +191,48 @@ This is what a tag in another language needs. All division rounds down.
 - Bytes are little-endian, and padded with zeros.
 
 ## What's proved
-A cell *satisfies the limits* for a report if it's on some walk from the fix before to the fix after, in which every cell would have sent its message, is within the fence, and is close enough to the last, by the limits in force for that tag in each slot. walk.stet, boundary.stet and the spec functions in schedule.stet define that, without the shortcuts that the search and the fence take.
+A *walk* picks one cell for each of a tag's messages, from the fix before a report to the fix after it, or as far as the messages go. Each cell has to be one that would have sent its message, within its slot's fence, and within the speed limit of the cell before. A cell *satisfies the limits* for a report if some walk picks it for that report. The exact definitions are in walk.stet, boundary.stet and the spec functions in schedule.stet.
 
 **The verdicts** (`Receiver.tracks`)
 - A report is certain exactly when one cell satisfies the limits, and its point is that cell's centre. A doubtful report lists every cell that does, once each, and no other. If none does, the report is a conflict, or outside if it's a fix from beyond the fence.
 - A conflict has a guess whenever its message has a candidate within the fence, unless it's a short report whose tag went more than 4 × `fix_every` slots without a fix at the time.
 - That's all still so after ranking. The herd changes only the order of candidates.
 - There's one report for each stored message in the slots that were asked for and not forgotten, in order of tag and then slot.
-- The limits are the ones given to `Receiver.new` or `change_limits`, with every paddock and every exclusion. `Receiver.new` refuses only limits that are malformed, that have a ring which crosses itself, or whose search it reckons too large.
-- No receiver is made with a ring that crosses itself, and such a refusal gives two edges of one ring that really cross.
 
-**Changes of limits**
+**The limits, and changes to them**
+- The limits are the ones given to `Receiver.new` or `change_limits`, with every paddock and every exclusion. `Receiver.new` refuses only limits that are malformed, that have a ring which crosses itself, or whose search it reckons too large.
+- A ring is always refused if two of its edges cross at a point that's an end of neither. A refusal for a crossing gives two edges that really do.
 - Giving, replacing or cancelling a change alters just what stands for that slot and that herd or tag. No other call alters the limits, except `drop_tag`.
-- The limits in force depend only on which changes stand. So that's all that a report's kind of verdict depends on, or the cells of a certain or doubtful one, besides the messages. With no changes, the receiver's first limits hold throughout.
+- The same messages and the same standing changes give the same verdicts, whenever the changes were given. With no changes, the receiver's first limits hold throughout.
 - A change is too late exactly when its slot has been forgotten. Otherwise it's refused exactly when a new receiver would be, and for the same reason. Neither alters anything, and nor does cancelling a change that isn't there.
 
 **Dropping a tag**
-- A drop takes away all of that tag's messages and changes, and no others. Its answer is exactly the first and last slots in which the tag had a report. It shuts that tag's slots up to its last message, and no others.
-- It doesn't change the kind of verdict in another tag's reports, or the cells of a certain or doubtful one.
+- A drop takes away all of that tag's messages and changes, and no others. Its answer is exactly the first and last slots in which the tag had a report that wasn't forgotten.
+- Afterwards, that tag's slots up to its last stored message are too late. No other slot becomes so.
+- Other tags' verdicts stay the same.
 
 **The animal** (proved.stet)
-- If an animal stays on each slot's pasture and within its speed limit, its positions are within that slot's error, and its messages arrive intact, then each of its reports includes the cell that its tag reported from. So a certain report is never wrong, and none is a conflict or outside. Messages may be lost, late or repeated, slots may be forgotten, tags may be dropped, and other tags may send anything. The limits are those that stand when the tracks are asked for, however they were changed before.
-- The same holds for the next animal to wear a dropped tag, whatever the old one's messages and limits were, and whatever arrives later for the slots up to the last in which it was heard.
+- Suppose that an animal keeps to its fence and speed limit, its tag's readings are within the position error, and each message that arrives for its tag is its own, intact and given the right slot. Then each of its reports is certain or doubtful, and includes the cell of the tag's reading. So a certain report is never wrong by more than that error and the rounding to a cell.
+- That's so even if messages are lost, late or repeated, slots are forgotten, tags are dropped, or other tags send anything at all. The limits that count are those that stand when the tracks are asked for.
+- The same holds for the next animal to wear a dropped tag, whatever the old one's limits and stored messages were. The exception is a message from the old animal that arrives after the drop, for a slot later than any that was stored. That's taken for the new animal's, and can make its reports certain and wrong.
 
 **The messages,** by `receive` and by `receive_bytes` alike
-- Every message fits its bit allowance. Encoding fails only for a position that's off the map, and never panics or allocates.
-- What a tag with the receiver's settings encodes is stored, bit for bit, unless its slot already has a message, is earlier than one given to `forget_before`, or was shut by a drop. Nothing else is added or lost.
+- Every message fits its bit allowance. `encode` fails only for a position that's off the map, and never panics or allocates. (`bytes()` does allocate.)
+- What a tag with the receiver's settings encodes is stored, bit for bit, unless its slot already has a message, has been forgotten, or is too late after a drop. Storing it leaves the other messages as they were.
 - Once a message has been accepted, repeating it changes nothing, whatever was received, forgotten, changed or dropped in between. A refused message changes nothing either.
-- A message of the wrong size or with bad padding is never stored, and nor is a fix that no cell of the map would have sent.
+- A message of the wrong size or with bad padding is never stored, and nor is a fix that no cell of the map would have sent. But one that's damaged, or made with other settings, is stored if it happens to look right.
 
 **Forgetting**
-- The verdicts above are judged by every message that was stored and hasn't been dropped, forgotten or not. So forgetting never changes a kept report's kind of verdict, or the cells of a certain or doubtful one, even if the limits are changed afterwards.
+- Forgotten messages still count as evidence. So the reports that are kept have the same verdicts as if nothing had been forgotten, even if the limits are changed afterwards.
 - The messages that a tag still holds from forgotten slots span at most 4 × `fix_every` slots, with or without fixes.
 
 **Where the proofs stop**
-- They're about calls that return. Outside encoding and the tests of a cell against the fence and the speed limit, indexes and sums are checked as the receiver runs, where the compiler hasn't proved them safe. Nothing is proved about the receiver's time or memory, except that ranking keeps to its limit on a slot's votes, and forgetting to its limit on old messages.
+- "The same verdicts" means the same kind of verdict, with the same cells if it's certain or doubtful. The order of the points, and which guesses a conflict has, are only tested.
+- The speed limit is applied only from each report to the next, with the position error and the rounding allowed for at every step. So an animal can go somewhat faster than `max_walk` and still be certain.
+- The receiver isn't proved never to panic. Where the compiler hasn't proved an index or a sum safe, it's checked as the receiver runs.
+- Nothing is proved about the receiver's time or memory, except that ranking keeps to its limit on a slot's votes. The limit under "Forgetting" is on the messages that are held, and doesn't say that the others' memory is freed.
 - "Would have sent" means by this package's own encoder. That it follows the format above is only tested.
-- Inside a ring means that a ray from the point crosses its border an odd number of times.
+- A point is inside a ring if a ray from it crosses the border an odd number of times. So land that one ring goes round twice is outside it, and such a ring isn't always refused.
 
 ## What's only tested
 - The order in which the herd puts candidates, against a plain version with exact fractions, that ties keep their order, and that it uses `herd_radius` and `max_votes`. test/station.stet times it for a large herd on a large farm.

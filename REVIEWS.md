@@ -33,3 +33,31 @@ README.md or NOTES.md names each of these gaps, apart from the last two. The wor
 7. **The speed limit holds only from one report to the next.** With a limit of 0, tag 0 goes east from (500, 500) at 30 m a slot, and all of slots 0 to 32 are certain.
 8. **A tag with other settings doesn't have all of its fixes refused,** though "What's slow" speaks as if it did. On a map and paddock 100 km square, a fix has only 5 check bits. A tag that's set for a width of 99,000 and stands at (50000, 50000) had 33 of 1,000 fixes stored. With only those heard, each was certain, the first at (50505, 49505).
 9. **A wide `herd_radius` is slow on a large farm.** On that farm, the first slot of 100 cows takes 0.9 s with the default, 3 s with 2 km, and 46 s with 10 km.
+
+## 2027-01-09, a second review, at 9faa965
+Two more bugs, both of time. Neither changes a verdict. I found no panic, and no wrong verdict for an animal that keeps to its limits and whose messages are intact and its own. The code is the same as at the review above, so its bugs and gaps still stand.
+
+**What I tried.** I read the code, apart from its tests and proofs, and called the package from a separate project, as README.md says to add it. Its example and the demos print what it says. demo/bench.stet has the same counts and about the same times as before the drop ticket. The rule under "Choosing the bits" held for 11 splits of 6 to 16 bits. I also tried the same farm in different places on the map, logs without fixes, 50,000 tags whose numbers differ only in their high bits, a crowd of 20,000, and a caller's own test with slots from a real clock. A sale yard's year of 54,750 tags ranks in 5 s, against 0.6 s unranked. I didn't repeat the random farms, or check "What's proved" again.
+
+Unless it says otherwise, a case has the same map, settings and limits as in the review above.
+
+### Bugs
+1. **A traced fence is over 40 times slower when the farm is far north on the map,** as it is with national grid coordinates.
+   - Input: a map of 1,000,000 by 10,000,000, with `fix_bits` 48. The paddock is round, with 10,000 corners, a radius of 3,000 and its centre at (500000, 6000000). Tags 0 to 99 are heard for a year (262,800 slots), with tag `t` at (500000 + 10 × `t`, 6000000). Call `tracks()` once.
+   - Right: about 4 s, which is what it takes on the same map with the paddock and the herd at y = 3200. README.md gives 0.3 µs a message, and "What's slow" says nothing of where a farm lies.
+   - Seen: 188 s, or 7 µs a message. At y = 1,000,000 it's 14 times slower than at 3200. With 1,000 corners at y = 6,000,000, it's 8 times.
+2. **Working through a log takes time with the square of its length if a tag has no fixes,** even though old slots are forgotten.
+   - Input: load a year of just tag 0 at (500, 500), oldest first, without its fixes (every 16th slot), as if the link dropped the longer frames. Then for each hour (30 slots) in turn, call `tracks` for it, and `forget_before` the next.
+   - Right: well under a second. The whole log resolves in 0.03 s in one call, and the same loop spends 0.03 s in `tracks` if the fixes are there. NOTES.md says that "so long as old slots are forgotten, a tag's time and memory stop growing once its stretch is overdue". README.md warns only that a call goes *back* to the last fix.
+   - Seen: the calls of `tracks` take 54 s for that one tag, and 15 s for half a year. With nothing lost and `fix_every` at its largest, a month of 100 tags takes 65 s, against 0.3 s in one call. This isn't bug 1 of the review above, since `forget_before` takes under a second here.
+
+### For the owner to decide
+README.md or NOTES.md names each of these gaps, apart from the third. The worst come first.
+
+1. **A short bolt can be certain and wrong for good, with no conflict to show for it.** Tag 48 is at (500, 500) in slot 0, and at (700, 500) in slots 1 to 48. Slot 1 is certain at (545, 505), and no report is a conflict, even with every fix heard. That kind of answer came for 62 of 1,500 bolts of 200 m, 26 of 250 m, and none of 400 m.
+2. **A repeat that's given the slot in which it arrived is stored, and can be certain and wrong.** Tag 0 is at (500, 500) in slots 0 to 32, and its message for slot 5 is also given as slot 6, in place of that slot's own. Slot 6 is certain at (605, 575). All of 1,400 such repeats were stored, and 185 left a wrong certain report.
+3. **`slots_to_revisit` names forgotten slots, though a change and a drop leave them out.** Tag 0 is at (500, 500) in slots 0 to 11, with `forget_before(10)` before the last. Slot 11's answer is 0 to 11, where a change for that slot and a drop both answer 10 to 11. `tracks(0, 11)` has nothing before slot 10, so a caller who replaces those slots in its own copy erases slots 0 to 9, and can't get them back.
+4. **One bolt after an outage blanks the good reports from before it.** Tag 0 is at (500, 500) in slots 0 to 14, and all but one are certain. It's next heard there in slots 82 to 84, and at (900, 500) in slots 85 to 96. All 28 short reports become conflicts with no points at all, including those from over two hours before the bolt.
+5. **Changes of limits fill the memory, however much is forgotten.** Give each of 100 tags its own limits once a day for a year, as with a virtual fence, and forget each day as it ends. With no messages at all, the program reaches 1.4 GB. Could changes that no kept slot needs be freed?
+6. **A herd that's outside the fence is slow on a large farm.** The map is 100 km square, with a paddock from (1000, 1000) to (99000, 99000), and 100 tags stand near (500, 50000) for a day (720 slots). One call of `tracks()` takes 66 s, and lists 9 million guesses, of which none can be right.
+7. **A paddock inside an exclusion is accepted, and has no land.** Add a lake from (700, 700) to (1300, 1300), and an island paddock from (900, 900) to (1100, 1100). For a tag at (1000, 1000), every fix is `outside` and every short report a conflict.

@@ -1,6 +1,6 @@
 // Dropping a tag when its animal is sold.
 
-import ./herdcode { Limits, Point, Slot, Tag }
+import ./herdcode { Limits, Point, Receipt, Slot, Tag }
 import ./trial { Trial, at, east, farm, marks, west }
 
 fn stand(edit trial: Trial, tag: Tag, first: Slot, last: Slot, position: Point) {
@@ -136,4 +136,62 @@ test "a repeat doesn't bring back a dropped tag, even in the first or last slot"
   expect trial.receiver.drop_tag(0) == (slot, slot)
   expect trial.receiver.receive(0, slot, farm().encode(0, slot, at(500, 500))) == :too_late
   expect trial.receiver.tracks() == []
+}
+
+fn resend(edit trial: Trial, slot: Slot, position: Point) -> Receipt {
+  trial.receiver.receive(0, slot, farm().encode(0, slot, position))
+}
+
+// The new animal's marks, if it stands at (1500, 2500) in slots 21 to 48.
+fn new_track() -> Text { marks(doubtful: [33, 41, 43])[21..] }
+
+test "a straggler from before the sale is too late, though its slot was never heard" {
+  var trial = Trial()
+  stand(edit trial, 0, 0, 19, at(500, 500))
+  expect trial.receiver.drop_tag_before(0, 21) == :revisit(0, 19)
+  trial.send(0, 21, at(1600, 500))
+  expect resend(edit trial, 20, at(500, 500)) == :too_late
+  expect trial.receiver.tracks() is [track]
+    and track.reports is [report]
+    and report.slot == 21
+    and report.verdict is :doubtful(points)
+    and points.size == 15
+    and points.has(at(1605, 505))
+}
+
+test "a sale that's entered late keeps the new animal's track, and an earlier slot opens nothing" {
+  var trial = Trial()
+  stand(edit trial, 0, 0, 20, at(500, 500))
+  stand(edit trial, 0, 21, 48, at(1500, 2500))
+  expect trial.receiver.drop_tag_before(0, 21) == :revisit(0, 48)
+  expect trial.marks(0) == new_track()
+  expect resend(edit trial, 20, at(500, 500)) == :too_late
+  expect resend(edit trial, 21, at(1500, 2500)) == :repeat
+
+  expect trial.receiver.drop_tag_before(0, 10) == :revisit(21, 48)
+  expect trial.marks(0) == new_track()
+  expect resend(edit trial, 15, at(500, 500)) == :too_late
+}
+
+test "a message with a slot far in the future doesn't shut the new animal out" {
+  var trial = Trial()
+  stand(edit trial, 0, 0, 20, at(500, 500))
+  trial.send(0, 4_000_000, at(500, 500))
+  expect trial.receiver.drop_tag_before(0, 21) == :revisit(0, 4_000_000)
+  stand(edit trial, 0, 21, 48, at(1500, 2500))
+  expect trial.marks(0) == new_track() + "."
+}
+
+test "a sale takes away all of the tag's own limits, unless its slot has been forgotten" {
+  var trial = Trial()
+  for slot in [u32(0), 40] { _ = trial.receiver.change_limits(:tag(0), slot, east()) }
+  stand(edit trial, 0, 0, 20, at(3000, 1000))
+  stand(edit trial, 0, 21, 48, at(1500, 2500))
+  trial.receiver.forget_before(21)
+
+  expect trial.receiver.drop_tag_before(0, 20) == :too_late
+  expect trial.marks(0) == marks(conflicts: (21, 48), outside: [32, 48])[21..]
+
+  expect trial.receiver.drop_tag_before(0, 21) == :revisit(21, 48)
+  expect trial.marks(0) == new_track()
 }

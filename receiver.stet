@@ -76,9 +76,14 @@ pub type Receiver {
   claim every method {
     @rules.format == old @rules.format and @options == old @options
   }
-  claim every method except [change_limits, return_to_herd, cancel_change, set_change, drop_tag] {
-    identical(@rules, old @rules)
-  }
+  claim every method except [
+    change_limits,
+    return_to_herd,
+    cancel_change,
+    set_change,
+    drop_tag,
+    drop_tag_before,
+  ] { identical(@rules, old @rules) }
 
 pub fn Receiver.new(format: Format, limits: Limits, options: Options = Options {}) -> Receiver
     fails BadLimits {
@@ -368,6 +373,13 @@ pub fn Receiver.drop_tag(edit self, tag: Tag) -> (Slot, Slot)? {
   history = try @histories.swap_remove(tag)
   if history.messages.last() is some(latest) { @dropped[tag] = latest.slot }
   history.slots_from(@horizon)
+}
+
+// Drops a tag, given the first slot in which it's on the new animal.
+pub fn Receiver.drop_tag_before(edit self, tag: Tag, slot: Slot) -> ChangeReceipt {
+  if slot < @horizon { return :too_late }
+  (first, last) = @drop_tag(tag) else return :nothing_to_revisit
+  :revisit(first, last)
 }
 
 // Frees the messages from before a slot, apart from those that later reports rest on. From then on,

@@ -30,6 +30,7 @@ pub type Event =
   | forget_before(Slot)
   | revise(Slot, Revision)
   | drop_tag(Tag)
+  | drop_tag_before(Tag, Slot)
 
 fn revise(edit receiver: Receiver, slot: Slot, revision: Revision) {
   claim receiver.has_same_messages(old receiver)
@@ -58,6 +59,16 @@ inline fn deliver(edit receiver: Receiver, tag: Tag, slot: Slot, delivery: Deliv
   }
 }
 
+inline fn apply(edit receiver: Receiver, event: Event) {
+  match event {
+    :receive(tag, slot, sent) => _ = deliver(edit receiver, tag, slot, sent) catch _ { return }
+    :forget_before(slot) => receiver.forget_before(slot)
+    :revise(slot, revision) => revise(edit receiver, slot, revision)
+    :drop_tag(tag) => _ = receiver.drop_tag(tag)
+    :drop_tag_before(tag, slot) => _ = receiver.drop_tag_before(tag, slot)
+  }
+}
+
 // Once a message has been accepted, nothing more for its slot changes anything, whatever happened
 // in between. That covers a repeat, by either call.
 pub fn repeat_changes_nothing(
@@ -74,14 +85,7 @@ pub fn repeat_changes_nothing(
   for event in between {
     invariant receiver.is_done_with(tag, slot)
 
-    match event {
-      :receive(other, time, sent) => _ = deliver(edit receiver, other, time, sent) catch _ {
-        continue
-      }
-      :forget_before(time) => receiver.forget_before(time)
-      :revise(time, revision) => revise(edit receiver, time, revision)
-      :drop_tag(sold) => _ = receiver.drop_tag(sold)
-    }
+    apply(edit receiver, event)
   }
 
   spec before = receiver
@@ -144,6 +148,23 @@ spec fn is_intact(
       :as_bits(message) => message == sent
       :as_bytes(bytes) => bytes == sent.bytes()
     }
+}
+
+// What was stored is what the tag sent.
+spec fn was_sent(format: Format, tag: Tag, truth: Map<Slot, Whereabouts>, heard: Heard) -> Bool {
+  opaque
+
+  truth.get(heard.slot) is some(now)
+    and format.is_on_map(now.reading)
+    and format.sends(tag, heard.slot, true_cell(format, truth, heard), heard.bits)
+}
+
+spec fn true_cell(format: Format, truth: Map<Slot, Whereabouts>, heard: Heard) -> geometry.Cell {
+  if truth.get(heard.slot) is some(now) and format.is_on_map(now.reading) {
+    cell_at(now.reading.x, now.reading.y, format.settings.cell_size)
+  } else {
+    geometry.Cell { column: 0, row: 0 }
+  }
 }
 
 // The verdict has the cell that a position is in, and doesn't say that a limit was broken.
@@ -209,8 +230,58 @@ pub fn new_animal_is_never_ruled_out(
   is_never_ruled_out(edit receiver, format, tag, truth, events, first, last)
 }
 
-// Follows a tag that has no messages yet through some events. Returns whether its reports all
-// include the truth, or else its animal broke the limits.
+// With the slot of the sale, it doesn't matter when the drop is entered. Anything at all may have
+// been stored for earlier slots, or arrive for them later.
+pub fn bought_animal_is_never_ruled_out(
+  edit receiver: Receiver,
+  format: Format,
+  tag: Tag,
+  sale: Slot,
+  truth: Map<Slot, Whereabouts>,
+  events: [Event],
+  first: Slot,
+  last: Slot,
+) -> ProofOnly<Bool> {
+  proved require receiver.rules.format == format
+  proved require every heard in receiver.messages(tag) {
+    heard.slot < sale or was_sent(format, tag, truth, heard)
+  }
+
+  proved require every event in events {
+    if event is :receive(sender, slot, delivery) and sender == tag {
+      slot < sale or is_intact(format, tag, slot, truth, delivery)
+    }
+  }
+
+  claim result
+
+  if receiver.drop_tag_before(tag, sale) is :too_late { return proof_only(true) }
+  is_never_ruled_out(edit receiver, format, tag, truth, events, first, last)
+}
+
+// The verdicts rest on a tag's messages, forgotten or not. Whatever follows a sale, none of those
+// is from before it.
+pub fn old_animal_never_returns(
+  edit receiver: Receiver,
+  tag: Tag,
+  sale: Slot,
+  events: [Event],
+) -> ProofOnly<Bool> {
+  claim result
+
+  if receiver.drop_tag_before(tag, sale) is :too_late { return proof_only(true) }
+  for event in events {
+    invariant every heard in receiver.messages(tag) { heard.slot >= sale }
+    invariant every slot: Slot { slot >= sale or receiver.is_done_with(tag, slot) }
+
+    apply(edit receiver, event)
+  }
+
+  proof_only(every heard in receiver.messages(tag) { heard.slot >= sale })
+}
+
+// Follows a tag that has only true messages so far through some events. Returns whether its reports
+// all include the truth, or else its animal broke the limits.
 fn is_never_ruled_out(
   edit receiver: Receiver,
   format: Format,
@@ -220,7 +291,8 @@ fn is_never_ruled_out(
   first: Slot,
   last: Slot,
 ) -> ProofOnly<Bool> {
-  proved require receiver.rules.format == format, receiver.messages(tag).size == 0
+  proved require receiver.rules.format == format
+  proved require every heard in receiver.messages(tag) { was_sent(format, tag, truth, heard) }
   proved require every event in events {
     if event is :receive(sender, slot, delivery) and sender == tag {
       is_intact(format, tag, slot, truth, delivery) or receiver.is_done_with(tag, slot)
@@ -244,14 +316,7 @@ fn is_never_ruled_out(
       intact_was_sent(format, tag, slot, truth, sent)
     }
 
-    match event {
-      :receive(sender, slot, sent) => _ = deliver(edit receiver, sender, slot, sent) catch _ {
-        continue
-      }
-      :forget_before(slot) => receiver.forget_before(slot)
-      :revise(slot, revision) => revise(edit receiver, slot, revision)
-      :drop_tag(sold) => _ = receiver.drop_tag(sold)
-    }
+    apply(edit receiver, event)
   }
 
   tracks = receiver.tracks(first, last)
@@ -279,14 +344,24 @@ fn is_never_ruled_out(
   )
 }
 
-// A drop leaves another tag with the same messages, and the same verdicts are right for them. All
-// that leaves open is the order of the points, and which guesses a conflict has.
-pub fn drop_leaves_others_alone(edit receiver: Receiver, sold: Tag, tag: Tag) -> ProofOnly<Bool> {
+// Either kind of drop leaves another tag with the same messages, and the same verdicts are right
+// for them. All that leaves open is the order of the points, and which guesses a conflict has.
+pub fn drop_leaves_others_alone(
+  edit receiver: Receiver,
+  sold: Tag,
+  sale: Slot?,
+  tag: Tag,
+) -> ProofOnly<Bool> {
   proved require tag != sold
   claim result
 
   spec (before, messages) = (receiver.rules, receiver.messages(tag))
-  _ = receiver.drop_tag(sold)
+  if sale is some(slot) {
+    _ = receiver.drop_tag_before(sold, slot)
+  } else {
+    _ = receiver.drop_tag(sold)
+  }
+
   proof same_verdicts(before, receiver.rules, tag, messages)
   proof_only(
     receiver.messages(tag) == messages and every at in 0..messages.size {

@@ -339,10 +339,7 @@ pub fn Receiver.drop_tag(edit self, tag: Tag) -> (Slot, Slot)? {
 
   spec had = (old self).messages(tag)
   claim if result is some((first, last)) {
-    @horizon <= first <= last
-      and (any heard in had { heard.slot == first })
-      and (any heard in had { heard.slot == last })
-      and every heard in had { heard.slot < @horizon or first <= heard.slot <= last }
+    (old self).is_extent(tag, first, last)
   } else {
     every heard in had { heard.slot < @horizon }
   }
@@ -377,6 +374,25 @@ pub fn Receiver.drop_tag(edit self, tag: Tag) -> (Slot, Slot)? {
 
 // Drops a tag, given the first slot in which it's on the new animal.
 pub fn Receiver.drop_tag_before(edit self, tag: Tag, slot: Slot) -> ChangeReceipt {
+  claim (result is :too_late) == (slot < old @horizon)
+  claim if result is :too_late {
+    identical(self, old self)
+  } else {
+    @starts_afresh(old self, tag, slot)
+  }
+
+  claim match result {
+    :revisit(first, last) => (old self).is_extent(tag, first, last)
+    :nothing_to_revisit => not (old self).has_reports(tag, 0, 0xffff_ffff)
+    :too_late => true
+  }
+
+  claim every other: Tag {
+    every time: Slot {
+      if (old self).is_done_with(other, time) { @is_done_with(other, time) }
+    }
+  }
+
   if slot < @horizon { return :too_late }
   (first, last) = @drop_tag(tag) else return :nothing_to_revisit
   :revisit(first, last)
@@ -429,6 +445,14 @@ internal spec fn Receiver.has_reports(self, tag: Tag, first: Slot, last: Slot) -
   any heard in @messages(tag) { max(first, @horizon) <= heard.slot <= last }
 }
 
+// These are the slots of a tag's first and last reports that haven't been forgotten.
+internal spec fn Receiver.is_extent(self, tag: Tag, first: Slot, last: Slot) -> Bool {
+  @horizon <= first <= last
+    and (any heard in @messages(tag) { heard.slot == first })
+    and (any heard in @messages(tag) { heard.slot == last })
+    and every heard in @messages(tag) { heard.slot < @horizon or first <= heard.slot <= last }
+}
+
 // The answer that a message is due.
 internal spec fn Receiver.receipt_for(self, tag: Tag, slot: Slot, message: Message) -> Receipt
     fails Refusal {
@@ -476,6 +500,23 @@ internal spec fn Receiver.has_same_messages(self, before: Receiver) -> Bool {
   identical(@histories, before.histories)
     and @horizon == before.horizon
     and identical(@dropped, before.dropped)
+}
+
+// The tag has lost its own changes and its messages from before a slot, and those earlier slots are
+// shut. Nothing else is lost or shut, and nothing is opened.
+internal spec fn Receiver.starts_afresh(self, before: Receiver, tag: Tag, slot: Int) -> Bool {
+  @rules.schedule.lacks_only(before.rules.schedule, tag)
+    and @horizon == before.horizon
+    and (every other: Tag { other == tag or @messages(other) == before.messages(other) })
+    and (every heard: Heard {
+      @messages(tag).has(heard) == (before.messages(tag).has(heard) and heard.slot >= slot)
+    })
+    and every other: Tag {
+      every time: Slot {
+        @is_dropped(other, time)
+          == (before.is_dropped(other, time) or (other == tag and time < slot))
+      }
+    }
 }
 
 // Whether a tag's slot belongs to an animal that it has since been taken off.

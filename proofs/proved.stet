@@ -2,14 +2,6 @@ part of proved
 
 import ../speed
 
-spec fn was_sent(format: Format, tag: Tag, truth: Map<Slot, Whereabouts>, heard: Heard) -> Bool {
-  opaque
-
-  truth.get(heard.slot) is some(now)
-    and format.is_on_map(now.reading)
-    and format.sends(tag, heard.slot, true_cell(format, truth, heard), heard.bits)
-}
-
 proof fn intact_was_sent(
   format: Format,
   tag: Tag,
@@ -21,14 +13,6 @@ proof fn intact_was_sent(
 
   claim every heard: Heard {
     if heard.slot == slot and heard.bits == delivery.bits() { was_sent(format, tag, truth, heard) }
-  }
-}
-
-spec fn true_cell(format: Format, truth: Map<Slot, Whereabouts>, heard: Heard) -> geometry.Cell {
-  if truth.get(heard.slot) is some(now) and format.is_on_map(now.reading) {
-    cell_at(now.reading.x, now.reading.y, format.settings.cell_size)
-  } else {
-    geometry.Cell { column: 0, row: 0 }
   }
 }
 

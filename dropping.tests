@@ -195,3 +195,25 @@ test "a sale takes away all of the tag's own limits, unless its slot has been fo
   expect trial.receiver.drop_tag_before(0, 21) == :revisit(21, 48)
   expect trial.marks(0) == new_track()
 }
+
+test "a sale shuts just the slots before its own, for a tag that was never heard too" {
+  sale = each(u32(0), 1, 21, 0xffff_ffff)
+  var trial = Trial()
+  expect trial.receiver.drop_tag_before(0, sale) == :nothing_to_revisit
+  expect trial.receiver.drop_tag(0) is none
+  if sale > 0 {
+    expect resend(edit trial, sale - 1, at(500, 500)) == :too_late
+  }
+
+  trial.send(0, sale, at(500, 500))
+  trial.send(16, 0, at(500, 500))
+}
+
+test "a sale doesn't open the slots that a drop without one has shut" {
+  var trial = Trial()
+  stand(edit trial, 0, 0, 30, at(500, 500))
+  expect trial.receiver.drop_tag(0) == (0, 30)
+  expect trial.receiver.drop_tag_before(0, 21) == :nothing_to_revisit
+  expect resend(edit trial, 30, at(500, 500)) == :too_late
+  trial.send(0, 31, at(1500, 2500))
+}

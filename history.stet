@@ -80,6 +80,12 @@ pub fn History.slots_from(self, slot: Slot) -> (Slot, Slot)? {
   ((try later.first()).slot, (try later.last()).slot)
 }
 
+// A new history with just the messages from a slot on, if there are any.
+pub fn History.since(self, slot: Int) -> History? {
+  later = @messages[@count_before(slot)..]
+  if later.is_empty() { none } else { History { messages: copy later } }
+}
+
 // The part of a range of slots that lies from the first message to the last, if any does.
 pub fn History.clip(self, first: Slot, last: Slot) -> (Slot, Slot)? {
   from = max(first, (try @messages.first()).slot)

@@ -30,11 +30,10 @@ pub data Options {
   max_votes: Size = 250_000,
 }
 
-// A message is too late if its slot has been forgotten, or if its tag was dropped after being heard
-// in that slot or a later one.
+// A message is too late if its slot has been forgotten, or was shut by dropping its tag.
 pub type Receipt = stored | repeat | too_late
 
-// The answer to giving, replacing or cancelling a change of limits.
+// The answer to giving, replacing or cancelling a change of limits, or to a drop with a slot.
 pub type ChangeReceipt =
   // The first and last slots whose reports may have been altered, for any tag.
   | revisit(Slot, Slot)
@@ -60,8 +59,8 @@ pub type Receiver {
   histories: Map<Tag, History>,
   horizon: Slot = 0,
 
-  // The last slot in which each dropped tag had been heard, until that's forgotten. A message for
-  // that slot or an earlier one is the old animal's.
+  // The last slot that a drop has shut for each tag, until that's forgotten. A message for that
+  // slot or an earlier one is an old animal's.
   dropped: Map<Tag, Slot>,
 }
   claim every tag, history in @histories {
@@ -83,6 +82,7 @@ pub type Receiver {
     set_change,
     drop_tag,
     drop_tag_before,
+    start_afresh,
   ] { identical(@rules, old @rules) }
 
 pub fn Receiver.new(format: Format, limits: Limits, options: Options = Options {}) -> Receiver
@@ -359,20 +359,12 @@ pub fn Receiver.drop_tag(edit self, tag: Tag) -> (Slot, Slot)? {
     }
   }
 
-  spec before = @rules
-  @rules.drop_tag(tag)
-  prove every other, kept in @histories {
-    if other != tag { loses_nothing(@rules, other, kept, @horizon) }
-  } by {
-    forgetting.later_change_loses_nothing(before, @rules, other, kept, @horizon)
-  }
-
-  history = try @histories.swap_remove(tag)
-  if history.messages.last() is some(latest) { @dropped[tag] = latest.slot }
-  history.slots_from(@horizon)
+  latest = if @histories.get(tag) is some(history) { history.messages.last() } else { none }
+  @start_afresh(tag, if latest is some(heard) { Int(heard.slot) + 1 } else { 0 })
 }
 
-// Drops a tag, given the first slot in which it's on the new animal.
+// The same, given the new animal's first slot. The tag's messages from that slot on stay, as its
+// new track, and every earlier slot is too late from then on, heard or not.
 pub fn Receiver.drop_tag_before(edit self, tag: Tag, slot: Slot) -> ChangeReceipt {
   claim (result is :too_late) == (slot < old @horizon)
   claim if result is :too_late {
@@ -394,8 +386,33 @@ pub fn Receiver.drop_tag_before(edit self, tag: Tag, slot: Slot) -> ChangeReceip
   }
 
   if slot < @horizon { return :too_late }
-  (first, last) = @drop_tag(tag) else return :nothing_to_revisit
+  (first, last) = @start_afresh(tag, slot) else return :nothing_to_revisit
   :revisit(first, last)
+}
+
+// What forgotten messages left behind can't be split between two animals, so they all have to go.
+fn Receiver.start_afresh(edit self, tag: Tag, slot: Int) -> (Slot, Slot)? {
+  proved require 0 <= slot <= 1 << 32
+  proved require slot >= @horizon or every heard in @messages(tag) { heard.slot < slot }
+  claim @starts_afresh(old self, tag, slot)
+  claim if result is some((first, last)) {
+    (old self).is_extent(tag, first, last)
+  } else {
+    not (old self).has_reports(tag, 0, 0xffff_ffff)
+  }
+
+  spec before = @rules
+  @rules.drop_tag(tag)
+  prove every other, kept in @histories {
+    if other != tag { loses_nothing(@rules, other, kept, @horizon) }
+  } by {
+    forgetting.later_change_loses_nothing(before, @rules, other, kept, @horizon)
+  }
+
+  if slot > 0 { @dropped[tag] = max(@dropped.get(tag) else 0, u32(slot - 1)) }
+  history = try @histories.swap_remove(tag)
+  if history.since(slot) is some(kept) { @histories[tag] = kept }
+  history.slots_from(@horizon)
 }
 
 // Frees the messages from before a slot, apart from those that later reports rest on. From then on,
@@ -430,7 +447,7 @@ pub fn Receiver.forget_before(edit self, slot: Slot) {
   for tag, edit history in @histories { forget(@rules, tag, edit history, @horizon, edit layers) }
 }
 
-// The messages that were stored for a tag since any drop, forgotten or not, in order of slot.
+// The messages that were stored for a tag and not dropped, forgotten or not, in order of slot.
 internal spec fn Receiver.messages(self, tag: Tag) -> [Heard] {
   if @histories.get(tag) is some(history) { history.all() } else { [] }
 }

@@ -1,20 +1,21 @@
 # Notes
 
 ## Open questions
-- Is it right that a dropped tag ignores messages up to the last slot in which it was heard? The ticket has it start "as a tag that was never heard would". But then a repeat of the old animal's message would be stored again, and could put the new one in conflict, against rules 5 and 10. So those rules win. The price is that what the new animal sent before the drop can't be entered again, and that one message with a slot far in the future shuts the tag out until then.
-- Should a drop be able to give the slot of the sale? With just the tag's number, a message of the old animal's that first arrives after the drop, for a slot later than any that was stored, can't be told from the new one's. It's taken for the new one's, so rule 10 doesn't cover it.
+None.
 
 ## Rules that must always hold
 1. A report is certain only when exactly one candidate satisfies the speed and boundary limits that are in force for its tag, slot by slot.
 2. While an animal keeps to those limits and its messages arrive intact, its true place is never ruled out, however many fixes are lost. So a certain report is never wrong.
 3. The herd only changes the order of candidates. It never adds one, removes one or makes one certain.
 4. Every message fits its bit allowance.
-5. A repeated message changes nothing, even after its tag is dropped, and nor does a refused one. Nor does a change of limits that's refused or too late.
+5. A repeated message changes nothing, even after its tag is dropped, and nor does a refused one. Nor does a change of limits that's refused or too late, or a drop that's too late.
 6. The tracks depend on which messages arrived and which changes of limits stand, and not on their order or when they were given.
 7. No receiver is made with, or changed to, a ring that crosses itself: one with two edges that aren't parallel, and meet at a point that's an end of neither.
 8. Forgetting old slots never changes the report for a slot that's kept.
 9. Dropping a tag changes nothing in another tag's reports but the order of their points.
-10. Once a tag is dropped, the old animal's positions and own limits never narrow the new one's reports, or put them in conflict.
+10. Once a tag is dropped, the old animal's positions and own limits never narrow the new one's reports, or put them in conflict. That's for the slots that the drop shut, since later ones are taken for the new animal's.
+11. Once a drop has taken the slot of a sale, no message from before that slot affects the tag's reports, whenever it arrives. That drop loses none from that slot on.
+12. A slot that any drop has shut stays shut.
 
 ## Other rules
 - There are two bit allowances, one for a short report and one for a fix, both fixed when the format is made. The tag's number and the slot come from the radio link, and count against neither.
@@ -41,7 +42,7 @@
 - Changes in forgotten slots still count, so `forget_before` frees none of them.
 - The slots to revisit after a change run from the stored fix before the slots that it governs to the one after them, or as far as the messages go, and leave out forgotten slots. A herd's change doesn't govern a tag while that has its own limits. A tag whose messages are all before those slots, or all after, adds nothing.
 - A change that alters no report, such as the same limits given twice, may still name slots to revisit. Cancelling one that isn't there names none.
-- Dropping a tag frees its messages and all of its own changes, even those in forgotten slots or given in advance. It's never refused or too late, and does nothing for a tag that has neither.
-- The slots to revisit after a drop run from the tag's first report that wasn't forgotten to its last. With no such report there are none.
-- After a drop, a message for that tag is `too_late` if its slot is no later than the last that was stored for it, whether or not it's a repeat. Any later one starts a new track. The tag may be given limits for any slot that isn't forgotten.
+- A drop with a slot acts at once, even if that slot is still to come, or the tag was never heard. So one that's given in advance frees the old animal's track, and turns away the rest of its messages.
+- Each drop takes away all of the tag's own changes, even if it's a repeat of an earlier drop, or its slot is 0.
+- After a drop, a message for a slot that it shut is `too_late`, whether or not it's a repeat. The tag may be given limits for any slot that isn't forgotten.
 - A long log need only load quickly oldest first.

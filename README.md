@@ -80,7 +80,8 @@ Time is counted in *slots*, such as one every two minutes, and a tag reports onc
 | `receiver.change_limits(scope, slot, limits)` | Gives `:herd` or `:tag(tag)` other limits from that slot on. See "Changing the limits" below. |
 | `receiver.return_to_herd(tag, slot)` | Puts a tag back to the herd's limits from that slot on. |
 | `receiver.cancel_change(scope, slot)` | Takes back either kind of change, as if it had never been given. |
-| `receiver.drop_tag(tag)` | Frees a tag's messages and its own limits, so that it can go on another animal. See "Dropping a tag" below. |
+| `receiver.drop_tag_before(tag, slot)` | Moves a tag to another animal from that slot on. It frees the tag's earlier messages, and its own limits. See "Dropping a tag" below. |
+| `receiver.drop_tag(tag)` | The same without a slot, which frees all of its messages. |
 | `receiver.forget_before(slot)` | Frees old messages, and changes no later report. Until then each takes 16 bytes. A tag keeps those since its last fix, but no more than 4 × `fix_every` slots' worth. |
 
 | Verdict | What it means |
@@ -155,31 +156,38 @@ Otherwise `change_limits` fails just as `Receiver.new` would with those limits a
 A change takes about as long as making a receiver, which is 10 to 20 µs on this farm. One for the herd also takes up to 0.2 µs for each tag, to find the slots to revisit. With a year of daily changes, a day's receiving, forgetting and resolving takes about a tenth longer, and with a change in every slot, resolving takes twice as long. Each change keeps its own fence, which is 40 KB here, and `forget_before` frees none of them.
 
 ## Dropping a tag
-When an animal is sold, drop its tag, or the receiver will take the next one to wear it for the same animal. In demo/sale.stet, the two are over 2 km apart:
+When an animal is sold, drop its tag, or the receiver will take the next one to wear it for the same animal. The messages can't say when the sale was, so give `drop_tag_before` the new animal's first slot. You can do that before or after either animal's messages arrive. In demo/sale.stet, the two are over 2 km apart, and the sale is entered afterwards:
 
 ```stet
-for slot in u32(0)..=20 { _ = receiver.receive(0, slot, format.encode(0, slot, sold)) }
-
-if receiver.drop_tag(0) is some((first, last)) {
-  Console.print("Look again at slots {first} to {last}.")
+for slot in u32(0)..=48 {
+  position = if slot < 21 { sold } else { bought }
+  _ = receiver.receive(0, slot, format.encode(0, slot, position))
 }
 
-for slot in u32(21)..=48 { _ = receiver.receive(0, slot, format.encode(0, slot, bought)) }
+match receiver.drop_tag_before(0, 21) {
+  :revisit(first, last) => Console.print("Look again at slots {first} to {last}.")
+  :nothing_to_revisit => {}
+  :too_late => Console.print("Slot 21 has been forgotten, so nothing was done.")
+}
 ```
 ```text
-Look again at slots 0 to 20.
+Look again at slots 0 to 48.
 The track now starts in slot 21, and has 0 conflicts.
 ```
 
-- The tag's messages are freed, so it has no track, and doesn't count as the herd in any slot. All of its own changes of limits go too, even those in forgotten slots or given in advance. The herd's stay, and so do other tags'.
-- The answer runs from its first report that wasn't forgotten to its last, or is none if it had no such report. In those slots, other tags' points may now be in another order. If you keep a copy of the tracks, remove this tag's, since `tracks` just leaves it out.
-- A drop is never refused or too late. For a tag with no messages and no changes, it does nothing.
-- When the tag is next heard it starts a new track. It can be given its own limits again, and dropped again.
-- Slots up to the last in which it was heard stay the old animal's. `receive` answers `too_late` for those, so a repeat or a late message can't bring that animal back.
+- The tag's messages from earlier slots are freed at once, and no longer count as the herd. Those from that slot on stay, as its new track.
+- Every earlier slot is shut for that tag, heard or not. `receive` answers `too_late` for those, so a repeat or a late message can't bring the old animal back. A slot that any drop has shut stays shut.
+- All of the tag's own changes of limits go, even those in forgotten slots or given in advance. So give the new animal its own after the drop. The herd's stay, and so do other tags'.
+- The slots to revisit run from the tag's first report that wasn't forgotten to its last, as they were before the drop. With no such report, the answer is `nothing_to_revisit`. In those slots, other tags' points may now be in another order. If you keep a copy of the tracks, replace those slots in it, since `tracks` just leaves the old animal's reports out.
+- If the slot has been forgotten, the answer is `too_late`, and nothing is done. So enter a sale before you forget its slot.
 
-**Drop the tag after the old animal's last message has arrived, and before the new one's first.** A message for a later slot than any before the drop is taken for the new animal's. And if the new animal was heard before the drop, those messages are lost with the old one's, and can't be entered again.
+**What a wrong slot costs.** A drop can't be taken back.
+- If the slot is too early, the old animal's messages from then until the sale are taken for the new one's. Up to the new animal's first fix, reports can then be conflicts, or certain and wrong. Drop the tag again with the right slot, before that's forgotten, and give it any limits of its own again.
+- If the slot is too far on, the new animal's messages from before it are lost for good, and can't be entered again. A slot far in the future shuts the tag out until then.
 
-Dropping a tag with a year of messages and daily changes takes 1 ms. Only its number and last slot are kept, until that slot is forgotten.
+**Without a slot,** `drop_tag(tag)` takes the sale to be just after the last slot in which the tag was heard, so it frees all of its messages. It's never too late, and answers with the first and last slots to revisit, or none. For a tag with no messages it shuts no slots, and only takes away its own changes. Use it only after the old animal's last message has arrived, and before the new one's first. A straggler for a later slot than any before the drop is taken for the new animal's, and a message with a slot far in the future shuts the tag out until then.
+
+Dropping a tag with a year of messages and daily changes takes 1 ms. Of the old animal, only the tag's number and its last shut slot are kept, until that slot is forgotten.
 
 ## The format
 This is what a tag in another language needs. All division rounds down.
@@ -202,19 +210,20 @@ A *walk* picks one cell for each of a tag's messages, from the fix before a repo
 **The limits, and changes to them**
 - The limits are the ones given to `Receiver.new` or `change_limits`, with every paddock and every exclusion. `Receiver.new` refuses only limits that are malformed, that have a ring which crosses itself, or whose search it reckons too large.
 - A ring is always refused if two of its edges cross at a point that's an end of neither. A refusal for a crossing gives two edges that really do.
-- Giving, replacing or cancelling a change alters just what stands for that slot and that herd or tag. No other call alters the limits, except `drop_tag`.
+- Giving, replacing or cancelling a change alters just what stands for that slot and that herd or tag. No other call alters the limits, except a drop.
 - The same messages and the same standing changes give the same verdicts, whenever the changes were given. With no changes, the receiver's first limits hold throughout.
 - A change is too late exactly when its slot has been forgotten. Otherwise it's refused exactly when a new receiver would be, and for the same reason. Neither alters anything, and nor does cancelling a change that isn't there.
 
 **Dropping a tag**
-- A drop takes away all of that tag's messages and changes, and no others. Its answer is exactly the first and last slots in which the tag had a report that wasn't forgotten.
-- Afterwards, that tag's slots up to its last stored message are too late. No other slot becomes so.
+- A drop with a slot is too late exactly when that slot has been forgotten, and then alters nothing. Otherwise it takes away that tag's messages from earlier slots and no others, and shuts just those slots. Whatever happens next, the tag's verdicts never rest on a message from before that slot.
+- A drop without a slot takes away all of that tag's messages and no others, and shuts just its slots up to its last stored message.
+- Either takes away all of that tag's changes and no others, and opens no slot that was shut. Its answer is exactly the first and last slots in which the tag had a report that wasn't forgotten.
 - Other tags' verdicts stay the same.
 
 **The animal** (proved.stet)
 - Suppose that an animal keeps to its fence and speed limit, its tag's readings are within the position error, and each message that arrives for its tag is its own, intact and given the right slot. Then each of its reports is certain or doubtful, and includes the cell of the tag's reading. So a certain report is never wrong by more than that error and the rounding to a cell.
 - That's so even if messages are lost, late or repeated, slots are forgotten, tags are dropped, or other tags send anything at all. The limits that count are those that stand when the tracks are asked for.
-- The same holds for the next animal to wear a dropped tag, whatever the old one's limits and stored messages were. The exception is a message from the old animal that arrives after the drop, for a slot later than any that was stored. That's taken for the new animal's, and can make its reports certain and wrong.
+- The same holds for the next animal to wear a dropped tag, whatever the old one's limits were. If the drop was given the new animal's first slot, anything at all may arrive for earlier slots, before the drop or after it. Without a slot, that's so only up to the last slot that was stored. A straggler for a later one is taken for the new animal's, and can make its reports certain and wrong.
 
 **The messages,** by `receive` and by `receive_bytes` alike
 - Every message fits its bit allowance. `encode` fails only for a position that's off the map, and never panics or allocates. (`bytes()` does allocate.)
@@ -239,7 +248,7 @@ A *walk* picks one cell for each of a tag's messages, from the fix before a repo
 - Which guesses a conflict lists, on a few examples. On random farms, that they're candidates within the fence, and that a short report has none after four missed fixes.
 - The order of arrival, the order in which changes were given, the range of slots that's asked for, and forgetting earlier slots make no difference to a report, down to its guesses and the order of its candidates.
 - `slots_to_revisit` covers every report that a message changed. The answer to a change covers every report that it altered, and goes no further than the fixes around it.
-- After a drop, the tracks are as if the old animal had never been heard or given limits, down to their guesses and the order of their candidates. Other tags' conflicts keep the same guesses, and nothing is reordered outside the slots to revisit.
+- After either kind of drop, the tracks are as if the old animal had never been heard or given limits, down to their guesses and the order of their candidates. Other tags' conflicts keep the same guesses, and nothing is reordered outside the slots to revisit.
 - A season's 565 changes take under a second, and then a day takes at most twice as long as with none, and about as long at the end of the year as at its start (test/season.stet).
 - The bytes on the air match the format above, a short report with impossible digits is refused, and the check value rules out about as many look-alikes as it should.
 - Which settings `Format.new` accepts, how large a search `max_search` allows, and which refusal comes first when limits have several faults.

@@ -1,4 +1,5 @@
-// Moves a tag from an animal that was sold to another, far away. README.md quotes this.
+// Moves a tag from an animal that was sold to another, far away, and enters the sale afterwards.
+// README.md quotes this.
 
 import herdcode { Format, Limits, Point, Receiver, Settings }
 
@@ -9,14 +10,15 @@ fn main() {
   var receiver = Receiver.new(format, limits)
 
   (sold, bought) = (Point { x: 500, y: 500 }, Point { x: 1500, y: 2500 })
-  for slot in u32(0)..=20 { _ = receiver.receive(0, slot, format.encode(0, slot, sold)) }
-
-  if receiver.drop_tag(0) is some((first, last)) {
-    Console.print("Look again at slots {first} to {last}.")
+  for slot in u32(0)..=48 {
+    position = if slot < 21 { sold } else { bought }
+    _ = receiver.receive(0, slot, format.encode(0, slot, position))
   }
 
-  for slot in u32(21)..=48 {
-    _ = receiver.receive(0, slot, format.encode(0, slot, bought))
+  match receiver.drop_tag_before(0, 21) {
+    :revisit(first, last) => Console.print("Look again at slots {first} to {last}.")
+    :nothing_to_revisit => {}
+    :too_late => Console.print("Slot 21 has been forgotten, so nothing was done.")
   }
 
   reports = receiver.tracks()[0].reports

@@ -5,7 +5,7 @@ test "it prints what README.md says" {
   code = with Console = edit stdout, Log = FakeLog.new() { main() }
   expect code == 0
   expect stdout.out.utf8_lossy() == """
-    Look again at slots 0 to 20.
+    Look again at slots 0 to 48.
     The track now starts in slot 21, and has 0 conflicts.
 
     """

@@ -1,0 +1,14 @@
+// The slots that a caller is told to ask for again, once some have been forgotten.
+
+import ./trial { Trial, at }
+
+test "a message's slots to revisit leave out forgotten ones, and may then be none" {
+  var trial = Trial()
+  for slot in u32(0)..=10 { trial.send(0, slot, at(500, 500)) }
+  trial.receiver.forget_before(10)
+  trial.send(0, 11, at(500, 500))
+  expect trial.receiver.slots_to_revisit(0, 11) == (10, 11)
+
+  trial.receiver.forget_before(12)
+  expect trial.receiver.slots_to_revisit(0, 11) is none
+}

@@ -231,6 +231,12 @@ pub fn Receiver.tracks(self, first: Slot = 0, last: Slot = 0xffff_ffff) -> List<
 // Returns the first and last slots whose reports a stored message may have changed, for any tag, or
 // none if there's no such message. A fix can settle reports as far back as the fix before it.
 pub fn Receiver.slots_to_revisit(self, tag: Tag, slot: Slot) -> (Slot, Slot)? {
+  claim if result is some((first, last)) { @can_revisit(first, last) }
+  claim if slot >= @horizon {
+    (result is some((first, last)) and first <= slot <= last)
+      == any heard in @messages(tag) { heard.slot == slot }
+  }
+
   history = try @histories.get(tag)
   if (try history.messages.get(history.count_before(slot))).slot != slot { return none }
   history.fixes_around(slot, slot)
@@ -294,6 +300,7 @@ fn Receiver.set_change(edit self, scope: Scope, slot: Slot, take change: Change?
   proved require slot >= @horizon
   proved require if change is some(:to(bounds)) { bounds.are_true(@rules.format) }
   claim result is not :too_late and @changes_only(old self, scope, slot, change)
+  claim if result is :revisit(first, last) { @can_revisit(first, last) }
 
   spec before = @rules
   @rules.set(scope, slot, change)
@@ -308,6 +315,8 @@ fn Receiver.set_change(edit self, scope: Scope, slot: Slot, take change: Change?
 // A change can alter a tag's reports as far as the fixes around the slots in which it governs that
 // tag. That's so even if none of those was heard, since their speed limits count.
 fn Receiver.slots_altered_by(self, scope: Scope, slot: Slot) -> (Slot, Slot)? {
+  claim if result is some((first, last)) { first <= last and slot <= last }
+
   end = @rules.schedule.end_of_change(scope, slot)
   if scope is :tag(tag) {
     history = try @histories.get(tag)
@@ -317,6 +326,8 @@ fn Receiver.slots_altered_by(self, scope: Scope, slot: Slot) -> (Slot, Slot)? {
 
   var altered: (Slot, Slot)? = none
   for tag, history in @histories {
+    invariant if altered is some((first, last)) { first <= last and slot <= last }
+
     (earliest, latest) = history.clip(slot, end) else continue
     (from, to) = @rules.schedule.slots_with_herd(tag, earliest, latest) else continue
     (opening, closing) = history.fixes_around(from, to)
@@ -462,9 +473,15 @@ internal spec fn Receiver.has_reports(self, tag: Tag, first: Slot, last: Slot) -
   any heard in @messages(tag) { max(first, @horizon) <= heard.slot <= last }
 }
 
+// There's a slot in the range, and none that's forgotten. `tracks` has nothing for those, so a
+// caller who replaced them in its own copy would erase them.
+internal spec fn Receiver.can_revisit(self, first: Slot, last: Slot) -> Bool {
+  @horizon <= first <= last
+}
+
 // These are the slots of a tag's first and last reports that haven't been forgotten.
 internal spec fn Receiver.is_extent(self, tag: Tag, first: Slot, last: Slot) -> Bool {
-  @horizon <= first <= last
+  @can_revisit(first, last)
     and (any heard in @messages(tag) { heard.slot == first })
     and (any heard in @messages(tag) { heard.slot == last })
     and every heard in @messages(tag) { heard.slot < @horizon or first <= heard.slot <= last }

@@ -685,3 +685,56 @@ test "whenever a sale is entered, the tag has just the messages from its slot on
 
   expect receiver.tracks() == world.receiver(kept).tracks(horizon)
 }
+
+fn reports_by_slot(tracks: [Track]) -> Map<(Tag, Slot), Verdict> {
+  var verdicts = Map<(Tag, Slot), Verdict>()
+  for track in tracks {
+    for report in track.reports { verdicts[(track.tag, report.slot)] = report.verdict }
+  }
+
+  verdicts
+}
+
+fn slots_in(receipt: ChangeReceipt) -> (Slot, Slot)? {
+  if receipt is :revisit(first, last) { (first, last) } else { none }
+}
+
+test "a copy that's replaced where any call says stays up to date, and keeps what was forgotten" (
+  seed: u64,
+  is_unruly: Bool,
+) {
+  var rng = random.new(seed)
+  var world = World(edit rng, is_unruly)
+  if rng.chance(0.5) { world = world.with_few_fixes(edit rng, is_unruly) }
+  var receiver = world.receiver([]), horizon = u32(0)
+  var shown = Map<(Tag, Slot), Verdict>(), archive = Map<(Tag, Slot), Verdict>()
+  for sent in world.sent.sorted_by(sent => Int(sent.slot) + rng.below(8)) {
+    nearby = sent.slot.saturating_sub(u32(rng.below(8)))
+    if rng.chance(0.2) {
+      horizon = max(horizon, nearby)
+      receiver.forget_before(horizon)
+      archive = copy shown
+      archive.retain(((_, slot), _) => slot < horizon)
+    }
+
+    revisit = match rng.below(30) {
+      0 => receiver.drop_tag(sent.tag)
+      1 => slots_in(receiver.drop_tag_before(sent.tag, nearby))
+      2 | 3 => slots_in(world.revise(edit rng, edit receiver).1)
+      4 | 5 => receiver.slots_to_revisit(sent.tag, nearby)
+      else => {
+        _ = receiver.receive(sent.tag, sent.slot, sent.message) catch :damaged { continue }
+        receiver.slots_to_revisit(sent.tag, sent.slot)
+      }
+    }
+
+    if revisit is some((first, last)) {
+      shown.retain(((_, slot), _) => slot < first or slot > last)
+      for key, verdict in reports_by_slot(receiver.tracks(first, last)) { shown[key] = verdict }
+    }
+
+    var expected = reports_by_slot(receiver.tracks())
+    for key, verdict in archive { expected[key] = verdict }
+    expect shown == expected
+  }
+}

@@ -16,6 +16,7 @@ None.
 10. Once a tag is dropped, the old animal's positions and own limits never narrow the new one's reports, or put them in conflict. That's for the slots that the drop shut, since later ones are taken for the new animal's.
 11. Once a drop has taken the slot of a sale, no message from before that slot affects the tag's reports, whenever it arrives. That drop loses none from that slot on.
 12. A slot that any drop has shut stays shut.
+13. No call names a forgotten slot to revisit.
 
 ## Other rules
 - There are two bit allowances, one for a short report and one for a fix, both fixed when the format is made. The tag's number and the slot come from the radio link, and count against neither.
@@ -41,6 +42,7 @@ None.
 - A change is refused just as a new receiver with the same options would be. For a forgotten slot, giving, replacing or cancelling is too late, even if the limits are bad or there's nothing to cancel.
 - Changes in forgotten slots still count, so `forget_before` frees none of them.
 - The slots to revisit after a change run from the stored fix before the slots that it governs to the one after them, or as far as the messages go, and leave out forgotten slots. A herd's change doesn't govern a tag while that has its own limits. A tag whose messages are all before those slots, or all after, adds nothing.
+- A message in a forgotten slot has slots to revisit only while the receiver still holds it for later reports.
 - A change that alters no report, such as the same limits given twice, may still name slots to revisit. Cancelling one that isn't there names none.
 - A drop with a slot acts at once, even if that slot is still to come, or the tag was never heard. So one that's given in advance frees the old animal's track, and turns away the rest of its messages.
 - Each drop takes away all of the tag's own changes, even if it's a repeat of an earlier drop, or its slot is 0.

@@ -76,7 +76,7 @@ Time is counted in *slots*, such as one every two minutes, and a tag reports onc
 | `Receiver.new(format, limits, options)` | Takes paddocks, exclusions such as ponds, and the speed limit. See `Limits` in limits.stet, and `Options` in receiver.stet. |
 | `receiver.receive(tag, slot, message)`, `receive_bytes` | Store a message. They may come in any order, or not at all. |
 | `receiver.tracks(first, last)` | Resolves each tag's reports for those slots, or for all, from what has arrived so far. |
-| `receiver.slots_to_revisit(tag, slot)` | Says which slots a message may have changed. |
+| `receiver.slots_to_revisit(tag, slot)` | Says which slots a message may have changed, leaving out forgotten ones. If that leaves none, or there's no such message, the answer is none. |
 | `receiver.change_limits(scope, slot, limits)` | Gives `:herd` or `:tag(tag)` other limits from that slot on. See "Changing the limits" below. |
 | `receiver.return_to_herd(tag, slot)` | Puts a tag back to the herd's limits from that slot on. |
 | `receiver.cancel_change(scope, slot)` | Takes back either kind of change, as if it had never been given. |
@@ -233,6 +233,7 @@ A *walk* picks one cell for each of a tag's messages, from the fix before a repo
 
 **Forgetting**
 - Forgotten messages still count as evidence. So the reports that are kept have the same verdicts as if nothing had been forgotten, even if the limits are changed afterwards.
+- No slot to revisit has been forgotten, whether it's named for a message, a change or a drop. A stored message that isn't forgotten always has its own slot among them.
 - The messages that a tag still holds from forgotten slots span at most 4 × `fix_every` slots, with or without fixes.
 
 **Where the proofs stop**
@@ -247,7 +248,7 @@ A *walk* picks one cell for each of a tag's messages, from the fix before a repo
 - The order in which the herd puts candidates, against a plain version with exact fractions, that ties keep their order, and that it uses `herd_radius` and `max_votes`. test/station.stet times it for a large herd on a large farm.
 - Which guesses a conflict lists, on a few examples. On random farms, that they're candidates within the fence, and that a short report has none after four missed fixes.
 - The order of arrival, the order in which changes were given, the range of slots that's asked for, and forgetting earlier slots make no difference to a report, down to its guesses and the order of its candidates.
-- `slots_to_revisit` covers every report that a message changed. The answer to a change covers every report that it altered, and goes no further than the fixes around it.
+- `slots_to_revisit` covers every report that a message changed. The answer to a change covers every report that it altered, and goes no further than the fixes around it. A copy of the tracks that's replaced in the slots to revisit stays up to date, and keeps its forgotten reports.
 - After either kind of drop, the tracks are as if the old animal had never been heard or given limits, down to their guesses and the order of their candidates. Other tags' conflicts keep the same guesses, and nothing is reordered outside the slots to revisit.
 - A season's 565 changes take under a second, and then a day takes at most twice as long as with none, and about as long at the end of the year as at its start (test/season.stet).
 - The bytes on the air match the format above, a short report with impossible digits is refused, and the check value rules out about as many look-alikes as it should.

@@ -56,7 +56,7 @@ Refusal is Shown {
 pub type Receiver {
   internal readonly rules: Rules,
   options: Options,
-  histories: Map<Tag, History>,
+  internal readonly histories: Map<Tag, History>,
   horizon: Slot = 0,
 
   // The last slot that a drop has shut for each tag, until that's forgotten. A message for that
@@ -228,8 +228,9 @@ pub fn Receiver.tracks(self, first: Slot = 0, last: Slot = 0xffff_ffff) -> List<
   tracks
 }
 
-// Returns the first and last slots whose reports a stored message may have changed, for any tag, or
-// none if there's no such message. A fix can settle reports as far back as the fix before it.
+// Returns the first and last slots whose reports a stored message may have changed, for any tag,
+// leaving out forgotten ones. It's none if that leaves none, or there's no such message. A fix can
+// settle reports as far back as the fix before it.
 pub fn Receiver.slots_to_revisit(self, tag: Tag, slot: Slot) -> (Slot, Slot)? {
   claim if result is some((first, last)) { @can_revisit(first, last) }
   claim if slot >= @horizon {
@@ -239,7 +240,8 @@ pub fn Receiver.slots_to_revisit(self, tag: Tag, slot: Slot) -> (Slot, Slot)? {
 
   history = try @histories.get(tag)
   if (try history.messages.get(history.count_before(slot))).slot != slot { return none }
-  history.fixes_around(slot, slot)
+  (first, last) = history.fixes_around(slot, slot)
+  if last < @horizon { none } else { (max(first, @horizon), last) }
 }
 
 // Gives the herd or one tag other limits, from a slot until its next change. This replaces any

@@ -440,9 +440,7 @@ test "without fixes, forgetting still frees old messages and changes no report" 
       horizon = max(horizon, slot)
       expect forgetful.tracks() == complete.tracks(horizon)
 
-      // Only a message that's still held has slots to revisit.
-      held =
-        world.slots[..horizon].count(each => forgetful.slots_to_revisit(sent.tag, each) is not none)
+      held = forgetful.histories.get(sent.tag).map(history => history.count_before(horizon)) else 0
       expect held <= 4 * world.format.settings.fix_every + 1
     }
   }

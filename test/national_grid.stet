@@ -1,0 +1,67 @@
+// The same farm should take about as long wherever it lies on a map as large as a country.
+
+import herdcode { Format, Limits, Point, Receiver, Settings }
+import math { tau }
+
+const cows = 100
+const slots_in_a_month = 21_900
+
+fn rounded(metres: F64) -> Int { metres.round().to_int() else panic("it's on the map") }
+
+fn round_paddock(centre: Point, radius: Int, corners: Size) -> List<Point> {
+  List.filled_by(corners, i => {
+    angle = tau * F64(i) / F64(corners)
+    Point {
+      x: centre.x + rounded(F64(radius) * angle.cos()),
+      y: centre.y + rounded(F64(radius) * angle.sin()),
+    }
+  })
+}
+
+// The herd stands in a line that goes east from the centre.
+fn graze(centre: Point, radius: Int, corners: Size, slots: Int) -> Receiver {
+  format = Format.new(Settings { width: 1_000_000, height: 10_000_000, fix_bits: 48 })
+  paddock = round_paddock(centre, radius, corners)
+  var receiver =
+    Receiver.new(format, Limits { paddocks: [paddock], max_walk: 100, position_error: 10 })
+  for slot in u32(0)..u32(slots) {
+    for cow in 0..cows {
+      position = Point { x: centre.x + 10 * cow, y: centre.y }
+      _ = receiver.receive(u64(cow), slot, format.encode(u64(cow), slot, position))
+    }
+  }
+
+  receiver
+}
+
+fn time_tracks(receiver: Receiver, slots: Int) -> Duration {
+  start = Clock.monotonic()
+  tracks = receiver.tracks()
+  took = Clock.monotonic() - start
+  found =
+    tracks.sum(track => track.reports.count(each => each.verdict is :certain(_) | :doubtful(_)))
+  if found != cows * slots { panic("only {found} reports were resolved") }
+  took
+}
+
+// Whether neither place takes over twice as long as the other.
+fn are_alike(here: Point, there: Point, radius: Int, corners: Size, slots: Int) -> Bool {
+  (one, other) = (graze(here, radius, corners, slots), graze(there, radius, corners, slots))
+
+  // Each is the best of a few runs, since the machine may be busy.
+  var first = 1h, second = 1h
+  for _ in 0..5 {
+    first = min(first, time_tracks(one, slots))
+    second = min(second, time_tracks(other, slots))
+  }
+
+  Console.print(
+    "{corners} corners take {first} at ({here.x}, {here.y}), and {second} at ({there.x}, {there.y})"
+  )
+  max(first, second) <= min(first, second) * 2
+}
+
+fn main() -> u8 {
+  (south, north) = (Point { x: 500_000, y: 3200 }, Point { x: 500_000, y: 6_000_000 })
+  if are_alike(south, north, 3000, 10_000, slots_in_a_month) { 0 } else { 1 }
+}

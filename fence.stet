@@ -43,6 +43,9 @@ pub type Fence {
   claim @bands.size == (@window.north >> @shift) + 1
   claim @window.east * @cell_size <= 2 * max_metres and @window.north * @cell_size <= 2 * max_metres
 
+  // Wherever the farm lies, a band is one row, or else a thin slice of the farm.
+  claim @shift == 0 or (@window.north - @window.south) >> @shift >= 512
+
 // The area touches a paddock, and isn't wholly inside an exclusion.
 pub spec fn is_within(outlines: [Outline], area: Area) -> Bool {
   (any each in outlines { not each.is_exclusion and area.touches(each.corners) })

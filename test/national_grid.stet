@@ -2,9 +2,12 @@
 
 import herdcode { Format, Limits, Point, Receiver, Settings }
 import math { tau }
+import random
 
 const cows = 100
 const slots_in_a_month = 21_900
+const width = 1_000_000
+const height = 10_000_000
 
 fn rounded(metres: F64) -> Int { metres.round().to_int() else panic("it's on the map") }
 
@@ -20,7 +23,7 @@ fn round_paddock(centre: Point, radius: Int, corners: Size) -> List<Point> {
 
 // The herd stands in a line that goes east from the centre.
 fn graze(centre: Point, radius: Int, corners: Size, slots: Int) -> Receiver {
-  format = Format.new(Settings { width: 1_000_000, height: 10_000_000, fix_bits: 48 })
+  format = Format.new(Settings { width, height, fix_bits: 48 })
   paddock = round_paddock(centre, radius, corners)
   var receiver =
     Receiver.new(format, Limits { paddocks: [paddock], max_walk: 100, position_error: 10 })
@@ -63,5 +66,21 @@ fn are_alike(here: Point, there: Point, radius: Int, corners: Size, slots: Int) 
 
 fn main() -> u8 {
   (south, north) = (Point { x: 500_000, y: 3200 }, Point { x: 500_000, y: 6_000_000 })
-  if are_alike(south, north, 3000, 10_000, slots_in_a_month) { 0 } else { 1 }
+  var is_even = are_alike(south, north, 3000, 10_000, slots_in_a_month)
+
+  // Farms of other sizes go from the map's south-west corner to anywhere.
+  var rng = random.new(1)
+  for corners in [4, 30, 300, 3000, 10_000] {
+    radius = rng.between(1500, 20_000)
+    there = Point {
+      x: rng.between(radius, width - radius),
+      y: rng.between(radius, height - radius),
+    }
+
+    if not are_alike(Point { x: radius, y: radius }, there, radius, corners, 2000) {
+      is_even = false
+    }
+  }
+
+  if is_even { 0 } else { 1 }
 }

@@ -253,6 +253,7 @@ A *walk* picks one cell for each of a tag's messages, from the fix before a repo
 - A season's 565 changes take under a second, and then a day takes at most twice as long as with none, and about as long at the end of the year as at its start (test/season.stet).
 - The bytes on the air match the format above, a short report with impossible digits is refused, and the check value rules out about as many look-alikes as it should.
 - Which settings `Format.new` accepts, how large a search `max_search` allows, and which refusal comes first when limits have several faults.
+- A farm's tracks take about as long wherever it lies on the map (test/national_grid.stet).
 - A tag whose fixes are all refused costs no more on its seventh day than on its second (test/badly_set_tag.stet), and a round paddock of 10,000 corners is accepted within a second (test/round_paddock.stet).
 
 As a check on the definitions that the proofs use, the tests also compare the candidates with a slow, plain version on random farms. Those have one to three paddocks with ponds, on maps from tens of metres to the largest, with slots from the first to the last, animals that break the limits, and damaged messages. On half of them, the limits change for the herd and for single tags.

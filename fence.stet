@@ -13,7 +13,7 @@ pub type Corner = Point where 0 <= it.x <= max_metres and 0 <= it.y <= max_metre
 // The last corner is joined to the first.
 pub data Outline { corners: List<Corner>, is_exclusion: Bool }
 
-// The rows of cells are grouped in bands, so that a test looks only at the few edges that are level
+// The window's rows are grouped in bands, so that a test looks only at the few edges that are level
 // with its cell. More bands than this would take more memory for little gain.
 const band_bits = 10
 
@@ -40,7 +40,7 @@ pub type Fence {
   shift: Shift,
   bands: List<List<Piece>>,
 }
-  claim @bands.size == (@window.north >> @shift) + 1
+  claim @bands.size == (max(@window.north - @window.south, 0) >> @shift) + 1
   claim @window.east * @cell_size <= 2 * max_metres and @window.north * @cell_size <= 2 * max_metres
 
   // Wherever the farm lies, a band is one row, or else a thin slice of the farm.
@@ -57,7 +57,10 @@ pub spec fn Fence.has(self, cell: Cell) -> Bool {
   opaque
 
   @window.has(cell)
-    and is_allowed_by(@bands[cell.row >> @shift], Area.around(cell, @cell_size, @error))
+    and is_allowed_by(
+      @bands[band_of(cell.row, @window, @shift)],
+      Area.around(cell, @cell_size, @error),
+    )
 }
 
 // The map ends at its last cell, in the north-east.
@@ -72,18 +75,23 @@ pub fn Fence.new(outlines: [Outline], last: Cell, cell_size: CellSize, error: Me
   var window = around_paddocks(outlines, cell_size, error)
   window.east = min(window.east, last.column)
   window.north = min(window.north, last.row)
-  shift = max(u64(window.north).bit_width() - band_bits, 0)
-  var bands = List.filled((window.north >> shift) + 1, List<Piece>())
+  height = max(window.north - window.south, 0)
+  shift = max(u64(height).bit_width() - band_bits, 0)
+  var bands = List.filled((height >> shift) + 1, List<Piece>())
   for done, outline in outlines {
-    invariant bands.size == (window.north >> shift) + 1
+    invariant bands.size == (height >> shift) + 1
     invariant every cell: Cell {
-      if cell.row <= window.north {
-        stand_for(bands[cell.row >> shift], outlines[..done], Area.around(cell, cell_size, error))
+      if window.has(cell) {
+        stand_for(
+          bands[band_of(cell.row, window, shift)],
+          outlines[..done],
+          Area.around(cell, cell_size, error),
+        )
       }
     }
 
     spec before = bands
-    by_band = edges_by_band(outline.corners, window.north, shift, cell_size, error)
+    by_band = edges_by_band(outline.corners, window, shift, cell_size, error)
     for band, edges in by_band {
       invariant bands.size == before.size
       invariant every b in 0..bands.size {
@@ -99,20 +107,20 @@ pub fn Fence.new(outlines: [Outline], last: Cell, cell_size: CellSize, error: Me
     }
 
     prove every cell: Cell {
-      if cell.row <= window.north {
+      if window.has(cell) {
         stand_for(
-          bands[cell.row >> shift],
+          bands[band_of(cell.row, window, shift)],
           outlines[..done + 1],
           Area.around(cell, cell_size, error),
         )
       }
     } by {
       one_more_outline(
-        before[cell.row >> shift],
-        bands[cell.row >> shift],
+        before[band_of(cell.row, window, shift)],
+        bands[band_of(cell.row, window, shift)],
         outlines,
         done,
-        by_band.get(cell.row >> shift),
+        by_band.get(band_of(cell.row, window, shift)),
         Area.around(cell, cell_size, error),
       )
     }
@@ -128,6 +136,9 @@ pub fn Fence.new(outlines: [Outline], last: Cell, cell_size: CellSize, error: Me
 
   fence
 }
+
+// This is negative for a row that's south of the window.
+fn band_of(row: CellIndex, window: Window, shift: Shift) -> Int { (row - window.south) >> shift }
 
 // A window with every cell that touches a paddock.
 fn around_paddocks(outlines: [Outline], cell_size: CellSize, error: Metres) -> Window {
@@ -150,18 +161,18 @@ fn around_paddocks(outlines: [Outline], cell_size: CellSize, error: Metres) -> W
   touching(low, high, cell_size, error)
 }
 
-// Lists a ring's edges under each band that they reach into, up to the last row.
+// Lists a ring's edges under each band that they reach into.
 fn edges_by_band(
   corners: [Corner],
-  last_row: CellIndex,
+  window: Window,
   shift: Shift,
   cell_size: CellSize,
   error: Metres,
 ) -> Map<Int, List<Edge>> {
   claim every cell: Cell {
-    if cell.row <= last_row {
+    if window.has(cell) {
       are_enough(
-        result.get(cell.row >> shift) else [],
+        result.get(band_of(cell.row, window, shift)) else [],
         corners,
         corners.size,
         Area.around(cell, cell_size, error),
@@ -172,9 +183,9 @@ fn edges_by_band(
   var by_band = Map<Int, List<Edge>>()
   for i, from in corners {
     invariant every cell: Cell {
-      if cell.row <= last_row {
+      if window.has(cell) {
         are_enough(
-          by_band.get(cell.row >> shift) else [],
+          by_band.get(band_of(cell.row, window, shift)) else [],
           corners,
           i,
           Area.around(cell, cell_size, error),
@@ -191,7 +202,8 @@ fn edges_by_band(
     )
 
     spec before = by_band
-    (first, last) = (rows.south >> shift, min(rows.north, last_row) >> shift)
+    (south, north) = (max(rows.south, window.south), min(rows.north, window.north))
+    (first, last) = (band_of(south, window, shift), band_of(north, window, shift))
     for band in first..last + 1 {
       invariant every b: Int {
         (by_band.get(b) else [])
@@ -203,20 +215,20 @@ fn edges_by_band(
 
     prove to == corner_after(corners, i)
     prove every cell: Cell {
-      if cell.row <= last_row {
+      if window.has(cell) {
         are_enough(
-          by_band.get(cell.row >> shift) else [],
+          by_band.get(band_of(cell.row, window, shift)) else [],
           corners,
           i + 1,
           Area.around(cell, cell_size, error),
         )
       }
     } by {
-      shift_keeps_order(rows.south, cell.row, shift)
-      shift_keeps_order(cell.row, min(rows.north, last_row), shift)
+      bands_keep_order(south, cell.row, window, shift)
+      bands_keep_order(cell.row, north, window, shift)
       one_more_edge(
-        before.get(cell.row >> shift) else [],
-        by_band.get(cell.row >> shift) else [],
+        before.get(band_of(cell.row, window, shift)) else [],
+        by_band.get(band_of(cell.row, window, shift)) else [],
         corners,
         i,
         Area.around(cell, cell_size, error),
@@ -252,7 +264,7 @@ pub fn Fence.allows(self, cell: Cell) -> Bool {
 
   Window { west, south, east, north } = @window
   if not (west <= cell.column <= east and south <= cell.row <= north) { return false }
-  band = @bands[cell.row >> @shift]
+  band = @bands[band_of(cell.row, @window, @shift)]
   square = Square {
     west: cell.column * @cell_size - @error,
     south: cell.row * @cell_size - @error,

@@ -109,6 +109,6 @@ proof fn ray_test_is_right(edge: Edge, area: Area) {
   }
 }
 
-proof fn shift_keeps_order(a: CellIndex, b: CellIndex, shift: Shift) {
-  claim if a <= b { a >> shift <= b >> shift }
+proof fn bands_keep_order(a: CellIndex, b: CellIndex, window: Window, shift: Shift) {
+  claim if a <= b { band_of(a, window, shift) <= band_of(b, window, shift) }
 }

@@ -1,28 +1,35 @@
-// Loads a long log, and works through it, forgetting each part once it has its tracks. The
-// forgetting may take no longer than the tracks do.
+// Works through long logs, forgetting each part once it has its tracks. Whatever the log's shape,
+// the forgetting may take no longer than the tracks do.
 
 import herdcode { Format, Limits, Point, Receiver, Settings }
 
-fn load(cows: Int, slots: Int) -> Receiver {
-  format = Format.new(Settings { width: 4000, height: 3000 })
-  paddock = [(200, 200), (1900, 200), (1900, 2800), (200, 2800)].map(((x, y)) => Point { x, y })
-  var receiver =
-    Receiver.new(format, Limits { paddocks: [paddock], max_walk: 100, position_error: 10 })
-  for slot in u32(0)..u32(slots) {
+const hour = 30
+const day = 720
+const quarter = 65_700
+
+fn farm() -> Format { Format.new(Settings { width: 4000, height: 3000 }) }
+
+fn load(edit receiver: Receiver, cows: Int, from: Int, to: Int) {
+  format = farm()
+  for slot in u32(from)..u32(to) {
     for cow in 0..cows {
       position = Point { x: 500 + 10 * cow, y: 500 }
       _ = receiver.receive(u64(cow), slot, format.encode(u64(cow), slot, position))
     }
   }
-
-  receiver
 }
 
-fn is_quick(cows: Int, slots: Int, step: Int) -> Bool {
+// It takes a step's slots at a time, and loads the log so many slots ahead of them.
+fn is_quick(cows: Int, slots: Int, step: Int, ahead: Int) -> Bool {
   require step > 0
 
-  var receiver = load(cows, slots), reports = 0, resolving = 0s, forgetting = 0s
+  paddock = [(200, 200), (1900, 200), (1900, 2800), (200, 2800)].map(((x, y)) => Point { x, y })
+  var receiver =
+    Receiver.new(farm(), Limits { paddocks: [paddock], max_walk: 100, position_error: 10 })
+  var reports = 0, resolving = 0s, forgetting = 0s
+  load(edit receiver, cows, 0, ahead)
   for first in 0..slots by step {
+    load(edit receiver, cows, first + ahead, min(first + ahead + step, slots))
     start = Clock.monotonic()
     reports += receiver.tracks(u32(first), u32(first + step - 1)).sum(track => track.reports.size)
     resolved = Clock.monotonic()
@@ -31,11 +38,20 @@ fn is_quick(cows: Int, slots: Int, step: Int) -> Bool {
     forgetting += Clock.monotonic() - resolved
   }
 
-  Console.print("{cows} cows for {slots} slots, {step} at a time:")
+  Console.print("{cows} cows for {slots} slots, {step} at a time, loaded {ahead} ahead:")
   Console.print("  {reports} reports take {resolving}, and forgetting {forgetting}")
   reports == cows * slots and forgetting <= resolving
 }
 
 fn main() -> u8 {
-  if is_quick(cows: 100, slots: 65_700, step: 30) { 0 } else { 1 }
+  results = [
+    is_quick(cows: 100, slots: quarter, step: hour, ahead: quarter),
+    is_quick(cows: 10, slots: quarter, step: 1, ahead: quarter),
+    is_quick(cows: 10, slots: 4 * quarter, step: day, ahead: 4 * quarter),
+    is_quick(cows: 1, slots: 16 * quarter, step: hour, ahead: 16 * quarter),
+    is_quick(cows: 10, slots: 4 * quarter, step: hour, ahead: quarter),
+    is_quick(cows: 100, slots: 10 * day, step: hour, ahead: 0),
+  ]
+
+  if results.has(false) { 1 } else { 0 }
 }

@@ -253,6 +253,7 @@ A *walk* picks one cell for each of a tag's messages, from the fix before a repo
 - A season's 565 changes take under a second, and then a day takes at most twice as long as with none, and about as long at the end of the year as at its start (test/season.stet).
 - The bytes on the air match the format above, a short report with impossible digits is refused, and the check value rules out about as many look-alikes as it should.
 - Which settings `Format.new` accepts, how large a search `max_search` allows, and which refusal comes first when limits have several faults.
+- As a long log is worked through, forgetting takes no longer than the tracks do (test/long_log.stet).
 - A farm's tracks take about as long wherever it lies on the map (test/national_grid.stet).
 - A tag whose fixes are all refused costs no more on its seventh day than on its second (test/badly_set_tag.stet), and a round paddock of 10,000 corners is accepted within a second (test/round_paddock.stet).
 

@@ -22,18 +22,22 @@ pub fn forget(
 ) {
   proved require loses_nothing(rules, tag, history, horizon)
   claim loses_nothing(rules, tag, history, horizon) and history.all() == (old history).all()
-  claim every heard in history.messages {
+  claim every heard in history.messages() {
     heard.slot >= horizon
-      or heard.slot - history.messages[0].slot <= 4 * rules.format.settings.fix_every
+      or heard.slot - history.messages()[0].slot <= 4 * rules.format.settings.fix_every
   }
 
-  fix = history.opening_fix(history.count_before(horizon))
+  earlier = history.count_before(horizon)
+  fix = history.opening_fix(earlier)
   if fix > 0 { history.drop_before(fix, origins: none) }
 
   // A stretch that isn't overdue is kept whole, since a conflict's guesses rest on all of it.
-  count = history.count_before(horizon)
-  if count < 2 or not rules.is_overdue(history.origins_at(0), history.messages[..count]) { return }
-  fits = rules.solve(tag, history.origins_at(0), history.messages[..count], edit layers)
+  count = earlier - fix
+  if count < 2 or not rules.is_overdue(history.origins_at(0), history.messages()[..count]) {
+    return
+  }
+
+  fits = rules.solve(tag, history.origins_at(0), history.messages()[..count], edit layers)
   origins = if fits { copy layers[count - 1].cells } else { List<Cell>() }
   spec before = history
   history.drop_before(count - 1, origins)
@@ -45,7 +49,7 @@ pub fn forget(
 pub spec fn loses_nothing(rules: Rules, tag: Tag, history: History, horizon: Slot) -> Bool {
   forgotten = history.forgotten[..]
   if forgotten.size == 0 { return history.origins is none }
-  first = history.messages.first() else return false
+  first = history.messages().first() else return false
   first.slot < horizon
     and (every heard in forgotten { heard.slot < first.slot })
     and (every i in 1..forgotten.size { forgotten[i - 1].slot < forgotten[i].slot })

@@ -239,7 +239,7 @@ pub fn Receiver.slots_to_revisit(self, tag: Tag, slot: Slot) -> (Slot, Slot)? {
   }
 
   history = try @histories.get(tag)
-  if (try history.messages.get(history.count_before(slot))).slot != slot { return none }
+  if (try history.messages().get(history.count_before(slot))).slot != slot { return none }
   (first, last) = history.fixes_around(slot, slot)
   if last < @horizon { none } else { (max(first, @horizon), last) }
 }
@@ -372,7 +372,7 @@ pub fn Receiver.drop_tag(edit self, tag: Tag) -> (Slot, Slot)? {
     }
   }
 
-  latest = if @histories.get(tag) is some(history) { history.messages.last() } else { none }
+  latest = if @histories.get(tag) is some(history) { history.messages().last() } else { none }
   @start_afresh(tag, if latest is some(heard) { Int(heard.slot) + 1 } else { 0 })
 }
 
@@ -448,9 +448,9 @@ pub fn Receiver.forget_before(edit self, slot: Slot) {
 
   // However long a tag goes without a fix, little is left of its forgotten slots.
   claim every _, history in @histories {
-    every heard in history.messages {
+    every heard in history.messages() {
       heard.slot >= @horizon
-        or heard.slot - history.messages[0].slot <= 4 * @rules.format.settings.fix_every
+        or heard.slot - history.messages()[0].slot <= 4 * @rules.format.settings.fix_every
     }
   }
 
@@ -565,5 +565,5 @@ internal spec fn Receiver.is_done_with(self, tag: Tag, slot: Slot) -> Bool {
   slot < @horizon
     or @is_dropped(tag, slot)
     or (@histories.get(tag) is some(history)
-      and any heard in history.messages { heard.slot == slot })
+      and any heard in history.messages() { heard.slot == slot })
 }

@@ -255,6 +255,8 @@ pub fn Schedule.end_of_change(self, scope: Scope, slot: Slot) -> Slot { @run_at(
 
 // The first and last slots of a range in which a tag has the herd's limits, if it ever does.
 pub fn Schedule.slots_with_herd(self, tag: Tag, first: Slot, last: Slot) -> (Slot, Slot)? {
+  claim if first <= last and result is some((from, to)) { first <= from <= to <= last }
+
   own = @entries(:tag(tag))
   var low = count_until(own, first), high = count_until(own, last)
   while low <= high and run(own, low).bounds is not none { low += 1 }

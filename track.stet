@@ -109,7 +109,7 @@ pub fn resolve(
   proved require loses_nothing(rules, tag, history, first)
   claim are_right(result, rules, tag, all, first, last)
 
-  messages = history.messages
+  messages = history.messages()
   (from, to) = (history.count_before(first), history.count_before(Int(last) + 1))
   var reports = List<Report>()
   if from >= to { return reports }

@@ -20,9 +20,9 @@ pub proof fn solved_in_full(
   layers: [Layer],
   fits: Bool,
 ) {
-  require 0 <= start < stop <= history.messages.size, loses_nothing(rules, tag, history, horizon)
+  require 0 <= start < stop <= history.messages().size, loses_nothing(rules, tag, history, horizon)
 
-  spec left = history.messages[start..stop]
+  spec left = history.messages()[start..stop]
 
   require rules.is_solved(tag, history.origins_at(start), left, layers, fits)
 
@@ -53,14 +53,14 @@ proof fn origins_move_on(
   layers: [Layer],
   fits: Bool,
 ) {
-  spec messages = before.messages
+  spec messages = before.messages()
 
   require 2 <= count <= messages.size, messages[count - 1].slot < horizon
   require every i in 1..count { not messages[i].is_fix }
   require loses_nothing(rules, tag, before, horizon)
   require rules.is_solved(tag, before.origins_at(0), messages[..count], layers, fits)
   require before.origins is not none or is_long(rules, messages[0], messages[count - 1])
-  require after.messages == messages[count - 1..]
+  require after.messages() == messages[count - 1..]
   require after.forgotten == before.forgotten + messages[..count - 1]
 
   spec cells = if fits { layers[count - 1].cells[..] } else { [] }
@@ -88,7 +88,7 @@ pub proof fn later_change_loses_nothing(
   claim loses_nothing(after, tag, history, horizon)
 
   if history.origins is some(cells) {
-    spec (forgotten, first) = (history.forgotten[..], history.messages[0])
+    spec (forgotten, first) = (history.forgotten[..], history.messages()[0])
     spec stretch = forgotten[last_fix(forgotten)..] + [first]
     after.schedule.same_changes_give_same_limits(before.schedule, tag, first.slot, 0)
     walk.same_walks(before, after, tag, stretch, horizon)

@@ -35,7 +35,7 @@ proof fn stretch_decides(
   fits: Bool,
   earlier_fits: Bool,
 ) {
-  spec (messages, all, skipped) = (history.messages, history.all(), history.forgotten.size)
+  spec (messages, all, skipped) = (history.messages(), history.all(), history.forgotten.size)
   spec stop = min(end + 1, messages.size)
 
   require 0 <= start <= at < end <= messages.size
@@ -71,7 +71,7 @@ proof fn stretch_is_closed(
   layers: [Layer],
   fits: Bool,
 ) {
-  spec messages = history.messages
+  spec messages = history.messages()
 
   require 0 <= start < end < messages.size, loses_nothing(rules, tag, history, horizon)
   require start == 0 or messages[start].is_fix, every i in start + 1..end { not messages[i].is_fix }

@@ -1,11 +1,21 @@
-// Loads a quarter of a year of 100 tags and forgets it, again and again with new tags. What was
-// forgotten should be free for them, so the peak may be at most twice that of the first round.
+// Loads a quarter of a year of 100 tags and gets rid of it, again and again with new tags. However
+// the messages go, their memory should be free for those, so the peak may be at most twice that of
+// the first round.
 
 import herdcode { Format, Limits, Point, Receiver, Settings }
 import unix { Process }
 
 const cows = 100
 const quarter = 65_700
+
+table Way        | title: Str {
+  at_once        | "forgetting it all"
+  hourly         | "forgetting an hour at a time"
+  all_but_a_week | "forgetting all but a week"
+  without_fixes  | "forgetting tags that have no fixes"
+  sold           | "dropping tags, with a slot"
+  dropped        | "dropping tags"
+}
 
 fn farm() -> Format { Format.new(Settings { width: 4000, height: 3000 }) }
 
@@ -14,27 +24,41 @@ fn peak_megabytes() -> Int {
   bytes / 1_000_000
 }
 
-fn load(edit receiver: Receiver, round: Int) {
+// Each round has the next quarter's slots, and the next hundred tags.
+fn run_round(edit receiver: Receiver, round: Int, way: Way) {
   format = farm()
-  for slot in u32(round * quarter)..u32((round + 1) * quarter) {
-    for cow in 0..cows {
-      tag = u64(round * cows + cow)
+  (start, end) = (u32(round * quarter), u32((round + 1) * quarter))
+  tags = List.filled_by(cows, cow => u64(round * cows + cow))
+  for slot in start..end {
+    for cow, tag in tags {
+      if way is :without_fixes and format.is_fix(tag, slot) { continue }
       _ = receiver.receive(tag, slot, format.encode(tag, slot, Point { x: 500 + 10 * cow, y: 500 }))
     }
+  }
+
+  match way {
+    :at_once | :without_fixes => receiver.forget_before(end)
+    :hourly => for slot in start..=end by 30 { receiver.forget_before(slot) }
+    :all_but_a_week => receiver.forget_before(end - 7 * 720)
+    :sold => for tag in tags { _ = receiver.drop_tag_before(tag, end - 1) }
+    :dropped => for tag in tags { _ = receiver.drop_tag(tag) }
   }
 }
 
 fn main() -> u8 {
   paddock = [(200, 200), (1900, 200), (1900, 2800), (200, 2800)].map(((x, y)) => Point { x, y })
-  var receiver =
-    Receiver.new(farm(), Limits { paddocks: [paddock], max_walk: 100, position_error: 10 })
+  limits = Limits { paddocks: [paddock], max_walk: 100, position_error: 10 }
   var peaks = List<Int>()
-  for round in 0..4 {
-    load(edit receiver, round)
-    receiver.forget_before(u32((round + 1) * quarter))
-    peaks.push(peak_megabytes())
+  for way in Way.all {
+    var receiver = Receiver.new(farm(), limits)
+    for round in 0..4 {
+      run_round(edit receiver, round, way)
+      peaks.push(peak_megabytes())
+    }
+
+    Console.print("after {way.title}, the peaks in MB are {peaks.last_items(4)}")
+    if way is :at_once and not receiver.tracks().is_empty() { return 1 }
   }
 
-  Console.print("the peaks in MB are {peaks}")
-  if receiver.tracks().is_empty() and peaks[3] <= 2 * peaks[0] { 0 } else { 1 }
+  if peaks.all(peak => peak <= 2 * peaks[0]) { 0 } else { 1 }
 }

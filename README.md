@@ -82,7 +82,7 @@ Time is counted in *slots*, such as one every two minutes, and a tag reports onc
 | `receiver.cancel_change(scope, slot)` | Takes back either kind of change, as if it had never been given. |
 | `receiver.drop_tag_before(tag, slot)` | Moves a tag to another animal from that slot on. It frees the tag's earlier messages, and its own limits. See "Dropping a tag" below. |
 | `receiver.drop_tag(tag)` | The same without a slot, which frees all of its messages. |
-| `receiver.forget_before(slot)` | Frees old messages, and changes no later report. Until then each takes 16 bytes. A tag keeps those since its last fix, but no more than 4 × `fix_every` slots' worth. |
+| `receiver.forget_before(slot)` | Frees old messages for any tag to use, and changes no later report. Until then each takes 16 bytes. A tag keeps those since its last fix, but no more than 4 × `fix_every` slots' worth. The rest are freed in batches, once they come to over an eighth of what it keeps. |
 
 | Verdict | What it means |
 |-|-|
@@ -234,13 +234,13 @@ A *walk* picks one cell for each of a tag's messages, from the fix before a repo
 **Forgetting**
 - Forgotten messages still count as evidence. So the reports that are kept have the same verdicts as if nothing had been forgotten, even if the limits are changed afterwards.
 - No slot to revisit has been forgotten, whether it's named for a message, a change or a drop. A stored message that isn't forgotten always has its own slot among them.
-- The messages that a tag still holds from forgotten slots span at most 4 × `fix_every` slots, with or without fixes.
+- The messages that a tag still holds from forgotten slots span at most 4 × `fix_every` slots, with or without fixes. Any that are waiting to be freed come to at most an eighth of those that it holds.
 
 **Where the proofs stop**
 - "The same verdicts" means the same kind of verdict, with the same cells if it's certain or doubtful. The order of the points, and which guesses a conflict has, are only tested.
 - The speed limit is applied only from each report to the next, with the position error and the rounding allowed for at every step. So an animal can go somewhat faster than `max_walk` and still be certain.
 - The receiver isn't proved never to panic. Where the compiler hasn't proved an index or a sum safe, it's checked as the receiver runs.
-- Nothing is proved about the receiver's time or memory, except that ranking keeps to its limit on a slot's votes. The limit under "Forgetting" is on the messages that are held, and doesn't say that the others' memory is freed.
+- Nothing is proved about the receiver's time or memory, except that ranking keeps to its limit on a slot's votes. The limits under "Forgetting" are on numbers of messages, and don't say that the others' memory is freed.
 - "Would have sent" means by this package's own encoder. That it follows the format above is only tested.
 - A point is inside a ring if a ray from it crosses the border an odd number of times. So land that one ring goes round twice is outside it, and such a ring isn't always refused.
 
@@ -253,7 +253,7 @@ A *walk* picks one cell for each of a tag's messages, from the fix before a repo
 - A season's 565 changes take under a second, and then a day takes at most twice as long as with none, and about as long at the end of the year as at its start (test/season.stet).
 - The bytes on the air match the format above, a short report with impossible digits is refused, and the check value rules out about as many look-alikes as it should.
 - Which settings `Format.new` accepts, how large a search `max_search` allows, and which refusal comes first when limits have several faults.
-- As a long log is worked through, forgetting takes no longer than the tracks do (test/long_log.stet).
+- As a long log is worked through, forgetting takes no longer than the tracks do (test/long_log.stet). The memory of messages that are forgotten or dropped is used again by other tags (test/memory.stet).
 - A farm's tracks take about as long wherever it lies on the map (test/national_grid.stet).
 - A tag whose fixes are all refused costs no more on its seventh day than on its second (test/badly_set_tag.stet), and a round paddock of 10,000 corners is accepted within a second (test/round_paddock.stet).
 

@@ -5,6 +5,14 @@ import ./geometry { Cell }
 
 pub data Heard { slot: Slot, is_fix: Bool, bits: u64 }
 
+// A history holds at least this many messages for each stale one. With more, memory would be freed
+// sooner, but each message would be moved more often.
+const kept_per_stale = 8
+
+// A receiver that forgets in every slot has lists this short, and would be slowed by making new
+// ones.
+const short_list = 32
+
 pub type History {
   // The first few of these are stale: they've been forgotten, but not yet removed. Removing them
   // moves all the rest, so it waits until there are enough to pay for that.
@@ -18,6 +26,7 @@ pub type History {
 
   pub readonly forgotten: ProofOnly<List<Heard>> = proof_only([]),
 } where stale <= stored.size
+  claim @stale * kept_per_stale <= @messages().size
   claim every i in 0..@messages().size {
     every j in 0..i { @messages()[j].slot < @messages()[i].slot }
   }
@@ -124,5 +133,11 @@ pub fn History.drop_before(edit self, index: Size, take origins: List<Cell>?) {
   @forgotten = proof_only(@forgotten + @messages()[..index])
   @origins = origins
   @stale += index
-  if @stale >= @messages().size { @stored.remove_range(0, replace(edit @stale, 0)) }
+  kept = @stored[@stale..]
+  if @stale * kept_per_stale <= kept.size { return }
+
+  // A list keeps its room as it shrinks, so unless it's short, the rest move to a new one.
+  if @stored.size <= short_list { @stored.remove_range(0, @stale) } else { @stored = copy kept }
+
+  @stale = 0
 }

@@ -249,6 +249,7 @@ pub fn Receiver.slots_to_revisit(self, tag: Tag, slot: Slot) -> (Slot, Slot)? {
 pub fn Receiver.change_limits(edit self, scope: Scope, slot: Slot, limits: Limits) -> ChangeReceipt
     fails BadLimits {
   claim (succeeds and result is :too_late) == (slot < old @horizon)
+  claim if succeeds and result is :revisit(first, last) { @can_revisit(first, last) }
   claim if fails or result is :too_late {
     identical(self, old self)
   } else {
@@ -273,6 +274,7 @@ pub fn Receiver.change_limits(edit self, scope: Scope, slot: Slot, limits: Limit
 // The same, for a change that puts a tag back to the herd's limits.
 pub fn Receiver.return_to_herd(edit self, tag: Tag, slot: Slot) -> ChangeReceipt {
   claim (result is :too_late) == (slot < old @horizon)
+  claim if result is :revisit(first, last) { @can_revisit(first, last) }
   claim if result is :too_late {
     identical(self, old self)
   } else {
@@ -286,6 +288,7 @@ pub fn Receiver.return_to_herd(edit self, tag: Tag, slot: Slot) -> ChangeReceipt
 // Takes back the herd's or a tag's change for a slot, as if it had never been given.
 pub fn Receiver.cancel_change(edit self, scope: Scope, slot: Slot) -> ChangeReceipt {
   claim (result is :too_late) == (slot < old @horizon)
+  claim if result is :revisit(first, last) { @can_revisit(first, last) }
   claim if result is :too_late or (old @rules).schedule.change_at(scope, slot) is none {
     identical(self, old self)
   } else {

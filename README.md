@@ -105,9 +105,10 @@ demo/bench.stet times it. On one core, for 100 cows over a month, a message take
 
 **What's slow.** These times are for a farm that's 100 km across, with the default settings.
 - Until a tag's first fix, and after it breaks a limit, the whole farm is searched. A report can then have 25,000 candidates, which take 12 ms and 400 KB to list and rank, so a herd of 1,000 takes 12 s in its first slot. `max_search` limits one report, and not the herd.
-- Each call of `tracks` goes back to each tag's last fix, or to what `forget_before` left of it. A tag whose fixes are all refused, as when it has other settings, adds about 2 ms for each of its slots until it has missed four. Once those slots are forgotten, it adds almost nothing. If `fix_every` is very large, that's a long wait.
+- Each call of `tracks` goes back to each tag's last fix, or to what `forget_before` left of it. A tag whose fixes are all refused, as when it has other settings, adds about 2 ms for each of its slots until it has missed four. Once those slots are forgotten, it adds almost nothing. If `fix_every` is very large, that's a long wait. A call also goes on to each tag's next fix, so if a loaded log has a tag with no fixes, ask for all of its tracks at once, and not hour by hour.
 - A tag that's heard only a few times a day can add 60 ms to a call, and 10 s on a farm that's 400 km across. If it also misses its fixes, `forget_before` does that search too as it frees each message, and keeps one report's candidates in their place.
 - A ring whose edges mostly span the same stretch from west to east is checked pair by pair. A zigzag of 10,000 corners takes 0.1 s, and one of 50,000 takes 3 s. A round paddock of a million takes 0.15 s.
+- It doesn't matter where a farm lies on the map, but a traced fence is slower if the same limits have another paddock far to the north or south. With 10,000 corners, a message takes 0.4 µs to resolve if that's 100 km away, and 2.6 µs at 1,000 km.
 - On a farm of any size, storing a message moves the tag's later ones. So load a long log oldest first: a year of one tag takes 12 ms that way, and 27 s newest first.
 
 ## Changing the limits

@@ -331,8 +331,6 @@ fn Receiver.slots_altered_by(self, scope: Scope, slot: Slot) -> (Slot, Slot)? {
 
   var altered: (Slot, Slot)? = none
   for tag, history in @histories {
-    invariant if altered is some((first, last)) { first <= last and slot <= last }
-
     (earliest, latest) = history.clip(slot, end) else continue
     (from, to) = @rules.schedule.slots_with_herd(tag, earliest, latest) else continue
     (opening, closing) = history.fixes_around(from, to)

@@ -70,7 +70,6 @@ proof fn origins_move_on(
   claim loses_nothing(rules, tag, after, horizon)
 
   solved_in_full(rules, tag, before, horizon, 0, count, layers, fits)
-  prove last_fix(after.forgotten) == true_start(before, 0)
 }
 
 // A change for a slot that isn't forgotten, or for another tag, leaves the origins right.

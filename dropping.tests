@@ -217,3 +217,28 @@ test "a sale doesn't open the slots that a drop without one has shut" {
   expect resend(edit trial, 30, at(500, 500)) == :too_late
   trial.send(0, 31, at(1500, 2500))
 }
+
+test "a sale whose slot was too early is put right by dropping the tag again" {
+  var trial = Trial()
+  stand(edit trial, 0, 0, 20, at(500, 500))
+  stand(edit trial, 0, 21, 48, at(1500, 2500))
+  expect trial.receiver.drop_tag_before(0, 18) == :revisit(0, 48)
+  expect trial.marks(0) == marks(conflicts: (18, 32), doubtful: [33, 41, 43])[18..]
+
+  expect trial.receiver.drop_tag_before(0, 21) == :revisit(18, 48)
+  expect trial.marks(0) == new_track()
+}
+
+test "a sale in advance acts at once, and entering it again takes the new animal's limits away" {
+  var trial = Trial()
+  stand(edit trial, 0, 0, 10, at(500, 500))
+  expect trial.receiver.drop_tag_before(0, 21) == :revisit(0, 10)
+  expect trial.receiver.tracks() == []
+  expect resend(edit trial, 11, at(500, 500)) == :too_late
+
+  _ = trial.receiver.change_limits(:tag(0), 21, east())
+  trial.send(0, 32, at(3000, 1000))
+  expect trial.marks(0) == "."
+  expect trial.receiver.drop_tag_before(0, 21) == :revisit(32, 32)
+  expect trial.marks(0) == "o"
+}

@@ -121,7 +121,8 @@ fn report_grid(digit_bits: DigitBits, sixteenths: Int, size: BitCount) -> Grid {
   Grid { columns, rows: codes / columns, digit_bits, size }
 }
 
-// This goes into every check value, so that a tag with other settings has its fixes refused.
+// This goes into every check value, so that a fix that was made with other settings passes only by
+// chance. That's common on a large map, which leaves a fix few bits for its check value.
 fn fingerprint(settings: Settings) -> u64 {
   Settings { width, height, cell_size, report_bits, fix_bits, check_bits, fix_every } = settings
   var hash = u64(0)

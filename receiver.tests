@@ -3,6 +3,7 @@ import ./fence { Edge }
 import ./format { Settings }
 import ./geometry { Point, cell_at, max_metres }
 import ./plain { Spot }
+import ./trial { Trial, at }
 
 const spot = Point { x: 1234, y: 567 }
 
@@ -150,6 +151,15 @@ test "the slot given to forget_before is the first that's still taken in" {
   expect receiver.receive_bytes(0, slot, message.bytes()) == receipt
   expect receiver.receive(1, slot, farm().encode(1, slot, spot)) == receipt
   expect receiver.tracks().size == if receipt is :stored { 2 } else { 0 }
+}
+
+test "for a forgotten slot, only the wrong number of bytes is refused, and the rest is too late" {
+  var trial = Trial()
+  for slot in u32(0)..=20 { trial.send(0, slot, at(500, 500)) }
+  trial.receiver.forget_before(18)
+  expect trial.receiver.receive_bytes(0, 5, [0, 0, 0]) fails :wrong_size
+  expect trial.receiver.receive_bytes(0, 5, [0, 0]) == :too_late
+  expect trial.receiver.receive(0, 5, Message { bits: 0, size: 24 }) == :too_late
 }
 
 test "noise is stored or refused, and can be resolved" (noise: List<(Tag, Slot, List<u8>)>) {

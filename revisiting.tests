@@ -12,3 +12,11 @@ test "a message's slots to revisit leave out forgotten ones, and may then be non
   trial.receiver.forget_before(12)
   expect trial.receiver.slots_to_revisit(0, 11) is none
 }
+
+test "a forgotten message has slots to revisit only while later reports rest on it" {
+  var trial = Trial()
+  for slot in u32(0)..=20 { trial.send(0, slot, at(500, 500)) }
+  trial.receiver.forget_before(18)
+  expect trial.receiver.slots_to_revisit(0, 17) == (18, 20)
+  expect trial.receiver.slots_to_revisit(0, 5) is none
+}

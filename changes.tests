@@ -1,7 +1,8 @@
 // Limits that change with time.
 
 import ./herdcode { BadLimits, ChangeReceipt, Limits, Options, Point, Receiver, Scope }
-import ./trial { Trial, at, both, east, farm, marks, paddock, west }
+import ./test/farms { at, both, east, farm, inside, rectangle, ring, west }
+import ./trial { Trial, marks }
 
 // Tag 0 goes to the east paddock, and tag 16 is left behind.
 fn Trial.walk_east(edit self) {
@@ -97,12 +98,7 @@ test "a stray is found by giving it the whole map" {
   lost = marks(conflicts: (16, 48), outside: [32, 48])
   expect trial.marks(0)[16..] == lost[16..] and other[16..] == lost[16..]
 
-  _ = trial.receiver.change_limits(:tag(0), 1, paddock([
-    (0, 0),
-    (4000, 0),
-    (4000, 3000),
-    (0, 3000),
-  ]))
+  _ = trial.receiver.change_limits(:tag(0), 1, inside(rectangle(0, 0, 4000, 3000)))
   expect trial.marks(0) == marks(doubtful: [2, 8, 18, 43, 46, 47])
   expect trial.marks(16) == other
 }
@@ -132,7 +128,7 @@ test "changes in forgotten slots still count, and it's too late to alter them" {
 test "a change is refused as a new receiver would be, and alters nothing" {
   var trial = rotated()
   scope = each(Scope.herd, Scope.tag(0))
-  crossed = paddock([(200, 200), (3800, 200), (200, 2800), (3800, 2800)])
+  crossed = inside(ring([(200, 200), (3800, 200), (200, 2800), (3800, 2800)]))
   expect Receiver.new(farm(), crossed) fails :crosses_itself(a, b)
     and trial.receiver.change_limits(scope, 17, crossed) fails :crosses_itself(c, d)
     and (a, b) == (c, d)
@@ -141,7 +137,7 @@ test "a change is refused as a new receiver would be, and alters nothing" {
     paddocks: [],
   }) fails :no_paddock
 
-  off_map = paddock([(200, 200), (3800, 200), (5000, 2800), (200, 2800)])
+  off_map = inside(ring([(200, 200), (3800, 200), (5000, 2800), (200, 2800)]))
   expect trial.receiver.change_limits(scope, 17, off_map) fails :corner_off_map(Point {
     x: 5000,
     y: 2800,

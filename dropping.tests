@@ -1,16 +1,20 @@
 // Dropping a tag when its animal is sold.
 
-import ./herdcode { Limits, Point, Receipt, Slot, Tag }
-import ./trial { Trial, at, east, farm, marks, west }
+import ./herdcode { Point, Receipt, Slot }
+import ./test/farms { at, east, farm, west }
+import ./trial { Trial, marks }
 
-fn stand(edit trial: Trial, tag: Tag, first: Slot, last: Slot, position: Point) {
-  for slot in first..=last { trial.send(tag, slot, position) }
+fn resend(edit trial: Trial, slot: Slot, position: Point) -> Receipt {
+  trial.receiver.receive(0, slot, farm().encode(0, slot, position))
 }
+
+// The new animal's marks, if it stands at (1500, 2500) in slots 21 to 48.
+fn new_track() -> Text { marks(doubtful: [33, 41, 43])[21..] }
 
 test "a sold animal has no track, and dropping it again does nothing" {
   var trial = Trial()
-  stand(edit trial, 0, 0, 20, at(1000, 1000))
-  stand(edit trial, 16, 3, 18, at(1030, 1000))
+  trial.stand(0, 0, 20, at(1000, 1000))
+  trial.stand(16, 3, 18, at(1030, 1000))
   expect trial.marks(0) == marks(doubtful: [13])[..21]
 
   expect trial.receiver.drop_tag(16) == (3, 18)
@@ -39,14 +43,14 @@ test "a dropped tag no longer counts as the herd" {
 
 test "a tag that's used again starts a new track, and can be dropped again" {
   var undropped = Trial()
-  stand(edit undropped, 0, 0, 20, at(500, 500))
+  undropped.stand(0, 0, 20, at(500, 500))
   var trial = copy undropped
-  stand(edit undropped, 0, 21, 48, at(1500, 2500))
+  undropped.stand(0, 21, 48, at(1500, 2500))
   expect undropped.marks(0)[16..33] == "x".repeat(17)
 
   expect trial.receiver.drop_tag(0) == (0, 20)
-  stand(edit trial, 0, 21, 48, at(1500, 2500))
-  expect trial.marks(0) == marks(doubtful: [33, 41, 43])[21..]
+  trial.stand(0, 21, 48, at(1500, 2500))
+  expect trial.marks(0) == new_track()
 
   expect trial.receiver.drop_tag(0) == (21, 48)
   expect trial.receiver.tracks() == []
@@ -74,7 +78,7 @@ test "a tag's own limits go, whether forgotten or given in advance, and it can b
 test "a tag that's long been silent has nothing to revisit, and still starts afresh" {
   (is_dropped, expected) = each((true, "."), (false, "x"))
   var trial = Trial()
-  stand(edit trial, 0, 0, 20, at(500, 500))
+  trial.stand(0, 0, 20, at(500, 500))
   trial.receiver.forget_before(30)
   if is_dropped { expect trial.receiver.drop_tag(0) is none }
   trial.send(0, 32, at(1500, 2700))
@@ -101,7 +105,7 @@ test "the old animal's return to the herd doesn't end the new one's own limits" 
 
 test "the old animal's repeats and late messages can't put the new one in conflict" {
   var trial = Trial()
-  stand(edit trial, 0, 0, 17, at(500, 500))
+  trial.stand(0, 0, 17, at(500, 500))
   trial.send(0, 20, at(500, 500))
   expect trial.receiver.drop_tag(0) == (0, 20)
 
@@ -109,14 +113,14 @@ test "the old animal's repeats and late messages can't put the new one in confli
   if each(true, false) { expect trial.receiver.drop_tag(0) is none }
   trial.receiver.forget_before(each(u32(0), 20, 21))
 
-  stand(edit trial, 0, 21, 48, at(1500, 2500))
+  trial.stand(0, 21, 48, at(1500, 2500))
   for slot in u32(0)..=20 {
     message = farm().encode(0, slot, at(500, 500))
     expect trial.receiver.receive(0, slot, message) == :too_late
     expect trial.receiver.receive_bytes(0, slot, message.bytes()) == :too_late
   }
 
-  expect trial.marks(0) == marks(doubtful: [33, 41, 43])[21..]
+  expect trial.marks(0) == new_track()
 }
 
 test "a drop shuts out only that tag, and only up to its own last message" {
@@ -134,20 +138,13 @@ test "a repeat doesn't bring back a dropped tag, even in the first or last slot"
   var trial = Trial()
   trial.send(0, slot, at(500, 500))
   expect trial.receiver.drop_tag(0) == (slot, slot)
-  expect trial.receiver.receive(0, slot, farm().encode(0, slot, at(500, 500))) == :too_late
+  expect resend(edit trial, slot, at(500, 500)) == :too_late
   expect trial.receiver.tracks() == []
 }
 
-fn resend(edit trial: Trial, slot: Slot, position: Point) -> Receipt {
-  trial.receiver.receive(0, slot, farm().encode(0, slot, position))
-}
-
-// The new animal's marks, if it stands at (1500, 2500) in slots 21 to 48.
-fn new_track() -> Text { marks(doubtful: [33, 41, 43])[21..] }
-
 test "a straggler from before the sale is too late, though its slot was never heard" {
   var trial = Trial()
-  stand(edit trial, 0, 0, 19, at(500, 500))
+  trial.stand(0, 0, 19, at(500, 500))
   expect trial.receiver.drop_tag_before(0, 21) == :revisit(0, 19)
   trial.send(0, 21, at(1600, 500))
   expect resend(edit trial, 20, at(500, 500)) == :too_late
@@ -161,8 +158,8 @@ test "a straggler from before the sale is too late, though its slot was never he
 
 test "a sale that's entered late keeps the new animal's track, and an earlier slot opens nothing" {
   var trial = Trial()
-  stand(edit trial, 0, 0, 20, at(500, 500))
-  stand(edit trial, 0, 21, 48, at(1500, 2500))
+  trial.stand(0, 0, 20, at(500, 500))
+  trial.stand(0, 21, 48, at(1500, 2500))
   expect trial.receiver.drop_tag_before(0, 21) == :revisit(0, 48)
   expect trial.marks(0) == new_track()
   expect resend(edit trial, 20, at(500, 500)) == :too_late
@@ -175,18 +172,18 @@ test "a sale that's entered late keeps the new animal's track, and an earlier sl
 
 test "a message with a slot far in the future doesn't shut the new animal out" {
   var trial = Trial()
-  stand(edit trial, 0, 0, 20, at(500, 500))
+  trial.stand(0, 0, 20, at(500, 500))
   trial.send(0, 4_000_000, at(500, 500))
   expect trial.receiver.drop_tag_before(0, 21) == :revisit(0, 4_000_000)
-  stand(edit trial, 0, 21, 48, at(1500, 2500))
+  trial.stand(0, 21, 48, at(1500, 2500))
   expect trial.marks(0) == new_track() + "."
 }
 
 test "a sale takes away all of the tag's own limits, unless its slot has been forgotten" {
   var trial = Trial()
   for slot in [u32(0), 40] { _ = trial.receiver.change_limits(:tag(0), slot, east()) }
-  stand(edit trial, 0, 0, 20, at(3000, 1000))
-  stand(edit trial, 0, 21, 48, at(1500, 2500))
+  trial.stand(0, 0, 20, at(3000, 1000))
+  trial.stand(0, 21, 48, at(1500, 2500))
   trial.receiver.forget_before(21)
 
   expect trial.receiver.drop_tag_before(0, 20) == :too_late
@@ -211,7 +208,7 @@ test "a sale shuts just the slots before its own, for a tag that was never heard
 
 test "a sale doesn't open the slots that a drop without one has shut" {
   var trial = Trial()
-  stand(edit trial, 0, 0, 30, at(500, 500))
+  trial.stand(0, 0, 30, at(500, 500))
   expect trial.receiver.drop_tag(0) == (0, 30)
   expect trial.receiver.drop_tag_before(0, 21) == :nothing_to_revisit
   expect resend(edit trial, 30, at(500, 500)) == :too_late
@@ -220,8 +217,8 @@ test "a sale doesn't open the slots that a drop without one has shut" {
 
 test "a sale whose slot was too early is put right by dropping the tag again" {
   var trial = Trial()
-  stand(edit trial, 0, 0, 20, at(500, 500))
-  stand(edit trial, 0, 21, 48, at(1500, 2500))
+  trial.stand(0, 0, 20, at(500, 500))
+  trial.stand(0, 21, 48, at(1500, 2500))
   expect trial.receiver.drop_tag_before(0, 18) == :revisit(0, 48)
   expect trial.marks(0) == marks(conflicts: (18, 32), doubtful: [33, 41, 43])[18..]
 
@@ -231,7 +228,7 @@ test "a sale whose slot was too early is put right by dropping the tag again" {
 
 test "a sale in advance acts at once, and entering it again takes the new animal's limits away" {
   var trial = Trial()
-  stand(edit trial, 0, 0, 10, at(500, 500))
+  trial.stand(0, 0, 10, at(500, 500))
   expect trial.receiver.drop_tag_before(0, 21) == :revisit(0, 10)
   expect trial.receiver.tracks() == []
   expect resend(edit trial, 11, at(500, 500)) == :too_late

@@ -1,8 +1,9 @@
 import random
 import ./plain { Land, Spot }
+import ./test/farms
 
 fn outline(ring: [Spot], is_exclusion: Bool) -> Outline {
-  Outline { corners: ring.map(((x, y)) => Point { x, y }), is_exclusion }
+  Outline { corners: farms.ring(ring).map(point => Corner(point)), is_exclusion }
 }
 
 fn fence_for(land: Land) -> Fence {

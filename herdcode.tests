@@ -1,14 +1,7 @@
-fn at(x: Int, y: Int) -> Point { Point { x, y } }
-
-// A lane that's one cell wide, with no check values, so that candidates can be worked out by hand.
-// Tag 0 sends a fix in every fourth slot, and its grids have 11, 21 and 14 columns in slots 1 to 3.
-fn lane_format() -> Format {
-  Format.new(Settings { width: 1000, height: 1000, report_bits: 8, check_bits: 0, fix_every: 4 })
-}
+import ./test/farms { at, inside, lane_format, lane_limits, rectangle }
 
 fn lane(max_walk: Metres, options: Options = Options {}) -> Receiver {
-  paddock: List<Point> = [at(1, 1), at(499, 1), at(499, 9), at(1, 9)]
-  Receiver.new(lane_format(), Limits { paddocks: [paddock], max_walk, position_error: 0 }, options)
+  Receiver.new(lane_format(), lane_limits(max_walk), options)
 }
 
 fn send(edit receiver: Receiver, tag: Tag, slot: Slot, x: Int) {
@@ -108,10 +101,6 @@ test "a neighbour counts only within the herd radius" {
   expect verdicts(receiver)[1] is :doubtful(points) and points[0] == at(first, 5)
 }
 
-fn rectangle(west: Int, south: Int, east: Int, north: Int) -> List<Point> {
-  [at(west, south), at(east, south), at(east, north), at(west, north)]
-}
-
 test "a cow in a later paddock isn't taken for its look-alike in the first" {
   paddocks = [21, 241, 461].map(x => rectangle(x, 1, x + 28, 9))
   var receiver = Receiver.new(lane_format(), Limits { paddocks, max_walk: 10, position_error: 0 })
@@ -133,9 +122,8 @@ test "every exclusion rules out its look-alike" {
 
 test "no candidate is off the map, even when the fence runs along its edge" {
   format = Format.new(Settings { width: 99, height: 99, report_bits: 4, check_bits: 0 })
-  paddock: List<Point> = [at(0, 0), at(99, 0), at(99, 99), at(0, 99)]
   var receiver =
-    Receiver.new(format, Limits { paddocks: [paddock], max_walk: 9, position_error: 90 })
+    Receiver.new(format, inside(rectangle(0, 0, 99, 99), max_walk: 9, position_error: 90))
   _ = receiver.receive(0, 1, format.encode(0, 1, at(50, 50)))
   expect verdicts(receiver)[0] is :doubtful(points)
     and points.all(each => max(each.x, each.y) < 100)
@@ -143,7 +131,7 @@ test "no candidate is off the map, even when the fence runs along its edge" {
 
 test "candidates that a doubtful neighbour supports equally go from south to north" {
   format = Format.new(Settings { width: 300, height: 300, report_bits: 6, check_bits: 0 })
-  limits = Limits { paddocks: [rectangle(0, 0, 300, 300)], max_walk: 50, position_error: 0 }
+  limits = inside(rectangle(0, 0, 300, 300), max_walk: 50, position_error: 0)
   var receiver = Receiver.new(format, limits)
   _ = receiver.receive(0, 1, format.encode(0, 1, at(25, 115)))
   _ = receiver.receive(1, 1, format.encode(1, 1, at(195, 275)))

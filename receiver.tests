@@ -3,45 +3,37 @@ import ./fence { Edge }
 import ./format { Settings }
 import ./geometry { Point, cell_at, max_metres }
 import ./plain { Spot }
-import ./trial { Trial, at }
+import ./test/farms { at, farm, inside, rectangle, ring }
+import ./trial { Trial }
 
 const spot = Point { x: 1234, y: 567 }
 
-fn farm() -> Format { Format.new(Settings { width: 4000, height: 3000 }) }
+fn limits(paddock: [Point]) -> Limits { inside(paddock, position_error: 5) }
 
-fn ring(corners: [(Int, Int)]) -> List<Point> { corners.map(((x, y)) => Point { x, y }) }
-
-fn limits(corners: [(Int, Int)]) -> Limits {
-  Limits { paddocks: [ring(corners)], max_walk: 100, position_error: 5 }
-}
-
-fn fresh() -> Receiver {
-  Receiver.new(farm(), limits([(0, 0), (4000, 0), (4000, 3000), (0, 3000)]))
-}
+fn fresh() -> Receiver { Receiver.new(farm(), limits(rectangle(0, 0, 4000, 3000))) }
 
 test "limits that describe no usable land are refused" {
-  triangle = limits([(0, 0), (9, 0), (0, 9)])
+  triangle = limits(ring([(0, 0), (9, 0), (0, 9)]))
   expect Receiver.new(farm(), Limits { ..triangle, paddocks: [] }) fails :no_paddock
-  expect Receiver.new(farm(), limits([(0, 0), (9, 0)])) fails :too_few_corners
+  expect Receiver.new(farm(), limits(ring([(0, 0), (9, 0)]))) fails :too_few_corners
   expect Receiver.new(farm(), Limits { ..triangle, exclusions: [[]] }) fails :too_few_corners
-  expect Receiver.new(farm(), limits([(0, 0), (4001, 0), (0, 9)])) fails :corner_off_map(Point {
-    x: 4001,
-    y: 0,
-  })
+  expect Receiver.new(farm(), limits(ring([(0, 0), (4001, 0), (0, 9)]))) fails :corner_off_map(
+    Point { x: 4001, y: 0 }
+  )
 }
 
 test "a paddock that crosses itself is refused, with the two edges" {
-  crossed = limits([(200, 200), (3800, 200), (200, 2800), (3800, 2800)])
+  crossed = limits(ring([(200, 200), (3800, 200), (200, 2800), (3800, 2800)]))
   expect Receiver.new(farm(), crossed) fails refusal
     and "{refusal}"
       == "a paddock or an exclusion crosses itself, where the edge from (3800, 200) "
         + "to (200, 2800) meets the edge from (3800, 2800) to (200, 200)"
-  expect Receiver.new(farm(), limits([(200, 200), (3800, 200), (3800, 2800), (200, 2800)])) succeeds
+  expect Receiver.new(farm(), limits(rectangle(200, 200, 3800, 2800))) succeeds
 }
 
 test "an exclusion that crosses itself is refused, wherever it's listed" {
-  good = limits([(200, 200), (3800, 200), (3800, 2800), (200, 2800)])
-  pond = ring([(500, 500), (700, 500), (700, 700), (500, 700)])
+  good = limits(rectangle(200, 200, 3800, 2800))
+  pond = rectangle(500, 500, 700, 700)
   crossed = ring([(1000, 1000), (1200, 1200), (1200, 1000), (1000, 1200)])
   exclusions: List<List<Point>> = if each(true, false) { [crossed] } else { [pond, crossed] }
   expect Receiver.new(farm(), Limits { ..good, exclusions }) fails :crosses_itself(_, _)
@@ -55,7 +47,7 @@ test "a ring may repeat a corner, have corners in a line, or touch itself" {
   ]
 
   (shape, candidates) = each((0, 22), (1, 13), (2, 12))
-  var receiver = Receiver.new(farm(), Limits { ..limits(shapes[shape]), position_error: 10 })
+  var receiver = Receiver.new(farm(), inside(ring(shapes[shape])))
   _ = receiver.receive(0, 1, farm().encode(0, 1, spot))
   expect receiver.tracks()[0].reports[0].verdict is :doubtful(points)
     and points.size == candidates
@@ -63,10 +55,10 @@ test "a ring may repeat a corner, have corners in a line, or touch itself" {
 }
 
 test "a ring that crosses itself is the last reason for a refusal" {
-  off_map = limits([(200, 200), (3800, 200), (200, 2800), (5000, 2800)])
+  off_map = limits(ring([(200, 200), (3800, 200), (200, 2800), (5000, 2800)]))
   expect Receiver.new(farm(), off_map) fails :corner_off_map(Point { x: 5000, y: 2800 })
 
-  crossed = limits([(200, 200), (3800, 200), (200, 2800), (3800, 2800)])
+  crossed = limits(ring([(200, 200), (3800, 200), (200, 2800), (3800, 2800)]))
   expect Receiver.new(farm(), Limits { ..crossed, exclusions: [[]] }) fails :too_few_corners
   expect Receiver.new(farm(), crossed, Options { max_search: 1 }) fails :search_too_large(_)
 }
@@ -155,7 +147,7 @@ test "the slot given to forget_before is the first that's still taken in" {
 
 test "for a forgotten slot, only the wrong number of bytes is refused, and the rest is too late" {
   var trial = Trial()
-  for slot in u32(0)..=20 { trial.send(0, slot, at(500, 500)) }
+  trial.stand(0, 0, 20, at(500, 500))
   trial.receiver.forget_before(18)
   expect trial.receiver.receive_bytes(0, 5, [0, 0, 0]) fails :wrong_size
   expect trial.receiver.receive_bytes(0, 5, [0, 0]) == :too_late
@@ -184,9 +176,8 @@ test "a receiver that forgets keeps only a stretch for each tag" {
 const resting_place = Point { x: 2000, y: 2000 }
 
 fn square_farm(max_walk: Metres) -> Receiver {
-  whole = limits([(0, 0), (4000, 0), (4000, 4000), (0, 4000)])
   format = Format.new(Settings { width: 4000, height: 4000 })
-  Receiver.new(format, Limits { ..whole, max_walk, position_error: 10 })
+  Receiver.new(format, inside(rectangle(0, 0, 4000, 4000), max_walk))
 }
 
 fn Receiver.verdict(self, slot: Slot) -> track.Verdict { @tracks(slot, slot)[0].reports[0].verdict }
@@ -236,14 +227,14 @@ test "a fix still settles a report that comes a week later, after forgetting" {
 test "a farm that's too large for its reports is refused, unless the caller allows it" {
   side = 1_000_000
   format = Format.new(Settings { width: side, height: side, fix_bits: 48 })
-  vast = limits([(0, 0), (side, 0), (0, side)])
+  vast = limits(ring([(0, 0), (side, 0), (0, side)]))
   expect Receiver.new(format, vast) fails :search_too_large(_)
   expect Receiver.new(format, vast, Options { max_search: 50_000_000 }) succeeds
 }
 
 // The farm has 401 by 301 cells. The grid that's 19 by 13 repeats most: 22 by 24 times.
 test "max_search is the most cells that one report may need tried" {
-  whole = limits([(0, 0), (4000, 0), (4000, 3000), (0, 3000)])
+  whole = limits(rectangle(0, 0, 4000, 3000))
   expect Receiver.new(farm(), whole, Options { max_search: 527 }) fails :search_too_large(528)
   expect Receiver.new(farm(), whole, Options { max_search: 528 }) succeeds
 }
@@ -257,10 +248,9 @@ test "an animal that stands still is found, with settings and limits of any size
 ) {
   format = Format.new(settings) catch _ { return }
   Settings { width, height, cell_size, .. } = settings
-  whole_map = limits([(0, 0), (width, 0), (width, height), (0, height)])
   var receiver = Receiver.new(
     format,
-    Limits { ..whole_map, max_walk: distances[0], position_error: distances[1] },
+    inside(rectangle(0, 0, width, height), max_walk: distances[0], position_error: distances[1]),
     Options { herd_radius: distances[2], max_search: 300 },
   ) catch :search_too_large(_) {
     return

@@ -1,12 +1,11 @@
 import random
 import ./format { Format, Settings }
-import ./geometry { Metres, Point, max_metres }
-import ./limits { Limits }
+import ./geometry { Metres, max_metres }
+import ./test/farms { inside, ring }
 
 // The speed limit tells one set of limits from another.
 fn bounds(max_walk: Metres) -> Bounds {
-  paddock = [(0, 0), (9, 0), (0, 9)].map(((x, y)) => Point { x, y })
-  limits = Limits { paddocks: [paddock], max_walk, position_error: 0 }
+  limits = inside(ring([(0, 0), (9, 0), (0, 9)]), max_walk, position_error: 0)
   Bounds.new(Format.new(Settings { width: 9, height: 9 }), limits, max_search: 100)
 }
 

@@ -1,17 +1,8 @@
-import ./format { Settings }
 import ./geometry { Metres, Point }
-import ./limits { Limits }
-
-// The animal walks along a lane that's one cell wide. There's no check value, so the candidates can
-// be worked out by hand: tag 0's grids have 11, 21 and 14 columns in slots 1, 2 and 3.
-fn lane_format() -> Format {
-  Format.new(Settings { width: 1000, height: 1000, report_bits: 8, check_bits: 0, fix_every: 4 })
-}
+import ./test/farms { lane_format, lane_limits }
 
 fn lane_bounds(max_walk: Metres, end: Int = 499) -> Bounds {
-  corners = [(1, 1), (end, 1), (end, 9), (1, 9)].map(((x, y)) => Point { x, y })
-  limits = Limits { paddocks: [corners], max_walk, position_error: 0 }
-  Bounds.new(lane_format(), limits, max_search: 100)
+  Bounds.new(lane_format(), lane_limits(max_walk, end), max_search: 100)
 }
 
 fn lane(max_walk: Metres) -> Rules { Rules.new(lane_format(), lane_bounds(max_walk)) }

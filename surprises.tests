@@ -1,7 +1,8 @@
 // Answers that a user might not expect, and that README.md warns of.
 
 import ./herdcode { Format, Limits, Receiver, Settings }
-import ./trial { Trial, at, marks, paddock, west }
+import ./test/farms { at, inside, rectangle, west }
+import ./trial { Trial, marks }
 
 test "a vote fades with distance, so one animal on the spot outweighs three at 90 m" {
   var trial = Trial()
@@ -16,16 +17,15 @@ test "a vote fades with distance, so one animal on the spot outweighs three at 9
 }
 
 test "a paddock inside an exclusion is accepted, and has no land" {
-  island = paddock([(900, 900), (1100, 900), (1100, 1100), (900, 1100)]).paddocks
-  lake = paddock([(700, 700), (1300, 700), (1300, 1300), (700, 1300)]).paddocks
-  var trial = Trial(Limits { ..west(), paddocks: west().paddocks + island, exclusions: lake })
-  for slot in u32(0)..=16 { trial.send(0, slot, at(1000, 1000)) }
+  (island, lake) = (rectangle(900, 900, 1100, 1100), rectangle(700, 700, 1300, 1300))
+  var trial = Trial(Limits { ..west(), paddocks: west().paddocks + [island], exclusions: [lake] })
+  trial.stand(0, 0, 16, at(1000, 1000))
   expect trial.marks(0) == marks(conflicts: (0, 16), outside: [0, 16])[..17]
 }
 
 test "a ring that goes round twice is accepted, and has no land" {
   corners = west().paddocks[0]
-  var trial = Trial(Limits { ..west(), paddocks: [corners + corners] })
+  var trial = Trial(inside(corners + corners))
   trial.send(0, 0, at(1000, 1200))
   expect trial.marks(0) == "o"
 }
@@ -34,8 +34,7 @@ test "on a large map, a fix that was made with other settings can be stored, and
   side = 100_000
   settings = Settings { width: side, height: side }
   badly_set = Format.new(Settings { ..settings, width: 99_000 })
-  whole_map = paddock([(0, 0), (side, 0), (side, side), (0, side)])
-  var receiver = Receiver.new(Format.new(settings), whole_map)
+  var receiver = Receiver.new(Format.new(settings), inside(rectangle(0, 0, side, side)))
   position = at(50_000, 50_000)
   for slot in u32(0)..1376 by 16 {
     expect receiver.receive(0, slot, badly_set.encode(0, slot, position)) fails :damaged

@@ -1,23 +1,7 @@
-// A farm with a west and an east paddock, for tests that follow a few tags. Tags 0 and 16 send a
-// fix in slots 0, 16, 32 and 48.
+// Follows a few tags on the usual farm, and compares their reports with where they really were.
 
-import ./herdcode { Format, Limits, Point, Receiver, Settings, Slot, Tag }
-
-pub fn farm() -> Format { Format.new(Settings { width: 4000, height: 3000 }) }
-
-pub fn at(x: Int, y: Int) -> Point { Point { x, y } }
-
-pub fn paddock(corners: [(Int, Int)]) -> Limits {
-  Limits { paddocks: [corners.map(((x, y)) => at(x, y))], max_walk: 100, position_error: 10 }
-}
-
-fn between(from: Int, to: Int) -> Limits {
-  paddock([(from, 200), (to, 200), (to, 2800), (from, 2800)])
-}
-
-pub fn west() -> Limits { between(200, 1900) }
-pub fn east() -> Limits { between(2100, 3800) }
-pub fn both() -> Limits { between(200, 3800) }
+import ./herdcode { Limits, Point, Receiver, Slot, Tag }
+import ./test/farms { at, farm, west }
 
 // A receiver, and where each message was really sent from.
 pub data Trial { receiver: Receiver, truth: Map<(Tag, Slot), Point> = Map() }
@@ -29,6 +13,10 @@ pub fn Trial.new(limits: Limits = west()) -> Trial {
 pub fn Trial.send(edit self, tag: Tag, slot: Slot, position: Point) {
   expect @receiver.receive(tag, slot, farm().encode(tag, slot, position)) == :stored
   @truth[(tag, slot)] = position
+}
+
+pub fn Trial.stand(edit self, tag: Tag, first: Slot, last: Slot, position: Point) {
+  for slot in first..=last { @send(tag, slot, position) }
 }
 
 pub fn Trial.follow(edit self, tag: Tag, position: fn(Int) -> Point) {

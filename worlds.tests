@@ -8,6 +8,7 @@ import ./herdcode {
   Track, Verdict,
 }
 import ./plain { Change, Land, Plan, Sighting, Spot, Terms }
+import ./test/farms
 
 data Sent { tag: Tag, slot: Slot, position: Point, message: Message }
 
@@ -207,12 +208,10 @@ fn World.add_animal(edit self, edit rng: random.Rng, tag: Tag, is_unruly: Bool) 
   }
 }
 
-fn points(ring: [Spot]) -> List<Point> { ring.map(((x, y)) => Point { x, y }) }
-
 fn limits(terms: Terms) -> Limits {
   Limits {
-    paddocks: terms.land.paddocks.map(ring => points(ring)),
-    exclusions: terms.land.exclusions.map(ring => points(ring)),
+    paddocks: terms.land.paddocks.map(ring => farms.ring(ring)),
+    exclusions: terms.land.exclusions.map(ring => farms.ring(ring)),
     max_walk: terms.max_walk,
     position_error: terms.land.error,
   }

@@ -1,7 +1,8 @@
 // Runs a receiver for a week on a station that's 100 km across, with a tag whose fixes are all
 // refused. The seventh day may cost no more than the second, in receiving, forgetting or resolving.
 
-import herdcode { Format, Limits, Point, Receiver, Settings }
+import herdcode { Format, Point, Receiver, Settings }
+import ./farms { inside, rectangle }
 
 const side = 100_000
 const slots_in_an_hour = 30
@@ -10,8 +11,7 @@ const slots_in_a_day = 720
 fn main() -> u8 {
   settings = Settings { width: side, height: side }
   badly_set = Format.new(Settings { ..settings, fix_bits: 40 })
-  paddock = [(0, 0), (side, 0), (side, side), (0, side)].map(((x, y)) => Point { x, y })
-  limits = Limits { paddocks: [paddock], max_walk: 150, position_error: 10 }
+  limits = inside(rectangle(0, 0, side, side), max_walk: 150)
   var receiver = Receiver.new(Format.new(settings), limits)
   var days = List<Duration>(), stored = 0, refused = 0, conflicts = 0
   for day in 0..7 {

@@ -1,13 +1,12 @@
 // Works through long logs, forgetting each part once it has its tracks. Whatever the log's shape,
 // the forgetting may take no longer than the tracks do.
 
-import herdcode { Format, Limits, Point, Receiver, Settings }
+import herdcode { Point, Receiver }
+import ./farms { farm, west }
 
 const hour = 30
 const day = 720
 const quarter = 65_700
-
-fn farm() -> Format { Format.new(Settings { width: 4000, height: 3000 }) }
 
 fn load(edit receiver: Receiver, cows: Int, from: Int, to: Int) {
   format = farm()
@@ -23,9 +22,7 @@ fn load(edit receiver: Receiver, cows: Int, from: Int, to: Int) {
 fn is_quick(cows: Int, slots: Int, step: Int, ahead: Int) -> Bool {
   require step > 0
 
-  paddock = [(200, 200), (1900, 200), (1900, 2800), (200, 2800)].map(((x, y)) => Point { x, y })
-  var receiver =
-    Receiver.new(farm(), Limits { paddocks: [paddock], max_walk: 100, position_error: 10 })
+  var receiver = Receiver.new(farm(), west())
   var reports = 0, resolving = 0s, forgetting = 0s
   load(edit receiver, cows, 0, ahead)
   for first in 0..slots by step {

@@ -2,8 +2,9 @@
 // the messages go, their memory should be free for those, so the peak may be at most twice that of
 // the first round.
 
-import herdcode { Format, Limits, Point, Receiver, Settings }
+import herdcode { Point, Receiver }
 import unix { Process }
+import ./farms { farm, west }
 
 const cows = 100
 const quarter = 65_700
@@ -16,8 +17,6 @@ table Way        | title: Str {
   sold           | "dropping tags, with a slot"
   dropped        | "dropping tags"
 }
-
-fn farm() -> Format { Format.new(Settings { width: 4000, height: 3000 }) }
 
 fn peak_megabytes() -> Int {
   :ok(_, _, bytes) = Process.resource_usage() else panic("the peak memory can't be read")
@@ -46,11 +45,9 @@ fn run_round(edit receiver: Receiver, round: Int, way: Way) {
 }
 
 fn main() -> u8 {
-  paddock = [(200, 200), (1900, 200), (1900, 2800), (200, 2800)].map(((x, y)) => Point { x, y })
-  limits = Limits { paddocks: [paddock], max_walk: 100, position_error: 10 }
   var peaks = List<Int>()
   for way in Way.all {
-    var receiver = Receiver.new(farm(), limits)
+    var receiver = Receiver.new(farm(), west())
     for round in 0..4 {
       run_round(edit receiver, round, way)
       peaks.push(peak_megabytes())

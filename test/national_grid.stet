@@ -1,32 +1,18 @@
 // The same farm should take about as long wherever it lies on a map as large as a country.
 
-import herdcode { Format, Limits, Point, Receiver, Settings }
-import math { tau }
+import herdcode { Format, Point, Receiver, Settings }
 import random
+import ./farms { circle, inside }
 
 const cows = 100
 const slots_in_a_month = 21_900
 const width = 1_000_000
 const height = 10_000_000
 
-fn rounded(metres: F64) -> Int { metres.round().to_int() else panic("it's on the map") }
-
-fn round_paddock(centre: Point, radius: Int, corners: Size) -> List<Point> {
-  List.filled_by(corners, i => {
-    angle = tau * F64(i) / F64(corners)
-    Point {
-      x: centre.x + rounded(F64(radius) * angle.cos()),
-      y: centre.y + rounded(F64(radius) * angle.sin()),
-    }
-  })
-}
-
 // The herd stands in a line that goes east from the centre.
 fn graze(centre: Point, radius: Int, corners: Size, slots: Int) -> Receiver {
   format = Format.new(Settings { width, height, fix_bits: 48 })
-  paddock = round_paddock(centre, radius, corners)
-  var receiver =
-    Receiver.new(format, Limits { paddocks: [paddock], max_walk: 100, position_error: 10 })
+  var receiver = Receiver.new(format, inside(circle(centre, radius, corners)))
   for slot in u32(0)..u32(slots) {
     for cow in 0..cows {
       position = Point { x: centre.x + 10 * cow, y: centre.y }

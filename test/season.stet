@@ -1,31 +1,25 @@
 // Gives a receiver a year's rotations in advance, and each cow a spell with its own limits. That
 // may not take long, and nor may it slow a day's work, at either end of the year.
 
-import herdcode { Format, Limits, Point, Receiver, Settings }
+import herdcode { Point, Receiver }
+import ./farms { both, farm, west }
 
 const cows = 100
 const days = 365
 const slots_in_a_day = 720
 
-fn farm() -> Format { Format.new(Settings { width: 4000, height: 3000 }) }
-
-fn paddock(east: Int) -> Limits {
-  corners = [(200, 200), (east, 200), (east, 2800), (200, 2800)].map(((x, y)) => Point { x, y })
-  Limits { paddocks: [corners], max_walk: 100, position_error: 10 }
-}
-
 fn plan_season(edit receiver: Receiver) {
-  (west, both) = (paddock(1900), paddock(3800))
+  (narrow, wide) = (west(), both())
   for day in 0..days {
     _ = receiver.change_limits(
       :herd,
       u32(day * slots_in_a_day),
-      if day % 2 == 0 { west } else { both },
+      if day % 2 == 0 { narrow } else { wide },
     )
   }
 
   for cow in u64(0)..cows {
-    _ = receiver.change_limits(:tag(cow), 1000, both)
+    _ = receiver.change_limits(:tag(cow), 1000, wide)
     _ = receiver.return_to_herd(cow, 2000)
   }
 }
@@ -53,7 +47,7 @@ fn main() -> u8 {
   // Each is the best of a few runs, since the machine may be busy.
   var planning = 1h, plain = 1h, first = 1h, last = 1h
   for _ in 0..5 {
-    var unchanged = Receiver.new(farm(), paddock(1900))
+    var unchanged = Receiver.new(farm(), west())
     var receiver = copy unchanged
     start = Clock.monotonic()
     plan_season(edit receiver)

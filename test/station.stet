@@ -2,8 +2,9 @@
 // animal has some 25,000 candidates, and ranking them may take a few times as long as finding them.
 // A wide herd radius makes it plain if that time grows with the square of the herd.
 
-import herdcode { Format, Limits, Options, Point, Receiver, Settings, Track }
+import herdcode { Format, Options, Point, Receiver, Settings, Track }
 import random
+import ./farms { inside, rectangle }
 
 const side = 100_000
 const cows = 400
@@ -11,8 +12,7 @@ const cows = 400
 // Returns the tracks for the first slot, and how long they took.
 fn first_slot(options: Options) -> (List<Track>, Duration) {
   format = Format.new(Settings { width: side, height: side })
-  paddock = [(0, 0), (side, 0), (side, side), (0, side)].map(((x, y)) => Point { x, y })
-  limits = Limits { paddocks: [paddock], max_walk: 150, position_error: 10 }
+  limits = inside(rectangle(0, 0, side, side), max_walk: 150)
   var receiver = Receiver.new(format, limits, options), rng = random.new(1)
   for cow in 0..cows {
     position = Point { x: rng.between(60_000, 60_099), y: rng.between(30_000, 30_099) }

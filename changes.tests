@@ -1,8 +1,10 @@
 // Limits that change with time.
 
-import ./herdcode { BadLimits, ChangeReceipt, Limits, Options, Point, Receiver, Scope }
+import random
+import ./herdcode { Limits, Options, Point, Receiver, Scope }
 import ./test/farms { at, both, east, farm, inside, rectangle, ring, west }
 import ./trial { Trial, marks }
+import ./worlds { World }
 
 // Tag 0 goes to the east paddock, and tag 16 is left behind.
 fn Trial.walk_east(edit self) {
@@ -154,36 +156,16 @@ test "a change keeps to the receiver's max_search" {
     and same == cells
 }
 
-test "the slots to revisit reach past a fix that the change governs, and no further" {
-  (first, last, expected) =
-    each((17, 31, (16, 32)), (16, 31, (0, 32)), (17, 32, (16, 48)), (48, 60, (32, 48)))
-  var trial = Trial()
-  trial.follow(0, _ => at(500, 500))
-  scope = each(Scope.herd, Scope.tag(0))
-  receipt = ChangeReceipt.revisit(u32(expected.0), u32(expected.1))
-  _ = trial.receiver.change_limits(scope, u32(last + 1), west())
-  expect trial.receiver.change_limits(scope, u32(first), east()) == receipt
-  expect trial.receiver.cancel_change(scope, u32(first)) == receipt
-}
+test "the tracks depend only on which changes stand" (seed: u64, is_unruly: Bool) {
+  var rng = random.new(seed)
+  var world = World(edit rng, is_unruly)
+  rng.shuffle(edit world.sent)
+  var receiver = world.receiver([])
+  for sent in copy world.sent {
+    if rng.chance(0.3) { _ = world.revise(edit rng, edit receiver) }
+    _ = receiver.receive(sent.tag, sent.slot, sent.message) catch :damaged { continue }
+  }
 
-test "there's nothing to revisit before a tag's messages or after them, but there is in a silence" {
-  var trial = Trial()
-  for slot in [u32(10), 20] { trial.send(0, slot, at(500, 500)) }
-  scope = each(Scope.herd, Scope.tag(0))
-  expect trial.receiver.change_limits(scope, 21, both()) == :nothing_to_revisit
-  expect trial.receiver.change_limits(scope, 20, both()) == :revisit(10, 20)
-  expect trial.receiver.change_limits(scope, 15, both()) == :revisit(10, 20)
-  expect trial.receiver.change_limits(scope, 10, both()) == :revisit(10, 20)
-  expect trial.receiver.change_limits(scope, 0, both()) == :nothing_to_revisit
-  expect trial.receiver.change_limits(:tag(16), 15, both()) == :nothing_to_revisit
-}
-
-test "a herd's change doesn't concern a tag while it has its own limits" {
-  var trial = Trial()
-  trial.follow(0, _ => at(500, 500))
-  expect trial.receiver.change_limits(:tag(0), 0, west()) == :revisit(0, 48)
-  expect trial.receiver.change_limits(:herd, 1, east()) == :nothing_to_revisit
-  expect trial.receiver.return_to_herd(0, 20) == :revisit(16, 48)
-  _ = trial.receiver.change_limits(:tag(0), 25, west())
-  expect trial.receiver.change_limits(:herd, 1, both()) == :revisit(16, 32)
+  rng.shuffle(edit world.plan.changes)
+  expect receiver.tracks() == world.receiver(world.sent).tracks()
 }

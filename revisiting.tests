@@ -1,7 +1,11 @@
-// The slots that a caller is told to ask for again, once some have been forgotten.
+// The slots that a caller is told to ask for again, after a message, a change or a drop.
 
-import ./test/farms { at }
+import random
+import ./herdcode { ChangeReceipt, Receiver, Scope, Slot, Tag, Track, Verdict }
+import ./plain { Change }
+import ./test/farms { at, both, east, west }
 import ./trial { Trial }
+import ./worlds { World, pick }
 
 test "a message's slots to revisit leave out forgotten ones, and may then be none" {
   var trial = Trial()
@@ -20,4 +24,186 @@ test "a forgotten message has slots to revisit only while later reports rest on 
   trial.receiver.forget_before(18)
   expect trial.receiver.slots_to_revisit(0, 17) == (18, 20)
   expect trial.receiver.slots_to_revisit(0, 5) is none
+}
+
+test "the slots to revisit reach past a fix that the change governs, and no further" {
+  (first, last, expected) =
+    each((17, 31, (16, 32)), (16, 31, (0, 32)), (17, 32, (16, 48)), (48, 60, (32, 48)))
+  var trial = Trial()
+  trial.follow(0, _ => at(500, 500))
+  scope = each(Scope.herd, Scope.tag(0))
+  receipt = ChangeReceipt.revisit(u32(expected.0), u32(expected.1))
+  _ = trial.receiver.change_limits(scope, u32(last + 1), west())
+  expect trial.receiver.change_limits(scope, u32(first), east()) == receipt
+  expect trial.receiver.cancel_change(scope, u32(first)) == receipt
+}
+
+test "there's nothing to revisit before a tag's messages or after them, but there is in a silence" {
+  var trial = Trial()
+  for slot in [u32(10), 20] { trial.send(0, slot, at(500, 500)) }
+  scope = each(Scope.herd, Scope.tag(0))
+  expect trial.receiver.change_limits(scope, 21, both()) == :nothing_to_revisit
+  expect trial.receiver.change_limits(scope, 20, both()) == :revisit(10, 20)
+  expect trial.receiver.change_limits(scope, 15, both()) == :revisit(10, 20)
+  expect trial.receiver.change_limits(scope, 10, both()) == :revisit(10, 20)
+  expect trial.receiver.change_limits(scope, 0, both()) == :nothing_to_revisit
+  expect trial.receiver.change_limits(:tag(16), 15, both()) == :nothing_to_revisit
+}
+
+test "a herd's change doesn't concern a tag while it has its own limits" {
+  var trial = Trial()
+  trial.follow(0, _ => at(500, 500))
+  expect trial.receiver.change_limits(:tag(0), 0, west()) == :revisit(0, 48)
+  expect trial.receiver.change_limits(:herd, 1, east()) == :nothing_to_revisit
+  expect trial.receiver.return_to_herd(0, 20) == :revisit(16, 48)
+  _ = trial.receiver.change_limits(:tag(0), 25, west())
+  expect trial.receiver.change_limits(:herd, 1, both()) == :revisit(16, 32)
+}
+
+// The slots of the fixes on either side of those in which a change governs a tag.
+fn World.fixes_around(self, change: Change, tag: Tag, stored: [Slot]) -> List<Slot> {
+  // Who governs can only alter at a change, so these slots include the first and last.
+  ends = (@plan.changes + [change]).flat_map(each => [each.slot - 1, each.slot]) + [0xffff_ffff]
+  governed = ends.filter(slot => @plan.governs(change, tag, slot)).sorted()
+  (first, last) = (governed.first() else return [], governed.last() else return [])
+  fixes = stored.filter(slot => @format.is_fix(tag, slot))
+  [
+    fixes.last_where(slot => slot < first) else stored[0],
+    fixes.first_where(slot => slot > last) else stored[stored.size - 1],
+  ]
+}
+
+test "the slots to revisit have all that a change altered, and end at the fixes around it" (
+  seed: u64,
+  is_unruly: Bool,
+) {
+  var rng = random.new(seed)
+  var world = World(edit rng, is_unruly)
+  var receiver = world.receiver(world.sent)
+  for _ in 0..8 {
+    before = receiver.tracks()
+    (change, receipt) = world.revise(edit rng, edit receiver)
+    for i, track in receiver.tracks() {
+      for j, report in track.reports {
+        expect report == before[i].reports[j]
+          or (receipt is :revisit(first, last) and first <= report.slot <= last)
+      }
+    }
+
+    if receipt is :revisit(first, last) {
+      fixes = before.flat_map(
+        track => world.fixes_around(change, track.tag, track.reports.map(each => each.slot))
+      )
+      expect fixes.any(slot => slot <= first) and fixes.any(slot => slot >= last)
+    }
+  }
+}
+
+// Each report but those of one tag, with its points from south to north.
+fn others_unranked(receiver: Receiver, tag: Tag) -> List<Track> {
+  var tracks = receiver.tracks().filter(track => track.tag != tag)
+  for edit track in tracks {
+    for edit report in track.reports {
+      if edit report.verdict is :doubtful(several) | :conflict(several) {
+        several.sort_by(point => (point.y, point.x))
+      }
+    }
+  }
+
+  tracks
+}
+
+test "a drop only reorders other tags' points, and only in the slots to revisit" (
+  seed: u64,
+  is_unruly: Bool,
+) {
+  var rng = random.new(seed)
+  var world = World(edit rng, is_unruly)
+  if rng.chance(0.5) { world = world.with_few_fixes(edit rng, is_unruly) }
+  var before = world.receiver(world.sent)
+  if rng.chance(0.5) { before.forget_before(pick(edit rng, world.slots)) }
+  for tag in Set.of(world.sent.map(sent => sent.tag)) {
+    var after = copy before
+    revisit = after.drop_tag(tag)
+    expect others_unranked(after, tag) == others_unranked(before, tag)
+
+    reports = before.tracks().filter(track => track.tag == tag).flat_map(track => track.reports)
+    expect revisit == reports.last().map(last => (reports[0].slot, last.slot))
+    for slot in world.slots {
+      expect after.slots_to_revisit(tag, slot) is none
+      expect after.tracks(slot, slot) == before.tracks(slot, slot)
+        or (revisit is some((first, last)) and first <= slot <= last)
+    }
+  }
+}
+
+test "a copy that's updated only where told stays up to date" (seed: u64, is_unruly: Bool) {
+  var rng = random.new(seed)
+  var world = World(edit rng, is_unruly)
+  rng.shuffle(edit world.sent)
+  var receiver = world.receiver([]), shown = Map<(Tag, Slot), Verdict>()
+  for sent in world.sent {
+    _ = receiver.receive(sent.tag, sent.slot, sent.message) catch :damaged { continue }
+    (first, last) = receiver.slots_to_revisit(sent.tag, sent.slot) else panic("it was just stored")
+    for track in receiver.tracks(first, last) {
+      for report in track.reports { shown[(track.tag, report.slot)] = report.verdict }
+    }
+
+    for track in receiver.tracks() {
+      expect track.reports.all(report => shown.get((track.tag, report.slot)) == report.verdict)
+    }
+  }
+}
+
+fn reports_by_slot(tracks: [Track]) -> Map<(Tag, Slot), Verdict> {
+  var verdicts = Map<(Tag, Slot), Verdict>()
+  for track in tracks {
+    for report in track.reports { verdicts[(track.tag, report.slot)] = report.verdict }
+  }
+
+  verdicts
+}
+
+fn slots_in(receipt: ChangeReceipt) -> (Slot, Slot)? {
+  if receipt is :revisit(first, last) { (first, last) } else { none }
+}
+
+test "a copy that's replaced where any call says stays up to date, and keeps what was forgotten" (
+  seed: u64,
+  is_unruly: Bool,
+) {
+  var rng = random.new(seed)
+  var world = World(edit rng, is_unruly)
+  if rng.chance(0.5) { world = world.with_few_fixes(edit rng, is_unruly) }
+  var receiver = world.receiver([]), horizon = u32(0)
+  var shown = Map<(Tag, Slot), Verdict>(), archive = Map<(Tag, Slot), Verdict>()
+  for sent in world.sent.sorted_by(sent => Int(sent.slot) + rng.below(8)) {
+    nearby = sent.slot.saturating_sub(u32(rng.below(8)))
+    if rng.chance(0.2) {
+      horizon = max(horizon, nearby)
+      receiver.forget_before(horizon)
+      archive = copy shown
+      archive.retain(((_, slot), _) => slot < horizon)
+    }
+
+    revisit = match rng.below(30) {
+      0 => receiver.drop_tag(sent.tag)
+      1 => slots_in(receiver.drop_tag_before(sent.tag, nearby))
+      2 | 3 => slots_in(world.revise(edit rng, edit receiver).1)
+      4 | 5 => receiver.slots_to_revisit(sent.tag, nearby)
+      else => {
+        _ = receiver.receive(sent.tag, sent.slot, sent.message) catch :damaged { continue }
+        receiver.slots_to_revisit(sent.tag, sent.slot)
+      }
+    }
+
+    if revisit is some((first, last)) {
+      shown.retain(((_, slot), _) => slot < first or slot > last)
+      for key, verdict in reports_by_slot(receiver.tracks(first, last)) { shown[key] = verdict }
+    }
+
+    var expected = reports_by_slot(receiver.tracks())
+    for key, verdict in archive { expected[key] = verdict }
+    expect shown == expected
+  }
 }

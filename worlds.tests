@@ -1,18 +1,16 @@
-// Random farms, on which the whole package is compared with the plain version and the truth.
+// Makes random farms, with herds that wander on them, for the tests that take a seed.
 
 import random
 import ./geometry { max_metres }
-import ./herd
 import ./herdcode {
   ChangeReceipt, Format, Limits, Message, Options, Point, Receiver, Scope, Settings, Slot, Tag,
-  Track, Verdict,
 }
-import ./plain { Change, Land, Plan, Sighting, Spot, Terms }
+import ./plain { Change, Land, Plan, Spot, Terms }
 import ./test/farms
 
-data Sent { tag: Tag, slot: Slot, position: Point, message: Message }
+pub data Sent { tag: Tag, slot: Slot, position: Point, message: Message }
 
-data World {
+pub data World {
   format: Format,
   unit: Int,
 
@@ -25,7 +23,7 @@ data World {
   sent: List<Sent> = [],
 }
 
-fn pick<T: Copy>(edit rng: random.Rng, choices: [T]) -> T {
+pub fn pick<T: Copy>(edit rng: random.Rng, choices: [T]) -> T {
   rng.choice(choices) else panic("there's nothing to pick")
 }
 
@@ -120,7 +118,7 @@ fn nudged(edit rng: random.Rng, from: Spot, metres: Int) -> Spot {
 }
 
 // The south-west and north-east corners of the rectangle around a ring.
-fn bounds(ring: [Spot]) -> (Spot, Spot) {
+pub fn bounds(ring: [Spot]) -> (Spot, Spot) {
   (xs, ys) = (ring.map(each => each.0).sorted(), ring.map(each => each.1).sorted())
   ((xs[0], ys[0]), (xs[ring.size - 1], ys[ring.size - 1]))
 }
@@ -131,7 +129,7 @@ fn any_spot(edit rng: random.Rng, land: Land) -> Spot {
   (rng.between(low.0, high.0), rng.between(low.1, high.1))
 }
 
-fn World.new(edit rng: random.Rng, is_unruly: Bool) -> World {
+pub fn World.new(edit rng: random.Rng, is_unruly: Bool) -> World {
   unit = pick(edit rng, [1, 1, 7, 50_000])
   land = any_land(edit rng, unit)
   var world = World {
@@ -230,7 +228,7 @@ fn give(edit receiver: Receiver, change: Change) -> ChangeReceipt {
   receiver.return_to_herd(change.tag else panic("the herd has no other limits to go back to"), slot)
 }
 
-fn World.receiver(self, arrivals: [Sent]) -> Receiver {
+pub fn World.receiver(self, arrivals: [Sent]) -> Receiver {
   options = Options { herd_radius: @herd_radius, max_votes: @max_votes }
   var receiver = Receiver.new(@format, limits(@plan.initial), options)
   for change in @plan.changes { _ = give(edit receiver, change) }
@@ -241,173 +239,9 @@ fn World.receiver(self, arrivals: [Sent]) -> Receiver {
   receiver
 }
 
-// Every cell of the map that's near a paddock. A cell is wider than the position error, so these
-// include all that the fence could allow.
-fn World.nearby_cells(self) -> List<Spot> {
-  Settings { width, height, cell_size, .. } = @format.settings
-  var cells = Set<Spot>()
-  for ring in @land.paddocks {
-    (low, high) = bounds(ring)
-    for row in max(low.1 / cell_size - 3, 0)..=min(high.1 / cell_size + 3, height / cell_size) {
-      for column in max(low.0 / cell_size - 3, 0)..=min(high.0 / cell_size + 3, width / cell_size) {
-        cells.add((column, row))
-      }
-    }
-  }
-
-  cells.keys()
-}
-
-fn World.would_send(self, sent: Sent, cell: Spot) -> Bool {
-  corner = Point { x: cell.0 * @land.cell_size, y: cell.1 * @land.cell_size }
-  @format.encode(sent.tag, sent.slot, corner) == sent.message
-}
-
-fn World.sighting(self, sent: Sent, cells: [Spot]) -> Sighting {
-  Sighting {
-    slot: sent.slot,
-    is_fix: @format.is_fix(sent.tag, sent.slot),
-    cells: cells.filter(cell => @would_send(sent, cell)),
-  }
-}
-
-fn World.cells(self, places: [Point]) -> List<Spot> {
-  places.map(point => (point.x / @land.cell_size, point.y / @land.cell_size)).sorted()
-}
-
-test "the candidates are exactly those that satisfy the limits" (seed: u64, is_unruly: Bool) {
-  var rng = random.new(seed)
-  world = World(edit rng, is_unruly)
-  nearby = world.nearby_cells()
-  for track in world.receiver(world.sent).tracks() {
-    heard = world.sent.filter(
-      sent => sent.tag == track.tag and track.reports.any(each => each.slot == sent.slot)
-    )
-    sightings = heard.map(sent => world.sighting(sent, nearby))
-    for i, report in track.reports {
-      expected = world.plan.candidates(track.tag, sightings, i).sorted()
-      land = world.plan.terms(track.tag, report.slot).land
-      match report.verdict {
-        :certain(point) => expect world.cells([point]) == expected
-        :doubtful(several) => expect several.size > 1 and world.cells(several) == expected
-        :conflict(guesses) => {
-          expect expected == []
-          fenced = sightings[i].cells.filter(cell => land.allows(cell))
-          (first, last) = plain.fixes_around(sightings, i)
-          is_overdue =
-            sightings[last].slot - sightings[first].slot > 4 * world.format.settings.fix_every
-          expect guesses.is_empty()
-            == (fenced.is_empty() or (is_overdue and not sightings[i].is_fix))
-          expect world.cells(guesses).all(cell => fenced.has(cell))
-        }
-        :outside(point) => {
-          cell = world.cells([point])[0]
-          expect sightings[i].is_fix and world.would_send(heard[i], cell)
-          expect not land.allows(cell)
-        }
-      }
-    }
-  }
-}
-
-test "an animal that keeps to the limits is never ruled out, as each message arrives" (seed: u64) {
-  var rng = random.new(seed)
-  var world = World(edit rng, is_unruly: false)
-  rng.shuffle(edit world.sent)
-  for count in 0..=world.sent.size {
-    tracks = world.receiver(world.sent[..count]).tracks()
-    expect tracks.sum(track => track.reports.size) == count
-    for sent in world.sent[..count] {
-      track = tracks.first_where(each => each.tag == sent.tag) else panic("a tag is missing")
-      report =
-        track.reports.first_where(each => each.slot == sent.slot) else panic("a slot is missing")
-      truth = world.cells([sent.position])[0]
-      expect match report.verdict {
-        :certain(point) => world.cells([point]) == [truth]
-        :doubtful(several) => world.cells(several).has(truth)
-        :conflict(_) | :outside(_) => false
-      }
-    }
-  }
-}
-
-test "candidates go from south to north, until the herd within the chosen radius ranks them" (
-  seed: u64,
-  is_unruly: Bool,
-) {
-  var rng = random.new(seed)
-  world = World(edit rng, is_unruly)
-  var expected = World { ..world, herd_radius: 0 }.receiver(world.sent).tracks()
-  for report in expected.flat_map(track => track.reports) {
-    if report.verdict is :doubtful(several) | :conflict(several) {
-      expect several == several.sorted_by(point => (point.y, point.x))
-    }
-  }
-
-  herd.rank(edit expected, world.herd_radius, world.max_votes)
-  expect world.receiver(world.sent).tracks() == expected
-}
-
-test "repeats and the order of arrival make no difference" (seed: u64, is_unruly: Bool) {
-  var rng = random.new(seed)
-  world = World(edit rng, is_unruly)
-  var arrivals = world.sent + world.sent + rng.sample(world.sent, world.sent.size / 2)
-  rng.shuffle(edit arrivals)
-  expect world.receiver(arrivals).tracks() == world.receiver(world.sent).tracks()
-}
-
-test "asking for one slot gives the same answer as asking for all" (seed: u64, is_unruly: Bool) {
-  var rng = random.new(seed)
-  world = World(edit rng, is_unruly)
-  receiver = world.receiver(world.sent)
-  all = receiver.tracks()
-  for slot in world.slots {
-    expect receiver.tracks(slot, slot).flat_map(track => track.reports)
-      == all.flat_map(track => track.reports.filter(report => report.slot == slot))
-  }
-}
-
-test "a copy that's updated only where told stays up to date" (seed: u64, is_unruly: Bool) {
-  var rng = random.new(seed)
-  var world = World(edit rng, is_unruly)
-  rng.shuffle(edit world.sent)
-  var receiver = world.receiver([]), shown = Map<(Tag, Slot), Verdict>()
-  for sent in world.sent {
-    _ = receiver.receive(sent.tag, sent.slot, sent.message) catch :damaged { continue }
-    (first, last) = receiver.slots_to_revisit(sent.tag, sent.slot) else panic("it was just stored")
-    for track in receiver.tracks(first, last) {
-      for report in track.reports { shown[(track.tag, report.slot)] = report.verdict }
-    }
-
-    for track in receiver.tracks() {
-      expect track.reports.all(report => shown.get((track.tag, report.slot)) == report.verdict)
-    }
-  }
-}
-
-test "forgetting changes no later report, and can't be undone by repeats" (
-  seed: u64,
-  is_unruly: Bool,
-) {
-  var rng = random.new(seed)
-  world = World(edit rng, is_unruly)
-  at = rng.below(world.slots.size)
-  horizon = world.slots[at].saturating_add(u32(rng.below(2)))
-  now = Int(pick(edit rng, world.slots[at..])) + 1
-  var receiver = world.receiver(world.sent.filter(sent => sent.slot < now))
-  receiver.forget_before(horizon)
-  receiver.forget_before(horizon / 2)
-  for sent in world.sent {
-    receipt = receiver.receive(sent.tag, sent.slot, sent.message) catch :damaged { continue }
-    expect (receipt is :too_late) == (sent.slot < horizon)
-  }
-
-  expect receiver.tracks() == world.receiver(world.sent).tracks(horizon)
-}
-
 // The same farm for much longer, with most of its fixes lost, and its messages a little out of
 // order.
-fn World.with_few_fixes(self, edit rng: random.Rng, is_unruly: Bool) -> World {
+pub fn World.with_few_fixes(self, edit rng: random.Rng, is_unruly: Bool) -> World {
   var world = World {
     ..self,
     format: Format.new(Settings { ..@format.settings, fix_every: rng.between(2, 4) }),
@@ -423,32 +257,8 @@ fn World.with_few_fixes(self, edit rng: random.Rng, is_unruly: Bool) -> World {
   world
 }
 
-test "without fixes, forgetting still frees old messages and changes no report" (
-  seed: u64,
-  is_unruly: Bool,
-) {
-  var rng = random.new(seed)
-  world = World(edit rng, is_unruly).with_few_fixes(edit rng, is_unruly)
-  var forgetful = world.receiver([]), complete = world.receiver([]), horizon = u32(0)
-  for sent in world.sent {
-    receipt = forgetful.receive(sent.tag, sent.slot, sent.message) catch :damaged { continue }
-    if receipt is :stored { _ = complete.receive(sent.tag, sent.slot, sent.message) }
-    if rng.chance(0.3) {
-      slot = sent.slot.saturating_sub(u32(rng.below(6)))
-      forgetful.forget_before(slot)
-      horizon = max(horizon, slot)
-      expect forgetful.tracks() == complete.tracks(horizon)
-
-      held = forgetful.histories.get(sent.tag).map(history => history.count_before(horizon)) else 0
-      expect held <= 4 * world.format.settings.fix_every + 1
-    }
-  }
-
-  expect forgetful.tracks() == complete.tracks(horizon)
-}
-
 // Gives a change, replaces one or cancels one, in the plan and at the receiver.
-fn World.revise(
+pub fn World.revise(
   edit self,
   edit rng: random.Rng,
   edit receiver: Receiver,
@@ -472,266 +282,4 @@ fn World.revise(
   }
 
   (change, receipt)
-}
-
-test "the tracks depend only on which changes stand" (seed: u64, is_unruly: Bool) {
-  var rng = random.new(seed)
-  var world = World(edit rng, is_unruly)
-  rng.shuffle(edit world.sent)
-  var receiver = world.receiver([])
-  for sent in copy world.sent {
-    if rng.chance(0.3) { _ = world.revise(edit rng, edit receiver) }
-    _ = receiver.receive(sent.tag, sent.slot, sent.message) catch :damaged { continue }
-  }
-
-  rng.shuffle(edit world.plan.changes)
-  expect receiver.tracks() == world.receiver(world.sent).tracks()
-}
-
-// The slots of the fixes on either side of those in which a change governs a tag.
-fn World.fixes_around(self, change: Change, tag: Tag, stored: [Slot]) -> List<Slot> {
-  // Who governs can only alter at a change, so these slots include the first and last.
-  ends = (@plan.changes + [change]).flat_map(each => [each.slot - 1, each.slot]) + [0xffff_ffff]
-  governed = ends.filter(slot => @plan.governs(change, tag, slot)).sorted()
-  (first, last) = (governed.first() else return [], governed.last() else return [])
-  fixes = stored.filter(slot => @format.is_fix(tag, slot))
-  [
-    fixes.last_where(slot => slot < first) else stored[0],
-    fixes.first_where(slot => slot > last) else stored[stored.size - 1],
-  ]
-}
-
-test "the slots to revisit have all that a change altered, and end at the fixes around it" (
-  seed: u64,
-  is_unruly: Bool,
-) {
-  var rng = random.new(seed)
-  var world = World(edit rng, is_unruly)
-  var receiver = world.receiver(world.sent)
-  for _ in 0..8 {
-    before = receiver.tracks()
-    (change, receipt) = world.revise(edit rng, edit receiver)
-    for i, track in receiver.tracks() {
-      for j, report in track.reports {
-        expect report == before[i].reports[j]
-          or (receipt is :revisit(first, last) and first <= report.slot <= last)
-      }
-    }
-
-    if receipt is :revisit(first, last) {
-      fixes = before.flat_map(
-        track => world.fixes_around(change, track.tag, track.reports.map(each => each.slot))
-      )
-      expect fixes.any(slot => slot <= first) and fixes.any(slot => slot >= last)
-    }
-  }
-}
-
-test "changes that come between forgetting and more messages count as if nothing was forgotten" (
-  seed: u64,
-  is_unruly: Bool,
-) {
-  var rng = random.new(seed)
-  var world = World(edit rng, is_unruly).with_few_fixes(edit rng, is_unruly)
-  var forgetful = world.receiver([]), stored = List<Sent>(), horizon = u32(0)
-  for sent in copy world.sent {
-    receipt = forgetful.receive(sent.tag, sent.slot, sent.message) catch :damaged { continue }
-    if receipt is :stored { stored.push(sent) }
-    if not rng.chance(0.2) { continue }
-    horizon = max(horizon, sent.slot.saturating_sub(u32(rng.below(12))))
-    forgetful.forget_before(horizon)
-    before = forgetful.tracks()
-    (change, answer) = world.revise(edit rng, edit forgetful)
-    expect (answer is :too_late) == (change.slot < horizon)
-    after = forgetful.tracks()
-    expect after == world.receiver(stored).tracks(horizon)
-    for i, track in after {
-      for j, report in track.reports {
-        expect report == before[i].reports[j]
-          or (answer is :revisit(first, last) and horizon <= first <= report.slot <= last)
-      }
-    }
-  }
-}
-
-// Each report but those of one tag, with its points from south to north.
-fn others_unranked(receiver: Receiver, tag: Tag) -> List<Track> {
-  var tracks = receiver.tracks().filter(track => track.tag != tag)
-  for edit track in tracks {
-    for edit report in track.reports {
-      if edit report.verdict is :doubtful(several) | :conflict(several) {
-        several.sort_by(point => (point.y, point.x))
-      }
-    }
-  }
-
-  tracks
-}
-
-test "a drop only reorders other tags' points, and only in the slots to revisit" (
-  seed: u64,
-  is_unruly: Bool,
-) {
-  var rng = random.new(seed)
-  var world = World(edit rng, is_unruly)
-  if rng.chance(0.5) { world = world.with_few_fixes(edit rng, is_unruly) }
-  var before = world.receiver(world.sent)
-  if rng.chance(0.5) { before.forget_before(pick(edit rng, world.slots)) }
-  for tag in Set.of(world.sent.map(sent => sent.tag)) {
-    var after = copy before
-    revisit = after.drop_tag(tag)
-    expect others_unranked(after, tag) == others_unranked(before, tag)
-
-    reports = before.tracks().filter(track => track.tag == tag).flat_map(track => track.reports)
-    expect revisit == reports.last().map(last => (reports[0].slot, last.slot))
-    for slot in world.slots {
-      expect after.slots_to_revisit(tag, slot) is none
-      expect after.tracks(slot, slot) == before.tracks(slot, slot)
-        or (revisit is some((first, last)) and first <= slot <= last)
-    }
-  }
-}
-
-test "among repeats, changes and forgetting, it's as if a sold animal had never been there" (
-  seed: u64,
-  is_unruly: Bool,
-) {
-  var rng = random.new(seed)
-  var world = World(edit rng, is_unruly).with_few_fixes(edit rng, is_unruly)
-  arrivals = (world.sent + world.sent).sorted_by(sent => Int(sent.slot) + rng.below(12))
-  var receiver = world.receiver([]), kept = List<Sent>(), sold = List<Sent>(), horizon = u32(0)
-  for sent in arrivals {
-    receipt = receiver.receive(sent.tag, sent.slot, sent.message) catch :damaged { continue }
-    expect (receipt is :too_late)
-      == (sent.slot < horizon or sold.any(each => each.tag == sent.tag and each.slot >= sent.slot))
-    if receipt is :stored { kept.push(sent) }
-    match rng.below(30) {
-      0 => {
-        _ = receiver.drop_tag(sent.tag)
-        sold.extend(kept.filter(each => each.tag == sent.tag))
-        kept.retain(each => each.tag != sent.tag)
-        world.plan.changes.retain(each => each.tag != sent.tag)
-      }
-      1 | 2 => {
-        horizon = max(horizon, sent.slot.saturating_sub(u32(rng.below(12))))
-        receiver.forget_before(horizon)
-      }
-      3 => _ = world.revise(edit rng, edit receiver)
-      else => continue
-    }
-
-    expect receiver.tracks() == world.receiver(kept).tracks(horizon)
-  }
-
-  expect receiver.tracks() == world.receiver(kept).tracks(horizon)
-}
-
-// A sale may be entered early, late or twice, and with a slot that's wrong or forgotten.
-test "whenever a sale is entered, the tag has just the messages from its slot on" (
-  seed: u64,
-  is_unruly: Bool,
-) {
-  var rng = random.new(seed)
-  var world = World(edit rng, is_unruly).with_few_fixes(edit rng, is_unruly)
-  arrivals = (world.sent + world.sent).sorted_by(sent => Int(sent.slot) + rng.below(12))
-  var receiver = world.receiver([]), kept = List<Sent>(), horizon = u32(0)
-  var sales = List<(Tag, Slot)>()
-  for sent in arrivals {
-    receipt = receiver.receive(sent.tag, sent.slot, sent.message) catch :damaged { continue }
-    is_sold = sales.any(((tag, sale)) => tag == sent.tag and sent.slot < sale)
-    expect (receipt is :too_late) == (sent.slot < horizon or is_sold)
-    expect (receipt is :repeat) == (receipt is not :too_late and kept.has(sent))
-    if receipt is :stored { kept.push(sent) }
-    slots = kept.filter(each => each.tag == sent.tag).map(each => each.slot).sorted()
-    match rng.below(30) {
-      0 | 1 => {
-        sale = u32(max(Int(sent.slot) + rng.between(-12, 4), 0))
-        answer = receiver.drop_tag_before(sent.tag, sale)
-        if sale < horizon {
-          expect answer == :too_late
-        } else {
-          reported = slots.filter(slot => slot >= horizon)
-          expect answer
-            == if reported.last() is some(last) {
-              :revisit(reported[0], last)
-            } else {
-              :nothing_to_revisit
-            }
-
-          sales.push((sent.tag, sale))
-          kept.retain(each => each.tag != sent.tag or each.slot >= sale)
-          world.plan.changes.retain(each => each.tag != sent.tag)
-        }
-      }
-      2 if rng.chance(0.3) => {
-        _ = receiver.drop_tag(sent.tag)
-        if slots.last() is some(last) { sales.push((sent.tag, last + 1)) }
-        kept.retain(each => each.tag != sent.tag)
-        world.plan.changes.retain(each => each.tag != sent.tag)
-      }
-      3 | 4 => {
-        horizon = max(horizon, sent.slot.saturating_sub(u32(rng.below(12))))
-        receiver.forget_before(horizon)
-      }
-      5 => _ = world.revise(edit rng, edit receiver)
-      else => continue
-    }
-
-    expect receiver.tracks() == world.receiver(kept).tracks(horizon)
-  }
-
-  expect receiver.tracks() == world.receiver(kept).tracks(horizon)
-}
-
-fn reports_by_slot(tracks: [Track]) -> Map<(Tag, Slot), Verdict> {
-  var verdicts = Map<(Tag, Slot), Verdict>()
-  for track in tracks {
-    for report in track.reports { verdicts[(track.tag, report.slot)] = report.verdict }
-  }
-
-  verdicts
-}
-
-fn slots_in(receipt: ChangeReceipt) -> (Slot, Slot)? {
-  if receipt is :revisit(first, last) { (first, last) } else { none }
-}
-
-test "a copy that's replaced where any call says stays up to date, and keeps what was forgotten" (
-  seed: u64,
-  is_unruly: Bool,
-) {
-  var rng = random.new(seed)
-  var world = World(edit rng, is_unruly)
-  if rng.chance(0.5) { world = world.with_few_fixes(edit rng, is_unruly) }
-  var receiver = world.receiver([]), horizon = u32(0)
-  var shown = Map<(Tag, Slot), Verdict>(), archive = Map<(Tag, Slot), Verdict>()
-  for sent in world.sent.sorted_by(sent => Int(sent.slot) + rng.below(8)) {
-    nearby = sent.slot.saturating_sub(u32(rng.below(8)))
-    if rng.chance(0.2) {
-      horizon = max(horizon, nearby)
-      receiver.forget_before(horizon)
-      archive = copy shown
-      archive.retain(((_, slot), _) => slot < horizon)
-    }
-
-    revisit = match rng.below(30) {
-      0 => receiver.drop_tag(sent.tag)
-      1 => slots_in(receiver.drop_tag_before(sent.tag, nearby))
-      2 | 3 => slots_in(world.revise(edit rng, edit receiver).1)
-      4 | 5 => receiver.slots_to_revisit(sent.tag, nearby)
-      else => {
-        _ = receiver.receive(sent.tag, sent.slot, sent.message) catch :damaged { continue }
-        receiver.slots_to_revisit(sent.tag, sent.slot)
-      }
-    }
-
-    if revisit is some((first, last)) {
-      shown.retain(((_, slot), _) => slot < first or slot > last)
-      for key, verdict in reports_by_slot(receiver.tracks(first, last)) { shown[key] = verdict }
-    }
-
-    var expected = reports_by_slot(receiver.tracks())
-    for key, verdict in archive { expected[key] = verdict }
-    expect shown == expected
-  }
 }

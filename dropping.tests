@@ -1,10 +1,11 @@
 // Dropping a tag when its animal is sold.
 
 import random
-import ./herdcode { Point, Receipt, Slot, Tag }
+import ./herdcode { Point, Receipt, Slot }
+import ./ledger { Ledger }
 import ./test/farms { at, east, farm, west }
 import ./trial { Trial, marks }
-import ./worlds { Sent, World }
+import ./worlds { World }
 
 fn resend(edit trial: Trial, slot: Slot, position: Point) -> Receipt {
   trial.receiver.receive(0, slot, farm().encode(0, slot, position))
@@ -242,93 +243,32 @@ test "a sale in advance acts at once, and entering it again takes the new animal
   expect trial.marks(0) == "o"
 }
 
+// A sale may be entered early, late or twice, and with a slot that's wrong or forgotten. Each farm
+// is also run with drops that never have a slot.
 test "among repeats, changes and forgetting, it's as if a sold animal had never been there" (
   seed: u64,
   is_unruly: Bool,
 ) {
   var rng = random.new(seed)
-  var world = World(edit rng, is_unruly).with_few_fixes(edit rng, is_unruly)
-  arrivals = (world.sent + world.sent).sorted_by(sent => Int(sent.slot) + rng.below(12))
-  var receiver = world.receiver([]), kept = List<Sent>(), sold = List<Sent>(), horizon = u32(0)
-  for sent in arrivals {
-    receipt = receiver.receive(sent.tag, sent.slot, sent.message) catch :damaged { continue }
-    expect (receipt is :too_late)
-      == (sent.slot < horizon or sold.any(each => each.tag == sent.tag and each.slot >= sent.slot))
-    if receipt is :stored { kept.push(sent) }
-    match rng.below(30) {
-      0 => {
-        _ = receiver.drop_tag(sent.tag)
-        sold.extend(kept.filter(each => each.tag == sent.tag))
-        kept.retain(each => each.tag != sent.tag)
-        world.plan.changes.retain(each => each.tag != sent.tag)
-      }
-      1 | 2 => {
-        horizon = max(horizon, sent.slot.saturating_sub(u32(rng.below(12))))
-        receiver.forget_before(horizon)
-      }
-      3 => _ = world.revise(edit rng, edit receiver)
-      else => continue
-    }
-
-    expect receiver.tracks() == world.receiver(kept).tracks(horizon)
-  }
-
-  expect receiver.tracks() == world.receiver(kept).tracks(horizon)
-}
-
-// A sale may be entered early, late or twice, and with a slot that's wrong or forgotten.
-test "whenever a sale is entered, the tag has just the messages from its slot on" (
-  seed: u64,
-  is_unruly: Bool,
-) {
-  var rng = random.new(seed)
-  var world = World(edit rng, is_unruly).with_few_fixes(edit rng, is_unruly)
-  arrivals = (world.sent + world.sent).sorted_by(sent => Int(sent.slot) + rng.below(12))
-  var receiver = world.receiver([]), kept = List<Sent>(), horizon = u32(0)
-  var sales = List<(Tag, Slot)>()
-  for sent in arrivals {
-    receipt = receiver.receive(sent.tag, sent.slot, sent.message) catch :damaged { continue }
-    is_sold = sales.any(((tag, sale)) => tag == sent.tag and sent.slot < sale)
-    expect (receipt is :too_late) == (sent.slot < horizon or is_sold)
-    expect (receipt is :repeat) == (receipt is not :too_late and kept.has(sent))
-    if receipt is :stored { kept.push(sent) }
-    slots = kept.filter(each => each.tag == sent.tag).map(each => each.slot).sorted()
-    match rng.below(30) {
-      0 | 1 => {
-        sale = u32(max(Int(sent.slot) + rng.between(-12, 4), 0))
-        answer = receiver.drop_tag_before(sent.tag, sale)
-        if sale < horizon {
-          expect answer == :too_late
-        } else {
-          reported = slots.filter(slot => slot >= horizon)
-          expect answer
-            == if reported.last() is some(last) {
-              :revisit(reported[0], last)
-            } else {
-              :nothing_to_revisit
-            }
-
-          sales.push((sent.tag, sale))
-          kept.retain(each => each.tag != sent.tag or each.slot >= sale)
-          world.plan.changes.retain(each => each.tag != sent.tag)
+  world = World(edit rng, is_unruly).with_few_fixes(edit rng, is_unruly)
+  for has_slots in [false, true] {
+    var ledger = Ledger(world)
+    for sent in (world.sent + world.sent).sorted_by(sent => Int(sent.slot) + rng.below(12)) {
+      ledger.receive(sent) catch :damaged { continue }
+      match rng.below(30) {
+        0 | 1 if has_slots => {
+          sale = u32(max(Int(sent.slot) + rng.between(-12, 4), 0))
+          _ = ledger.drop_tag_before(sent.tag, sale)
         }
+        2 if not has_slots or rng.chance(0.3) => _ = ledger.drop_tag(sent.tag)
+        3 | 4 => ledger.forget_before(sent.slot.saturating_sub(u32(rng.below(12))))
+        5 => _ = ledger.revise(edit rng)
+        else => continue
       }
-      2 if rng.chance(0.3) => {
-        _ = receiver.drop_tag(sent.tag)
-        if slots.last() is some(last) { sales.push((sent.tag, last + 1)) }
-        kept.retain(each => each.tag != sent.tag)
-        world.plan.changes.retain(each => each.tag != sent.tag)
-      }
-      3 | 4 => {
-        horizon = max(horizon, sent.slot.saturating_sub(u32(rng.below(12))))
-        receiver.forget_before(horizon)
-      }
-      5 => _ = world.revise(edit rng, edit receiver)
-      else => continue
+
+      ledger.check_tracks()
     }
 
-    expect receiver.tracks() == world.receiver(kept).tracks(horizon)
+    ledger.check_tracks()
   }
-
-  expect receiver.tracks() == world.receiver(kept).tracks(horizon)
 }

@@ -2,10 +2,11 @@
 
 import random
 import ./herdcode { ChangeReceipt, Receiver, Scope, Slot, Tag, Track, Verdict }
+import ./ledger { Ledger }
 import ./plain { Change }
 import ./test/farms { at, both, east, west }
 import ./trial { Trial }
-import ./worlds { World, pick }
+import ./worlds { Sent, World, pick }
 
 test "a message's slots to revisit leave out forgotten ones, and may then be none" {
   var trial = Trial()
@@ -78,22 +79,22 @@ test "the slots to revisit have all that a change altered, and end at the fixes 
   is_unruly: Bool,
 ) {
   var rng = random.new(seed)
-  var world = World(edit rng, is_unruly)
-  var receiver = world.receiver(world.sent)
-  for _ in 0..8 {
-    before = receiver.tracks()
-    (change, receipt) = world.revise(edit rng, edit receiver)
-    for i, track in receiver.tracks() {
-      for j, report in track.reports {
-        expect report == before[i].reports[j]
-          or (receipt is :revisit(first, last) and first <= report.slot <= last)
-      }
-    }
+  world = World(edit rng, is_unruly)
+  var ledger = Ledger(world)
+  for sent in world.sent {
+    ledger.receive(sent) catch :damaged {}
+  }
 
+  for _ in 0..8 {
+    before = ledger.receiver.tracks()
+
+    // The ledger checks that they have all that it altered.
+    (change, receipt) = ledger.revise(edit rng)
     if receipt is :revisit(first, last) {
-      fixes = before.flat_map(
-        track => world.fixes_around(change, track.tag, track.reports.map(each => each.slot))
-      )
+      fixes = before.flat_map(track => {
+        ledger.world.fixes_around(change, track.tag, track.reports.map(each => each.slot))
+      })
+
       expect fixes.any(slot => slot <= first) and fixes.any(slot => slot >= last)
     }
   }
@@ -137,24 +138,6 @@ test "a drop only reorders other tags' points, and only in the slots to revisit"
   }
 }
 
-test "a copy that's updated only where told stays up to date" (seed: u64, is_unruly: Bool) {
-  var rng = random.new(seed)
-  var world = World(edit rng, is_unruly)
-  rng.shuffle(edit world.sent)
-  var receiver = world.receiver([]), shown = Map<(Tag, Slot), Verdict>()
-  for sent in world.sent {
-    _ = receiver.receive(sent.tag, sent.slot, sent.message) catch :damaged { continue }
-    (first, last) = receiver.slots_to_revisit(sent.tag, sent.slot) else panic("it was just stored")
-    for track in receiver.tracks(first, last) {
-      for report in track.reports { shown[(track.tag, report.slot)] = report.verdict }
-    }
-
-    for track in receiver.tracks() {
-      expect track.reports.all(report => shown.get((track.tag, report.slot)) == report.verdict)
-    }
-  }
-}
-
 fn reports_by_slot(tracks: [Track]) -> Map<(Tag, Slot), Verdict> {
   var verdicts = Map<(Tag, Slot), Verdict>()
   for track in tracks {
@@ -168,42 +151,54 @@ fn slots_in(receipt: ChangeReceipt) -> (Slot, Slot)? {
   if receipt is :revisit(first, last) { (first, last) } else { none }
 }
 
+// Takes in messages, and keeps a copy of the tracks by replacing just the slots that it's told to.
+// With other calls, it also forgets, and sometimes makes another call in place of a message.
+fn keep_a_copy(edit rng: random.Rng, world: World, arrivals: [Sent], has_other_calls: Bool) {
+  var ledger = Ledger(world)
+  var shown = Map<(Tag, Slot), Verdict>(), archive = Map<(Tag, Slot), Verdict>()
+  for sent in arrivals {
+    nearby = sent.slot.saturating_sub(u32(rng.below(8)))
+    if has_other_calls and rng.chance(0.2) {
+      ledger.forget_before(nearby)
+      archive = copy shown
+      archive.retain(((_, slot), _) => slot < ledger.horizon)
+    }
+
+    revisit = match rng.below(30) {
+      0 if has_other_calls => ledger.drop_tag(sent.tag)
+      1 if has_other_calls => slots_in(ledger.drop_tag_before(sent.tag, nearby))
+      2 | 3 if has_other_calls => slots_in(ledger.revise(edit rng).1)
+      4 | 5 if has_other_calls => ledger.receiver.slots_to_revisit(sent.tag, nearby)
+      else => {
+        ledger.receive(sent) catch :damaged { continue }
+        ledger.receiver.slots_to_revisit(sent.tag, sent.slot)
+      }
+    }
+
+    if revisit is some((first, last)) {
+      shown.retain(((_, slot), _) => slot < first or slot > last)
+      for key, verdict in reports_by_slot(ledger.receiver.tracks(first, last)) {
+        shown[key] = verdict
+      }
+    }
+
+    var expected = reports_by_slot(ledger.receiver.tracks())
+    for key, verdict in archive { expected[key] = verdict }
+    expect shown == expected
+  }
+}
+
 test "a copy that's replaced where any call says stays up to date, and keeps what was forgotten" (
   seed: u64,
   is_unruly: Bool,
 ) {
   var rng = random.new(seed)
   var world = World(edit rng, is_unruly)
+  rng.shuffle(edit world.sent)
+  keep_a_copy(edit rng, world, world.sent, has_other_calls: false)
+
+  // Once slots are forgotten, messages have to come nearly in order, or most would be too late.
   if rng.chance(0.5) { world = world.with_few_fixes(edit rng, is_unruly) }
-  var receiver = world.receiver([]), horizon = u32(0)
-  var shown = Map<(Tag, Slot), Verdict>(), archive = Map<(Tag, Slot), Verdict>()
-  for sent in world.sent.sorted_by(sent => Int(sent.slot) + rng.below(8)) {
-    nearby = sent.slot.saturating_sub(u32(rng.below(8)))
-    if rng.chance(0.2) {
-      horizon = max(horizon, nearby)
-      receiver.forget_before(horizon)
-      archive = copy shown
-      archive.retain(((_, slot), _) => slot < horizon)
-    }
-
-    revisit = match rng.below(30) {
-      0 => receiver.drop_tag(sent.tag)
-      1 => slots_in(receiver.drop_tag_before(sent.tag, nearby))
-      2 | 3 => slots_in(world.revise(edit rng, edit receiver).1)
-      4 | 5 => receiver.slots_to_revisit(sent.tag, nearby)
-      else => {
-        _ = receiver.receive(sent.tag, sent.slot, sent.message) catch :damaged { continue }
-        receiver.slots_to_revisit(sent.tag, sent.slot)
-      }
-    }
-
-    if revisit is some((first, last)) {
-      shown.retain(((_, slot), _) => slot < first or slot > last)
-      for key, verdict in reports_by_slot(receiver.tracks(first, last)) { shown[key] = verdict }
-    }
-
-    var expected = reports_by_slot(receiver.tracks())
-    for key, verdict in archive { expected[key] = verdict }
-    expect shown == expected
-  }
+  nearly_in_order = world.sent.sorted_by(sent => Int(sent.slot) + rng.below(8))
+  keep_a_copy(edit rng, world, nearly_in_order, has_other_calls: true)
 }

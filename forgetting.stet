@@ -21,42 +21,41 @@ pub fn forget(
   edit layers: List<Layer>,
 ) {
   proved require loses_nothing(rules, tag, history, horizon)
-  claim loses_nothing(rules, tag, history, horizon) and history.all() == (old history).all()
-  claim every heard in history.messages() {
+  claim loses_nothing(rules, tag, history, horizon)
+    and history.all_messages() == (old history).all_messages()
+  claim every heard in history.held() {
     heard.slot >= horizon
-      or heard.slot - history.messages()[0].slot <= 4 * rules.format.settings.fix_every
+      or heard.slot - history.held()[0].slot <= 4 * rules.format.settings.fix_every
   }
 
   earlier = history.count_before(horizon)
   fix = history.opening_fix(earlier)
-  if fix > 0 { history.drop_before(fix, origins: none) }
+  if fix > 0 { history.release_before(fix, origins: none) }
 
   // A stretch that isn't overdue is kept whole, since a conflict's guesses rest on all of it.
   count = earlier - fix
-  if count < 2 or not rules.is_overdue(history.origins_at(0), history.messages()[..count]) {
-    return
-  }
+  if count < 2 or not rules.is_overdue(history.origins_at(0), history.held()[..count]) { return }
 
-  fits = rules.solve(tag, history.origins_at(0), history.messages()[..count], edit layers)
+  fits = rules.solve(tag, history.origins_at(0), history.held()[..count], edit layers)
   origins = if fits { copy layers[count - 1].cells } else { List<Cell>() }
   spec before = history
-  history.drop_before(count - 1, origins)
+  history.release_before(count - 1, origins)
   proof origins_move_on(rules, tag, before, history, horizon, count, layers, fits)
 }
 
-// What's been forgotten is before the horizon, and is cut off by a fix, or else is part of an
+// What's been released is before the horizon, and is cut off by a fix, or else is part of an
 // overdue stretch and has the right origins.
 pub spec fn loses_nothing(rules: Rules, tag: Tag, history: History, horizon: Slot) -> Bool {
-  forgotten = history.forgotten[..]
-  if forgotten.size == 0 { return history.origins is none }
-  first = history.messages().first() else return false
+  released = history.released[..]
+  if released.size == 0 { return history.origins is none }
+  first = history.held().first() else return false
   first.slot < horizon
-    and (every heard in forgotten { heard.slot < first.slot })
-    and (every i in 1..forgotten.size { forgotten[i - 1].slot < forgotten[i].slot })
+    and (every heard in released { heard.slot < first.slot })
+    and (every i in 1..released.size { released[i - 1].slot < released[i].slot })
     and if history.origins is some(cells) {
       rules.can_begin(tag, cells, first)
-        and is_long(rules, forgotten[last_fix(forgotten)], first)
-        and are_ends(rules, tag, forgotten[last_fix(forgotten)..] + [first], cells)
+        and is_long(rules, released[last_fix(released)], first)
+        and are_ends(rules, tag, released[last_fix(released)..] + [first], cells)
     } else {
       first.is_fix
     }

@@ -11,6 +11,6 @@ test "it keeps the first message for each slot, in order" (arrivals: List<(Few, 
 
     expect history.add(heard) == expected
     if expected is :added { model[heard.slot] = heard }
-    expect history.messages() == model.values().sorted_by(each => each.slot)
+    expect history.held() == model.values().sorted_by(each => each.slot)
   }
 }

@@ -47,8 +47,8 @@ inline fn deliver(edit receiver: Receiver, tag: Tag, slot: Slot, delivery: Deliv
     fails Refusal {
   // Nothing is stored but what was delivered.
   claim every other: Tag {
-    every heard in receiver.messages(other) {
-      (old receiver).messages(other).has(heard)
+    every heard in receiver.all_messages(other) {
+      (old receiver).all_messages(other).has(heard)
         or (other == tag and heard.slot == slot and heard.bits == delivery.bits())
     }
   }
@@ -220,7 +220,7 @@ pub fn new_animal_is_never_ruled_out(
   proved require every event in events {
     if event is :receive(sender, slot, delivery) and sender == tag {
       is_intact(format, tag, slot, truth, delivery)
-        or any heard in receiver.messages(tag) { slot <= heard.slot }
+        or any heard in receiver.all_messages(tag) { slot <= heard.slot }
     }
   }
 
@@ -243,7 +243,7 @@ pub fn bought_animal_is_never_ruled_out(
   last: Slot,
 ) -> ProofOnly<Bool> {
   proved require receiver.rules.format == format
-  proved require every heard in receiver.messages(tag) {
+  proved require every heard in receiver.all_messages(tag) {
     heard.slot < sale or was_sent(format, tag, truth, heard)
   }
 
@@ -271,13 +271,13 @@ pub fn old_animal_never_returns(
 
   if receiver.drop_tag_before(tag, sale) is :too_late { return proof_only(true) }
   for event in events {
-    invariant every heard in receiver.messages(tag) { heard.slot >= sale }
+    invariant every heard in receiver.all_messages(tag) { heard.slot >= sale }
     invariant every slot: Slot { slot >= sale or receiver.is_done_with(tag, slot) }
 
     apply(edit receiver, event)
   }
 
-  proof_only(every heard in receiver.messages(tag) { heard.slot >= sale })
+  proof_only(every heard in receiver.all_messages(tag) { heard.slot >= sale })
 }
 
 // Follows a tag that has only true messages so far through some events. Returns whether its reports
@@ -292,7 +292,7 @@ fn is_never_ruled_out(
   last: Slot,
 ) -> ProofOnly<Bool> {
   proved require receiver.rules.format == format
-  proved require every heard in receiver.messages(tag) { was_sent(format, tag, truth, heard) }
+  proved require every heard in receiver.all_messages(tag) { was_sent(format, tag, truth, heard) }
   proved require every event in events {
     if event is :receive(sender, slot, delivery) and sender == tag {
       is_intact(format, tag, slot, truth, delivery) or receiver.is_done_with(tag, slot)
@@ -305,7 +305,7 @@ fn is_never_ruled_out(
   for event in events {
     // Only the tag's true messages are stored for it.
     invariant receiver.rules.format == format
-      and every heard in receiver.messages(tag) { was_sent(format, tag, truth, heard) }
+      and every heard in receiver.all_messages(tag) { was_sent(format, tag, truth, heard) }
     invariant every slot: Slot {
       if start.is_done_with(tag, slot) { receiver.is_done_with(tag, slot) }
     }
@@ -327,9 +327,9 @@ fn is_never_ruled_out(
     // Without this step, the search is slow.
     prove every each in tracks {
       each.tag != tag or every report in each.reports {
-        any at in 0..receiver.messages(tag).size {
-          receiver.messages(tag)[at].slot == report.slot
-            and report.verdict.is_right(receiver.rules, tag, receiver.messages(tag), at)
+        any at in 0..receiver.all_messages(tag).size {
+          receiver.all_messages(tag)[at].slot == report.slot
+            and report.verdict.is_right(receiver.rules, tag, receiver.all_messages(tag), at)
         }
       }
     }
@@ -355,7 +355,7 @@ pub fn drop_leaves_others_alone(
   proved require tag != sold
   claim result
 
-  spec (before, messages) = (receiver.rules, receiver.messages(tag))
+  spec (before, messages) = (receiver.rules, receiver.all_messages(tag))
   if sale is some(slot) {
     _ = receiver.drop_tag_before(sold, slot)
   } else {
@@ -364,7 +364,7 @@ pub fn drop_leaves_others_alone(
 
   proof same_verdicts(before, receiver.rules, tag, messages)
   proof_only(
-    receiver.messages(tag) == messages and every at in 0..messages.size {
+    receiver.all_messages(tag) == messages and every at in 0..messages.size {
       every verdict: Verdict {
         verdict.is_right(receiver.rules, tag, messages, at)
           == verdict.is_right(before, tag, messages, at)

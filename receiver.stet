@@ -64,12 +64,13 @@ pub type Receiver {
   dropped: Map<Tag, Slot>,
 }
   claim every tag, history in @histories {
-    loses_nothing(@rules, tag, history, @horizon)
-      and every heard in history.all() { heard.is_fix == @rules.format.is_fix(tag, heard.slot) }
+    loses_nothing(@rules, tag, history, @horizon) and every heard in history.all_messages() {
+      heard.is_fix == @rules.format.is_fix(tag, heard.slot)
+    }
   }
 
   claim every tag, last in @dropped {
-    every heard in @messages(tag) { last < heard.slot }
+    every heard in @all_messages(tag) { last < heard.slot }
   }
 
   claim every method {
@@ -235,11 +236,11 @@ pub fn Receiver.slots_to_revisit(self, tag: Tag, slot: Slot) -> (Slot, Slot)? {
   claim if result is some((first, last)) { @can_revisit(first, last) }
   claim if slot >= @horizon {
     (result is some((first, last)) and first <= slot <= last)
-      == any heard in @messages(tag) { heard.slot == slot }
+      == any heard in @all_messages(tag) { heard.slot == slot }
   }
 
   history = try @histories.get(tag)
-  if (try history.messages().get(history.count_before(slot))).slot != slot { return none }
+  if (try history.held().get(history.count_before(slot))).slot != slot { return none }
   (first, last) = history.fixes_around(slot, slot)
   if last < @horizon { none } else { (max(first, @horizon), last) }
 }
@@ -348,10 +349,10 @@ fn Receiver.slots_altered_by(self, scope: Scope, slot: Slot) -> (Slot, Slot)? {
 pub fn Receiver.drop_tag(edit self, tag: Tag) -> (Slot, Slot)? {
   claim @rules.schedule.lacks_only(old @rules.schedule, tag) and @horizon == old @horizon
   claim every other: Tag {
-    @messages(other) == if other == tag { [] } else { (old self).messages(other) }
+    @all_messages(other) == if other == tag { [] } else { (old self).all_messages(other) }
   }
 
-  spec had = (old self).messages(tag)
+  spec had = (old self).all_messages(tag)
   claim if result is some((first, last)) {
     (old self).is_extent(tag, first, last)
   } else {
@@ -373,7 +374,7 @@ pub fn Receiver.drop_tag(edit self, tag: Tag) -> (Slot, Slot)? {
     }
   }
 
-  latest = if @histories.get(tag) is some(history) { history.messages().last() } else { none }
+  latest = if @histories.get(tag) is some(history) { history.held().last() } else { none }
   @start_afresh(tag, if latest is some(heard) { Int(heard.slot) + 1 } else { 0 })
 }
 
@@ -407,7 +408,7 @@ pub fn Receiver.drop_tag_before(edit self, tag: Tag, slot: Slot) -> ChangeReceip
 // What forgotten messages left behind can't be split between two animals, so they all have to go.
 fn Receiver.start_afresh(edit self, tag: Tag, slot: Int) -> (Slot, Slot)? {
   proved require 0 <= slot <= 1 << 32
-  proved require slot >= @horizon or every heard in @messages(tag) { heard.slot < slot }
+  proved require slot >= @horizon or every heard in @all_messages(tag) { heard.slot < slot }
   claim @starts_afresh(old self, tag, slot)
   claim if result is some((first, last)) {
     (old self).is_extent(tag, first, last)
@@ -416,7 +417,7 @@ fn Receiver.start_afresh(edit self, tag: Tag, slot: Int) -> (Slot, Slot)? {
   }
 
   spec before = @rules
-  @rules.drop_tag(tag)
+  @rules.cancel_own_changes(tag)
   prove every other, kept in @histories {
     if other != tag { loses_nothing(@rules, other, kept, @horizon) }
   } by {
@@ -440,7 +441,7 @@ pub fn Receiver.forget_before(edit self, slot: Slot) {
   }
 
   // The verdicts of `tracks` rest on these, so they're the same as if nothing had been forgotten.
-  claim every tag: Tag { @messages(tag) == (old self).messages(tag) }
+  claim every tag: Tag { @all_messages(tag) == (old self).all_messages(tag) }
   claim every tag: Tag {
     every time: Slot {
       if (old self).is_done_with(tag, time) { @is_done_with(tag, time) }
@@ -449,9 +450,9 @@ pub fn Receiver.forget_before(edit self, slot: Slot) {
 
   // However long a tag goes without a fix, little is left of its forgotten slots.
   claim every _, history in @histories {
-    every heard in history.messages() {
+    every heard in history.held() {
       heard.slot >= @horizon
-        or heard.slot - history.messages()[0].slot <= 4 * @rules.format.settings.fix_every
+        or heard.slot - history.held()[0].slot <= 4 * @rules.format.settings.fix_every
     }
   }
 
@@ -462,18 +463,25 @@ pub fn Receiver.forget_before(edit self, slot: Slot) {
 }
 
 // The messages that were stored for a tag and not dropped, forgotten or not, in order of slot.
-internal spec fn Receiver.messages(self, tag: Tag) -> [Heard] {
-  if @histories.get(tag) is some(history) { history.all() } else { [] }
+internal spec fn Receiver.all_messages(self, tag: Tag) -> [Heard] {
+  if @histories.get(tag) is some(history) { history.all_messages() } else { [] }
 }
 
 // A track has its tag's reports for the slots that were asked for and haven't been forgotten.
 internal spec fn Receiver.is_right(self, each: Track, first: Slot, last: Slot) -> Bool {
   each.reports.size > 0
-    and are_right(each.reports, @rules, each.tag, @messages(each.tag), max(first, @horizon), last)
+    and are_right(
+      each.reports,
+      @rules,
+      each.tag,
+      @all_messages(each.tag),
+      max(first, @horizon),
+      last,
+    )
 }
 
 internal spec fn Receiver.has_reports(self, tag: Tag, first: Slot, last: Slot) -> Bool {
-  any heard in @messages(tag) { max(first, @horizon) <= heard.slot <= last }
+  any heard in @all_messages(tag) { max(first, @horizon) <= heard.slot <= last }
 }
 
 // There's a slot in the range, and none that's forgotten. `tracks` has nothing for those, so a
@@ -485,9 +493,9 @@ internal spec fn Receiver.can_revisit(self, first: Slot, last: Slot) -> Bool {
 // These are the slots of a tag's first and last reports that haven't been forgotten.
 internal spec fn Receiver.is_extent(self, tag: Tag, first: Slot, last: Slot) -> Bool {
   @can_revisit(first, last)
-    and (any heard in @messages(tag) { heard.slot == first })
-    and (any heard in @messages(tag) { heard.slot == last })
-    and every heard in @messages(tag) { heard.slot < @horizon or first <= heard.slot <= last }
+    and (any heard in @all_messages(tag) { heard.slot == first })
+    and (any heard in @all_messages(tag) { heard.slot == last })
+    and every heard in @all_messages(tag) { heard.slot < @horizon or first <= heard.slot <= last }
 }
 
 // The answer that a message is due.
@@ -496,8 +504,8 @@ internal spec fn Receiver.receipt_for(self, tag: Tag, slot: Slot, message: Messa
   if slot < @horizon or @is_dropped(tag, slot) { return :too_late }
   if message.size != @rules.format.allowance(tag, slot) { fail :wrong_size }
   if not @rules.format.is_plausible(tag, slot, message.bits) { fail :damaged }
-  if every heard in @messages(tag) { heard.slot != slot } { return :stored }
-  if any heard in @messages(tag) { heard.slot == slot and heard.bits == message.bits } {
+  if every heard in @all_messages(tag) { heard.slot != slot } { return :stored }
+  if any heard in @all_messages(tag) { heard.slot == slot and heard.bits == message.bits } {
     return :repeat
   }
 
@@ -515,8 +523,8 @@ internal spec fn Receiver.adds_only(
   spec added = Heard { slot, is_fix: @rules.format.is_fix(tag, slot), bits }
   @horizon == before.horizon and identical(@dropped, before.dropped) and every other: Tag {
     every heard: Heard {
-      @messages(other).has(heard)
-        == (before.messages(other).has(heard) or (other == tag and heard == added))
+      @all_messages(other).has(heard)
+        == (before.all_messages(other).has(heard) or (other == tag and heard == added))
     }
   }
 }
@@ -544,9 +552,11 @@ internal spec fn Receiver.has_same_messages(self, before: Receiver) -> Bool {
 internal spec fn Receiver.starts_afresh(self, before: Receiver, tag: Tag, slot: Int) -> Bool {
   @rules.schedule.lacks_only(before.rules.schedule, tag)
     and @horizon == before.horizon
-    and (every other: Tag { other == tag or @messages(other) == before.messages(other) })
+    and (every other: Tag {
+      other == tag or @all_messages(other) == before.all_messages(other)
+    })
     and (every heard: Heard {
-      @messages(tag).has(heard) == (before.messages(tag).has(heard) and heard.slot >= slot)
+      @all_messages(tag).has(heard) == (before.all_messages(tag).has(heard) and heard.slot >= slot)
     })
     and every other: Tag {
       every time: Slot {
@@ -565,6 +575,5 @@ internal spec fn Receiver.is_dropped(self, tag: Tag, slot: Slot) -> Bool {
 internal spec fn Receiver.is_done_with(self, tag: Tag, slot: Slot) -> Bool {
   slot < @horizon
     or @is_dropped(tag, slot)
-    or (@histories.get(tag) is some(history)
-      and any heard in history.messages() { heard.slot == slot })
+    or (@histories.get(tag) is some(history) and any heard in history.held() { heard.slot == slot })
 }

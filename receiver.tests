@@ -97,7 +97,7 @@ test "a message is stored once, and another for its slot is refused" {
   before = copy receiver.histories
   expect receiver.receive(0, slot, message) == :repeat
   expect receiver.receive(0, slot, farm().encode(0, slot, Point { x: 9, y: 9 })) fails :differs
-  expect receiver.histories[0].messages() == before[0].messages()
+  expect receiver.histories[0].held() == before[0].held()
 }
 
 test "a message of the wrong size, or with bits beyond its size, is refused" {
@@ -169,7 +169,7 @@ test "a receiver that forgets keeps only a stretch for each tag" {
   for slot in 0..1000 {
     _ = receiver.receive(0, u32(slot), farm().encode(0, u32(slot), spot))
     receiver.forget_before(u32(slot))
-    expect receiver.histories[0].messages().size <= 17
+    expect receiver.histories[0].held().size <= 17
   }
 }
 
@@ -197,7 +197,7 @@ test "a badly set tag holds little all week, and recovers once it's set" {
     }
 
     if slot % 30 == 29 { receiver.forget_before(slot - 29) }
-    expect receiver.histories[0].messages().size <= 120
+    expect receiver.histories[0].held().size <= 120
   }
 
   for slot in u32(5040)..=5056 {

@@ -176,7 +176,7 @@ pub spec fn Schedule.differs_only_by(
 }
 
 // Takes away all of a tag's own changes.
-pub fn Schedule.drop_tag(edit self, tag: Tag) {
+pub fn Schedule.cancel_own_changes(edit self, tag: Tag) {
   claim @lacks_only(old self, tag)
 
   @by_scope.swap_remove(:tag(tag))

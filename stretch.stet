@@ -5,7 +5,7 @@
 // those that lead on to the report after. What's left is exactly the cells that some walk through
 // the whole stretch passes. A fix has only one cell, so nothing beyond it could narrow them more.
 //
-// If a stretch's first messages were forgotten, its walks begin in the origins that they left.
+// If a stretch's first messages were released, its walks begin in the origins that they left.
 
 import ./fence { Fence }
 import ./format { Format, Slot, Tag }
@@ -41,10 +41,10 @@ pub fn Rules.set(edit self, scope: Scope, slot: Slot, take change: Change?) {
 }
 
 // Takes away all of a tag's own changes.
-pub fn Rules.drop_tag(edit self, tag: Tag) {
+pub fn Rules.cancel_own_changes(edit self, tag: Tag) {
   claim @format == old @format and @schedule.lacks_only(old @schedule, tag)
 
-  @schedule.drop_tag(tag)
+  @schedule.cancel_own_changes(tag)
 }
 
 // One report's candidates, row by row. It's linked if they can be reached from the report before.

@@ -102,14 +102,14 @@ pub fn resolve(
   last: Slot,
   edit layers: List<Layer>,
 ) -> List<Report> {
-  spec all = history.all()
-  spec skipped = history.forgotten.size
+  spec all = history.all_messages()
+  spec skipped = history.released.size
 
   proved require every heard in all { heard.is_fix == rules.format.is_fix(tag, heard.slot) }
   proved require loses_nothing(rules, tag, history, first)
   claim are_right(result, rules, tag, all, first, last)
 
-  messages = history.messages()
+  messages = history.held()
   (from, to) = (history.count_before(first), history.count_before(Int(last) + 1))
   var reports = List<Report>()
   if from >= to { return reports }

@@ -3,9 +3,9 @@ part of forgetting
 // Where the stretch that begins at an index really began, among all of the tag's messages.
 pub spec fn true_start(history: History, start: Int) -> Int {
   if start == 0 and history.origins is not none {
-    last_fix(history.forgotten)
+    last_fix(history.released)
   } else {
-    history.forgotten.size + start
+    history.released.size + start
   }
 }
 
@@ -20,13 +20,13 @@ pub proof fn solved_in_full(
   layers: [Layer],
   fits: Bool,
 ) {
-  require 0 <= start < stop <= history.messages().size, loses_nothing(rules, tag, history, horizon)
+  require 0 <= start < stop <= history.held().size, loses_nothing(rules, tag, history, horizon)
 
-  spec left = history.messages()[start..stop]
+  spec left = history.held()[start..stop]
 
   require rules.is_solved(tag, history.origins_at(start), left, layers, fits)
 
-  spec whole = history.all()[true_start(history, start)..history.forgotten.size + stop]
+  spec whole = history.all_messages()[true_start(history, start)..history.released.size + stop]
   spec gone = whole.size - left.size
   claim fits == has_a_walk(rules, tag, whole)
   claim every i in 0..left.size {
@@ -53,15 +53,15 @@ proof fn origins_move_on(
   layers: [Layer],
   fits: Bool,
 ) {
-  spec messages = before.messages()
+  spec messages = before.held()
 
   require 2 <= count <= messages.size, messages[count - 1].slot < horizon
   require every i in 1..count { not messages[i].is_fix }
   require loses_nothing(rules, tag, before, horizon)
   require rules.is_solved(tag, before.origins_at(0), messages[..count], layers, fits)
   require before.origins is not none or is_long(rules, messages[0], messages[count - 1])
-  require after.messages() == messages[count - 1..]
-  require after.forgotten == before.forgotten + messages[..count - 1]
+  require after.held() == messages[count - 1..]
+  require after.released == before.released + messages[..count - 1]
 
   spec cells = if fits { layers[count - 1].cells[..] } else { [] }
 
@@ -87,8 +87,8 @@ pub proof fn later_change_loses_nothing(
   claim loses_nothing(after, tag, history, horizon)
 
   if history.origins is some(cells) {
-    spec (forgotten, first) = (history.forgotten[..], history.messages()[0])
-    spec stretch = forgotten[last_fix(forgotten)..] + [first]
+    spec (released, first) = (history.released[..], history.held()[0])
+    spec stretch = released[last_fix(released)..] + [first]
     after.schedule.same_changes_give_same_limits(before.schedule, tag, first.slot, 0)
     walk.same_walks(before, after, tag, stretch, horizon)
   }

@@ -23,7 +23,7 @@ proof fn right_verdicts_include_truth(
   tag: Tag,
   truth: Map<Slot, Whereabouts>,
 ) {
-  spec (rules, messages) = (receiver.rules, receiver.messages(tag))
+  spec (rules, messages) = (receiver.rules, receiver.all_messages(tag))
 
   require rules.format == format, keeps_to(rules.schedule, tag, truth)
   require every heard in messages { was_sent(format, tag, truth, heard) }

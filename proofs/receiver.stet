@@ -11,7 +11,7 @@ proof fn ranking_keeps_tracks_right(
   require every each in before { receiver.is_right(each, first, last) }
 
   claim every i in 0..after.size { receiver.is_right(after[i], first, last) } by {
-    spec messages = receiver.messages(before[i].tag)
+    spec messages = receiver.all_messages(before[i].tag)
     spec (was, now) = (before[i].reports, after[i].reports)
     prove receiver.is_right(before[i], first, last)
     prove every j in 0..was.size {
@@ -42,7 +42,7 @@ proof fn order_is_free(
 }
 
 internal proof fn Receiver.messages_are_in_order(self, tag: Tag, i: Int) {
-  require 0 < i < @messages(tag).size
+  require 0 < i < @all_messages(tag).size
 
-  claim @messages(tag)[i - 1].slot < @messages(tag)[i].slot
+  claim @all_messages(tag)[i - 1].slot < @all_messages(tag)[i].slot
 }

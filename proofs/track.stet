@@ -35,7 +35,7 @@ proof fn stretch_decides(
   fits: Bool,
   earlier_fits: Bool,
 ) {
-  spec (messages, all, skipped) = (history.messages(), history.all(), history.forgotten.size)
+  spec (messages, all, skipped) = (history.held(), history.all_messages(), history.released.size)
   spec stop = min(end + 1, messages.size)
 
   require 0 <= start <= at < end <= messages.size
@@ -71,13 +71,13 @@ proof fn stretch_is_closed(
   layers: [Layer],
   fits: Bool,
 ) {
-  spec messages = history.messages()
+  spec messages = history.held()
 
   require 0 <= start < end < messages.size, loses_nothing(rules, tag, history, horizon)
   require start == 0 or messages[start].is_fix, every i in start + 1..end { not messages[i].is_fix }
   require rules.is_solved(tag, history.origins_at(start), messages[start..end + 1], layers, fits)
 
-  claim fits == has_walk_up_to(rules, tag, history.all(), history.forgotten.size + end)
+  claim fits == has_walk_up_to(rules, tag, history.all_messages(), history.released.size + end)
 
   forgetting.solved_in_full(rules, tag, history, horizon, start, end + 1, layers, fits)
 }

@@ -1,6 +1,7 @@
 // What the boundary limit means. Only claims use this, and fence.stet is proved to agree with it.
 //
-// A ring is a list of corners, and the last is joined to the first.
+// A ring is a list of corners, and the last is joined to the first. A ray hits a side, which says
+// whether a point is inside. Two sides cross, which is a fault in a ring.
 
 import ./geometry { Cell, Point }
 
@@ -64,22 +65,22 @@ pub spec fn Area.overlaps_bounds(self, a: Point, b: Point) -> Bool {
     and min(a.y, b.y) <= @north
 }
 
-// A ray that goes east from an enclosed point crosses an odd number of sides.
+// A ray that goes east from an enclosed point hits an odd number of sides.
 pub spec fn encloses(ring: [Point], x: Int, y: Int) -> Bool {
-  crossings(ring, ring.size, x, y) % 2 == 1
+  sides_hit(ring, ring.size, x, y) % 2 == 1
 }
 
-// How many of a ring's first sides that ray crosses.
-pub spec fn crossings(ring: [Point], sides: Int, x: Int, y: Int) -> Int {
+// How many of a ring's first sides that ray hits.
+pub spec fn sides_hit(ring: [Point], sides: Int, x: Int, y: Int) -> Int {
   require 0 <= sides <= ring.size
   claim result >= 0
 
   if sides == 0 { return 0 }
-  crossings(ring, sides - 1, x, y)
-    + if is_crossed(ring[sides - 1], corner_after(ring, sides - 1), x, y) { 1 } else { 0 }
+  sides_hit(ring, sides - 1, x, y)
+    + if is_hit_by_ray(ring[sides - 1], corner_after(ring, sides - 1), x, y) { 1 } else { 0 }
 }
 
-pub spec fn is_crossed(a: Point, b: Point, x: Int, y: Int) -> Bool {
+pub spec fn is_hit_by_ray(a: Point, b: Point, x: Int, y: Int) -> Bool {
   opaque
 
   (a.y <= y < b.y and turn(a, b, x, y) > 0) or (b.y <= y < a.y and turn(a, b, x, y) < 0)

@@ -3,7 +3,7 @@
 // A cell is judged as a square, widened on each side by the position error. It's allowed if that
 // square touches a paddock, and isn't wholly inside an exclusion.
 
-import ./boundary { Area, corner_after, crossings, is_crossed, turn }
+import ./boundary { Area, corner_after, sides_hit, is_hit_by_ray, turn }
 import ./geometry { Cell, CellIndex, CellSize, Metres, Point, Window, max_metres }
 
 part proofs/fence
@@ -284,14 +284,14 @@ pub fn Fence.allows(self, cell: Cell) -> Bool {
 }
 
 // If no edge touches the square, all of it is on one side. Then it's inside if a ray that goes east
-// from its south-west corner crosses an odd number of edges.
+// from its south-west corner hits an odd number of edges.
 fn place(square: Square, edges: [Edge]) -> Placement {
   claim result == placement_of(edges, square.area())
 
   var is_inside = false
   for done, edge in edges {
     invariant not meet(edges[..done], square.area())
-    invariant is_inside == (crossed(edges[..done], square.area()) % 2 == 1)
+    invariant is_inside == (edges_hit(edges[..done], square.area()) % 2 == 1)
 
     proof ray_test_is_right(edge, square.area())
     if edge.touches(square) { return :across }

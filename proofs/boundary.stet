@@ -14,7 +14,7 @@ proof fn all_on_one_side(area: Area, point: Point, ring: [Point]) {
       side_that_misses(area, point, ring[i], corner_after(ring, i))
     }
 
-    crossings_pair_up(area, point, ring, ring.size)
+    hits_pair_up(area, point, ring, ring.size)
   }
 }
 
@@ -24,16 +24,16 @@ spec fn is_between_rays(area: Area, point: Point, corner: Point) -> Bool {
   area.south < corner.y <= point.y and corner.x > area.east
 }
 
-// The border crosses just one of the two rays when it enters or leaves the strip between them.
-proof fn crossings_pair_up(area: Area, point: Point, ring: [Point], sides: Int) {
+// Just one of the two rays hits the border when that enters or leaves the strip between them.
+proof fn hits_pair_up(area: Area, point: Point, ring: [Point], sides: Int) {
   require area.has(point.x, point.y), not area.meets_border(ring), 1 <= sides <= ring.size
 
-  claim (crossings(ring, sides, point.x, point.y) % 2
-      == crossings(ring, sides, area.west, area.south) % 2)
+  claim (sides_hit(ring, sides, point.x, point.y) % 2
+      == sides_hit(ring, sides, area.west, area.south) % 2)
     == (is_between_rays(area, point, ring[0])
       == is_between_rays(area, point, corner_after(ring, sides - 1)))
 
-  if sides > 1 { crossings_pair_up(area, point, ring, sides - 1) }
+  if sides > 1 { hits_pair_up(area, point, ring, sides - 1) }
   side_that_misses(area, point, ring[sides - 1], corner_after(ring, sides - 1))
 }
 
@@ -41,7 +41,7 @@ proof fn side_that_misses(area: Area, point: Point, a: Point, b: Point) {
   require area.has(point.x, point.y), not area.meets(a, b)
 
   claim not Area.of(point).meets(a, b)
-  claim (is_crossed(a, b, point.x, point.y) == is_crossed(a, b, area.west, area.south))
+  claim (is_hit_by_ray(a, b, point.x, point.y) == is_hit_by_ray(a, b, area.west, area.south))
     == (is_between_rays(area, point, a) == is_between_rays(area, point, b))
 
   if area.overlaps_bounds(a, b) {
@@ -72,12 +72,12 @@ proof fn turn_keeps_sign(area: Area, a: Point, b: Point, x: Int, y: Int) {
   claim low <= turn(a, b, x, y) <= high
 }
 
-// A ray crosses a side only if it's level with it. It then does from the west of both ends, and
+// A ray hits a side only if it's level with it. It then does from the west of both ends, and
 // doesn't from the east.
 pub proof fn ray_from_beyond(a: Point, b: Point, x: Int, y: Int) {
   spec is_level = (a.y > y) != (b.y > y)
-  claim if not is_level or x > max(a.x, b.x) { not is_crossed(a, b, x, y) }
-  claim if is_level and x < min(a.x, b.x) { is_crossed(a, b, x, y) }
+  claim if not is_level or x > max(a.x, b.x) { not is_hit_by_ray(a, b, x, y) }
+  claim if is_level and x < min(a.x, b.x) { is_hit_by_ray(a, b, x, y) }
   claim if is_level and turn(a, b, x, y) == 0 { min(a.x, b.x) <= x <= max(a.x, b.x) }
 }
 
@@ -90,13 +90,13 @@ pub proof fn beyond_every_corner(area: Area, ring: [Point]) {
 
   claim not area.touches(ring)
 
-  if ring.size > 0 { crossings_from_beyond(area, ring, ring.size) }
+  if ring.size > 0 { hits_from_beyond(area, ring, ring.size) }
 }
 
-proof fn crossings_from_beyond(area: Area, ring: [Point], sides: Int) {
+proof fn hits_from_beyond(area: Area, ring: [Point], sides: Int) {
   require 1 <= sides <= ring.size
 
-  spec count = crossings(ring, sides, area.west, area.south)
+  spec count = sides_hit(ring, sides, area.west, area.south)
   claim if every corner in ring { corner.x > area.east } {
     (count % 2 == 0) == ((ring[0].y > area.south) == (corner_after(ring, sides - 1).y > area.south))
   }
@@ -107,6 +107,6 @@ proof fn crossings_from_beyond(area: Area, ring: [Point], sides: Int) {
     count == 0
   }
 
-  if sides > 1 { crossings_from_beyond(area, ring, sides - 1) }
+  if sides > 1 { hits_from_beyond(area, ring, sides - 1) }
   ray_from_beyond(ring[sides - 1], corner_after(ring, sides - 1), area.west, area.south)
 }

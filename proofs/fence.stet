@@ -8,13 +8,13 @@ spec fn meet(edges: [Edge], area: Area) -> Bool {
   any edge in edges { area.meets(edge.from, edge.to) }
 }
 
-spec fn crossed(edges: [Edge], area: Area) -> Int {
-  edges.count(edge => is_crossed(edge.from, edge.to, area.west, area.south))
+spec fn edges_hit(edges: [Edge], area: Area) -> Int {
+  edges.count(edge => is_hit_by_ray(edge.from, edge.to, area.west, area.south))
 }
 
 spec fn placement_of(edges: [Edge], area: Area) -> Placement {
   if meet(edges, area) { return :across }
-  if crossed(edges, area) % 2 == 1 { :inside } else { :outside }
+  if edges_hit(edges, area) % 2 == 1 { :inside } else { :outside }
 }
 
 spec fn touch_paddock(pieces: [Piece], area: Area) -> Bool {
@@ -46,7 +46,7 @@ spec fn are_enough(edges: [Edge], ring: [Point], sides: Int, area: Area) -> Bool
   require 0 <= sides <= ring.size
 
   meet(edges, area) == (any i in 0..sides { area.meets(ring[i], corner_after(ring, i)) })
-    and crossed(edges, area) == crossings(ring, sides, area.west, area.south)
+    and edges_hit(edges, area) == sides_hit(ring, sides, area.west, area.south)
 }
 
 spec fn are_between(ring: [Point], low: Point, high: Point) -> Bool {
@@ -99,11 +99,11 @@ proof fn paddocks_are_between(outlines: [Outline], low: Point, high: Point) {
   }
 }
 
-// The code's test for a crossing differs only for a point on the edge, which touches the area.
+// The code's test for a hit differs only for a point on the edge, which touches the area.
 proof fn ray_test_is_right(edge: Edge, area: Area) {
   spec (from, to) = (edge.from, edge.to)
   claim if not area.meets(from, to) {
-    is_crossed(from, to, area.west, area.south)
+    is_hit_by_ray(from, to, area.west, area.south)
       == ((from.y > area.south) != (to.y > area.south)
         and (turn(from, to, area.west, area.south) > 0) == (to.y > from.y))
   }

@@ -7,6 +7,7 @@ pub type Tag = u64
 
 // Time is counted in slots, and a tag reports once in each.
 pub type Slot = u32
+pub const last_slot = 0xffff_ffff
 
 pub type MapSide = Int where 1 <= it <= max_metres
 pub type CheckBits = Int where 0 <= it <= 63

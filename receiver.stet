@@ -4,7 +4,7 @@
 import ./boundary { crosses_itself }
 import ./crossing { is_crossing }
 import ./forgetting { forget, loses_nothing }
-import ./format { Format, Message, Slot, Tag }
+import ./format { Format, Message, Slot, Tag, last_slot }
 import ./geometry { Metres }
 import ./herd
 import ./history { Heard, History }
@@ -53,15 +53,20 @@ Refusal is Shown {
   }
 }
 
+// The first slot that a drop leaves open for the new animal. All earlier ones are shut, so this is
+// one past the last slot if that's shut too.
+type Cutoff = Int where 0 <= it <= last_slot + 1
+
 pub type Receiver {
   internal readonly rules: Rules,
   options: Options,
   internal readonly histories: Map<Tag, History>,
+
+  // The first slot that isn't forgotten.
   horizon: Slot = 0,
 
-  // The last slot that a drop has shut for each tag, until that's forgotten. A message for that
-  // slot or an earlier one is an old animal's.
-  dropped: Map<Tag, Slot>,
+  // Each dropped tag's cutoff, until all the slots that it shuts are forgotten.
+  cutoffs: Map<Tag, Cutoff>,
 }
   claim every tag, history in @histories {
     loses_nothing(@rules, tag, history, @horizon) and every heard in history.all_messages() {
@@ -69,8 +74,8 @@ pub type Receiver {
     }
   }
 
-  claim every tag, last in @dropped {
-    every heard in @all_messages(tag) { last < heard.slot }
+  claim every tag, cutoff in @cutoffs {
+    every heard in @all_messages(tag) { heard.slot >= cutoff }
   }
 
   claim every method {
@@ -96,7 +101,7 @@ pub fn Receiver.new(format: Format, limits: Limits, options: Options = Options {
   }
 
   claim if succeeds {
-    result.histories.is_empty() and result.dropped.is_empty() and result.horizon == 0
+    result.histories.is_empty() and result.cutoffs.is_empty() and result.horizon == 0
   }
 
   claim if limits.are_well_formed(format) {
@@ -116,7 +121,7 @@ pub fn Receiver.new(format: Format, limits: Limits, options: Options = Options {
   }
 
   rules = Rules.new(format, Bounds.new(format, limits, options.max_search))
-  Receiver { rules, options, histories: Map(), dropped: Map() }
+  Receiver { rules, options, histories: Map(), cutoffs: Map() }
 }
 
 // Takes in a message. The slot is the one in which the tag made it, however late it arrives.
@@ -149,8 +154,7 @@ pub fn Receiver.receive(edit self, tag: Tag, slot: Slot, message: Message) -> Re
     }
   }
 
-  if slot < @horizon { return :too_late }
-  if @dropped.get(tag) is some(last) and slot <= last { return :too_late }
+  if slot < @horizon or slot < @cutoff(tag) { return :too_late }
   if message.size != @rules.format.allowance(tag, slot) { fail :wrong_size }
   if not @rules.format.is_plausible(tag, slot, message.bits) { fail :damaged }
 
@@ -362,8 +366,8 @@ pub fn Receiver.drop_tag(edit self, tag: Tag) -> (Slot, Slot)? {
   // The old animal's slots are shut, and no others.
   claim every other: Tag {
     every time: Slot {
-      @is_dropped(other, time)
-        == ((old self).is_dropped(other, time)
+      @is_shut(other, time)
+        == ((old self).is_shut(other, time)
           or (other == tag and any heard in had { time <= heard.slot }))
     }
   }
@@ -374,8 +378,7 @@ pub fn Receiver.drop_tag(edit self, tag: Tag) -> (Slot, Slot)? {
     }
   }
 
-  latest = if @histories.get(tag) is some(history) { history.held().last() } else { none }
-  @start_afresh(tag, if latest is some(heard) { Int(heard.slot) + 1 } else { 0 })
+  @start_afresh(tag, @cutoff_after_messages(tag))
 }
 
 // The same, given the new animal's first slot. The tag's messages from that slot on stay, as its
@@ -390,7 +393,7 @@ pub fn Receiver.drop_tag_before(edit self, tag: Tag, slot: Slot) -> ChangeReceip
 
   claim match result {
     :revisit(first, last) => (old self).is_extent(tag, first, last)
-    :nothing_to_revisit => not (old self).has_reports(tag, 0, 0xffff_ffff)
+    :nothing_to_revisit => not (old self).has_reports(tag, 0, last_slot)
     :too_late => true
   }
 
@@ -406,16 +409,16 @@ pub fn Receiver.drop_tag_before(edit self, tag: Tag, slot: Slot) -> ChangeReceip
 }
 
 // What forgotten messages left behind can't be split between two animals, so they all have to go.
-fn Receiver.start_afresh(edit self, tag: Tag, slot: Int) -> (Slot, Slot)? {
-  proved require 0 <= slot <= 1 << 32
-  proved require slot >= @horizon or every heard in @all_messages(tag) { heard.slot < slot }
-  claim @starts_afresh(old self, tag, slot)
+fn Receiver.start_afresh(edit self, tag: Tag, cutoff: Cutoff) -> (Slot, Slot)? {
+  proved require cutoff >= @horizon or every heard in @all_messages(tag) { heard.slot < cutoff }
+  claim @starts_afresh(old self, tag, cutoff)
   claim if result is some((first, last)) {
     (old self).is_extent(tag, first, last)
   } else {
-    not (old self).has_reports(tag, 0, 0xffff_ffff)
+    not (old self).has_reports(tag, 0, last_slot)
   }
 
+  shuts_more = cutoff > @cutoff(tag)
   spec before = @rules
   @rules.cancel_own_changes(tag)
   prove every other, kept in @histories {
@@ -424,10 +427,20 @@ fn Receiver.start_afresh(edit self, tag: Tag, slot: Int) -> (Slot, Slot)? {
     forgetting.later_change_loses_nothing(before, @rules, other, kept, @horizon)
   }
 
-  if slot > 0 { @dropped[tag] = max(@dropped.get(tag) else 0, u32(slot - 1)) }
+  if shuts_more { @cutoffs[tag] = cutoff }
   history = try @histories.swap_remove(tag)
-  if history.since(slot) is some(kept) { @histories[tag] = kept }
+  if history.since(cutoff) is some(kept) { @histories[tag] = kept }
   history.slots_from(@horizon)
+}
+
+// A tag that was never dropped has every slot open.
+fn Receiver.cutoff(self, tag: Tag) -> Cutoff { @cutoffs.get(tag) else 0 }
+
+// The cutoff that shuts a tag's slots up to its last message, and none if it has no messages.
+fn Receiver.cutoff_after_messages(self, tag: Tag) -> Cutoff {
+  history = @histories.get(tag) else return 0
+  latest = history.held().last() else return 0
+  Int(latest.slot) + 1
 }
 
 // Frees the messages from before a slot, apart from those that later reports rest on. From then on,
@@ -436,7 +449,7 @@ pub fn Receiver.forget_before(edit self, slot: Slot) {
   claim @horizon == max(old @horizon, slot)
   claim every tag: Tag {
     every time: Slot {
-      time < @horizon or @is_dropped(tag, time) == (old self).is_dropped(tag, time)
+      time < @horizon or @is_shut(tag, time) == (old self).is_shut(tag, time)
     }
   }
 
@@ -457,7 +470,7 @@ pub fn Receiver.forget_before(edit self, slot: Slot) {
   }
 
   @horizon = max(@horizon, slot)
-  @dropped.retain((_, last) => last >= slot)
+  @cutoffs.retain((_, cutoff) => cutoff > slot)
   var layers = List<Layer>()
   for tag, edit history in @histories { forget(@rules, tag, edit history, @horizon, edit layers) }
 }
@@ -501,7 +514,7 @@ internal spec fn Receiver.is_extent(self, tag: Tag, first: Slot, last: Slot) -> 
 // The answer that a message is due.
 internal spec fn Receiver.receipt_for(self, tag: Tag, slot: Slot, message: Message) -> Receipt
     fails Refusal {
-  if slot < @horizon or @is_dropped(tag, slot) { return :too_late }
+  if slot < @horizon or @is_shut(tag, slot) { return :too_late }
   if message.size != @rules.format.allowance(tag, slot) { fail :wrong_size }
   if not @rules.format.is_plausible(tag, slot, message.bits) { fail :damaged }
   if every heard in @all_messages(tag) { heard.slot != slot } { return :stored }
@@ -521,7 +534,7 @@ internal spec fn Receiver.adds_only(
   bits: u64,
 ) -> Bool {
   spec added = Heard { slot, is_fix: @rules.format.is_fix(tag, slot), bits }
-  @horizon == before.horizon and identical(@dropped, before.dropped) and every other: Tag {
+  @horizon == before.horizon and identical(@cutoffs, before.cutoffs) and every other: Tag {
     every heard: Heard {
       @all_messages(other).has(heard)
         == (before.all_messages(other).has(heard) or (other == tag and heard == added))
@@ -544,7 +557,7 @@ internal spec fn Receiver.changes_only(
 internal spec fn Receiver.has_same_messages(self, before: Receiver) -> Bool {
   identical(@histories, before.histories)
     and @horizon == before.horizon
-    and identical(@dropped, before.dropped)
+    and identical(@cutoffs, before.cutoffs)
 }
 
 // The tag has lost its own changes and its messages from before a slot, and those earlier slots are
@@ -560,20 +573,17 @@ internal spec fn Receiver.starts_afresh(self, before: Receiver, tag: Tag, slot: 
     })
     and every other: Tag {
       every time: Slot {
-        @is_dropped(other, time)
-          == (before.is_dropped(other, time) or (other == tag and time < slot))
+        @is_shut(other, time) == (before.is_shut(other, time) or (other == tag and time < slot))
       }
     }
 }
 
 // Whether a tag's slot belongs to an animal that it has since been taken off.
-internal spec fn Receiver.is_dropped(self, tag: Tag, slot: Slot) -> Bool {
-  @dropped.get(tag) is some(last) and slot <= last
-}
+internal spec fn Receiver.is_shut(self, tag: Tag, slot: Slot) -> Bool { slot < @cutoff(tag) }
 
 // Whether a tag's slot has its message, or has been forgotten or dropped.
 internal spec fn Receiver.is_done_with(self, tag: Tag, slot: Slot) -> Bool {
   slot < @horizon
-    or @is_dropped(tag, slot)
+    or @is_shut(tag, slot)
     or (@histories.get(tag) is some(history) and any heard in history.held() { heard.slot == slot })
 }

@@ -3,12 +3,10 @@
 // It keeps only the changes that stand, in order of their slots, so nothing can depend on when they
 // were given.
 
-import ./format { Format, Slot, Tag }
+import ./format { Format, Slot, Tag, last_slot }
 import ./limits { Bounds }
 
 part proofs/schedule
-
-const last_slot = 0xffff_ffff
 
 // Who a change is for.
 pub type Scope = herd | tag(Tag)

@@ -91,6 +91,15 @@ pub type Receiver {
     start_afresh,
   ] { identical(@rules, old @rules) }
 
+  // A slot that's done with stays so, whatever is received, changed, dropped or forgotten.
+  claim every method {
+    every sender: Tag {
+      every time: Slot {
+        if (old self).is_done_with(sender, time) { @is_done_with(sender, time) }
+      }
+    }
+  }
+
 pub fn Receiver.new(format: Format, limits: Limits, options: Options = Options {}) -> Receiver
     fails BadLimits {
   claim if succeeds { result.rules.format == format and result.options == options }
@@ -127,32 +136,14 @@ pub fn Receiver.new(format: Format, limits: Limits, options: Options = Options {
 // Takes in a message. The slot is the one in which the tag made it, however late it arrives.
 pub fn Receiver.receive(edit self, tag: Tag, slot: Slot, message: Message) -> Receipt
     fails Refusal {
-  claim if succeeds {
-    (old self).receipt_for(tag, slot, message) returns receipt and receipt == result
-  }
-
-  claim if fails refusal {
-    (old self).receipt_for(tag, slot, message) fails reason and reason == refusal
-  }
-
-  claim if succeeds and result is :stored {
-    @adds_only(old self, tag, slot, message.bits)
-  } else {
-    identical(self, old self)
-  }
+  claim if succeeds { @accepted(old self, tag, slot, message, result) }
+  claim if fails refusal { @refused(old self, tag, slot, message, refusal) }
 
   spec is_well_formed = message.size == (old @rules).format.allowance(tag, slot)
     and (old @rules).format.is_plausible(tag, slot, message.bits)
 
   claim (succeeds and result is :stored)
     == (is_well_formed and not (old self).is_done_with(tag, slot))
-  claim if (old self).is_done_with(tag, slot) { identical(self, old self) }
-  claim if succeeds { @is_done_with(tag, slot) }
-  claim every other: Tag {
-    every time: Slot {
-      if (old self).is_done_with(other, time) { @is_done_with(other, time) }
-    }
-  }
 
   if slot < @horizon or slot < @cutoff(tag) { return :too_late }
   if message.size != @rules.format.allowance(tag, slot) { fail :wrong_size }
@@ -169,30 +160,12 @@ pub fn Receiver.receive(edit self, tag: Tag, slot: Slot, message: Message) -> Re
 // The same, for a message that was sent as `message.bytes()`.
 pub fn Receiver.receive_bytes(edit self, tag: Tag, slot: Slot, bytes: [u8]) -> Receipt
     fails Refusal {
-  spec size = (old @rules).format.allowance(tag, slot)
-  spec sent = Message.from_bytes(bytes, size)
-
-  claim if fails or result is not :stored { identical(self, old self) }
+  spec sent = Message.from_bytes(bytes, (old @rules).format.allowance(tag, slot))
   claim if sent is some(message) {
-    if succeeds {
-      (old self).receipt_for(tag, slot, message) returns receipt
-        and receipt == result
-        and (result is not :stored or @adds_only(old self, tag, slot, message.bits))
-    } else {
-      fails refusal
-        and (old self).receipt_for(tag, slot, message) fails reason
-        and reason == refusal
-    }
+    (if succeeds { @accepted(old self, tag, slot, message, result) })
+      and if fails refusal { @refused(old self, tag, slot, message, refusal) }
   } else {
-    fails :wrong_size
-  }
-
-  claim if (old self).is_done_with(tag, slot) { identical(self, old self) }
-  claim if succeeds { @is_done_with(tag, slot) }
-  claim every other: Tag {
-    every time: Slot {
-      if (old self).is_done_with(other, time) { @is_done_with(other, time) }
-    }
+    fails :wrong_size and identical(self, old self)
   }
 
   message = Message.from_bytes(bytes, @rules.format.allowance(tag, slot)) else fail :wrong_size
@@ -351,32 +324,8 @@ fn Receiver.slots_altered_by(self, scope: Scope, slot: Slot) -> (Slot, Slot)? {
 // differently, or none if it had no report. From then on, a message is too late unless its slot is
 // after all that the tag had, so a repeat can't bring the old animal back.
 pub fn Receiver.drop_tag(edit self, tag: Tag) -> (Slot, Slot)? {
-  claim @rules.schedule.lacks_only(old @rules.schedule, tag) and @horizon == old @horizon
-  claim every other: Tag {
-    @all_messages(other) == if other == tag { [] } else { (old self).all_messages(other) }
-  }
-
-  spec had = (old self).all_messages(tag)
-  claim if result is some((first, last)) {
-    (old self).is_extent(tag, first, last)
-  } else {
-    every heard in had { heard.slot < @horizon }
-  }
-
-  // The old animal's slots are shut, and no others.
-  claim every other: Tag {
-    every time: Slot {
-      @is_shut(other, time)
-        == ((old self).is_shut(other, time)
-          or (other == tag and any heard in had { time <= heard.slot }))
-    }
-  }
-
-  claim every other: Tag {
-    every time: Slot {
-      if (old self).is_done_with(other, time) { @is_done_with(other, time) }
-    }
-  }
+  claim @starts_afresh(old self, tag, (old self).cutoff_after_messages(tag))
+  claim @all_messages(tag) == [] and (old self).is_extent(tag, result)
 
   @start_afresh(tag, @cutoff_after_messages(tag))
 }
@@ -392,15 +341,9 @@ pub fn Receiver.drop_tag_before(edit self, tag: Tag, slot: Slot) -> ChangeReceip
   }
 
   claim match result {
-    :revisit(first, last) => (old self).is_extent(tag, first, last)
-    :nothing_to_revisit => not (old self).has_reports(tag, 0, last_slot)
+    :revisit(first, last) => (old self).is_extent(tag, (first, last))
+    :nothing_to_revisit => (old self).is_extent(tag, none)
     :too_late => true
-  }
-
-  claim every other: Tag {
-    every time: Slot {
-      if (old self).is_done_with(other, time) { @is_done_with(other, time) }
-    }
   }
 
   if slot < @horizon { return :too_late }
@@ -411,12 +354,7 @@ pub fn Receiver.drop_tag_before(edit self, tag: Tag, slot: Slot) -> ChangeReceip
 // What forgotten messages left behind can't be split between two animals, so they all have to go.
 fn Receiver.start_afresh(edit self, tag: Tag, cutoff: Cutoff) -> (Slot, Slot)? {
   proved require cutoff >= @horizon or every heard in @all_messages(tag) { heard.slot < cutoff }
-  claim @starts_afresh(old self, tag, cutoff)
-  claim if result is some((first, last)) {
-    (old self).is_extent(tag, first, last)
-  } else {
-    not (old self).has_reports(tag, 0, last_slot)
-  }
+  claim @starts_afresh(old self, tag, cutoff) and (old self).is_extent(tag, result)
 
   shuts_more = cutoff > @cutoff(tag)
   spec before = @rules
@@ -438,6 +376,10 @@ fn Receiver.cutoff(self, tag: Tag) -> Cutoff { @cutoffs.get(tag) else 0 }
 
 // The cutoff that shuts a tag's slots up to its last message, and none if it has no messages.
 fn Receiver.cutoff_after_messages(self, tag: Tag) -> Cutoff {
+  claim every slot: Slot {
+    (slot < result) == any heard in @all_messages(tag) { slot <= heard.slot }
+  }
+
   history = @histories.get(tag) else return 0
   latest = history.held().last() else return 0
   Int(latest.slot) + 1
@@ -455,11 +397,6 @@ pub fn Receiver.forget_before(edit self, slot: Slot) {
 
   // The verdicts of `tracks` rest on these, so they're the same as if nothing had been forgotten.
   claim every tag: Tag { @all_messages(tag) == (old self).all_messages(tag) }
-  claim every tag: Tag {
-    every time: Slot {
-      if (old self).is_done_with(tag, time) { @is_done_with(tag, time) }
-    }
-  }
 
   // However long a tag goes without a fix, little is left of its forgotten slots.
   claim every _, history in @histories {
@@ -503,8 +440,10 @@ internal spec fn Receiver.can_revisit(self, first: Slot, last: Slot) -> Bool {
   @horizon <= first <= last
 }
 
-// These are the slots of a tag's first and last reports that haven't been forgotten.
-internal spec fn Receiver.is_extent(self, tag: Tag, first: Slot, last: Slot) -> Bool {
+// These are the slots of a tag's first and last reports that haven't been forgotten, or it has
+// none.
+internal spec fn Receiver.is_extent(self, tag: Tag, slots: (Slot, Slot)?) -> Bool {
+  (first, last) = slots else return not @has_reports(tag, 0, last_slot)
   @can_revisit(first, last)
     and (any heard in @all_messages(tag) { heard.slot == first })
     and (any heard in @all_messages(tag) { heard.slot == last })
@@ -523,6 +462,38 @@ internal spec fn Receiver.receipt_for(self, tag: Tag, slot: Slot, message: Messa
   }
 
   fail :differs
+}
+
+// The message got the receipt that it was due, and its slot is now done with. Only a message that's
+// stored changes anything, and none is stored for a slot that was already done with.
+internal spec fn Receiver.accepted(
+  self,
+  before: Receiver,
+  tag: Tag,
+  slot: Slot,
+  message: Message,
+  receipt: Receipt,
+) -> Bool {
+  before.receipt_for(tag, slot, message) returns due
+    and due == receipt
+    and @is_done_with(tag, slot)
+    and if receipt is :stored {
+      not before.is_done_with(tag, slot) and @adds_only(before, tag, slot, message.bits)
+    } else {
+      identical(self, before)
+    }
+}
+
+// The message got the refusal that it was due, and changed nothing.
+internal spec fn Receiver.refused(
+  self,
+  before: Receiver,
+  tag: Tag,
+  slot: Slot,
+  message: Message,
+  refusal: Refusal,
+) -> Bool {
+  before.receipt_for(tag, slot, message) fails due and due == refusal and identical(self, before)
 }
 
 // The receiver has what it had before, and one more message.

@@ -93,7 +93,8 @@ pub fn repeat_changes_nothing(
   proof_only(identical(receiver, before))
 }
 
-// What a tag encodes is stored, and bit for bit, unless its slot has a message or was forgotten.
+// What a tag encodes is stored, and bit for bit, unless its slot has a message, was forgotten,
+// or was shut by a drop.
 pub fn good_message_is_stored(
   edit receiver: Receiver,
   format: Format,
@@ -205,9 +206,12 @@ pub fn animal_is_never_ruled_out(
   is_never_ruled_out(edit receiver, format, tag, truth, events, first, last)
 }
 
-// The same holds for the next animal to wear a dropped tag, whatever the receiver held before.
-// Anything at all may arrive for the slots up to the last in which the old animal was heard.
-pub fn new_animal_is_never_ruled_out(
+// The same holds for the next animal to wear a tag, whatever the receiver held before. This law and
+// the next differ in the kind of drop, and so in which messages may be false.
+//
+// A drop without a slot frees every stored message. Anything at all may arrive later for the slots
+// up to the last of those, but a message for any later slot has to be the new animal's.
+pub fn never_ruled_out_after_drop_without_slot(
   edit receiver: Receiver,
   format: Format,
   tag: Tag,
@@ -230,9 +234,10 @@ pub fn new_animal_is_never_ruled_out(
   is_never_ruled_out(edit receiver, format, tag, truth, events, first, last)
 }
 
-// With the slot of the sale, it doesn't matter when the drop is entered. Anything at all may have
-// been stored for earlier slots, or arrive for them later.
-pub fn bought_animal_is_never_ruled_out(
+// A drop with the slot of the sale may be entered at any time. Anything at all may have been stored
+// for earlier slots, or arrive for them later. Messages from that slot on have to be the new
+// animal's, including those that are already stored, since they stay.
+pub fn never_ruled_out_after_drop_with_slot(
   edit receiver: Receiver,
   format: Format,
   tag: Tag,
@@ -259,29 +264,9 @@ pub fn bought_animal_is_never_ruled_out(
   is_never_ruled_out(edit receiver, format, tag, truth, events, first, last)
 }
 
-// The verdicts rest on a tag's messages, forgotten or not. Whatever follows a sale, none of those
-// is from before it.
-pub fn old_animal_never_returns(
-  edit receiver: Receiver,
-  tag: Tag,
-  sale: Slot,
-  events: [Event],
-) -> ProofOnly<Bool> {
-  claim result
-
-  if receiver.drop_tag_before(tag, sale) is :too_late { return proof_only(true) }
-  for event in events {
-    invariant every heard in receiver.all_messages(tag) { heard.slot >= sale }
-    invariant every slot: Slot { slot >= sale or receiver.is_done_with(tag, slot) }
-
-    apply(edit receiver, event)
-  }
-
-  proof_only(every heard in receiver.all_messages(tag) { heard.slot >= sale })
-}
-
-// Follows a tag that has only true messages so far through some events. Returns whether its reports
-// all include the truth, or else its animal broke the limits.
+// The three laws above rest on this. It follows a tag that has only true messages so far through
+// some events, and returns whether its reports all include the truth, or else its animal broke the
+// limits.
 fn is_never_ruled_out(
   edit receiver: Receiver,
   format: Format,
@@ -342,6 +327,27 @@ fn is_never_ruled_out(
       }
     }
   )
+}
+
+// The verdicts rest on a tag's messages, forgotten or not. Whatever follows a sale, none of those
+// is from before it.
+pub fn old_animal_never_returns(
+  edit receiver: Receiver,
+  tag: Tag,
+  sale: Slot,
+  events: [Event],
+) -> ProofOnly<Bool> {
+  claim result
+
+  if receiver.drop_tag_before(tag, sale) is :too_late { return proof_only(true) }
+  for event in events {
+    invariant every heard in receiver.all_messages(tag) { heard.slot >= sale }
+    invariant every slot: Slot { slot >= sale or receiver.is_done_with(tag, slot) }
+
+    apply(edit receiver, event)
+  }
+
+  proof_only(every heard in receiver.all_messages(tag) { heard.slot >= sale })
 }
 
 // Either kind of drop leaves another tag with the same messages, and the same verdicts are right

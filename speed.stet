@@ -1,6 +1,6 @@
 // The speed limit: which cells an animal could have walked between.
 
-import ./geometry { Cell, CellIndex, CellSize, Metres, Window, are_in_order, cell_at, max_metres }
+import ./geometry { Cell, CellIndex, CellSize, Metres, Window, are_in_order, max_metres }
 
 // No two points are this far apart, so a longer reach would allow nothing more.
 const max_reach = 2 * max_metres
@@ -81,31 +81,6 @@ pub fn Reach.narrow(self, window: Window, cells: [Cell]) -> Window {
     east: min(east + margin, window.east),
     north: min(north + margin, window.north),
   }
-}
-
-// Rounding never makes an animal that kept to the limit seem too fast.
-pub proof fn rounding_is_allowed_for(
-  reach: Reach,
-  x: Metres,
-  y: Metres,
-  to_x: Metres,
-  to_y: Metres,
-) {
-  require (to_x - x) * (to_x - x) + (to_y - y) * (to_y - y) <= reach.metres * reach.metres
-
-  claim reach.joins(cell_at(x, y, reach.cell_size), cell_at(to_x, to_y, reach.cell_size))
-
-  gap_is_within(x, to_x, reach.cell_size, reach.metres)
-  gap_is_within(y, to_y, reach.cell_size, reach.metres)
-}
-
-proof fn gap_is_within(a: Metres, b: Metres, size: CellSize, limit: Distance) {
-  require (b - a) * (b - a) <= limit * limit
-
-  spec between = gap(a / size, b / size, size)
-  claim between <= limit and between * between <= (b - a) * (b - a)
-
-  squares_keep_order(between, b - a)
 }
 
 pub proof fn squares_keep_order(small: Int, large: Int) {

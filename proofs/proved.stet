@@ -84,6 +84,7 @@ proof fn right_verdicts_include_truth(
   }
 }
 
+// Neither its tag's errors nor the rounding make an animal that kept to the limit seem too fast.
 proof fn honest_step(
   rules: Rules,
   tag: Tag,

@@ -14,8 +14,12 @@ pub type Corner = Point where 0 <= it.x <= max_metres and 0 <= it.y <= max_metre
 pub data Outline { corners: List<Corner>, is_exclusion: Bool }
 
 // The window's rows are grouped in bands, so that a test looks only at the few edges that are level
-// with its cell. More bands than this would take more memory for little gain.
-const band_bits = 10
+// with its cell. If a band has several rows, there are from this many bands to twice as many. More
+// would take more memory for little gain.
+const fewest_bands = 512
+
+// The bits in a band's number.
+const band_bits = u64(fewest_bands).bit_width()
 
 pub data Edge { from: Corner, to: Corner }
 
@@ -32,19 +36,23 @@ data Square { west: Offset, south: Offset, side: Side }
 
 type Placement = inside | across | outside
 
-pub type Fence {
-  // Every allowed cell of the map is in this.
-  pub readonly window: Window,
-  cell_size: CellSize,
-  error: Metres,
-  shift: Shift,
-  bands: List<List<Piece>>,
-}
-  claim @bands.size == (max(@window.north - @window.south, 0) >> @shift) + 1
-  claim @window.east * @cell_size <= 2 * max_metres and @window.north * @cell_size <= 2 * max_metres
+// Which cells a fence covers, and how it bands and widens them. A band has 2^shift rows.
+data Layout { window: Window, shift: Shift, cell_size: CellSize, error: Metres }
+
+// This is negative for a row that's south of the window.
+fn Layout.band_of(self, row: CellIndex) -> Int { (row - @window.south) >> @shift }
+
+spec fn Layout.area_of(self, cell: Cell) -> Area { Area.around(cell, @cell_size, @error) }
+
+pub type Fence { layout: Layout, bands: List<List<Piece>> }
+  claim @bands.size == (max(@window().north - @window().south, 0) >> @layout.shift) + 1
+  claim max(@window().east, @window().north) * @layout.cell_size <= 2 * max_metres
 
   // Wherever the farm lies, a band is one row, or else a thin slice of the farm.
-  claim @shift == 0 or (@window.north - @window.south) >> @shift >= 512
+  claim @layout.shift == 0 or (@window().north - @window().south) >> @layout.shift >= fewest_bands
+
+// Every allowed cell of the map is in this.
+pub fn Fence.window(self) -> Window { @layout.window }
 
 // The area touches a paddock, and isn't wholly inside an exclusion.
 pub spec fn is_within(outlines: [Outline], area: Area) -> Bool {
@@ -56,11 +64,7 @@ pub spec fn is_within(outlines: [Outline], area: Area) -> Bool {
 pub spec fn Fence.has(self, cell: Cell) -> Bool {
   opaque
 
-  @window.has(cell)
-    and is_allowed_by(
-      @bands[band_of(cell.row, @window, @shift)],
-      Area.around(cell, @cell_size, @error),
-    )
+  @window().has(cell) and is_allowed_by(@bands[@layout.band_of(cell.row)], @layout.area_of(cell))
 }
 
 // The map ends at its last cell, in the north-east.
@@ -77,21 +81,14 @@ pub fn Fence.new(outlines: [Outline], last: Cell, cell_size: CellSize, error: Me
   window.north = min(window.north, last.row)
   height = max(window.north - window.south, 0)
   shift = max(u64(height).bit_width() - band_bits, 0)
+  layout = Layout { window, shift, cell_size, error }
   var bands = List.filled((height >> shift) + 1, List<Piece>())
   for done, outline in outlines {
     invariant bands.size == (height >> shift) + 1
-    invariant every cell: Cell {
-      if window.has(cell) {
-        stand_for(
-          bands[band_of(cell.row, window, shift)],
-          outlines[..done],
-          Area.around(cell, cell_size, error),
-        )
-      }
-    }
+    invariant layout.bands_stand_for(bands, outlines[..done])
 
     spec before = bands
-    by_band = edges_by_band(outline.corners, window, shift, cell_size, error)
+    by_band = edges_by_band(outline.corners, layout)
     for band, edges in by_band {
       invariant bands.size == before.size
       invariant every b in 0..bands.size {
@@ -106,27 +103,10 @@ pub fn Fence.new(outlines: [Outline], last: Cell, cell_size: CellSize, error: Me
       bands[band].push(Piece { edges, is_exclusion: outline.is_exclusion })
     }
 
-    prove every cell: Cell {
-      if window.has(cell) {
-        stand_for(
-          bands[band_of(cell.row, window, shift)],
-          outlines[..done + 1],
-          Area.around(cell, cell_size, error),
-        )
-      }
-    } by {
-      one_more_outline(
-        before[band_of(cell.row, window, shift)],
-        bands[band_of(cell.row, window, shift)],
-        outlines,
-        done,
-        by_band.get(band_of(cell.row, window, shift)),
-        Area.around(cell, cell_size, error),
-      )
-    }
+    proof outline_is_banded(layout, before, bands, outlines, done, by_band)
   }
 
-  fence = Fence { window, cell_size, error, shift, bands }
+  fence = Fence { layout, bands }
   prove every cell: Cell {
     fence.has(cell)
       == (window.has(cell) and is_within(outlines, Area.around(cell, cell_size, error)))
@@ -136,9 +116,6 @@ pub fn Fence.new(outlines: [Outline], last: Cell, cell_size: CellSize, error: Me
 
   fence
 }
-
-// This is negative for a row that's south of the window.
-fn band_of(row: CellIndex, window: Window, shift: Shift) -> Int { (row - window.south) >> shift }
 
 // A window with every cell that touches a paddock.
 fn around_paddocks(outlines: [Outline], cell_size: CellSize, error: Metres) -> Window {
@@ -162,36 +139,13 @@ fn around_paddocks(outlines: [Outline], cell_size: CellSize, error: Metres) -> W
 }
 
 // Lists a ring's edges under each band that they reach into.
-fn edges_by_band(
-  corners: [Corner],
-  window: Window,
-  shift: Shift,
-  cell_size: CellSize,
-  error: Metres,
-) -> Map<Int, List<Edge>> {
-  claim every cell: Cell {
-    if window.has(cell) {
-      are_enough(
-        result.get(band_of(cell.row, window, shift)) else [],
-        corners,
-        corners.size,
-        Area.around(cell, cell_size, error),
-      )
-    }
-  }
+fn edges_by_band(corners: [Corner], layout: Layout) -> Map<Int, List<Edge>> {
+  claim layout.bands_have_enough(result, corners, corners.size)
 
+  Layout { window, cell_size, error, .. } = layout
   var by_band = Map<Int, List<Edge>>()
   for i, from in corners {
-    invariant every cell: Cell {
-      if window.has(cell) {
-        are_enough(
-          by_band.get(band_of(cell.row, window, shift)) else [],
-          corners,
-          i,
-          Area.around(cell, cell_size, error),
-        )
-      }
-    }
+    invariant layout.bands_have_enough(by_band, corners, i)
 
     to = corners[(i + 1) % corners.size]
     rows = touching(
@@ -203,7 +157,7 @@ fn edges_by_band(
 
     spec before = by_band
     (south, north) = (max(rows.south, window.south), min(rows.north, window.north))
-    (first, last) = (band_of(south, window, shift), band_of(north, window, shift))
+    (first, last) = (layout.band_of(south), layout.band_of(north))
     for band in first..last + 1 {
       invariant every b: Int {
         (by_band.get(b) else [])
@@ -214,26 +168,7 @@ fn edges_by_band(
     }
 
     prove to == corner_after(corners, i)
-    prove every cell: Cell {
-      if window.has(cell) {
-        are_enough(
-          by_band.get(band_of(cell.row, window, shift)) else [],
-          corners,
-          i + 1,
-          Area.around(cell, cell_size, error),
-        )
-      }
-    } by {
-      bands_keep_order(south, cell.row, window, shift)
-      bands_keep_order(cell.row, north, window, shift)
-      one_more_edge(
-        before.get(band_of(cell.row, window, shift)) else [],
-        by_band.get(band_of(cell.row, window, shift)) else [],
-        corners,
-        i,
-        Area.around(cell, cell_size, error),
-      )
-    }
+    proof edge_is_banded(layout, before, by_band, corners, i, south, north)
   }
 
   by_band
@@ -262,13 +197,14 @@ pub fn Fence.allows(self, cell: Cell) -> Bool {
   claim result == @has(cell)
   claim never panics
 
-  Window { west, south, east, north } = @window
+  Layout { window, cell_size, error, .. } = @layout
+  Window { west, south, east, north } = window
   if not (west <= cell.column <= east and south <= cell.row <= north) { return false }
-  band = @bands[band_of(cell.row, @window, @shift)]
+  band = @bands[@layout.band_of(cell.row)]
   square = Square {
-    west: cell.column * @cell_size - @error,
-    south: cell.row * @cell_size - @error,
-    side: @cell_size + 2 * @error,
+    west: cell.column * cell_size - error,
+    south: cell.row * cell_size - error,
+    side: cell_size + 2 * error,
   }
 
   var touches_paddock = false

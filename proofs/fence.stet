@@ -49,8 +49,77 @@ spec fn are_enough(edges: [Edge], ring: [Point], sides: Int, area: Area) -> Bool
     and edges_hit(edges, area) == sides_hit(ring, sides, area.west, area.south)
 }
 
+// Each cell's band stands for the outlines.
+spec fn Layout.bands_stand_for(self, bands: [List<Piece>], outlines: [Outline]) -> Bool {
+  every cell: Cell {
+    if @window.has(cell) {
+      spec band = @band_of(cell.row)
+      0 <= band < bands.size and stand_for(bands[band], outlines, @area_of(cell))
+    }
+  }
+}
+
+// Each cell's band has enough of a ring's first sides.
+spec fn Layout.bands_have_enough(
+  self,
+  by_band: Map<Int, List<Edge>>,
+  ring: [Point],
+  sides: Int,
+) -> Bool {
+  require 0 <= sides <= ring.size
+
+  every cell: Cell {
+    if @window.has(cell) {
+      are_enough(by_band.get(@band_of(cell.row)) else [], ring, sides, @area_of(cell))
+    }
+  }
+}
+
 spec fn are_between(ring: [Point], low: Point, high: Point) -> Bool {
   every corner in ring { low.x <= corner.x <= high.x and low.y <= corner.y <= high.y }
+}
+
+// Each band that an outline reaches into has gained a piece of it.
+proof fn outline_is_banded(
+  layout: Layout,
+  before: [List<Piece>],
+  after: [List<Piece>],
+  outlines: [Outline],
+  done: Int,
+  by_band: Map<Int, List<Edge>>,
+) {
+  require 0 <= done < outlines.size, layout.bands_stand_for(before, outlines[..done])
+
+  spec outline = outlines[done]
+
+  require layout.bands_have_enough(by_band, outline.corners, outline.corners.size)
+  require after.size == before.size,
+    every band in 0..before.size {
+      after[band]
+        == if by_band.get(band) is some(edges) {
+          before[band] + [Piece { edges, is_exclusion: outline.is_exclusion }]
+        } else {
+          before[band]
+        }
+    }
+
+  claim layout.bands_stand_for(after, outlines[..done + 1])
+
+  prove every cell: Cell {
+    if layout.window.has(cell) {
+      stand_for(after[layout.band_of(cell.row)], outlines[..done + 1], layout.area_of(cell))
+    }
+  } by {
+    spec band = layout.band_of(cell.row)
+    one_more_outline(
+      before[band],
+      after[band],
+      outlines,
+      done,
+      by_band.get(band),
+      layout.area_of(cell),
+    )
+  }
 }
 
 proof fn one_more_outline(
@@ -71,6 +140,50 @@ proof fn one_more_outline(
     }
 
   claim stand_for(after, outlines[..done + 1], area)
+}
+
+// A side has been listed under the bands from one row to another, which have every cell that's
+// level with it.
+proof fn edge_is_banded(
+  layout: Layout,
+  before: Map<Int, List<Edge>>,
+  after: Map<Int, List<Edge>>,
+  ring: [Corner],
+  i: Int,
+  south: CellIndex,
+  north: CellIndex,
+) {
+  require 0 <= i < ring.size, layout.bands_have_enough(before, ring, i)
+
+  spec (from, to) = (ring[i], corner_after(ring, i))
+  spec (first, last) = (layout.band_of(south), layout.band_of(north))
+
+  require every band: Int {
+    (after.get(band) else [])
+      == (before.get(band) else []) + if first <= band <= last { [Edge { from, to }] } else { [] }
+  }
+
+  require every cell: Cell {
+    spec area = layout.area_of(cell)
+    if layout.window.has(cell)
+        and area.south <= max(from.y, to.y)
+        and area.north >= min(from.y, to.y) {
+      south <= cell.row <= north
+    }
+  }
+
+  claim layout.bands_have_enough(after, ring, i + 1)
+
+  prove every cell: Cell {
+    if layout.window.has(cell) {
+      are_enough(after.get(layout.band_of(cell.row)) else [], ring, i + 1, layout.area_of(cell))
+    }
+  } by {
+    spec band = layout.band_of(cell.row)
+    bands_keep_order(layout, south, cell.row)
+    bands_keep_order(layout, cell.row, north)
+    one_more_edge(before.get(band) else [], after.get(band) else [], ring, i, layout.area_of(cell))
+  }
 }
 
 // An edge can be left out if it isn't level with the area.
@@ -109,6 +222,6 @@ proof fn ray_test_is_right(edge: Edge, area: Area) {
   }
 }
 
-proof fn bands_keep_order(a: CellIndex, b: CellIndex, window: Window, shift: Shift) {
-  claim if a <= b { band_of(a, window, shift) <= band_of(b, window, shift) }
+proof fn bands_keep_order(layout: Layout, a: CellIndex, b: CellIndex) {
+  claim if a <= b { layout.band_of(a) <= layout.band_of(b) }
 }

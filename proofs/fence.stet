@@ -104,42 +104,6 @@ proof fn outline_is_banded(
     }
 
   claim layout.bands_stand_for(after, outlines[..done + 1])
-
-  prove every cell: Cell {
-    if layout.window.has(cell) {
-      stand_for(after[layout.band_of(cell.row)], outlines[..done + 1], layout.area_of(cell))
-    }
-  } by {
-    spec band = layout.band_of(cell.row)
-    one_more_outline(
-      before[band],
-      after[band],
-      outlines,
-      done,
-      by_band.get(band),
-      layout.area_of(cell),
-    )
-  }
-}
-
-proof fn one_more_outline(
-  before: [Piece],
-  after: [Piece],
-  outlines: [Outline],
-  done: Int,
-  edges: List<Edge>?,
-  area: Area,
-) {
-  require 0 <= done < outlines.size, stand_for(before, outlines[..done], area)
-  require are_enough(edges else [], outlines[done].corners, outlines[done].corners.size, area)
-  require after
-    == if edges is some(listed) {
-      before + [Piece { edges: listed, is_exclusion: outlines[done].is_exclusion }]
-    } else {
-      before
-    }
-
-  claim stand_for(after, outlines[..done + 1], area)
 }
 
 // A side has been listed under the bands from one row to another, which have every cell that's
@@ -178,24 +142,7 @@ proof fn edge_is_banded(
     if layout.window.has(cell) {
       are_enough(after.get(layout.band_of(cell.row)) else [], ring, i + 1, layout.area_of(cell))
     }
-  } by {
-    spec band = layout.band_of(cell.row)
-    bands_keep_order(layout, south, cell.row)
-    bands_keep_order(layout, cell.row, north)
-    one_more_edge(before.get(band) else [], after.get(band) else [], ring, i, layout.area_of(cell))
   }
-}
-
-// An edge can be left out if it isn't level with the area.
-proof fn one_more_edge(before: [Edge], after: [Edge], ring: [Corner], i: Int, area: Area) {
-  require 0 <= i < ring.size, are_enough(before, ring, i, area)
-
-  spec (from, to) = (ring[i], corner_after(ring, i))
-
-  require after == before + [Edge { from, to }]
-    or (after == before and (max(from.y, to.y) < area.south or min(from.y, to.y) > area.north))
-
-  claim are_enough(after, ring, i + 1, area)
 }
 
 proof fn paddocks_are_between(outlines: [Outline], low: Point, high: Point) {
@@ -220,8 +167,4 @@ proof fn ray_test_is_right(edge: Edge, area: Area) {
       == ((from.y > area.south) != (to.y > area.south)
         and (turn(from, to, area.west, area.south) > 0) == (to.y > from.y))
   }
-}
-
-proof fn bands_keep_order(layout: Layout, a: CellIndex, b: CellIndex) {
-  claim if a <= b { layout.band_of(a) <= layout.band_of(b) }
 }

@@ -44,15 +44,24 @@ fn Layout.band_of(self, row: CellIndex) -> Int { (row - @window.south) >> @shift
 
 spec fn Layout.area_of(self, cell: Cell) -> Area { Area.around(cell, @cell_size, @error) }
 
-pub type Fence { layout: Layout, bands: List<List<Piece>> }
-  claim @bands.size == (max(@window().north - @window().south, 0) >> @layout.shift) + 1
-  claim max(@window().east, @window().north) * @layout.cell_size <= 2 * max_metres
+// A layout's fields are repeated here, since the search is slower if it has to reach through one.
+pub type Fence {
+  // Every allowed cell of the map is in this.
+  pub readonly window: Window,
+  cell_size: CellSize,
+  error: Metres,
+  shift: Shift,
+  bands: List<List<Piece>>,
+}
+  claim @bands.size == (max(@window.north - @window.south, 0) >> @shift) + 1
+  claim @window.east * @cell_size <= 2 * max_metres and @window.north * @cell_size <= 2 * max_metres
 
   // Wherever the farm lies, a band is one row, or else a thin slice of the farm.
-  claim @layout.shift == 0 or (@window().north - @window().south) >> @layout.shift >= fewest_bands
+  claim @shift == 0 or (@window.north - @window.south) >> @shift >= fewest_bands
 
-// Every allowed cell of the map is in this.
-pub fn Fence.window(self) -> Window { @layout.window }
+fn Fence.layout(self) -> Layout {
+  Layout { window: @window, shift: @shift, cell_size: @cell_size, error: @error }
+}
 
 // The area touches a paddock, and isn't wholly inside an exclusion.
 pub spec fn is_within(outlines: [Outline], area: Area) -> Bool {
@@ -64,7 +73,7 @@ pub spec fn is_within(outlines: [Outline], area: Area) -> Bool {
 pub spec fn Fence.has(self, cell: Cell) -> Bool {
   opaque
 
-  @window().has(cell) and is_allowed_by(@bands[@layout.band_of(cell.row)], @layout.area_of(cell))
+  @window.has(cell) and is_allowed_by(@bands[@layout().band_of(cell.row)], @layout().area_of(cell))
 }
 
 // The map ends at its last cell, in the north-east.
@@ -106,7 +115,7 @@ pub fn Fence.new(outlines: [Outline], last: Cell, cell_size: CellSize, error: Me
     proof outline_is_banded(layout, before, bands, outlines, done, by_band)
   }
 
-  fence = Fence { layout, bands }
+  fence = Fence { window, cell_size, error, shift, bands }
   prove every cell: Cell {
     fence.has(cell)
       == (window.has(cell) and is_within(outlines, Area.around(cell, cell_size, error)))
@@ -197,14 +206,13 @@ pub fn Fence.allows(self, cell: Cell) -> Bool {
   claim result == @has(cell)
   claim never panics
 
-  Layout { window, cell_size, error, .. } = @layout
-  Window { west, south, east, north } = window
+  Window { west, south, east, north } = @window
   if not (west <= cell.column <= east and south <= cell.row <= north) { return false }
-  band = @bands[@layout.band_of(cell.row)]
+  band = @bands[@layout().band_of(cell.row)]
   square = Square {
-    west: cell.column * cell_size - error,
-    south: cell.row * cell_size - error,
-    side: cell_size + 2 * error,
+    west: cell.column * @cell_size - @error,
+    south: cell.row * @cell_size - @error,
+    side: @cell_size + 2 * @error,
   }
 
   var touches_paddock = false

@@ -90,7 +90,7 @@ test "it agrees with the plain version, even on outlines that cross themselves" 
       allowed = fence.allows(Cell { column, row })
       expect allowed == land.allows((column, row))
 
-      Window { west, south, east, north } = fence.window()
+      Window { west, south, east, north } = fence.window
       if allowed { expect west <= column <= east and south <= row <= north }
     }
   }

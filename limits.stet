@@ -76,7 +76,7 @@ pub fn Bounds.new(format: Format, limits: Limits, max_search: Int) -> Bounds fai
 
   Settings { width, height, cell_size, .. } = format.settings
   fence = Fence.new(outlines, cell_at(width, height, cell_size), cell_size, limits.position_error)
-  search = format.most_look_alikes(fence.window())
+  search = format.most_look_alikes(fence.window)
   if search > max_search { fail :search_too_large(search) }
   for each in outlines {
     if find_crossing(each.corners) is some((first, second)) { fail :crosses_itself(first, second) }

@@ -207,7 +207,7 @@ fn Rules.list_fenced(self, tag: Tag, fence: Fence, heard: Heard, edit cells: Lis
   claim are_in_order(cells)
   claim every cell: Cell { cells.has(cell) == is_candidate(self, tag, heard, cell) }
 
-  @format.list_matches(tag, heard.slot, heard.bits, fence.window(), edit cells, cell => {
+  @format.list_matches(tag, heard.slot, heard.bits, fence.window, edit cells, cell => {
     fence.allows(cell)
   })
 }
@@ -250,7 +250,7 @@ fn Rules.list_reachable(
   }
 
   reach = @reach(tag, span, before, heard)
-  window = reach.narrow(span.bounds.fence.window(), from)
+  window = reach.narrow(span.bounds.fence.window, from)
   @format.list_matches(tag, heard.slot, heard.bits, window, edit cells, cell => {
     reach.joins_any(cell, from) and span.bounds.fence.allows(cell)
   })

@@ -1,4 +1,4 @@
-// Enters a muster after the event, and finds a stray. README.md quotes this.
+// Enters a muster after the event, and finds a stray.
 
 import herdcode { ChangeReceipt, Format, Limits, Point, Receiver, Settings }
 
@@ -6,6 +6,7 @@ fn rectangle(west: Int, south: Int, east: Int, north: Int) -> List<Point> {
   [(west, south), (east, south), (east, north), (west, north)].map(((x, y)) => Point { x, y })
 }
 
+// Prints a mark for each report: . if it's certain, ? if doubtful, x for a conflict, o if outside.
 fn show(receiver: Receiver, title: Str) {
   Console.print(title)
   for track in receiver.tracks() {

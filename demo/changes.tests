@@ -1,6 +1,6 @@
 import system { FakeLog, FakeStdout }
 
-test "it prints what README.md says" {
+test "the muster and the stray are resolved once their limits are entered" {
   var stdout = FakeStdout.new()
   code = with Console = edit stdout, Log = FakeLog.new() { main() }
   expect code == 0

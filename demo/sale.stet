@@ -1,5 +1,4 @@
 // Moves a tag from an animal that was sold to another, far away, and enters the sale afterwards.
-// README.md quotes this.
 
 import herdcode { Format, Limits, Point, Receiver, Settings }
 

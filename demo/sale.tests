@@ -1,6 +1,6 @@
 import system { FakeLog, FakeStdout }
 
-test "it prints what README.md says" {
+test "the new animal has a clean track once the sale is entered" {
   var stdout = FakeStdout.new()
   code = with Console = edit stdout, Log = FakeLog.new() { main() }
   expect code == 0
